@@ -1,0 +1,96 @@
+// The line syntax of ssh_config, which the inventory and the policy share.
+
+pub data Place { file: Text, line: Int }
+
+pub Place is Shown {
+  fn text(self) -> Text { "{@file}:{@line}" }
+}
+
+// A mistake in an input file, which stops the check.
+pub data Invalid { place: Place, reason: Text }
+
+pub fn Place.invalid(self, reason: Str) -> Invalid { Invalid { place: self, reason } }
+
+// A keyword and its arguments.
+pub data Line {
+  place: Place,
+  keyword: Text,
+  words: List<Text>,  // The arguments, without their quotes or a comment.
+  rest: Text,         // All that follows the keyword, as it's written.
+}
+
+const blank = ascii_set(" \t")
+const keyword_end = ascii_set(" \t=")
+
+// Returns the lines of a file that are neither blank nor comments.
+pub fn read_lines(file: Str, contents: Str) -> List<Line> {
+  var lines = List<Line>()
+  for index, untrimmed in contents.lines() {
+    text = untrimmed.trim()
+    if text.is_empty() or text.starts_with("#") { continue }
+    lines.push(read_line(Place { file, line: index + 1 }, text))
+  }
+
+  lines
+}
+
+fn read_line(place: Place, text: Str) -> Line {
+  end = text.find_in(keyword_end) else text.size
+  if end == 0 { fail place.invalid("the line begins with =") }
+  rest = text[end..].trim_start().trim_prefix("=").trim_start()
+  words = split_words(rest) else fail place.invalid("a quote isn't closed")
+  Line { place, keyword: text[..end], words, rest }
+}
+
+// Splits arguments as ssh does. Returns none if a quote isn't closed.
+pub fn split_words(text: Str) -> List<Text>? {
+  var words = List<Text>(), at: Size = text.skip(0, blank)
+  while at < text.size and text[at] != '#' {
+    words.push(try read_word(text, edit at))
+    at = text.skip(at, blank)
+  }
+
+  words
+}
+
+fn read_word(text: [u8], edit at: Size) -> Text? {
+  var word = List<u8>(), open_quote: u8? = none
+  while at < text.size {
+    byte = text[at]
+    is_quoted = open_quote is not none
+    if blank.has(byte) and not is_quoted { break }
+    at += 1
+    if byte == '\\' and text.get(at) is some(next) and can_escape(next, is_quoted) {
+      word.push(next)
+      at += 1
+    } else if open_quote == byte {
+      open_quote = none
+    } else if byte is '"' | '\'' and not is_quoted {
+      open_quote = byte
+    } else {
+      word.push(byte)
+    }
+  }
+
+  if open_quote is not none { return none }
+  word.into_text() else panic("only ASCII was removed from valid text")
+}
+
+// A backslash before any other character stands for itself.
+fn can_escape(byte: u8, is_quoted: Bool) -> Bool {
+  byte is '"' | '\'' | '\\' or (byte == ' ' and not is_quoted)
+}
+
+pub fn Line.only_word(self) -> Str {
+  if @words.size != 1 { fail @place.invalid("{@keyword} takes one argument") }
+  @words[0]
+}
+
+// The arguments, for a keyword that needs at least one.
+pub fn Line.arguments(self) -> [Text] {
+  if @words.is_empty() { fail @place.invalid("{@keyword} needs an argument") }
+  @words
+}
+
+// The line without its indentation or its comment, for a report.
+pub fn Line.summary(self) -> Text { "{@keyword} {@words.join(" ")}" }
