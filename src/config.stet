@@ -10,17 +10,24 @@ pub type Item = setting(Frozen<Setting>) | block(Block)
 // A Host line, and all that follows it up to the next.
 pub data Block { place: Place, heading: Text, hosts: Patterns, items: List<Item> = [] }
 
-pub fn parse(lines: [Line]) -> List<Item> {
+// Parses one file. `include` returns the items of the files that an Include line names. They go
+// inside the block that holds that line, so they apply only where it does, and it goes on after.
+pub fn parse<E>(lines: [Line], include: fn(Line) -> List<Item> fails E) -> List<Item> {
   var items = List<Item>(), open: Block? = none
   for line in lines {
-    if line.keyword.equals_no_case_ascii("host") {
+    keyword = line.keyword.lower_ascii()
+    if keyword == "host" {
       if open.take() is some(finished) { items.push(:block(finished)) }
       open = Block { place: line.place, heading: line.summary(), hosts: Patterns(line.arguments()) }
       continue
     }
 
-    item = Item.setting(Frozen.of(setting.parse(line)))
-    if edit open is some(block) { block.items.push(item) } else { items.push(item) }
+    added: List<Item> = match keyword {
+      "include" => include(line)
+      else => [:setting(Frozen.of(setting.parse(line)))]
+    }
+
+    if edit open is some(block) { block.items.append(added) } else { items.append(added) }
   }
 
   if open is some(finished) { items.push(:block(finished)) }

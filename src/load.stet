@@ -1,11 +1,106 @@
-// Reads the input files.
+// Reads the input files, and follows Include lines.
+import glob
 import io
-import ./config { Config }
-import ./syntax { Line }
+import system
+import ./config { Config, Item }
+import ./syntax { Line, Place }
+
+const max_include_depth = 16  // This is ssh's own limit.
+
+// What an Include's path starts from, if it begins with ~ or is relative.
+pub data Folders { home: Path?, ssh_folder: Path? }
+
+pub fn read_lines(path: Path) -> List<Line> { read_lines_as(path.display(), path) }
 
 // ssh doesn't mind a comment in another encoding, so bytes that aren't UTF-8 aren't an error.
-pub fn read_lines(path: Path) -> List<Line> {
-  syntax.read_lines(path.display(), io.read(path).utf8_lossy())
+fn read_lines_as(name: Str, path: Path) -> List<Line> {
+  syntax.read_lines(name, io.read(path).utf8_lossy())
 }
 
-pub fn read_config(path: Path) -> Config { Config { items: config.parse(read_lines(path)) } }
+pub fn read_config(path: Path, folders: Folders) -> Config {
+  var loader = Loader { folders }
+  Config { items: loader.read_file(path, 0) }
+}
+
+type Loader {
+  folders: Folders,
+
+  // The first name that each file was read by, under its device and inode. However often a file
+  // is included, and by whatever names, each of its lines then has one Place.
+  names: Map<(Int, Int), Text> = Map(),
+}
+
+fn Loader.read_file(edit self, path: Path, depth: Int) -> List<Item> {
+  stat = io.stat(path) else fail io.error(path, :missing)
+  name = copy @names.get_or_insert((stat.device, stat.inode), path.display())
+  config.parse(read_lines_as(name, path), line => @include(line, depth + 1))
+}
+
+fn Loader.include(edit self, line: Line, depth: Int) -> List<Item> {
+  var items = List<Item>()
+  for pattern in line.arguments() {
+    for file in @find_files(pattern, line.place) {
+      if depth > max_include_depth {
+        fail line.place.invalid("includes nest more than {max_include_depth} deep, or in a loop")
+      }
+
+      items.append(@read_file(named_by_include(file), depth))
+    }
+  }
+
+  items
+}
+
+// Returns the files that a pattern matches, in the order in which ssh reads them.
+fn Loader.find_files(self, pattern: Str, place: Place) -> List<Text> {
+  (start, below) = @split_start(pattern, place)
+  var paths: List<Text> = [start]
+  for name in below.split('/') {
+    if not name.is_empty() {
+      paths = paths.flat_map(folder => find_in(folder, name, place))
+    }
+  }
+
+  paths
+    .filter(path => io.stat(named_by_include(path)) is some(stat) and stat.kind != :folder)
+    .sorted()
+}
+
+// Returns the folder that a pattern starts in, with no slash at its end, and the rest of it.
+fn Loader.split_start(self, pattern: Str, place: Place) -> (Text, Text) {
+  if pattern.starts_with("/") { return ("", pattern) }
+  if pattern.strip_prefix("~/") is some(below) {
+    home = @folders.home else fail place.invalid("HOME isn't set, so ~ has no meaning")
+    return (home.display().trim_suffix("/"), below)
+  }
+
+  if pattern.starts_with("~") {
+    fail place.invalid("write {pattern} as a whole path, or with ~/")
+  }
+
+  folder = @folders.ssh_folder else fail place.invalid("HOME isn't set, so give --ssh-dir")
+  (folder.display().trim_suffix("/"), pattern)
+}
+
+const wildcards = ascii_set(`*?[\`)
+
+fn find_in(folder: Str, pattern: Str, place: Place) -> List<Text> {
+  if pattern.find_in(wildcards) is none { return ["{folder}/{pattern}"] }
+  names = io.list_names(named_by_include("{folder}/")) catch io.Error {
+    reason: :missing | :not_folder,
+    ..,
+  } {
+    []
+  }
+
+  names.filter(name => matches(pattern, name, place)).map(name => "{folder}/{name}")
+}
+
+fn matches(pattern: Str, name: Str, place: Place) -> Bool {
+  glob.fnmatch(pattern, name, glob.Options { literal_leading_dot: true }) catch e {
+    fail place.invalid("{pattern}: {e}")
+  }
+}
+
+// ssh lets an Include name any file that its user can read, so the checker has to as well.
+fn named_by_include(path: Str) -> Path { system.any_path(path) }

@@ -10,14 +10,17 @@ import ./syntax
 
 // Checks an ssh configuration without opening any connection.
 data Options {
-  config: cli.File?,  // the configuration, in place of ~/.ssh/config
+  config: cli.File?,   // the configuration, in place of ~/.ssh/config
+  ssh_dir: cli.File?,  // where a relative Include starts, in place of ~/.ssh
   command: Command,
 }
 
 type Command =
   | explain(host: Text)  // show the settings that one host gets
 
-Options is cli.Cli { config as "-F --config FILE", command as "COMMAND" }
+Options is cli.Cli {
+  config as "-F --config FILE", ssh_dir as "--ssh-dir DIR", command as "COMMAND"
+}
 
 const exit_bad_input: u8 = 2
 const exit_output_lost: u8 = 3
@@ -26,7 +29,9 @@ fn run(options: Options) -> List<Text> {
   path = options.config?.path()
     else settings.path("HOME/.ssh/config")
     else fail settings.invalid("HOME", "it isn't set")
-  config = load.read_config(path)
+  home = settings.path("HOME")
+  ssh_folder = options.ssh_dir?.path() else settings.path("HOME/.ssh")
+  config = load.read_config(path, load.Folders { home, ssh_folder })
   match options.command {
     :explain(host) => explain.explain(config, host)
   }

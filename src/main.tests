@@ -46,3 +46,49 @@ test "a value can't send escape codes to the terminal" with scenarios {
     expect run_command("-F config explain db").stdout.contains("User \u{fffd}[2J")
   })
 }
+
+test "included files are read in order, from ~/.ssh and not from beside their includer"
+    with scenarios {
+  files = [
+    ("config", "Include conf.d/*.conf missing none.d/* ~/last"),
+    ("conf.d/a.conf", "User beside"),
+    ("home/.ssh/conf.d/b.conf", "User b; Port 2"),
+    ("home/.ssh/conf.d/a.conf", "User a"),
+    ("home/.ssh/conf.d/.hidden.conf", "User hidden"),
+    ("home/.ssh/conf.d/folder.conf/c", "Compression no"),
+    ("home/last", "Compression yes"),
+  ]
+  with_files(files, () => {
+    expect run_command("-F config explain db") == printing("""
+      db
+        User a  (home/.ssh/conf.d/a.conf:1)
+        Port 2  (home/.ssh/conf.d/b.conf:2)
+        Compression yes  (home/last:1)
+      """)
+    expect run_command("-F config --ssh-dir . explain db").stdout.contains("User beside")
+  })
+}
+
+test "an Include applies only where its block does, and that block goes on after it"
+    with scenarios {
+  files = [
+    ("config", "Host db; Include extra; Port 2"),
+    ("home/.ssh/extra", "User top; Host *; Compression yes; Host other; Port 3"),
+  ]
+  with_files(files, () => {
+    expect run_command("-F config explain other") == printing("other")
+    expect run_command("-F config explain db") == printing("""
+      db
+        User top  (home/.ssh/extra:1)
+        Compression yes  (home/.ssh/extra:3)
+        Port 2  (config:3)
+      """)
+  })
+}
+
+test "a file that includes itself is refused" with scenarios {
+  with_files([("home/.ssh/config", "Include *")], () => {
+    expect run_command("explain db")
+      == refusal("home/.ssh/config:1: includes nest more than 16 deep, or in a loop")
+  })
+}
