@@ -4,7 +4,10 @@ import io
 import printf
 import settings
 import system
+import ./check
+import ./config { Config }
 import ./explain
+import ./inventory
 import ./load
 import ./syntax
 
@@ -16,24 +19,48 @@ data Options {
 }
 
 type Command =
-  | explain(host: Text)  // show the settings that one host gets
+  | check(inventory: cli.File, CheckOptions)  // check every host in an inventory
+  | explain(host: Text)                       // show the settings that one host gets
+
+data CheckOptions {
+  verbose: Bool,  // name every host, and not just the first few of each finding
+}
 
 Options is cli.Cli {
   config as "-F --config FILE", ssh_dir as "--ssh-dir DIR", command as "COMMAND"
 }
 
+CheckOptions is cli.Cli { verbose as "-v --verbose" }
+
+const exit_problems: u8 = 1
 const exit_bad_input: u8 = 2
 const exit_output_lost: u8 = 3
 
-fn run(options: Options) -> List<Text> {
+data Outcome { lines: List<Text>, has_problems: Bool = false }
+
+fn run(options: Options) -> Outcome {
+  config = read_config(options)
+  match options.command {
+    :check(inventory_file, check_options) => run_check(config, inventory_file.path(), check_options)
+    :explain(host) => Outcome { lines: explain.explain(config, host) }
+  }
+}
+
+fn read_config(options: Options) -> Config {
   path = options.config?.path()
     else settings.path("HOME/.ssh/config")
     else fail settings.invalid("HOME", "it isn't set")
   home = settings.path("HOME")
   ssh_folder = options.ssh_dir?.path() else settings.path("HOME/.ssh")
-  config = load.read_config(path, load.Folders { home, ssh_folder })
-  match options.command {
-    :explain(host) => explain.explain(config, host)
+  load.read_config(path, load.Folders { home, ssh_folder })
+}
+
+fn run_check(config: Config, inventory_path: Path, options: CheckOptions) -> Outcome {
+  inventory = inventory.parse(inventory_path.display(), load.read_lines(inventory_path))
+  report = check.check(config, inventory)
+  Outcome {
+    lines: report.lines(inventory.hosts().size, options.verbose),
+    has_problems: report.problem_count() > 0,
   }
 }
 
@@ -47,7 +74,7 @@ fn report_error(exit_code: u8, message: Str) -> u8 {
 
 fn main() -> u8 {
   options = cli.read<Options>("hostcheck") catch e { return cli.report(e) }
-  lines = run(options) catch e {
+  outcome = run(options) catch e {
     message = match e {
       syntax.Invalid(invalid) => "{invalid.place}: {invalid.reason}"
       io.Error(error) => error.unquoted()
@@ -57,9 +84,9 @@ fn main() -> u8 {
     return report_error(exit_bad_input, message)
   }
 
-  print(lines) catch e {
+  print(outcome.lines) catch e {
     return report_error(exit_output_lost, "the output is incomplete: {e}")
   }
 
-  0
+  if outcome.has_problems { exit_problems } else { 0 }
 }

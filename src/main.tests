@@ -92,3 +92,33 @@ test "a file that includes itself is refused" with scenarios {
       == refusal("home/.ssh/config:1: includes nest more than 16 deep, or in a loop")
   })
 }
+
+test "a shadowed setting is reported once, with what it loses to" with scenarios {
+  files = [
+    ("config", "Host web*; User www; Host db; User dba; Host *; User ops"),
+    ("hosts", "db; web1; web2; web3; web4; web5; web6"),
+    ("more", "db; mail"),
+  ]
+  with_files(files, () => {
+    expected = """
+      config:6: shadowed: User ops never takes effect
+        loses to User dba (config:4), for db
+        loses to User www (config:2), for web1, web2, web3, web4, web5 and 1 more
+      Checked 7 hosts: 1 problem.
+      """
+    expect run_command("-F config check hosts") == printing(expected, 1)
+    expect run_command("-F config check hosts -v").stdout.contains("web5, web6\n")
+    expect run_command("-F config check more") == printing("Checked 2 hosts: 0 problems.")
+  })
+}
+
+test "a line that wins in one of its inclusions isn't shadowed, however it's named" with scenarios {
+  files = [
+    ("config", "Host db; User dba; Include common; Host web; Include ../.ssh/common"),
+    ("home/.ssh/common", "User ops"),
+    ("hosts", "db; web"),
+  ]
+  with_files(files, () => {
+    expect run_command("-F config check hosts") == printing("Checked 2 hosts: 0 problems.")
+  })
+}

@@ -38,3 +38,5 @@ fn parse_meaning(option: Str, line: Line) -> Meaning {
 }
 
 pub fn Setting.summary(self) -> Text { "{@option} {@value}" }
+
+pub fn Setting.citation(self) -> Text { "{@summary()} ({@place})" }

@@ -1,0 +1,50 @@
+// Collects findings, and words them so that one mistake is told once, however many hosts it has.
+import ./syntax { Place }
+
+// A report lists the kinds in this order. Only a problem fails the check.
+pub table Kind | is_problem: Bool {
+  shadowed     | true
+}
+
+pub data Finding {
+  kind: Kind,
+  place: Place,
+  headline: Text,
+  detail: Text,  // The part that may differ from host to host.
+}
+
+data Heading { kind: Kind, place: Place, text: Text }
+
+// For each heading, the hosts that each of its details is true of.
+pub type Report { entries: Map<Heading, Map<Text, Set<Text>>> = Map() }
+
+const hosts_in_short_list = 5
+
+pub fn Report.new() -> Report { Report {} }
+
+pub fn Report.add(edit self, finding: Finding, host: Str) {
+  heading = Heading { kind: finding.kind, place: finding.place, text: finding.headline }
+  @entries.get_or_insert(heading, Map()).get_or_insert(finding.detail, Set()).add(host)
+}
+
+pub fn Report.problem_count(self) -> Int { @entries.count((heading, _) => heading.kind.is_problem) }
+
+pub fn Report.lines(self, host_count: Int, names_every_host: Bool) -> List<Text> {
+  var lines = List<Text>()
+  headings = @entries.keys().sorted_by(it => (Int(it.kind), it.place.file[..], it.place.line))
+  for heading in headings {
+    lines.push("{heading.place}: {heading.kind.name}: {heading.text}")
+    for detail, hosts in @entries[heading] {
+      lines.push("  {detail}, for {list_hosts(hosts.keys(), names_every_host)}")
+    }
+  }
+
+  problems = @problem_count().with_noun("problem", "problems")
+  lines.push("Checked {host_count.with_noun("host", "hosts")}: {problems}.")
+  lines
+}
+
+fn list_hosts(hosts: [Text], names_every_host: Bool) -> Text {
+  if names_every_host or hosts.size <= hosts_in_short_list { return hosts.join(", ") }
+  "{hosts[..hosts_in_short_list].join(", ")} and {hosts.size - hosts_in_short_list} more"
+}
