@@ -1,4 +1,5 @@
 // A line of the configuration that gives an option a value.
+import ./jumps { Jump }
 import ./options
 import ./syntax { Line, Place }
 import ./tokens
@@ -12,7 +13,12 @@ pub data Setting {
 }
 
 // What the value says, for the options that the checker has to understand.
-pub type Meaning = plain | port(tokens.Port)
+pub type Meaning =
+  | plain
+  | port(tokens.Port)
+  | no_proxy
+  | jumps(List<Jump>)
+  | unknown_proxy  // A ProxyCommand whose route can't be told.
 
 pub fn parse(line: Line) -> Setting {
   option = options.name_of(line.keyword) else line.keyword.lower_ascii()
@@ -29,12 +35,21 @@ pub fn parse(line: Line) -> Setting {
 fn parse_meaning(option: Str, line: Line) -> Meaning {
   match option {
     "Port" => return :port(tokens.parse_port(line.only_word(), line.place))
+    "ProxyJump" | "ProxyCommand" => return parse_proxy(option, line)
     "HostName" => tokens.check(line.only_word(), "h", line.place)
     "User" => _ = line.only_word()
     else => {}
   }
 
   :plain
+}
+
+fn parse_proxy(option: Str, line: Line) -> Meaning {
+  if line.rest.equals_no_case_ascii("none") { return :no_proxy }
+
+  // ssh ignores whatever follows a ProxyJump's first word.
+  if option == "ProxyJump" { return :jumps(jumps.parse_list(line.words[0], line.place)) }
+  if jumps.from_command(line.rest) is some(jump) { :jumps([jump]) } else { :unknown_proxy }
 }
 
 pub fn Setting.summary(self) -> Text { "{@option} {@value}" }

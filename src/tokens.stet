@@ -1,4 +1,4 @@
-// The parts of a setting's value: ports, and tokens such as %h.
+// The parts of a setting's value: ports, addresses, and tokens such as %h.
 import ./syntax { Place }
 
 pub type Port = Int where 1 <= it <= 65535
@@ -6,6 +6,23 @@ pub type Port = Int where 1 <= it <= 65535
 pub fn parse_port(text: Str, place: Place) -> Port {
   if text.to_int() is some(number) and Port.of(number) is some(port) { return port }
   fail place.invalid("\"{text}\" isn't a port number from 1 to 65535")
+}
+
+// Splits `a:[::1]:b` at the colons outside brackets. Returns none if a bracket is misplaced.
+pub fn split_fields(text: Str) -> List<Text>? {
+  var fields = List<Text>(), rest = text
+  loop {
+    if rest.strip_prefix("[") is some(bracketed) {
+      (field, after) = bracketed.cut(']')
+      fields.push(field)
+      if after == "" { return fields }
+      rest = try (try after).strip_prefix(":")
+    } else {
+      (field, after) = rest.cut(':')
+      fields.push(field)
+      rest = after else return fields
+    }
+  }
 }
 
 // Fails if `text` has a token other than %% and those whose letters are in `allowed`.

@@ -1,0 +1,81 @@
+// Reads the jump hosts that ProxyJump and ProxyCommand name.
+import ./syntax { Place }
+import ./tokens { Port }
+
+// The host and the user may hold tokens, such as %h.
+pub data Jump { host: Text, user: Text? = none, port: Port? = none }
+
+pub Jump is Shown {
+  fn text(self) -> Text {
+    user = @user.map(name => "{name}@") else ""
+    port = @port.map(number => ":{number}") else ""
+    if @host.has(':') { "{user}[{@host}]{port}" } else { "{user}{@host}{port}" }
+  }
+}
+
+// Reads a ProxyJump's list, which is in the order that a connection travels.
+pub fn parse_list(text: Str, place: Place) -> List<Jump> {
+  tokens.check(text, "hnpr", place)
+  text.split(',').map(part => parse(part, place))
+}
+
+// Reads `[user@]host[:port]`, or the same as an ssh:// address.
+pub fn parse(text: Str, place: Place) -> Jump {
+  login = if text.strip_prefix("ssh://") is some(rest) { rest.trim_suffix("/") } else { text }
+  (user, address) = split_user(login)
+  if tokens.split_fields(address) is some(fields) and fields[0] != "" and user != "" {
+    match fields {
+      [host] => return Jump { host, user }
+      [host, port] => return Jump { host, user, port: tokens.parse_port(port, place) }
+      else => {}
+    }
+  }
+
+  fail place.invalid("\"{text}\" isn't of the form [user@]host[:port]")
+}
+
+fn split_user(login: Str) -> (Str?, Str) {
+  (before, after) = login.cut_last('@')
+  if after is some(address) { (before, address) } else { (none, login) }
+}
+
+const shell_syntax = ascii_set("$`;&|<>()*?\{")
+const flags_that_keep_route = ascii_set("46AaCNqTvx")
+
+// Returns the jump host of a ProxyCommand such as `ssh -W %h:%p gate`. Returns none for any other
+// command, and for one with an option that could change the route.
+pub fn from_command(command: Str) -> Jump? {
+  if command.find_in(shell_syntax) is not none { return none }
+  words = try syntax.split_words(command.trim_prefix("exec "))
+  program = try words.first()
+  if program != "ssh" and not program.ends_with("/ssh") { return none }
+
+  (values, operands) = try parse_arguments(words[1..])
+  [login] = operands else return none
+  if (try values.get('W')) is not "%h:%p" | "[%h]:%p" { return none }
+
+  (user, host) = split_user(login)
+  if host.has('/') or (user is not none and values.has('l')) { return none }
+  var jump = Jump { host, user: user else values.get('l') }
+  if values.get('p') is some(port) { jump.port = try Port.of(try port.to_int()) }
+  jump
+}
+
+// Returns the value of each option by its letter, and the words that aren't options.
+fn parse_arguments(words: [Text]) -> (Map<u8, Text>, List<Text>)? {
+  var values = Map<u8, Text>(), operands = List<Text>(), waiting: u8? = none
+  for word in words {
+    if waiting.take() is some(letter) {
+      values[letter] = word
+    } else if not word.starts_with("-") {
+      operands.push(word)
+    } else {
+      at = word.skip(1, flags_that_keep_route)
+      letter = word.get(at) else continue
+      if letter is not 'W' | 'l' | 'p' | 'i' or values.has(letter) { return none }
+      if at + 1 == word.size { waiting = letter } else { values[letter] = word[at + 1..] }
+    }
+  }
+
+  if waiting is none { (values, operands) } else { none }
+}

@@ -1,0 +1,43 @@
+fn here() -> Place { Place { file: "config", line: 1 } }
+
+test "a list of jump hosts, in each of its forms" {
+  expect parse_list("a,ann@b:2222,ssh://bo@c:22/,a@b@[::1]:3", here()) == [
+    Jump { host: "a" },
+    Jump { host: "b", user: "ann", port: 2222 },
+    Jump { host: "c", user: "bo", port: 22 },
+    Jump { host: "::1", user: "a@b", port: 3 },
+  ]
+}
+
+test "a jump host is shown as it would be written" {
+  text = each("a", "ann@b:2222", "[::1]:3")
+  expect "{parse(text, here())}" == text
+}
+
+test "a malformed jump host is refused" {
+  expect parse_list(each("", "a,", "@a", "a@", "a:0", "a:1:2", "[a", "[a]b", "%x"), here()) fails _
+}
+
+test "ssh -W as a ProxyCommand names a jump host" {
+  command = each(
+    "ssh -W %h:%p -p 2222 ann@gate",
+    "ssh gate -l ann -p2222 -W '[%h]:%p' # old style",
+    "exec /usr/bin/ssh -qW %h:%p -i ~/key -A -p 2222 ann@gate",
+  )
+  expect from_command(command) == Jump { host: "gate", user: "ann", port: 2222 }
+}
+
+test "a command that might go elsewhere names none" {
+  command = each(
+    "nc -x gate:1080 %h %p",
+    "ssh gate nc %h %p",
+    "ssh -W other:22 gate",
+    "ssh -W %h:%p -o HostName=other gate",
+    "ssh -W %h:%p -F other gate",
+    "ssh -W %h:%p $GATE",
+    "ssh -W %h:%p gate||nc",
+    "ssh -W %h:%p gate -p",
+    "",
+  )
+  expect from_command(command) is none
+}
