@@ -7,7 +7,7 @@ import ./shadowing
 
 pub fn check(config: Config, inventory: Inventory) -> Report {
   var report = Report()
-  known = inventory.hosts().map(host => resolve.resolve(config, host))
+  known = inventory.hosts().map(host => resolve.resolve(config, resolve.Request { name: host }))
   shadowing.for_each_finding(known, (finding, host) => report.add(finding, host))
   report
 }

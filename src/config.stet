@@ -3,7 +3,7 @@ import ./patterns { Patterns }
 import ./setting { Setting }
 import ./syntax { Line, Place }
 
-pub data Config { items: List<Item> }
+pub data Config { items: List<Item>, local_user: Text }
 
 pub type Item = setting(Frozen<Setting>) | block(Block)
 

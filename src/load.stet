@@ -17,9 +17,9 @@ fn read_lines_as(name: Str, path: Path) -> List<Line> {
   syntax.read_lines(name, io.read(path).utf8_lossy())
 }
 
-pub fn read_config(path: Path, folders: Folders) -> Config {
+pub fn read_config(path: Path, folders: Folders, local_user: Str) -> Config {
   var loader = Loader { folders }
-  Config { items: loader.read_file(path, 0) }
+  Config { items: loader.read_file(path, 0), local_user }
 }
 
 type Loader {

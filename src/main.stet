@@ -15,19 +15,23 @@ import ./syntax
 data Options {
   config: cli.File?,   // the configuration, in place of ~/.ssh/config
   ssh_dir: cli.File?,  // where a relative Include starts, in place of ~/.ssh
+  local_user: Text?,   // who runs ssh, in place of $USER
   command: Command,
 }
 
 type Command =
   | check(inventory: cli.File, CheckOptions)  // check every host in an inventory
-  | explain(host: Text)                       // show the settings that one host gets
+  | explain(host: Text)                       // show one host's route, and each hop's settings
 
 data CheckOptions {
   verbose: Bool,  // name every host, and not just the first few of each finding
 }
 
 Options is cli.Cli {
-  config as "-F --config FILE", ssh_dir as "--ssh-dir DIR", command as "COMMAND"
+  config as "-F --config FILE",
+  ssh_dir as "--ssh-dir DIR",
+  local_user as "--local-user NAME",
+  command as "COMMAND"
 }
 
 CheckOptions is cli.Cli { verbose as "-v --verbose" }
@@ -52,7 +56,11 @@ fn read_config(options: Options) -> Config {
     else fail settings.invalid("HOME", "it isn't set")
   home = settings.path("HOME")
   ssh_folder = options.ssh_dir?.path() else settings.path("HOME/.ssh")
-  load.read_config(path, load.Folders { home, ssh_folder })
+  local_user = options.local_user
+    else Env.get("USER").map(name => "{name}")
+    else Env.get("LOGNAME").map(name => "{name}")
+    else fail settings.invalid("USER", "it isn't set, so give --local-user")
+  load.read_config(path, load.Folders { home, ssh_folder }, local_user)
 }
 
 fn run_check(config: Config, inventory_path: Path, options: CheckOptions) -> Outcome {

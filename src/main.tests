@@ -1,7 +1,7 @@
 // These tests run the real main on a simulated machine.
 import server/scenarios { CommandResult, run_command, write_file }
 
-// Each file is a path and its lines, where a semicolon stands for a line break.
+// Each file is a path and their liness, where a semicolon stands for a line break.
 fn with_files(files: [(Str, Str)], scene: fn()) {
   scenarios.run(main, autostart: false, settings: ["HOME=home", "USER=ann"], () => {
     for (path, lines) in files { write_file(path, lines.replace(";", "\n")) }
@@ -17,19 +17,24 @@ fn refusal(message: Str) -> CommandResult {
   CommandResult { exit_code: 2, stderr: "hostcheck: {message}\n" }
 }
 
-test "explain shows each setting in effect, and its line" with scenarios {
-  with_files([("config", "Host db; User dba; Host *; User ops; Port 2222")], () => {
+test "explain shows each hop's settings in effect, and their lines" with scenarios {
+  with_files([("config", "Host db; User dba; ProxyJump gate; Host *; User ops; Port 2222")], () => {
     expect run_command("-F config explain db") == printing("""
-      db
-        User dba  (config:2)
-        Port 2222  (config:5)
+      Route: gate -> db
+      db is dba@db, port 2222
+        User dba (config:2)
+        ProxyJump gate (config:3)
+        Port 2222 (config:6)
+      gate is ops@gate, port 2222
+        User ops (config:5)
+        Port 2222 (config:6)
       """)
   })
 }
 
 test "the configuration is ~/.ssh/config unless another is named" with scenarios {
   with_files([("home/.ssh/config", "User ops")], () => {
-    expect run_command("explain db").stdout.contains("User ops  (home/.ssh/config:1)")
+    expect run_command("explain db").stdout.contains("User ops (home/.ssh/config:1)")
   })
 }
 
@@ -60,10 +65,11 @@ test "included files are read in order, from ~/.ssh and not from beside their in
   ]
   with_files(files, () => {
     expect run_command("-F config explain db") == printing("""
-      db
-        User a  (home/.ssh/conf.d/a.conf:1)
-        Port 2  (home/.ssh/conf.d/b.conf:2)
-        Compression yes  (home/last:1)
+      Route: direct
+      db is a@db, port 2
+        User a (home/.ssh/conf.d/a.conf:1)
+        Port 2 (home/.ssh/conf.d/b.conf:2)
+        Compression yes (home/last:1)
       """)
     expect run_command("-F config --ssh-dir . explain db").stdout.contains("User beside")
   })
@@ -76,12 +82,14 @@ test "an Include applies only where its block does, and that block goes on after
     ("home/.ssh/extra", "User top; Host *; Compression yes; Host other; Port 3"),
   ]
   with_files(files, () => {
-    expect run_command("-F config explain other") == printing("other")
+    expect run_command("-F config explain other")
+      == printing("Route: direct\nother is ann@other, port 22")
     expect run_command("-F config explain db") == printing("""
-      db
-        User top  (home/.ssh/extra:1)
-        Compression yes  (home/.ssh/extra:3)
-        Port 2  (config:3)
+      Route: direct
+      db is top@db, port 2
+        User top (home/.ssh/extra:1)
+        Compression yes (home/.ssh/extra:3)
+        Port 2 (config:3)
       """)
   })
 }

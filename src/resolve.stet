@@ -1,11 +1,37 @@
 // Works out the settings that one run of ssh would use.
+import addr
 import ./choices { Choices }
 import ./config { Config, Item }
+import ./jumps { Jump }
+import ./setting { Meaning, Setting }
+import ./syntax { Place }
+import ./tokens { Port }
 
-pub data Resolution { name: Text, choices: Choices }
+// One run of ssh: the host that it's given, and the settings on its command line.
+pub data Request { name: Text, given: List<Frozen<Setting>> = [] }
 
-pub fn resolve(config: Config, name: Str) -> Resolution {
-  var resolution = Resolution { name, choices: Choices() }
+// The run that reaches `jump` through the `earlier` jump hosts, as the line at `place` asks.
+pub fn Request.for_jump(jump: Jump, earlier: List<Jump>, place: Place) -> Request {
+  var given = List<Frozen<Setting>>()
+  if jump.user is some(user) { given.push(implied(place, "User", user, :plain)) }
+  if jump.port is some(port) { given.push(implied(place, "Port", "{port}", :port(port))) }
+  if not earlier.is_empty() {
+    given.push(implied(place, "ProxyJump", earlier.map(it => "{it}").join(","), :jumps(earlier)))
+  }
+
+  Request { name: jump.host, given }
+}
+
+// A setting that has no line of its own, and follows from the one at `place`.
+fn implied(place: Place, option: Str, value: Str, meaning: Meaning) -> Frozen<Setting> {
+  Frozen.of(Setting { place, option, slot: option, value, meaning })
+}
+
+pub data Resolution { request: Request, local_user: Text, choices: Choices }
+
+pub fn resolve(config: Config, request: Request) -> Resolution {
+  var resolution = Resolution { request, local_user: config.local_user, choices: Choices() }
+  for setting in request.given { resolution.choices.meet(setting) }
   resolution.read(config.items)
   resolution
 }
@@ -14,7 +40,35 @@ fn Resolution.read(edit self, items: [Item]) {
   for item in items {
     match item {
       :setting(setting) => @choices.meet(setting)
-      :block(block) => if block.hosts.matches(@name) { @read(block.items) }
+      :block(block) => if block.hosts.matches(@request.name) { @read(block.items) }
     }
   }
+}
+
+pub fn Resolution.name(self) -> Str { @request.name }
+
+// The name or address that ssh connects to, in one spelling for each.
+pub fn Resolution.host_name(self) -> Text {
+  written = @choices.winner("HostName")?.value else "%h"
+  name = tokens.expand(written, _ => @name())
+  if addr.parse(name) is some(address) { "{address}" } else { name.lower_ascii() }
+}
+
+pub fn Resolution.user(self) -> Str { @choices.winner("User")?.value else @local_user }
+
+pub const default_port: Port = 22
+
+pub fn Resolution.port(self) -> Port {
+  if @choices.winner("Port")?.meaning is some(:port(port)) { port } else { default_port }
+}
+
+// Replaces the tokens that depend on nothing but the configuration.
+pub fn Resolution.expand(self, text: Str) -> Text {
+  tokens.expand(text, letter => match letter {
+    'h' => @host_name()
+    'n' => @name()
+    'p' => "{@port()}"
+    'r' => @user()
+    else => none
+  })
 }

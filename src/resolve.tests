@@ -1,8 +1,8 @@
-import ./helpers { config_of }
+import ./helpers { config_of, resolved }
 import ./syntax { Invalid }
 
 fn settings_of(text: Str, host: Str) -> Text {
-  resolve(config_of(text), host).choices.in_effect().map(setting => setting.summary()).join("; ")
+  resolved(config_of(text), host).choices.in_effect().map(setting => setting.summary()).join("; ")
 }
 
 test "the first value wins, however exact a later block is" {

@@ -35,7 +35,7 @@ pub fn for_each_finding(known: [Resolution], handle: fn(Finding, Str)) {
         detail: "loses to {host.choices.met[winner].citation()}",
       }
 
-      handle(finding, host.name)
+      handle(finding, host.name())
     }
   }
 }

@@ -1,8 +1,8 @@
-import ./helpers { config_of }
+import ./helpers { config_of, resolved }
 
 fn shadowed_lines(text: Str, hosts: [Str]) -> List<Int> {
   config = config_of(text)
-  find_shadowed(hosts.map(host => resolve.resolve(config, host))).map(place => place.line).sorted()
+  find_shadowed(hosts.map(host => resolved(config, host))).map(place => place.line).sorted()
 }
 
 test "a setting that wins for one known host isn't shadowed" {
@@ -55,7 +55,7 @@ test "the shadowed lines are those that match a host and can be deleted unnotice
     shorter = config_of(others.join(";"))
     var is_noticed = false, is_matched = false
     for host in hosts {
-      (before, after) = (resolve.resolve(config, host), resolve.resolve(shorter, host))
+      (before, after) = (resolved(config, host), resolved(shorter, host))
       is_noticed = is_noticed or before.choices.in_effect() != after.choices.in_effect()
       is_matched = is_matched or before.choices.met.size != after.choices.met.size
     }

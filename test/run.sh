@@ -1,6 +1,7 @@
 #!/bin/sh
 # Tests the output and exit codes of the built program, $PROGRAM. It runs in an empty folder.
 set -eu
+export USER=ann
 
 # Runs a command, saves what it prints in the files out and err, and checks its exit code.
 expect_exit() {
@@ -20,7 +21,7 @@ expect_text() {
 
 printf 'Host db\n  User dba\n' > config
 expect_exit 0 "$PROGRAM" -F config explain db
-expect_text out 'User dba  (config:2)'
+expect_text out 'User dba (config:2)'
 
 expect_exit 2 "$PROGRAM" -F missing explain db
 expect_text err 'no such file or folder'

@@ -1,0 +1,92 @@
+// Follows jump hosts from a destination back to the engineer's own machine.
+import ./config { Config }
+import ./jumps { Jump }
+import ./resolve { Request, Resolution }
+import ./setting { Setting }
+
+// `hops` begins with the destination, and each one is reached through the next.
+pub data Route { hops: List<Resolution>, end: End } where not hops.is_empty()
+
+// How the last of a route's hops is reached.
+pub type End =
+  | direct
+  | unknown_proxy
+  | loop_to(Size)  // Through the hop at this position, and so never.
+  | own_jump_host  // Never, because ssh refuses a jump host that's spelled like the destination.
+  | endless        // Never, because tokens give each jump host a longer name than the last.
+
+// The longest name that DNS allows. Nothing else stops `ProxyJump gate-%h` in a `Host *` block.
+const max_expanded_bytes = 255
+
+pub fn follow(config: Config, destination: Str) -> Route {
+  var hops = List<Resolution>(), request = Request { name: destination }
+  loop {
+    hop = resolve.resolve(config, request)
+    step = next_step(hop)
+    hops.push(hop)
+    match step {
+      :stop(end) => return Route { hops, end }
+      :through(next) => request = next
+    }
+
+    // A host may appear twice in a route that arrives, if it's asked for in two ways.
+    if hops.find_where(earlier => earlier.request == request) is some(at) {
+      return Route { hops, end: :loop_to(at) }
+    }
+  }
+}
+
+type Step = stop(End) | through(Request)
+
+// ssh runs itself again for the last jump host of a list, and hands that run the rest of the
+// list. So of all the hosts in a list, only the first is reached by its own ProxyJump.
+fn next_step(hop: Resolution) -> Step {
+  proxy = hop.choices.winner("ProxyJump") else return :stop(:direct)
+  if proxy.meaning is :no_proxy { return :stop(:direct) }
+  :jumps(list) = proxy.meaning else return :stop(:unknown_proxy)
+
+  written = list.last() else panic("a list of jump hosts isn't empty")
+  if proxy.option == "ProxyJump" and is_spelled_like(written, hop) { return :stop(:own_jump_host) }
+
+  expanded = list.map(jump => expand(jump, hop))
+  if expanded != list and expanded.any(is_too_long) { return :stop(:endless) }
+
+  last = expanded.size - 1
+  :through(Request.for_jump(expanded[last], expanded[..last], proxy.place))
+}
+
+fn is_too_long(jump: Jump) -> Bool {
+  max(jump.host.size, (jump.user?.size else 0)) > max_expanded_bytes
+}
+
+fn is_spelled_like(jump: Jump, hop: Resolution) -> Bool {
+  jump.host == hop.host_name()
+    and (jump.port else resolve.default_port) == hop.port()
+    and (jump.user is none or jump.user == hop.user())
+}
+
+fn expand(jump: Jump, hop: Resolution) -> Jump {
+  Jump {
+    host: hop.expand(jump.host),
+    user: jump.user.map(user => hop.expand(user)),
+    port: jump.port,
+  }
+}
+
+pub fn Route.never_arrives(self) -> Bool { @end is :loop_to(_) | :own_jump_host | :endless }
+
+// The ProxyJump or ProxyCommand of a hop that isn't reached directly.
+pub fn Route.proxy(self, at: Size) -> read Setting {
+  @hops[at].choices.winner("ProxyJump") else panic("only a direct hop can have no proxy")
+}
+
+// The hops in the order that a connection travels, as in `gate -> db`.
+pub fn Route.summary(self) -> Text {
+  names = @hops.reversed().map(hop => hop.name()).join(" -> ")
+  match @end {
+    :direct => if @hops.size == 1 { "direct" } else { names }
+    :unknown_proxy => "an unknown command -> {names}"
+    :loop_to(_) | :own_jump_host => "a loop -> {names}"
+    :endless => "endless jump hosts -> {@hops[0].name()}"
+  }
+}
