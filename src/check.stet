@@ -1,13 +1,31 @@
 // Runs every check over the inventory.
 import ./config { Config }
 import ./inventory { Inventory }
+import ./loops
 import ./report { Report }
-import ./resolve
+import ./resolve { Request, Resolution }
+import ./routes
 import ./shadowing
 
 pub fn check(config: Config, inventory: Inventory) -> Report {
-  var report = Report()
-  known = inventory.hosts().map(host => resolve.resolve(config, resolve.Request { name: host }))
-  shadowing.for_each_finding(known, (finding, host) => report.add(finding, host))
+  var report = Report(), known = KnownHosts {}
+  for host in inventory.hosts() {
+    route = routes.follow(config, host)
+    if loops.finding(route) is some(finding) { report.add(finding, host) }
+    for hop in route.hops { known.add(config, hop) }
+  }
+
+  shadowing.for_each_finding(known.resolutions, (finding, host) => report.add(finding, host))
   report
+}
+
+// The inventory's hosts, and the jump hosts that their routes pass through.
+type KnownHosts { resolutions: List<Resolution> = [], requests: Set<Request> = Set() }
+
+// She can also log in to a jump host by its name alone. So its own User still counts as taking
+// effect if every ProxyJump names another.
+fn KnownHosts.add(edit self, config: Config, hop: Resolution) {
+  if @requests.add(hop.request) { @resolutions.push(hop) }
+  by_name = Request { name: hop.name() }
+  if @requests.add(by_name) { @resolutions.push(resolve.resolve(config, by_name)) }
 }

@@ -1,13 +1,24 @@
+// In the texts that these take, a semicolon stands for a line break.
+import ./check
 import ./config { Config }
+import ./inventory
 import ./resolve { Request, Resolution }
-import ./syntax
+import ./syntax { Line }
 
-// Parses a configuration that includes no files. A semicolon stands for a line break.
+pub fn lines_of(file: Str, text: Str) -> List<Line> {
+  syntax.read_lines(file, text.replace(";", "\n"))
+}
+
+// Parses a configuration that includes no files.
 pub fn config_of(text: Str) -> Config {
-  lines = syntax.read_lines("config", text.replace(";", "\n"))
-  Config { items: config.parse(lines, _ => []), local_user: "ann" }
+  Config { items: config.parse(lines_of("config", text), _ => []), local_user: "ann" }
 }
 
 pub fn resolved(config: Config, name: Str) -> Resolution {
   resolve.resolve(config, Request { name })
+}
+
+pub fn report_of(config_text: Str, hosts: Str) -> Text {
+  inventory = inventory.parse("hosts", lines_of("hosts", hosts))
+  check.check(config_of(config_text), inventory).lines(inventory.hosts().size, false).join("\n")
 }

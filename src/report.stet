@@ -3,7 +3,9 @@ import ./syntax { Place }
 
 // A report lists the kinds in this order. Only a problem fails the check.
 pub table Kind | is_problem: Bool {
+  loop         | true
   shadowed     | true
+  unfollowed   | false
 }
 
 pub data Finding {
@@ -40,7 +42,9 @@ pub fn Report.lines(self, host_count: Int, names_every_host: Bool) -> List<Text>
   }
 
   problems = @problem_count().with_noun("problem", "problems")
-  lines.push("Checked {host_count.with_noun("host", "hosts")}: {problems}.")
+  note_count = @entries.size - @problem_count()
+  notes = if note_count == 0 { "" } else { ", {note_count.with_noun("note", "notes")}" }
+  lines.push("Checked {host_count.with_noun("host", "hosts")}: {problems}{notes}.")
   lines
 }
 

@@ -1,0 +1,42 @@
+import ./helpers { report_of }
+
+test "a loop is reported once, wherever routes enter it" {
+  config = "Host db; ProxyJump b; Host web; ProxyJump a; Host a; ProxyJump b; Host b; ProxyJump a"
+  expect report_of(config, "db; web; a; mail") == """
+    config:6: loop: a needs b needs a
+      by ProxyJump b (config:6) and ProxyJump a (config:8), for db, web, a
+    Checked 4 hosts: 1 problem.
+    """
+}
+
+test "a gateway that's let off too late loops, and the line that lets it off is shadowed" {
+  expect report_of("Host *; ProxyJump gate; Host gate; ProxyJump none", "db") == """
+    config:2: loop: gate is its own jump host
+      by ProxyJump gate (config:2), for db
+    config:4: shadowed: ProxyJump none never takes effect
+      loses to ProxyJump gate (config:2), for gate
+    Checked 1 host: 2 problems.
+    """
+}
+
+test "names that keep growing are one finding" {
+  expect report_of("ProxyJump gate-%h", "db; web") == """
+    config:1: loop: each jump host needs another, with a longer name
+      by ProxyJump gate-%h (config:1), for db, web
+    Checked 2 hosts: 1 problem.
+    """
+}
+
+test "a command that can't be followed gets a note" {
+  expect report_of("ProxyCommand nc %h %p", "db") == """
+    config:1: unfollowed: a route is only followed up to this command
+      by ProxyCommand nc %h %p (config:1), for db
+    Checked 1 host: 0 problems, 1 note.
+    """
+}
+
+test "a setting that wins only for a jump host isn't shadowed" {
+  jump = each("gate", "bo@gate")
+  expect report_of("Host db; User dba; ProxyJump {jump}; Host *; User ops", "db")
+    == "Checked 1 host: 0 problems."
+}
