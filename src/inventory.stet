@@ -1,4 +1,5 @@
 // The hosts to check. Each line has a name, as it's given to ssh, and then the host's groups.
+import ./patterns { Patterns }
 import ./syntax { Line, Place }
 
 pub data Inventory { groups_by_host: Map<Text, List<Text>> }
@@ -25,6 +26,35 @@ pub fn parse(file: Str, lines: [Line]) -> Inventory {
 }
 
 pub fn Inventory.hosts(self) -> List<Text> { @groups_by_host.keys() }
+
+// Returns the hosts that a policy's line chooses. Each word is a pattern or a @group, and one that
+// begins with ! takes hosts away. A misspelled word is refused, since it would leave hosts out.
+pub fn Inventory.select(self, line: Line) -> Set<Text> {
+  var chosen = Set<Text>(), excluded = Set<Text>()
+  for word in line.arguments() {
+    name = word.trim_prefix("!")
+    hosts = @hosts_named(name)
+    is_excluded = word.starts_with("!")
+    if hosts.is_empty() and (not is_excluded or name.starts_with("@")) {
+      fail line.place.invalid("{name} matches no host in the inventory")
+    }
+
+    if is_excluded { excluded.extend(hosts) } else { chosen.extend(hosts) }
+  }
+
+  chosen.remove_all(excluded)
+  if chosen.is_empty() { fail line.place.invalid("this line chooses no host") }
+  chosen
+}
+
+fn Inventory.hosts_named(self, name: Str) -> List<Text> {
+  if name.strip_prefix("@") is some(group) {
+    return @hosts().filter(host => @groups_by_host[host].has(group))
+  }
+
+  patterns = Patterns([name])
+  @hosts().filter(host => patterns.matches(host))
+}
 
 test "a host that's listed twice is one host, in all the groups" {
   inventory = parse("hosts", syntax.read_lines("hosts", "db prod # main\nweb\ndb sql"))
