@@ -1,18 +1,27 @@
 // Runs every check over the inventory.
 import ./config { Config }
+import ./enforce
 import ./inventory { Inventory }
 import ./loops
+import ./policy { Policy }
 import ./report { Report }
 import ./resolve { Request, Resolution }
 import ./routes
 import ./shadowing
 
-pub fn check(config: Config, inventory: Inventory) -> Report {
+pub fn check(config: Config, inventory: Inventory, policy: Policy) -> Report {
   var report = Report(), known = KnownHosts {}
   for host in inventory.hosts() {
     route = routes.follow(config, host)
     if loops.finding(route) is some(finding) { report.add(finding, host) }
-    for hop in route.hops { known.add(config, hop) }
+    for at, hop in route.hops {
+      known.add(config, hop)
+      for rule in policy.rules {
+        if enforce.finding(config, rule, route, at) is some(finding) {
+          report.add(finding, hop.name())
+        }
+      }
+    }
   }
 
   shadowing.for_each_finding(known.resolutions, (finding, host) => report.add(finding, host))

@@ -2,6 +2,7 @@
 import ./check
 import ./config { Config }
 import ./inventory
+import ./policy
 import ./resolve { Request, Resolution }
 import ./syntax { Line }
 
@@ -18,7 +19,9 @@ pub fn resolved(config: Config, name: Str) -> Resolution {
   resolve.resolve(config, Request { name })
 }
 
-pub fn report_of(config_text: Str, hosts: Str) -> Text {
+pub fn report_of(config_text: Str, hosts: Str, policy_text: Str = "") -> Text {
   inventory = inventory.parse("hosts", lines_of("hosts", hosts))
-  check.check(config_of(config_text), inventory).lines(inventory.hosts().size, false).join("\n")
+  policy = policy.parse(lines_of("policy", policy_text), inventory)
+  report = check.check(config_of(config_text), inventory, policy)
+  report.lines(inventory.hosts().size, false).join("\n")
 }

@@ -9,6 +9,7 @@ import ./config { Config }
 import ./explain
 import ./inventory
 import ./load
+import ./policy
 import ./syntax
 
 // Checks an ssh configuration without opening any connection.
@@ -24,7 +25,8 @@ type Command =
   | explain(host: Text)                       // show one host's route, and each hop's settings
 
 data CheckOptions {
-  verbose: Bool,  // name every host, and not just the first few of each finding
+  policy: cli.File?,  // the gateways and the values that hosts must have
+  verbose: Bool,      // name every host, and not just the first few of each finding
 }
 
 Options is cli.Cli {
@@ -34,7 +36,7 @@ Options is cli.Cli {
   command as "COMMAND"
 }
 
-CheckOptions is cli.Cli { verbose as "-v --verbose" }
+CheckOptions is cli.Cli { policy as "-p --policy FILE", verbose as "-v --verbose" }
 
 const exit_problems: u8 = 1
 const exit_bad_input: u8 = 2
@@ -65,7 +67,8 @@ fn read_config(options: Options) -> Config {
 
 fn run_check(config: Config, inventory_path: Path, options: CheckOptions) -> Outcome {
   inventory = inventory.parse(inventory_path.display(), load.read_lines(inventory_path))
-  report = check.check(config, inventory)
+  policy_lines = options.policy.map(file => load.read_lines(file.path())) else []
+  report = check.check(config, inventory, policy.parse(policy_lines, inventory))
   Outcome {
     lines: report.lines(inventory.hosts().size, options.verbose),
     has_problems: report.problem_count() > 0,

@@ -130,3 +130,22 @@ test "a line that wins in one of its inclusions isn't shadowed, however it's nam
     expect run_command("-F config check hosts") == printing("Checked 2 hosts: 0 problems.")
   })
 }
+
+test "the policy is applied, and one with a mistake is refused" with scenarios {
+  files = [
+    ("config", "Host db; ProxyJump gate"),
+    ("hosts", "db prod; web prod"),
+    ("policy", "Hosts @prod; Gateway gate"),
+    ("typo", "Hosts @prdo; Gateway gate"),
+  ]
+  with_files(files, () => {
+    expected = """
+      policy:2: bypass: the route must pass through gate
+        it's direct, with no ProxyJump, for web
+      Checked 2 hosts: 1 problem.
+      """
+    expect run_command("-F config check hosts --policy policy") == printing(expected, 1)
+    expect run_command("-F config check hosts --policy typo")
+      == refusal("typo:1: @prdo matches no host in the inventory")
+  })
+}

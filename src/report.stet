@@ -4,6 +4,8 @@ import ./syntax { Place }
 // A report lists the kinds in this order. Only a problem fails the check.
 pub table Kind | is_problem: Bool {
   loop         | true
+  bypass       | true
+  policy       | true
   shadowed     | true
   unfollowed   | false
 }

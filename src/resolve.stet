@@ -23,8 +23,8 @@ pub fn Request.for_jump(jump: Jump, earlier: List<Jump>, place: Place) -> Reques
 }
 
 // A setting that has no line of its own, and follows from the one at `place`.
-fn implied(place: Place, option: Str, value: Str, meaning: Meaning) -> Frozen<Setting> {
-  Frozen.of(Setting { place, option, slot: option, value, meaning })
+fn implied(place: Place, option: Str, arguments: Str, meaning: Meaning) -> Frozen<Setting> {
+  Frozen.of(Setting { place, option, slot: option, arguments, meaning })
 }
 
 pub data Resolution { request: Request, local_user: Text, choices: Choices }
@@ -49,12 +49,12 @@ pub fn Resolution.name(self) -> Str { @request.name }
 
 // The name or address that ssh connects to, in one spelling for each.
 pub fn Resolution.host_name(self) -> Text {
-  written = @choices.winner("HostName")?.value else "%h"
+  written = @choices.winner("HostName")?.arguments else "%h"
   name = tokens.expand(written, _ => @name())
   if addr.parse(name) is some(address) { "{address}" } else { name.lower_ascii() }
 }
 
-pub fn Resolution.user(self) -> Str { @choices.winner("User")?.value else @local_user }
+pub fn Resolution.user(self) -> Str { @choices.winner("User")?.arguments else @local_user }
 
 pub const default_port: Port = 22
 

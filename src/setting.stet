@@ -8,11 +8,11 @@ pub data Setting {
   place: Place,
   option: Text,  // The manual's name for it, or the keyword in lower case if it has none.
   slot: Text?,   // See `options.slot_of`.
-  value: Text,
+  arguments: Text,
   meaning: Meaning = :plain,
 }
 
-// What the value says, for the options that the checker has to understand.
+// What the arguments say, for the options that the checker has to understand.
 pub type Meaning =
   | plain
   | port(tokens.Port)
@@ -27,7 +27,7 @@ pub fn parse(line: Line) -> Setting {
     place: line.place,
     option,
     slot: options.slot_of(option, words),
-    value: if options.is_command(option) { line.rest } else { words.join(" ") },
+    arguments: if options.is_command(option) { line.rest } else { words.join(" ") },
     meaning: parse_meaning(option, line),
   }
 }
@@ -52,6 +52,6 @@ fn parse_proxy(option: Str, line: Line) -> Meaning {
   if jumps.from_command(line.rest) is some(jump) { :jumps([jump]) } else { :unknown_proxy }
 }
 
-pub fn Setting.summary(self) -> Text { "{@option} {@value}" }
+pub fn Setting.summary(self) -> Text { "{@option} {@arguments}" }
 
 pub fn Setting.citation(self) -> Text { "{@summary()} ({@place})" }

@@ -1,0 +1,78 @@
+// Applies the policy's rules to a route.
+import ./config { Config }
+import ./jumps { Jump }
+import ./options
+import ./policy { Required, Rule }
+import ./report { Finding }
+import ./resolve { Request, Resolution }
+import ./routes { Route }
+import ./syntax { Place }
+
+// Returns how the hop at position `at` breaks a rule. A production host has to be reached through
+// its gateway even when it's only a jump host on the way to another.
+pub fn finding(config: Config, rule: Rule, route: Route, at: Size) -> Finding? {
+  if not rule.hosts.has(route.hops[at].name()) { return none }
+  match rule.demand {
+    :gateway(gateways) => bypass_finding(config, gateways, rule.place, route, at)
+    :value(required) => value_finding(required, rule.place, route.hops[at])
+  }
+}
+
+// A gateway is known by where it leads, and not by the alias that a ProxyJump uses for it.
+pub data Machine { host_name: Text, port: Int }
+
+fn machine_of(hop: Resolution) -> Machine {
+  Machine { host_name: hop.host_name(), port: hop.port() }
+}
+
+// `way` is a host and the jump hosts that it's reached through. A gateway needn't pass itself.
+pub fn is_bypass(way: [Machine], gateways: [Machine]) -> Bool {
+  not way.any(machine => gateways.has(machine))
+}
+
+fn bypass_finding(
+  config: Config,
+  gateways: [Jump],
+  place: Place,
+  route: Route,
+  at: Size,
+) -> Finding? {
+  // That's reported as a loop, and it reaches nothing by any way.
+  if route.never_arrives() { return none }
+
+  machines =
+    gateways.map(jump => machine_of(resolve.resolve(config, Request.for_jump(jump, [], place))))
+  if not is_bypass(route.hops[at..].map(machine_of), machines) { return none }
+  Finding {
+    kind: :bypass,
+    place,
+    headline: "the route must pass through {gateways.map(jump => "{jump}").join(" or ")}",
+    detail: describe_way(route, at),
+  }
+}
+
+fn describe_way(route: Route, at: Size) -> Text {
+  proxy = route.hops[at].choices.winner("ProxyJump") else return "it's direct, with no ProxyJump"
+  var way = route.hops[at + 1..].map(hop => "{hop.name()}")
+  if route.end is :unknown_proxy { way.push("an unknown command") }
+  if way.is_empty() { return "it's direct, by {proxy.citation()}" }
+  "it goes through {way.reversed().join(" -> ")}, by {proxy.citation()}"
+}
+
+// An option that isn't set breaks the rule, since ssh's defaults differ from system to system.
+fn value_finding(required: Required, place: Place, hop: Resolution) -> Finding? {
+  settings = hop.choices.in_effect().filter(setting => setting.option == required.option)
+  detail = if settings.is_empty() {
+    "it isn't set"
+  } else {
+    wrong =
+      try settings.first_where(setting => not is_same_value(setting.arguments, required.value))
+    "it's {wrong.arguments} ({wrong.place})"
+  }
+
+  Finding { kind: :policy, place, headline: "{required.option} must be {required.value}", detail }
+}
+
+fn is_same_value(a: Str, b: Str) -> Bool {
+  a == b or (options.parse_flag(a) is some(flag) and options.parse_flag(b) == flag)
+}

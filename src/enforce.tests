@@ -1,0 +1,81 @@
+import ./helpers { report_of }
+
+const clean = "Checked 1 host: 0 problems."
+
+fn gateway_report(config: Str) -> Text { report_of(config, "db prod", "Hosts @prod; Gateway gate") }
+
+fn bypass(detail: Str) -> Text {
+  """
+    policy:2: bypass: the route must pass through gate
+      {detail}, for db
+    Checked 1 host: 1 problem.
+    """
+}
+
+test "the gateway may be anywhere on the route, under any alias" {
+  route = each(
+    "ProxyJump gate",
+    "ProxyJump outer,bo@gate,inner",
+    "ProxyJump inner; Host inner; ProxyJump gate",
+    "ProxyJump GATE.example",
+    "ProxyJump alias; Host alias; HostName gate.example",
+    "ProxyCommand ssh -W %h:%p gate",
+  )
+  expect gateway_report("Host gate; HostName gate.example; Host db; {route}") == clean
+}
+
+test "a bypass names the line that causes it" {
+  expect gateway_report("") == bypass("it's direct, with no ProxyJump")
+  expect gateway_report("Host db; ProxyJump none")
+    == bypass("it's direct, by ProxyJump none (config:2)")
+  expect gateway_report("Host db; ProxyJump a,b")
+    == bypass("it goes through a -> b, by ProxyJump a,b (config:2)")
+}
+
+test "a later jump host's own ProxyJump doesn't count, since ssh doesn't use it" {
+  expect gateway_report("Host db; ProxyJump a,b; Host b; ProxyJump gate")
+    == bypass("it goes through a -> b, by ProxyJump a,b (config:2)")
+}
+
+test "another port may be another machine" {
+  expect gateway_report("Host db; ProxyJump gate:2")
+    == bypass("it goes through gate, by ProxyJump gate:2 (config:2)")
+  expect report_of("Host db; ProxyJump gate:2", "db", "Hosts db; Gateway gate gate:2") == clean
+}
+
+test "a route that can't be followed to the gateway, or that loops, doesn't pass" {
+  expect gateway_report("Host db; ProxyCommand nc -x gate %h %p")
+    .contains("it goes through an unknown command, by ProxyCommand nc -x gate %h %p (config:2)")
+  expect gateway_report("ProxyJump other").ends_with("1 problem.")
+}
+
+test "a production host that's used as a jump host needs its gateway too" {
+  config = "Host db; ProxyJump gate; Host lab; ProxyJump side,db,gate"
+  expect report_of(config, "db prod; lab", "Hosts @prod; Gateway gate") == """
+    policy:2: bypass: the route must pass through gate
+      it goes through side, by ProxyJump side (config:4), for db
+    Checked 2 hosts: 1 problem.
+    """
+}
+
+test "a gateway needn't pass itself, and other hosts needn't pass it" {
+  expect report_of("", "gate prod; lab", "Hosts @prod; Gateway gate")
+    == "Checked 2 hosts: 0 problems."
+}
+
+test "each Gateway line has to be met" {
+  report = report_of("Host db; ProxyJump gate", "db", "Hosts db; Gateway gate; Gateway inner")
+  expect report.starts_with("policy:3: bypass") and report.ends_with("1 problem.")
+}
+
+test "a required option has to be set, to that value and no other" {
+  config = "Host a; ForwardAgent False; Host b; ForwardAgent yes; Host d; ForwardAgent /agent; "
+    + "Host b d; ForwardAgent no"
+  expect report_of(config, "a; b; c; d", "Hosts *; Require ForwardAgent no") == """
+    policy:2: policy: ForwardAgent must be no
+      it's yes (config:4), for b
+      it isn't set, for c
+      it's /agent (config:6), for d
+    Checked 4 hosts: 1 problem.
+    """
+}
