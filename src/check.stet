@@ -8,12 +8,14 @@ import ./report { Report }
 import ./resolve { Request, Resolution }
 import ./routes
 import ./shadowing
+import ./tunnels { Session, Tunnel }
 
 pub fn check(config: Config, inventory: Inventory, policy: Policy) -> Report {
-  var report = Report(), known = KnownHosts {}
+  var report = Report(), known = KnownHosts {}, opened = List<Tunnel>()
   for host in inventory.hosts() {
     route = routes.follow(config, host)
     if loops.finding(route) is some(finding) { report.add(finding, host) }
+    opened.append(tunnels.opened_by(Session { host, groups: policy.groups_of(host) }, route))
     for at, hop in route.hops {
       known.add(config, hop)
       for rule in policy.rules {
@@ -24,6 +26,7 @@ pub fn check(config: Config, inventory: Inventory, policy: Policy) -> Report {
     }
   }
 
+  tunnels.for_each_finding(opened, (finding, hosts) => report.add(finding, hosts))
   shadowing.for_each_finding(known.resolutions, (finding, host) => report.add(finding, host))
   report
 }

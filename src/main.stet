@@ -25,7 +25,7 @@ type Command =
   | explain(host: Text)                       // show one host's route, and each hop's settings
 
 data CheckOptions {
-  policy: cli.File?,  // the gateways and the values that hosts must have
+  policy: cli.File?,  // gateways, required values and sessions that run together
   verbose: Bool,      // name every host, and not just the first few of each finding
 }
 

@@ -1,10 +1,13 @@
-// The engineer's policies: what her hosts must go through, and what they must be set to.
+// The engineer's policies: what her hosts must go through and be set to, and which run together.
 import ./inventory { Inventory }
 import ./jumps { Jump }
 import ./options
 import ./syntax { Line, Place }
 
-pub data Policy { rules: List<Rule> = [] }
+pub data Policy {
+  rules: List<Rule> = [],
+  together: List<Set<Text>> = [],  // Each is a set of hosts whose sessions run at the same time.
+}
 
 pub data Rule { place: Place, hosts: Set<Text>, demand: Demand }
 
@@ -19,6 +22,9 @@ pub fn parse(lines: [Line], inventory: Inventory) -> Policy {
   for line in lines {
     if line.keyword.equals_no_case_ascii("hosts") {
       selected = inventory.select(line)
+    } else if line.keyword.equals_no_case_ascii("together") {
+      policy.together.push(inventory.select(line))
+      selected = none
     } else {
       demand = parse_demand(line)
       hosts = selected else fail line.place.invalid("{line.keyword} needs a Hosts line above it")
@@ -29,11 +35,22 @@ pub fn parse(lines: [Line], inventory: Inventory) -> Policy {
   policy
 }
 
+// Returns the positions in `together` of the sets that have this host.
+pub fn Policy.groups_of(self, host: Str) -> List<Int> {
+  var groups = List<Int>()
+  for at, hosts in @together {
+    if hosts.has(host) { groups.push(at) }
+  }
+
+  groups
+}
+
 fn parse_demand(line: Line) -> Demand {
   match line.keyword.lower_ascii() {
     "gateway" => :gateway(line.arguments().map(word => parse_gateway(word, line.place)))
     "require" => :value(parse_required(line))
-    else => fail line.place.invalid("expected Hosts, Gateway or Require, not {line.keyword}")
+    else =>
+      fail line.place.invalid("expected Hosts, Gateway, Require or Together, not {line.keyword}")
   }
 }
 

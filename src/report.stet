@@ -6,6 +6,7 @@ pub table Kind | is_problem: Bool {
   loop         | true
   bypass       | true
   policy       | true
+  clash        | true
   shadowed     | true
   unfollowed   | false
 }

@@ -62,6 +62,10 @@ pub fn Resolution.port(self) -> Port {
   if @choices.winner("Port")?.meaning is some(:port(port)) { port } else { default_port }
 }
 
+pub fn Resolution.flag(self, option: Str) -> Bool? {
+  if @choices.winner(option)?.meaning is some(:flag(flag)) { flag } else { none }
+}
+
 // Replaces the tokens that depend on nothing but the configuration.
 pub fn Resolution.expand(self, text: Str) -> Text {
   tokens.expand(text, letter => match letter {

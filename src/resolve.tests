@@ -31,4 +31,5 @@ test "ProxyCommand and ProxyJump compete" {
 test "a line that ssh would refuse is refused, even in a block that matches nothing" {
   line = each("Port 0", "Port 65536", "Port 1 2", "User", "User a b", "HostName %r", "Host")
   expect config_of("Host other; {line}") fails Invalid { .. }
+  expect config_of(each("GatewayPorts maybe", "AddressFamily ipv4")) fails Invalid { .. }
 }

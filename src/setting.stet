@@ -1,5 +1,6 @@
 // A line of the configuration that gives an option a value.
 import ./jumps { Jump }
+import ./listeners
 import ./options
 import ./syntax { Line, Place }
 import ./tokens
@@ -16,6 +17,8 @@ pub data Setting {
 pub type Meaning =
   | plain
   | port(tokens.Port)
+  | flag(Bool)
+  | forward(listeners.Forward)
   | no_proxy
   | jumps(List<Jump>)
   | unknown_proxy  // A ProxyCommand whose route can't be told.
@@ -36,12 +39,27 @@ fn parse_meaning(option: Str, line: Line) -> Meaning {
   match option {
     "Port" => return :port(tokens.parse_port(line.only_word(), line.place))
     "ProxyJump" | "ProxyCommand" => return parse_proxy(option, line)
+    "LocalForward" => return :forward(listeners.parse_forward(line, has_target: true))
+    "DynamicForward" => return :forward(listeners.parse_forward(line, has_target: false))
+    "ClearAllForwardings" | "GatewayPorts" => return :flag(parse_flag(line))
+    "AddressFamily" => check_choice(line, ["any", "inet", "inet6"])
     "HostName" => tokens.check(line.only_word(), "h", line.place)
     "User" => _ = line.only_word()
     else => {}
   }
 
   :plain
+}
+
+fn parse_flag(line: Line) -> Bool {
+  options.parse_flag(line.only_word())
+    else fail line.place.invalid("{line.keyword} takes yes or no")
+}
+
+fn check_choice(line: Line, choices: [Str]) {
+  if not choices.has(line.only_word().lower_ascii()) {
+    fail line.place.invalid("{line.keyword} takes one of {choices.join(", ")}")
+  }
 }
 
 fn parse_proxy(option: Str, line: Line) -> Meaning {

@@ -1,0 +1,107 @@
+// Finds the tunnels that compete for one local port.
+import ./listeners { Binding, Forward, Listener }
+import ./report { Finding }
+import ./resolve { Resolution }
+import ./routes { Route }
+import ./setting { Setting }
+
+// A login to one host of the inventory. `groups` numbers the Together lines that choose that host.
+pub data Session { host: Text, groups: List<Int> }
+
+pub data Tunnel { session: Session, setting: Frozen<Setting>, listeners: List<Listener> }
+
+pub fn opened_by(session: Session, route: Route) -> List<Tunnel> {
+  var tunnels = List<Tunnel>()
+  for at, hop in route.hops {
+    // ssh drops a jump host's tunnels, unless that host's settings say not to.
+    is_cleared = hop.flag("ClearAllForwardings") else (at > 0)
+    if not is_cleared { tunnels.append(tunnels_of(session, hop)) }
+  }
+
+  tunnels
+}
+
+fn tunnels_of(session: Session, hop: Resolution) -> List<Tunnel> {
+  var tunnels = List<Tunnel>(), seen = Set<Forward>()
+  for setting in hop.choices.met {
+    // ssh ignores an exact repeat of a tunnel.
+    if setting.meaning is :forward(forward) and seen.add(forward) {
+      tunnels.push(Tunnel { session, setting, listeners: listeners_of(forward, hop) })
+    }
+  }
+
+  tunnels
+}
+
+fn listeners_of(forward: Forward, hop: Resolution) -> List<Listener> {
+  family = hop.choices.winner("AddressFamily")?.arguments else "any"
+  binding = Binding {
+    is_open_to_others: hop.flag("GatewayPorts") else false,
+    uses_v4: not family.equals_no_case_ascii("inet6"),
+    uses_v6: not family.equals_no_case_ascii("inet"),
+  }
+
+  match forward.source {
+    :port(address, port) => listeners.on_port(address, port, binding)
+    :socket(path) => [:socket(hop.expand(path))]
+  }
+}
+
+fn run_together(a: Session, b: Session) -> Bool {
+  a.host == b.host or a.groups.any(group => b.groups.has(group))
+}
+
+fn find_shared(a: Tunnel, b: Tunnel) -> Size? {
+  a.listeners.find_where(first => b.listeners.any(second => listeners.overlap(first, second)))
+}
+
+// Returns the position of the first tunnel that the one at `at` clashes with. A report that names
+// one rival for each tunnel leaves none out, and doesn't grow with the square of their number.
+pub fn find_rival(tunnels: [Tunnel], at: Size) -> Size? {
+  tunnel = tunnels[at]
+  for other_at, other in tunnels {
+    if other_at != at
+        and run_together(tunnel.session, other.session)
+        and find_shared(tunnel, other) is not none {
+      return other_at
+    }
+  }
+
+  none
+}
+
+pub fn for_each_finding(tunnels: [Tunnel], handle: fn(Finding, Str)) {
+  for at in 0..tunnels.size {
+    rival = find_rival(tunnels, at) else continue
+
+    // Both tunnels of a pair give the same finding, which is at the later of their lines.
+    is_later = line_order(tunnels, at) > line_order(tunnels, rival)
+    (later, earlier) = if is_later { (at, rival) } else { (rival, at) }
+    handle(
+      finding(tunnels[later], tunnels[earlier]),
+      name_sessions(tunnels[later], tunnels[earlier]),
+    )
+  }
+}
+
+fn line_order(tunnels: [Tunnel], at: Size) -> (Str, Int, Int) {
+  place = tunnels[at].setting.place
+  (place.file, place.line, at)
+}
+
+fn finding(later: Tunnel, earlier: Tunnel) -> Finding {
+  shared = find_shared(later, earlier) else panic("rivals share an address")
+  is_same_line = later.setting.place == earlier.setting.place
+  rival = if is_same_line { "this same line" } else { earlier.setting.citation() }
+  Finding {
+    kind: :clash,
+    place: later.setting.place,
+    headline: "{later.setting.summary()} competes for its local address",
+    detail: "{later.listeners[shared]} is also taken by {rival}",
+  }
+}
+
+fn name_sessions(later: Tunnel, earlier: Tunnel) -> Text {
+  (host, other) = (later.session.host, earlier.session.host)
+  if host == other { "{host} alone" } else { "{host} with {other}" }
+}
