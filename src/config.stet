@@ -1,14 +1,33 @@
 // A configuration, as a tree of blocks and settings.
-import ./patterns { Patterns }
+import ./criteria { Criterion }
 import ./setting { Setting }
 import ./syntax { Line, Place }
 
-pub data Config { items: List<Item>, local_user: Text }
+pub data Config {
+  items: List<Item>,
+  local_user: Text,
+  match_final: Place?,  // The first `Match final`. Wherever it is, every host gets a second pass.
+}
+
+pub fn Config.new(take items: List<Item>, local_user: Str) -> Config {
+  match_final = find_match_final(items)
+  Config { items, local_user, match_final }
+}
+
+fn find_match_final(items: [Item]) -> Place? {
+  for item in items {
+    :block(block) = item else continue
+    if block.criteria.any(criterion => criterion.test is :final) { return block.place }
+    if find_match_final(block.items) is some(place) { return place }
+  }
+
+  none
+}
 
 pub type Item = setting(Frozen<Setting>) | block(Block)
 
-// A Host line, and all that follows it up to the next.
-pub data Block { place: Place, heading: Text, hosts: Patterns, items: List<Item> = [] }
+// A Host or Match line, and all that follows it up to the next.
+pub data Block { place: Place, heading: Text, criteria: List<Criterion>, items: List<Item> = [] }
 
 // Parses one file. `include` returns the items of the files that an Include line names. They go
 // inside the block that holds that line, so they apply only where it does, and it goes on after.
@@ -16,9 +35,10 @@ pub fn parse<E>(lines: [Line], include: fn(Line) -> List<Item> fails E) -> List<
   var items = List<Item>(), open: Block? = none
   for line in lines {
     keyword = line.keyword.lower_ascii()
-    if keyword == "host" {
+    if keyword is "host" | "match" {
       if open.take() is some(finished) { items.push(:block(finished)) }
-      open = Block { place: line.place, heading: line.summary(), hosts: Patterns(line.arguments()) }
+      tests = if keyword == "host" { criteria.parse_host(line) } else { criteria.parse_match(line) }
+      open = Block { place: line.place, heading: line.summary(), criteria: tests }
       continue
     }
 

@@ -12,7 +12,7 @@ pub fn lines_of(file: Str, text: Str) -> List<Line> {
 
 // Parses a configuration that includes no files.
 pub fn config_of(text: Str) -> Config {
-  Config { items: config.parse(lines_of("config", text), _ => []), local_user: "ann" }
+  Config(config.parse(lines_of("config", text), _ => []), "ann")
 }
 
 pub fn resolved(config: Config, name: Str) -> Resolution {

@@ -19,7 +19,7 @@ fn read_lines_as(name: Str, path: Path) -> List<Line> {
 
 pub fn read_config(path: Path, folders: Folders, local_user: Str) -> Config {
   var loader = Loader { folders }
-  Config { items: loader.read_file(path, 0), local_user }
+  Config(loader.read_file(path, 0), local_user)
 }
 
 type Loader {

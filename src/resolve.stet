@@ -2,7 +2,9 @@
 import addr
 import ./choices { Choices }
 import ./config { Config, Item }
+import ./criteria { Criterion, Name }
 import ./jumps { Jump }
+import ./patterns { Patterns }
 import ./setting { Meaning, Setting }
 import ./syntax { Place }
 import ./tokens { Port }
@@ -27,21 +29,59 @@ fn implied(place: Place, option: Str, arguments: Str, meaning: Meaning) -> Froze
   Frozen.of(Setting { place, option, slot: option, arguments, meaning })
 }
 
-pub data Resolution { request: Request, local_user: Text, choices: Choices }
+pub data Resolution {
+  request: Request,
+  local_user: Text,
+  choices: Choices,
+  settled_name: Text? = none,  // The host name, once a second pass has begun.
+}
 
 pub fn resolve(config: Config, request: Request) -> Resolution {
   var resolution = Resolution { request, local_user: config.local_user, choices: Choices() }
   for setting in request.given { resolution.choices.meet(setting) }
   resolution.read(config.items)
+  if config.match_final is some(place) {
+    resolution.settle_name(resolution.host_name(), place)
+    resolution.read(config.items)
+  }
+
   resolution
+}
+
+// A HostName that's first met in the second pass comes too late.
+fn Resolution.settle_name(edit self, name: Str, place: Place) {
+  if @choices.winner("HostName") is none { @choices.meet(implied(place, "HostName", name, :plain)) }
+  @settled_name = name
 }
 
 fn Resolution.read(edit self, items: [Item]) {
   for item in items {
     match item {
       :setting(setting) => @choices.meet(setting)
-      :block(block) => if block.hosts.matches(@request.name) { @read(block.items) }
+      :block(block) => if block.criteria.all(it => @meets(it)) { @read(block.items) }
     }
+  }
+}
+
+fn Resolution.meets(self, criterion: Criterion) -> Bool {
+  holds = match criterion.test {
+    :all => true
+    :final | :canonical => @settled_name is not none
+    :name(name, patterns) => @is_named(name, patterns)
+  }
+
+  holds != criterion.is_negated
+}
+
+// Each name is the one that has been found so far, so a later line can't change the answer.
+fn Resolution.is_named(self, name: Name, patterns: Patterns) -> Bool {
+  match name {
+    :target => patterns.matches(@settled_name else @name())
+    :host_name => patterns.matches(@host_name())
+    :original_host => patterns.matches(@name().lower_ascii())
+    :user => patterns.matches(@user())
+    :local_user => patterns.matches(@local_user)
+    :tag => patterns.matches(@choices.winner("Tag")?.arguments else "")
   }
 }
 
@@ -49,6 +89,7 @@ pub fn Resolution.name(self) -> Str { @request.name }
 
 // The name or address that ssh connects to, in one spelling for each.
 pub fn Resolution.host_name(self) -> Text {
+  if @settled_name is some(name) { return name }
   written = @choices.winner("HostName")?.arguments else "%h"
   name = tokens.expand(written, _ => @name())
   if addr.parse(name) is some(address) { "{address}" } else { name.lower_ascii() }

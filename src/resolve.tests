@@ -33,3 +33,37 @@ test "a line that ssh would refuse is refused, even in a block that matches noth
   expect config_of("Host other; {line}") fails Invalid { .. }
   expect config_of(each("GatewayPorts maybe", "AddressFamily ipv4")) fails Invalid { .. }
 }
+
+test "Match tests the names that have been found so far" {
+  matching = each(
+    "all",
+    "host SQL.*,other",
+    "host=sql.db",
+    "host = sql.db originalhost DB",
+    "!host db user dba",
+    "localuser ann tagged prod",
+  )
+  failing =
+    each("host db", "host sql.*,!*.db", "host sql.db user ann", "user DBA", "!all", "canonical")
+  text = "HostName sql.%h; User dba; Tag prod; Match {failing}; Port 1; Match {matching}; Port 2"
+  expect resolved(config_of(text), "db").port() == 2
+  expect resolved(config_of("Match host sql; Port 1; Host *; HostName sql"), "db").port() == 22
+}
+
+test "Match final starts a second pass, in which Host lines test the HostName" {
+  text = "Host sql; User dba; Host db; HostName SQL; IdentityFile a"
+  expect settings_of(text, "db") == "HostName SQL; IdentityFile a"
+  expect settings_of("{text}; Match final host other", "db")
+    == "HostName SQL; IdentityFile a; User dba"
+}
+
+test "the second pass comes after all of the first, and can't change the host name" {
+  hop = resolved(config_of("Match final; HostName late; Port 1; User a; Host *; Port 2"), "db")
+  expect (hop.host_name(), hop.port(), hop.user()) == ("db", 2, "a")
+}
+
+test "a malformed Match is refused" {
+  expect config_of(each("Match", "Match host", "Match host =", "Match hots db")) fails Invalid {
+    ..,
+  }
+}

@@ -88,3 +88,8 @@ test "a route loops just when following it one run at a time never ends" (rules:
     none => expect route.never_arrives()
   }
 }
+
+test "Match sees the user that a ProxyJump gives a hop" {
+  text = "Match user bo; ProxyJump none; Host db; ProxyJump bo@gate; Host gate; ProxyJump db"
+  expect route_to_db(text).summary() == "gate -> db"
+}

@@ -63,3 +63,7 @@ test "the shadowed lines are those that match a host and can be deleted unnotice
     expect shadowed.has(index + 1) == (is_matched and not is_noticed)
   }
 }
+
+test "a setting doesn't shadow itself in the second pass" {
+  expect shadowed_lines("User a; Match final; User b; Port 1; HostName c", ["db"]) == [3, 5]
+}

@@ -1,0 +1,65 @@
+// What a Host or a Match line asks of a connection.
+import ./patterns { Patterns }
+import ./syntax { Line }
+
+pub data Criterion { test: Test, is_negated: Bool = false }
+
+pub type Test =
+  | all
+  | final      // It holds in the second pass over the configuration, and asks for one.
+  | canonical  // It holds in the second pass, if there is one.
+  | name(Name, Patterns)
+
+// `target` is what a Host line tests: the name as it was given, or the HostName in a second pass.
+pub type Name = target | host_name | original_host | user | local_user | tag
+
+pub fn parse_host(line: Line) -> List<Criterion> {
+  [Criterion { test: :name(:target, Patterns(line.arguments())) }]
+}
+
+pub fn parse_match(line: Line) -> List<Criterion> {
+  var criteria = List<Criterion>(), words = line.arguments().reversed()
+  while words.pop() is some(word) {
+    (attribute, joined) = word.cut('=')
+    keyword = attribute.trim_prefix("!").lower_ascii()
+    test: Test = match keyword {
+      "all" => :all
+      "final" => :final
+      "canonical" => :canonical
+      else => {
+        argument = take_argument(joined, edit words)
+          else fail line.place.invalid("Match {keyword} needs an argument")
+        parse_test(keyword, argument)
+          else fail line.place.invalid("Match has no criterion {keyword}")
+      }
+    }
+
+    criteria.push(Criterion { test, is_negated: attribute.starts_with("!") })
+  }
+
+  criteria
+}
+
+// The argument is the next word, or else `joined`, which follows an equals sign in the same word.
+fn take_argument(joined: Str?, edit words: List<Text>) -> Text? {
+  if joined is some(argument) and not argument.is_empty() { return argument }
+  next = try words.pop()
+  if joined is none and next.strip_prefix("=") is some(rest) {
+    take_argument(rest, edit words)
+  } else {
+    next
+  }
+}
+
+fn parse_test(keyword: Str, argument: Str) -> Test? {
+  match keyword {
+    "host" => :name(:host_name, comma_list(argument.lower_ascii()))
+    "originalhost" => :name(:original_host, comma_list(argument.lower_ascii()))
+    "user" => :name(:user, comma_list(argument))
+    "localuser" => :name(:local_user, comma_list(argument))
+    "tagged" => :name(:tag, comma_list(argument))
+    else => none
+  }
+}
+
+fn comma_list(text: Str) -> Patterns { Patterns(text.split(',').map(part => "{part}")) }
