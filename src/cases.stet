@@ -1,0 +1,85 @@
+// Some conditions can't be known without running a command or looking at the network. The checker
+// does neither, and tries each of them both ways.
+import ./syntax { Place }
+
+// What's supposed of each such condition. One is taken to have the same answer wherever it's asked.
+pub data Answers { by_question: Map<Text, Bool> = Map() }
+
+pub data Unanswered { question: Text, place: Place }
+
+pub fn Answers.ask(self, question: Str, place: Place) -> Bool {
+  @by_question.get(question) else fail Unanswered { question, place }
+}
+
+// Returns whether both could be true at once.
+pub fn Answers.agrees_with(self, other: Answers) -> Bool {
+  @by_question.all((question, answer) => other.by_question.get(question) != not answer)
+}
+
+pub fn Answers.joined(self, other: Answers) -> Answers {
+  var both = copy self
+  for question, answer in other.by_question { both.by_question[question] = answer }
+  both
+}
+
+// Adds what's supposed to a name, as in `db (if exec "on-vpn" fails)`.
+pub fn Answers.qualify(self, name: Str) -> Text {
+  if @by_question.is_empty() { return name }
+  parts =
+    @by_question.map((question, answer) => "{question} {if answer { "succeeds" } else { "fails" }}")
+  "{name} (if {parts.join(" and ")})"
+}
+
+pub data Case<T> { answers: Answers, outcome: T }
+
+// Each condition doubles the work, so without a limit a few dozen would never finish.
+const max_cases = 4096
+
+// Runs `work` with every set of answers that it asks for. Exactly one of the cases is the real one.
+pub fn explore<T: Owned>(host: Str, work: fn(Answers) -> T fails Unanswered) -> List<Case<T>> {
+  var cases = List<Case<T>>(), pending: List<Answers> = [Answers {}]
+  while pending.pop() is some(answers) {
+    outcome = work(answers) catch unanswered {
+      if cases.size + pending.size + 2 > max_cases {
+        fail unanswered.place.invalid(
+          "{host} has more than {max_cases} combinations of conditions to try"
+        )
+      }
+
+      for answer in [false, true] {
+        var extended = copy answers
+        extended.by_question[unanswered.question] = answer
+        pending.push(extended)
+      }
+
+      continue
+    }
+
+    cases.push(Case { answers, outcome })
+  }
+
+  cases
+}
+
+// Returns each thing that the cases found. One that's found in them all is returned once, with
+// nothing supposed.
+pub fn merge<T: Key + Copy>(cases: [Case<List<T>>]) -> List<Case<T>> {
+  var found_in = Map<T, List<Int>>()
+  for at, case in cases {
+    for item in case.outcome {
+      edit positions = found_in.get_or_insert(item, [])
+      if positions.last() != at { positions.push(at) }
+    }
+  }
+
+  var merged = List<Case<T>>()
+  for outcome, positions in found_in {
+    if positions.size == cases.size {
+      merged.push(Case { answers: Answers {}, outcome })
+    } else {
+      for at in positions { merged.push(Case { answers: cases[at].answers, outcome }) }
+    }
+  }
+
+  merged
+}
