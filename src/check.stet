@@ -1,43 +1,74 @@
 // Runs every check over the inventory.
+import ./cases { Answers }
 import ./config { Config }
 import ./enforce
 import ./inventory { Inventory }
 import ./loops
 import ./policy { Policy }
-import ./report { Report }
+import ./report { Finding, Report }
 import ./resolve { Request, Resolution }
-import ./routes
+import ./routes { Route }
 import ./shadowing
-import ./tunnels { Session, Tunnel }
+import ./tunnels { Tunnel }
 
 pub fn check(config: Config, inventory: Inventory, policy: Policy) -> Report {
-  var report = Report(), known = KnownHosts {}, opened = List<Tunnel>()
+  var report = Report(), known = Set<Request>(), opened = List<Tunnel>()
   for host in inventory.hosts() {
-    route = routes.follow(config, host)
-    if loops.finding(route) is some(finding) { report.add(finding, host) }
-    opened.append(tunnels.opened_by(Session { host, groups: policy.groups_of(host) }, route))
-    for at, hop in route.hops {
-      known.add(config, hop)
-      for rule in policy.rules {
-        if enforce.finding(config, rule, route, at) is some(finding) {
-          report.add(finding, hop.name())
-        }
+    findings = cases.explore(host, answers => check_route(config, policy, host, answers))
+    for case in cases.merge(findings) {
+      (finding, name) = case.outcome
+      report.add(finding, case.answers.qualify(name))
+    }
+
+    possible = cases.explore(host, answers => routes.follow(config, host, answers))
+    opened.append(tunnels.opened_by(host, policy.groups_of(host), possible))
+    for case in possible { add_known_hosts(case.outcome, edit known) }
+  }
+
+  tunnels.for_each_finding(opened, (finding, hosts) => report.add(finding, hosts))
+  shadowing.for_each_finding(
+    resolve_all(config, known),
+    (finding, host) => report.add(finding, host),
+  )
+  report
+}
+
+// Returns each finding with the name of the host that it's about.
+fn check_route(
+  config: Config,
+  policy: Policy,
+  host: Str,
+  answers: Answers,
+) -> List<(Finding, Text)> {
+  route = routes.follow(config, host, answers)
+  var findings = List<(Finding, Text)>()
+  if loops.finding(route) is some(finding) { findings.push((finding, host)) }
+  for at, hop in route.hops {
+    for rule in policy.rules {
+      if enforce.finding(config, rule, route, at, answers) is some(finding) {
+        findings.push((finding, hop.name()))
       }
     }
   }
 
-  tunnels.for_each_finding(opened, (finding, hosts) => report.add(finding, hosts))
-  shadowing.for_each_finding(known.resolutions, (finding, host) => report.add(finding, host))
-  report
+  findings
 }
-
-// The inventory's hosts, and the jump hosts that their routes pass through.
-type KnownHosts { resolutions: List<Resolution> = [], requests: Set<Request> = Set() }
 
 // She can also log in to a jump host by its name alone. So its own User still counts as taking
 // effect if every ProxyJump names another.
-fn KnownHosts.add(edit self, config: Config, hop: Resolution) {
-  if @requests.add(hop.request) { @resolutions.push(hop) }
-  by_name = Request { name: hop.name() }
-  if @requests.add(by_name) { @resolutions.push(resolve.resolve(config, by_name)) }
+fn add_known_hosts(route: Route, edit known: Set<Request>) {
+  for hop in route.hops {
+    known.add(hop.request)
+    known.add(Request { name: hop.name() })
+  }
+}
+
+fn resolve_all(config: Config, requests: Set<Request>) -> List<Resolution> {
+  var resolutions = List<Resolution>()
+  for request in requests {
+    possible = cases.explore(request.name, answers => resolve.resolve(config, request, answers))
+    for case in take possible { resolutions.push(case.outcome) }
+  }
+
+  resolutions
 }

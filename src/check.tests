@@ -40,3 +40,40 @@ test "a setting that wins only for a jump host isn't shadowed" {
   expect report_of("Host db; User dba; ProxyJump {jump}; Host *; User ops", "db")
     == "Checked 1 host: 0 problems."
 }
+
+test "a setting that wins one of the ways that a command can end isn't shadowed" {
+  config = "Match exec on-vpn; User a; Host *; User b"
+  expect report_of(config, "db") == "Checked 1 host: 0 problems."
+  expect report_of("Match !exec on-vpn; User c; {config}", "db") == """
+    config:6: shadowed: User b never takes effect
+      loses to User a (config:4), for db
+      loses to User c (config:2), for db
+    Checked 1 host: 1 problem.
+    """
+}
+
+test "a finding that depends on a command says so, and one that doesn't is plain" {
+  config = "Match exec 'ping %h' host db; ProxyJump none; Host db; ProxyJump gate"
+  expect report_of(config, "db; web", "Hosts *; Gateway gate; Hosts db; Require User a") == """
+    policy:2: bypass: the route must pass through gate
+      it's direct, by ProxyJump none (config:2), for db (if exec "ping db" succeeds)
+      it's direct, with no ProxyJump, for web
+    policy:4: policy: User must be a
+      it isn't set, for db
+    Checked 2 hosts: 2 problems.
+    """
+}
+
+test "tunnels that need opposite answers never clash" {
+  first = "Match host a exec on-vpn; DynamicForward 80"
+  second = "Match host b !exec on-vpn; DynamicForward 80"
+  expect report_of("{first}; {second}", "a; b", "Together *") == "Checked 2 hosts: 0 problems."
+  expect report_of("{first}; Host b; DynamicForward 80", "a; b", "Together *")
+    .contains(`for b with a (if exec "on-vpn" succeeds)`)
+}
+
+test "a command may end differently for each host, if it's told the host" {
+  command = each("up-%h", "up-%C")
+  config = "Match host a exec {command}; DynamicForward 80; Match host b !exec {command}; DynamicForward 80"
+  expect report_of(config, "a; b", "Together *").ends_with("1 problem.")
+}

@@ -9,6 +9,7 @@ pub type Test =
   | final      // It holds in the second pass over the configuration, and asks for one.
   | canonical  // It holds in the second pass, if there is one.
   | name(Name, Patterns)
+  | unknown(keyword: Text, argument: Text)  // It depends on more than the configuration.
 
 // `target` is what a Host line tests: the name as it was given, or the HostName in a second pass.
 pub type Name = target | host_name | original_host | user | local_user | tag
@@ -37,7 +38,8 @@ pub fn parse_match(line: Line) -> List<Criterion> {
     criteria.push(Criterion { test, is_negated: attribute.starts_with("!") })
   }
 
-  criteria
+  // These go last, so that they aren't tried for a host that the others rule out.
+  criteria.sorted_by(criterion => criterion.test is :unknown(_, _))
 }
 
 // The argument is the next word, or else `joined`, which follows an equals sign in the same word.
@@ -58,6 +60,7 @@ fn parse_test(keyword: Str, argument: Str) -> Test? {
     "user" => :name(:user, comma_list(argument))
     "localuser" => :name(:local_user, comma_list(argument))
     "tagged" => :name(:tag, comma_list(argument))
+    "exec" | "localnetwork" | "version" | "sessiontype" | "command" => :unknown(keyword, argument)
     else => none
   }
 }

@@ -1,4 +1,5 @@
 // Applies the policy's rules to a route.
+import ./cases { Answers }
 import ./config { Config }
 import ./jumps { Jump }
 import ./options
@@ -10,11 +11,21 @@ import ./syntax { Place }
 
 // Returns how the hop at position `at` breaks a rule. A production host has to be reached through
 // its gateway even when it's only a jump host on the way to another.
-pub fn finding(config: Config, rule: Rule, route: Route, at: Size) -> Finding? {
+pub fn finding(config: Config, rule: Rule, route: Route, at: Size, answers: Answers) -> Finding? {
   if not rule.hosts.has(route.hops[at].name()) { return none }
   match rule.demand {
-    :gateway(gateways) => bypass_finding(config, gateways, rule.place, route, at)
     :value(required) => value_finding(required, rule.place, route.hops[at])
+    :gateway(gateways) => {
+      // That's reported as a loop, and it reaches nothing by any way.
+      if route.never_arrives() { return none }
+
+      allowed = gateways.map(jump => {
+        machine_of(resolve.resolve(config, Request.for_jump(jump, [], rule.place), answers))
+      })
+
+      if not is_bypass(route.hops[at..].map(machine_of), allowed) { return none }
+      bypass_finding(gateways, rule.place, describe_way(route, at))
+    }
   }
 }
 
@@ -30,25 +41,9 @@ pub fn is_bypass(way: [Machine], gateways: [Machine]) -> Bool {
   not way.any(machine => gateways.has(machine))
 }
 
-fn bypass_finding(
-  config: Config,
-  gateways: [Jump],
-  place: Place,
-  route: Route,
-  at: Size,
-) -> Finding? {
-  // That's reported as a loop, and it reaches nothing by any way.
-  if route.never_arrives() { return none }
-
-  machines =
-    gateways.map(jump => machine_of(resolve.resolve(config, Request.for_jump(jump, [], place))))
-  if not is_bypass(route.hops[at..].map(machine_of), machines) { return none }
-  Finding {
-    kind: :bypass,
-    place,
-    headline: "the route must pass through {gateways.map(jump => "{jump}").join(" or ")}",
-    detail: describe_way(route, at),
-  }
+fn bypass_finding(gateways: [Jump], place: Place, detail: Str) -> Finding {
+  names = gateways.map(jump => "{jump}").join(" or ")
+  Finding { kind: :bypass, place, headline: "the route must pass through {names}", detail }
 }
 
 fn describe_way(route: Route, at: Size) -> Text {

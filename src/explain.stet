@@ -1,14 +1,23 @@
 // Shows what ssh would do for one host, and which line decides each thing.
+import ./cases
 import ./config { Config }
 import ./resolve { Resolution }
-import ./routes
+import ./routes { Route }
 
 pub fn explain(config: Config, host: Str) -> List<Text> {
-  route = routes.follow(config, host)
-  var lines: List<Text> = ["Route: {route.summary()}"]
-  shown = if route.end is :endless { 1 } else { route.hops.size }
-  for hop in route.hops[..shown] { lines.append(describe(hop)) }
+  var lines = List<Text>()
+  for case in cases.explore(host, answers => routes.follow(config, host, answers)) {
+    if not lines.is_empty() { lines.push("") }
+    lines.push("{case.answers.qualify("Route")}: {case.outcome.summary()}")
+    lines.append(describe_hops(case.outcome))
+  }
+
   lines
+}
+
+fn describe_hops(route: Route) -> List<Text> {
+  shown = if route.end is :endless { 1 } else { route.hops.size }
+  route.hops[..shown].flat_map(describe)
 }
 
 fn describe(hop: Resolution) -> List<Text> {

@@ -1,4 +1,5 @@
 // In the texts that these take, a semicolon stands for a line break.
+import ./cases { Answers }
 import ./check
 import ./config { Config }
 import ./inventory
@@ -16,7 +17,7 @@ pub fn config_of(text: Str) -> Config {
 }
 
 pub fn resolved(config: Config, name: Str) -> Resolution {
-  resolve.resolve(config, Request { name })
+  resolve.resolve(config, Request { name }, Answers {})
 }
 
 pub fn report_of(config_text: Str, hosts: Str, policy_text: Str = "") -> Text {

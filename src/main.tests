@@ -149,3 +149,16 @@ test "the policy is applied, and one with a mistake is refused" with scenarios {
       == refusal("typo:1: @prdo matches no host in the inventory")
   })
 }
+
+test "explain shows each way that a command could end" with scenarios {
+  with_files([("config", "Match exec on-vpn; Port 2")], () => {
+    expect run_command("-F config explain db") == printing("""
+      Route (if exec "on-vpn" succeeds): direct
+      db is ann@db, port 2
+        Port 2 (config:2)
+
+      Route (if exec "on-vpn" fails): direct
+      db is ann@db, port 22
+      """)
+  })
+}

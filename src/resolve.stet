@@ -1,5 +1,6 @@
 // Works out the settings that one run of ssh would use.
 import addr
+import ./cases { Answers }
 import ./choices { Choices }
 import ./config { Config, Item }
 import ./criteria { Criterion, Name }
@@ -36,13 +37,13 @@ pub data Resolution {
   settled_name: Text? = none,  // The host name, once a second pass has begun.
 }
 
-pub fn resolve(config: Config, request: Request) -> Resolution {
+pub fn resolve(config: Config, request: Request, answers: Answers) -> Resolution {
   var resolution = Resolution { request, local_user: config.local_user, choices: Choices() }
   for setting in request.given { resolution.choices.meet(setting) }
-  resolution.read(config.items)
+  resolution.read(config.items, answers)
   if config.match_final is some(place) {
     resolution.settle_name(resolution.host_name(), place)
-    resolution.read(config.items)
+    resolution.read(config.items, answers)
   }
 
   resolution
@@ -54,23 +55,36 @@ fn Resolution.settle_name(edit self, name: Str, place: Place) {
   @settled_name = name
 }
 
-fn Resolution.read(edit self, items: [Item]) {
+fn Resolution.read(edit self, items: [Item], answers: Answers) {
   for item in items {
     match item {
       :setting(setting) => @choices.meet(setting)
-      :block(block) => if block.criteria.all(it => @meets(it)) { @read(block.items) }
+      :block(block) => if block.criteria.all(it => @meets(it, block.place, answers)) {
+        @read(block.items, answers)
+      }
     }
   }
 }
 
-fn Resolution.meets(self, criterion: Criterion) -> Bool {
+fn Resolution.meets(self, criterion: Criterion, place: Place, answers: Answers) -> Bool {
   holds = match criterion.test {
     :all => true
     :final | :canonical => @settled_name is not none
     :name(name, patterns) => @is_named(name, patterns)
+    :unknown(keyword, argument) => answers.ask(@question(keyword, argument), place)
   }
 
   holds != criterion.is_negated
+}
+
+// A token that's left, such as %C, may stand for something different for each host.
+fn Resolution.question(self, keyword: Str, argument: Str) -> Text {
+  expanded = @expand(argument)
+  if expanded.has('%') {
+    "{keyword} \"{expanded}\" on {@name()}"
+  } else {
+    "{keyword} \"{expanded}\""
+  }
 }
 
 // Each name is the one that has been found so far, so a later line can't change the answer.

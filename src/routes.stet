@@ -1,4 +1,5 @@
 // Follows jump hosts from a destination back to the engineer's own machine.
+import ./cases { Answers }
 import ./config { Config }
 import ./jumps { Jump }
 import ./resolve { Request, Resolution }
@@ -18,10 +19,10 @@ pub type End =
 // The longest name that DNS allows. Nothing else stops `ProxyJump gate-%h` in a `Host *` block.
 const max_expanded_bytes = 255
 
-pub fn follow(config: Config, destination: Str) -> Route {
+pub fn follow(config: Config, destination: Str, answers: Answers) -> Route {
   var hops = List<Resolution>(), request = Request { name: destination }
   loop {
-    hop = resolve.resolve(config, request)
+    hop = resolve.resolve(config, request, answers)
     step = next_step(hop)
     hops.push(hop)
     match step {

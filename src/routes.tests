@@ -5,7 +5,7 @@ fn logins(route: Route) -> List<Text> {
   route.hops.map(hop => "{hop.user()}@{hop.host_name()}:{hop.port()}")
 }
 
-fn route_to_db(text: Str) -> Route { follow(config_of(text), "db") }
+fn route_to_db(text: Str) -> Route { follow(config_of(text), "db", Answers {}) }
 
 test "a hop gets its own settings, and none of the destination's" {
   route = route_to_db("Host db; User dba; Port 2; ProxyJump gate; Host gate; HostName %h.EXAMPLE")
@@ -82,7 +82,7 @@ test "a route loops just when following it one run at a time never ends" (rules:
     text.add("; Host {rule.host?.name else "*"}; ProxyJump {first}{rule.last.name}")
   }
 
-  route = follow(config_of(text), "a")
+  route = follow(config_of(text), "a", Answers {})
   match runs_to_reach(:a, [], rules, 100) {
     some(runs) => expect route.end == :direct and route.hops.size == runs
     none => expect route.never_arrives()

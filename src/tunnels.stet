@@ -1,36 +1,49 @@
 // Finds the tunnels that compete for one local port.
+import ./cases { Answers, Case }
 import ./listeners { Binding, Forward, Listener }
 import ./report { Finding }
 import ./resolve { Resolution }
 import ./routes { Route }
 import ./setting { Setting }
 
-// A login to one host of the inventory. `groups` numbers the Together lines that choose that host.
-pub data Session { host: Text, groups: List<Int> }
+// A login to one host of the inventory.
+pub data Session {
+  host: Text,
+  groups: List<Int>,  // The Together lines that choose the host, by number.
+  answers: Answers,   // What has to be so for this session to open the tunnel that it's part of.
+}
 
 pub data Tunnel { session: Session, setting: Frozen<Setting>, listeners: List<Listener> }
 
-pub fn opened_by(session: Session, route: Route) -> List<Tunnel> {
-  var tunnels = List<Tunnel>()
+// Returns the tunnels that a login to `host` opens, by any of its possible routes.
+pub fn opened_by(host: Str, groups: [Int], possible: [Case<Route>]) -> List<Tunnel> {
+  by_route = possible.map(case => Case { answers: case.answers, outcome: openings(case.outcome) })
+  cases.merge(by_route).map(case => Tunnel {
+    session: Session { host, groups, answers: case.answers },
+    setting: case.outcome.setting,
+    listeners: case.outcome.listeners,
+  })
+}
+
+// `hop` keeps a line apart from itself, if two hops of one route both open it.
+data Opening { hop: Size, setting: Frozen<Setting>, listeners: List<Listener> }
+
+fn openings(route: Route) -> List<Opening> {
+  var found = List<Opening>()
   for at, hop in route.hops {
     // ssh drops a jump host's tunnels, unless that host's settings say not to.
     is_cleared = hop.flag("ClearAllForwardings") else (at > 0)
-    if not is_cleared { tunnels.append(tunnels_of(session, hop)) }
-  }
+    if is_cleared { continue }
 
-  tunnels
-}
-
-fn tunnels_of(session: Session, hop: Resolution) -> List<Tunnel> {
-  var tunnels = List<Tunnel>(), seen = Set<Forward>()
-  for setting in hop.choices.met {
-    // ssh ignores an exact repeat of a tunnel.
-    if setting.meaning is :forward(forward) and seen.add(forward) {
-      tunnels.push(Tunnel { session, setting, listeners: listeners_of(forward, hop) })
+    var seen = Set<Forward>()  // ssh ignores an exact repeat of a tunnel.
+    for setting in hop.choices.met {
+      if setting.meaning is :forward(forward) and seen.add(forward) {
+        found.push(Opening { hop: at, setting, listeners: listeners_of(forward, hop) })
+      }
     }
   }
 
-  tunnels
+  found
 }
 
 fn listeners_of(forward: Forward, hop: Resolution) -> List<Listener> {
@@ -48,7 +61,8 @@ fn listeners_of(forward: Forward, hop: Resolution) -> List<Listener> {
 }
 
 fn run_together(a: Session, b: Session) -> Bool {
-  a.host == b.host or a.groups.any(group => b.groups.has(group))
+  (a.host == b.host or a.groups.any(group => b.groups.has(group)))
+    and a.answers.agrees_with(b.answers)
 }
 
 fn find_shared(a: Tunnel, b: Tunnel) -> Size? {
@@ -103,5 +117,6 @@ fn finding(later: Tunnel, earlier: Tunnel) -> Finding {
 
 fn name_sessions(later: Tunnel, earlier: Tunnel) -> Text {
   (host, other) = (later.session.host, earlier.session.host)
-  if host == other { "{host} alone" } else { "{host} with {other}" }
+  names = if host == other { "{host} alone" } else { "{host} with {other}" }
+  later.session.answers.joined(earlier.session.answers).qualify(names)
 }
