@@ -19,6 +19,10 @@ pub fn Choices.meet(edit self, setting: Frozen<Setting>) {
 
 pub fn Choices.winner(self, slot: Str) -> read Setting? { @met[try @first_by_slot.get(slot)] }
 
+pub fn Choices.flag(self, option: Str) -> Bool? {
+  if @winner(option)?.meaning is some(:flag(flag)) { flag } else { none }
+}
+
 // Returns the position of the setting that `met[at]` loses to, or none if it takes effect.
 pub fn Choices.find_winner_over(self, at: Size) -> Size? {
   first = @first_by_slot.get(try @met[at].slot) else panic("`meet` fills every slot that it sees")

@@ -1,5 +1,6 @@
 // Works out the settings that one run of ssh would use.
 import addr
+import ./canonical
 import ./cases { Answers }
 import ./choices { Choices }
 import ./config { Config, Item }
@@ -41,8 +42,10 @@ pub fn resolve(config: Config, request: Request, answers: Answers) -> Resolution
   var resolution = Resolution { request, local_user: config.local_user, choices: Choices() }
   for setting in request.given { resolution.choices.meet(setting) }
   resolution.read(config.items, answers)
-  if config.match_final is some(place) {
-    resolution.settle_name(resolution.host_name(), place)
+  second_pass = config.match_final else canonical.switch(resolution.choices)?.place
+  if second_pass is some(place) {
+    name = canonical.complete(resolution.host_name(), resolution.choices, answers)
+    resolution.settle_name(name, place)
     resolution.read(config.items, answers)
   }
 
@@ -115,10 +118,6 @@ pub const default_port: Port = 22
 
 pub fn Resolution.port(self) -> Port {
   if @choices.winner("Port")?.meaning is some(:port(port)) { port } else { default_port }
-}
-
-pub fn Resolution.flag(self, option: Str) -> Bool? {
-  if @choices.winner(option)?.meaning is some(:flag(flag)) { flag } else { none }
 }
 
 // Replaces the tokens that depend on nothing but the configuration.

@@ -18,6 +18,7 @@ pub type Meaning =
   | plain
   | port(tokens.Port)
   | flag(Bool)
+  | count(Int)
   | forward(listeners.Forward)
   | no_proxy
   | jumps(List<Jump>)
@@ -41,8 +42,11 @@ fn parse_meaning(option: Str, line: Line) -> Meaning {
     "ProxyJump" | "ProxyCommand" => return parse_proxy(option, line)
     "LocalForward" => return :forward(listeners.parse_forward(line, has_target: true))
     "DynamicForward" => return :forward(listeners.parse_forward(line, has_target: false))
-    "ClearAllForwardings" | "GatewayPorts" => return :flag(parse_flag(line))
+    "ClearAllForwardings" | "GatewayPorts" | "CanonicalizeFallbackLocal" =>
+      return :flag(parse_flag(line))
     "AddressFamily" => check_choice(line, ["any", "inet", "inet6"])
+    "CanonicalizeHostname" => check_choice(line, ["yes", "no", "true", "false", "always"])
+    "CanonicalizeMaxDots" => return :count(parse_count(line))
     "HostName" => tokens.check(line.only_word(), "h", line.place)
     "User" => _ = line.only_word()
     else => {}
@@ -54,6 +58,10 @@ fn parse_meaning(option: Str, line: Line) -> Meaning {
 fn parse_flag(line: Line) -> Bool {
   options.parse_flag(line.only_word())
     else fail line.place.invalid("{line.keyword} takes yes or no")
+}
+
+fn parse_count(line: Line) -> Int {
+  line.only_word().parse_digits(10) else fail line.place.invalid("{line.keyword} takes a number")
 }
 
 fn check_choice(line: Line, choices: [Str]) {

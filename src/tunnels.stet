@@ -32,7 +32,7 @@ fn openings(route: Route) -> List<Opening> {
   var found = List<Opening>()
   for at, hop in route.hops {
     // ssh drops a jump host's tunnels, unless that host's settings say not to.
-    is_cleared = hop.flag("ClearAllForwardings") else (at > 0)
+    is_cleared = hop.choices.flag("ClearAllForwardings") else (at > 0)
     if is_cleared { continue }
 
     var seen = Set<Forward>()  // ssh ignores an exact repeat of a tunnel.
@@ -49,7 +49,7 @@ fn openings(route: Route) -> List<Opening> {
 fn listeners_of(forward: Forward, hop: Resolution) -> List<Listener> {
   family = hop.choices.winner("AddressFamily")?.arguments else "any"
   binding = Binding {
-    is_open_to_others: hop.flag("GatewayPorts") else false,
+    is_open_to_others: hop.choices.flag("GatewayPorts") else false,
     uses_v4: not family.equals_no_case_ascii("inet6"),
     uses_v6: not family.equals_no_case_ascii("inet"),
   }

@@ -1,0 +1,26 @@
+import ./helpers { config_of }
+import ./resolve { Request }
+
+// Each host name and port that could be used.
+fn outcomes(text: Str, name: Str = "db") -> List<Text> {
+  config = config_of("{text}; CanonicalDomains a.example B.example.; Host *.b.example; Port 2")
+  possible = cases.explore(name, answers => resolve.resolve(config, Request { name }, answers))
+  possible.map(case => "{case.outcome.host_name()}:{case.outcome.port()}")
+}
+
+test "each domain is tried, and the completed name gets its own settings" {
+  expect outcomes("CanonicalizeHostname yes") == ["db.a.example:22", "db.b.example:2", "db:22"]
+  expect outcomes("CanonicalizeHostname always; ProxyJump gate; CanonicalizeFallbackLocal no")
+    == ["db.a.example:22", "db.b.example:2"]
+}
+
+test "a name is left alone if it's proxied, an address or long enough" {
+  expect outcomes(each("CanonicalizeHostname no", "CanonicalizeHostname yes; ProxyJump gate"))
+    == ["db:22"]
+  expect outcomes("CanonicalizeHostname yes", "::1") == ["::1:22"]
+  expect outcomes("CanonicalizeHostname yes; CanonicalizeMaxDots 0", "db.x") == ["db.x:22"]
+}
+
+test "the second pass happens even if the name is left alone" {
+  expect outcomes("CanonicalizeHostname yes; HostName %h.b.example") == ["db.b.example:2"]
+}
