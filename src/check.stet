@@ -10,6 +10,7 @@ import ./resolve { Request, Resolution }
 import ./routes { Route }
 import ./shadowing
 import ./tunnels { Tunnel }
+import ./unused
 
 pub fn check(config: Config, inventory: Inventory, policy: Policy) -> Report {
   var report = Report(), known = Set<Request>(), opened = List<Tunnel>()
@@ -25,11 +26,12 @@ pub fn check(config: Config, inventory: Inventory, policy: Policy) -> Report {
     for case in possible { add_known_hosts(case.outcome, edit known) }
   }
 
+  for gateway in policy.gateways() { known.add(Request { name: gateway.host }) }
+
   tunnels.for_each_finding(opened, (finding, hosts) => report.add(finding, hosts))
-  shadowing.for_each_finding(
-    resolve_all(config, known),
-    (finding, host) => report.add(finding, host),
-  )
+  resolutions = resolve_all(config, known)
+  shadowing.for_each_finding(resolutions, (finding, host) => report.add(finding, host))
+  unused.add_notes(config.items, resolutions, edit report)
   report
 }
 

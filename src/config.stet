@@ -24,7 +24,7 @@ fn find_match_final(items: [Item]) -> Place? {
   none
 }
 
-pub type Item = setting(Frozen<Setting>) | block(Block)
+pub type Item = setting(Frozen<Setting>) | block(Block) | nothing_included(Place, pattern: Text)
 
 // A Host or Match line, and all that follows it up to the next.
 pub data Block { place: Place, heading: Text, criteria: List<Criterion>, items: List<Item> = [] }

@@ -39,7 +39,9 @@ fn Loader.read_file(edit self, path: Path, depth: Int) -> List<Item> {
 fn Loader.include(edit self, line: Line, depth: Int) -> List<Item> {
   var items = List<Item>()
   for pattern in line.arguments() {
-    for file in @find_files(pattern, line.place) {
+    files = @find_files(pattern, line.place)
+    if files.is_empty() { items.push(:nothing_included(line.place, pattern)) }
+    for file in files {
       if depth > max_include_depth {
         fail line.place.invalid("includes nest more than {max_include_depth} deep, or in a loop")
       }

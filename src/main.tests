@@ -105,7 +105,7 @@ test "a shadowed setting is reported once, with what it loses to" with scenarios
   files = [
     ("config", "Host web*; User www; Host db; User dba; Host *; User ops"),
     ("hosts", "db; web1; web2; web3; web4; web5; web6"),
-    ("more", "db; mail"),
+    ("more", "db; web1; mail"),
   ]
   with_files(files, () => {
     expected = """
@@ -116,7 +116,7 @@ test "a shadowed setting is reported once, with what it loses to" with scenarios
       """
     expect run_command("-F config check hosts") == printing(expected, 1)
     expect run_command("-F config check hosts -v").stdout.contains("web5, web6\n")
-    expect run_command("-F config check more") == printing("Checked 2 hosts: 0 problems.")
+    expect run_command("-F config check more") == printing("Checked 3 hosts: 0 problems.")
   })
 }
 
@@ -159,6 +159,20 @@ test "explain shows each way that a command could end" with scenarios {
 
       Route (if exec "on-vpn" fails): direct
       db is ann@db, port 22
+      """)
+  })
+}
+
+test "lines that do nothing get notes, which don't fail the check" with scenarios {
+  config = "Include gone/*; Protocol 2; ProxyJmp a; ProxyJmp b; Host old; Cipher des; Host db"
+  with_files([("config", config), ("hosts", "db")], () => {
+    expect run_command("-F config check hosts") == printing("""
+      config:1: unmatched: gone/* matches no file
+      config:5: unmatched: Host old matches no known host
+      config:2: ignored: ssh no longer uses Protocol
+      config:3: ignored: ProxyJmp isn't a known option
+      config:4: ignored: ProxyJmp isn't a known option
+      Checked 1 host: 0 problems, 5 notes.
       """)
   })
 }

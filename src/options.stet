@@ -25,6 +25,12 @@ const current = """
   WarnWeakCrypto XAuthLocation
   """
 
+const obsolete = """
+  AFSTokenPassing Cipher CompressionLevel FallBackToRsh GlobalKnownHostsFile2
+  KerberosAuthentication KerberosTGTPassing Protocol RhostsAuthentication RhostsRSAAuthentication
+  RSAAuthentication UseBlacklistedKeys UsePrivilegedPort UserKnownHostsFile2 UseRoaming UseRsh
+  """
+
 const renamed = [
   ("ChallengeResponseAuthentication", "KbdInteractiveAuthentication"),
   ("SkeyAuthentication", "KbdInteractiveAuthentication"),
@@ -51,6 +57,10 @@ fn index_names() -> Map<Text, Text> {
 // Returns the manual's name for an option, however the keyword is spelled.
 pub fn name_of(keyword: Str) -> Text? { try names_by_keyword.get(keyword.lower_ascii()) }
 
+pub fn is_obsolete(keyword: Str) -> Bool {
+  obsolete.words().any(name => name.equals_no_case_ascii(keyword))
+}
+
 // Returns whether ssh passes all the rest of the line to a shell, with any quotes and comment.
 pub fn is_command(option: Str) -> Bool {
   option is "ProxyCommand" | "LocalCommand" | "RemoteCommand" | "KnownHostsCommand"
@@ -69,7 +79,9 @@ pub fn slot_of(option: Str, words: [Text]) -> Text? {
     "RekeyLimit" => words.size == 1
     "ForwardAgent" => words.all(word => parse_flag(word) is not none)
     "StreamLocalBindMask" => false
-    else => true
+
+    // Some other build of ssh may know the option, and let its values add up.
+    else => name_of(option) is not none
   }
 
   if not competes { return none }

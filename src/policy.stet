@@ -35,6 +35,15 @@ pub fn parse(lines: [Line], inventory: Inventory) -> Policy {
   policy
 }
 
+pub fn Policy.gateways(self) -> List<Jump> {
+  var found = List<Jump>()
+  for rule in @rules {
+    if rule.demand is :gateway(gateways) { found.extend(gateways) }
+  }
+
+  found
+}
+
 // Returns the positions in `together` of the sets that have this host.
 pub fn Policy.groups_of(self, host: Str) -> List<Int> {
   var groups = List<Int>()

@@ -8,6 +8,8 @@ pub table Kind | is_problem: Bool {
   policy       | true
   clash        | true
   shadowed     | true
+  unmatched    | false
+  ignored      | false
   unfollowed   | false
 }
 
@@ -30,6 +32,11 @@ pub fn Report.new() -> Report { Report {} }
 pub fn Report.add(edit self, finding: Finding, host: Str) {
   heading = Heading { kind: finding.kind, place: finding.place, text: finding.headline }
   @entries.get_or_insert(heading, Map()).get_or_insert(finding.detail, Set()).add(host)
+}
+
+// Adds something that's true of a line, whatever the host.
+pub fn Report.note(edit self, kind: Kind, place: Place, text: Str) {
+  @entries[Heading { kind, place, text }] = Map()
 }
 
 pub fn Report.problem_count(self) -> Int { @entries.count((heading, _) => heading.kind.is_problem) }

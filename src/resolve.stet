@@ -35,6 +35,7 @@ pub data Resolution {
   request: Request,
   local_user: Text,
   choices: Choices,
+  matched_blocks: List<Place> = [],
   settled_name: Text? = none,  // The host name, once a second pass has begun.
 }
 
@@ -63,8 +64,10 @@ fn Resolution.read(edit self, items: [Item], answers: Answers) {
     match item {
       :setting(setting) => @choices.meet(setting)
       :block(block) => if block.criteria.all(it => @meets(it, block.place, answers)) {
+        @matched_blocks.push(block.place)
         @read(block.items, answers)
       }
+      :nothing_included(_, _) => {}
     }
   }
 }

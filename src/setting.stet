@@ -7,7 +7,7 @@ import ./tokens
 
 pub data Setting {
   place: Place,
-  option: Text,  // The manual's name for it, or the keyword in lower case if it has none.
+  option: Text,  // The manual's name for it, or the keyword if it has none.
   slot: Text?,   // See `options.slot_of`.
   arguments: Text,
   meaning: Meaning = :plain,
@@ -25,7 +25,7 @@ pub type Meaning =
   | unknown_proxy  // A ProxyCommand whose route can't be told.
 
 pub fn parse(line: Line) -> Setting {
-  option = options.name_of(line.keyword) else line.keyword.lower_ascii()
+  option = options.name_of(line.keyword) else line.keyword
   words = line.arguments()
   Setting {
     place: line.place,
