@@ -1,0 +1,150 @@
+#!/usr/bin/env python3
+"""Compares the built program with OpenSSH itself, on random configurations.
+
+`ssh -G` prints a host's settings without connecting. With -v it also prints the command that it
+would run for a jump host, and running that with -G gives the next hop.
+"""
+import os
+import pwd
+import random
+import re
+import shlex
+import shutil
+import subprocess
+import sys
+
+ROUNDS = int(os.environ.get("ROUNDS", 60))
+HOSTS = ["db1", "db2", "Web", "gate", "relay"]
+USER = pwd.getpwuid(os.getuid()).pw_name
+
+HEADINGS = [
+    "Host *", "Host db?", "Host db1 Web", "Host * !gate", "host=gate", "Host relay", "Host web",
+    "Host *.example", "Match all", "Match host db*,!db2*", "Match originalhost web,gate",
+    "Match !host *.example", "Match user ops", f"Match localuser {USER} host gate", "Match final",
+    "Match canonical host db1*",
+]
+SETTINGS = [
+    "User ops", 'user = "dba"', "Port 2", "Port=3 # old", "HostName %h.example", "HostName GATE",
+    "ProxyJump gate", "ProxyJump none", "ProxyJump ops@relay:2", "ProxyJump relay,db2,gate",
+    "ProxyJump %r@db1", "ProxyCommand none", "ProxyCommand nc %h %p", "IdentityFile /a",
+    "IdentityFile /b", "ConnectTimeout 5", "ConnectTimeout 6", "HostKeyAlias a", "HostKeyAlias b",
+]
+
+
+def random_files(rng):
+    def lines(includes):
+        choices = [HEADINGS, SETTINGS, SETTINGS, SETTINGS + includes * 6]
+        return [rng.choice(rng.choice(choices)) for _ in range(rng.randrange(16))]
+
+    # Without a jump host that's let off at the top, nearly every route with a jump would loop.
+    top = rng.choice([[], ["Host gate relay", "ProxyJump none", "Host *"]])
+    folder = os.getcwd()
+    return {
+        f"{folder}/config": top + lines([f"Include {folder}/part?", f"Include {folder}/part2"]),
+        f"{folder}/part1": lines([f"Include {folder}/part2"]),
+        f"{folder}/part2": lines([]),
+    }
+
+
+def write(files):
+    for path, lines in files.items():
+        with open(path, "w") as file:
+            file.write("\n".join(lines) + "\n")
+
+
+def run(*command):
+    return subprocess.run(command, capture_output=True, text=True, stdin=subprocess.DEVNULL)
+
+
+def hostcheck(*arguments):
+    done = run(os.environ["PROGRAM"], "-F", "config", "--local-user", USER, *arguments)
+    assert done.returncode in (0, 1), done.stderr
+    return done.stdout
+
+
+def route_by_ssh(host):
+    """Returns each hop's settings from the destination outward, or None for a loop."""
+    hops, earlier_runs, arguments = [], [], ["-F", "config", "-v", host]
+    while arguments not in earlier_runs:
+        earlier_runs.append(arguments)
+        done = run("ssh", "-G", *arguments)
+        if "jumphost loop" in done.stderr:
+            return None
+        assert done.returncode == 0, done.stderr
+        values = {}
+        for line in done.stdout.splitlines():
+            option, _, value = line.partition(" ")
+            values.setdefault(option, []).append(value)
+        hops.append(values)
+        command = re.search(r"implicit ProxyCommand from ProxyJump: \S+ (.*)", done.stderr)
+        if not command:
+            return hops
+        tokens = {"h": values["hostname"][0], "p": values["port"][0], "r": values["user"][0]}
+        arguments = shlex.split(re.sub("%(.)", lambda token: tokens[token[1]], command[1]))
+    return None
+
+
+def summarize(values):
+    """The parts of ssh's answer that the random settings can change."""
+    lines = {f"{option} {value}" for option in ("identityfile", "connecttimeout", "hostkeyalias")
+             for value in values.get(option, []) if value != "none" and value[0] != "~"}
+    return f"{values['user'][0]}@{values['hostname'][0]}, port {values['port'][0]}", lines
+
+
+def route_by_hostcheck(host):
+    first, *lines = hostcheck("explain", host).splitlines()
+    if first.startswith("Route: a loop"):
+        return None
+    hops = []
+    for line in lines:
+        option, value = line.split()[:2]
+        if not line.startswith(" "):
+            hops.append((line.split(" is ")[1], set()))
+        elif option in ("IdentityFile", "ConnectTimeout", "HostKeyAlias"):
+            hops[-1][1].add(f"{option.lower()} {value}")
+    return hops
+
+
+def compare(files):
+    """Returns how many loops, routes with jumps and shadowed lines were compared."""
+    write(files)
+    routes = {host: route_by_ssh(host) for host in HOSTS}
+    for host, route in routes.items():
+        expected = route and [summarize(hop) for hop in route]
+        actual = route_by_hostcheck(host)
+        assert actual == expected, f"{host}: ssh says {expected}, and hostcheck says {actual}"
+
+    shadowed = re.findall(r"^(.*):(\d+): shadowed:", hostcheck("check", "hosts"), re.MULTILINE)
+    shorter = {path: list(lines) for path, lines in files.items()}
+    for path, line in shadowed:
+        shorter[os.path.abspath(path)][int(line) - 1] = ""
+    write(shorter)
+    for host, route in routes.items():
+        assert route_by_ssh(host) == route, f"deleting {shadowed} changed what ssh does for {host}"
+
+    loops = sum(route is None for route in routes.values())
+    return loops, sum(len(route or []) > 1 for route in routes.values()), len(shadowed)
+
+
+def main():
+    # Other versions differ in a few corners, such as which Match lines ask for a second pass.
+    if not shutil.which("ssh") or "OpenSSH_9.2" not in run("ssh", "-V").stderr:
+        with open(os.environ["SKIP_FILE"], "w") as file:
+            file.write("OpenSSH 9.2 isn't installed")
+        return
+
+    write({"hosts": HOSTS})
+    counts = []
+    for seed in range(ROUNDS):
+        files = random_files(random.Random(seed))
+        try:
+            counts.append(compare(files))
+        except AssertionError as error:
+            sys.exit(f"seed {seed}: {error}\n{files}")
+
+    totals = [sum(column) for column in zip(*counts)]
+    print("Compared {} loops, {} routes with jumps and {} shadowed lines.".format(*totals))
+    assert min(totals) >= 10, "the configurations are too tame to show much"
+
+
+main()
