@@ -4,20 +4,57 @@ import ./report { Finding }
 import ./resolve { Resolution }
 import ./syntax { Place }
 
-// Returns the lines of the shadowed settings.
-pub fn find_shadowed(known: [Resolution]) -> Set<Place> {
-  var losers = Set<Place>(), winners = Set<Place>()
-  for host in known { tally(host.choices, edit losers, edit winners) }
-  losers.difference(winners)
+spec fn wins(choices: Choices, line: Place) -> Bool {
+  any at in 0..choices.met.size { choices.met[at].place == line and not choices.loses(at) }
 }
 
-fn tally(choices: Choices, edit losers: Set<Place>, edit winners: Set<Place>) {
-  for at, setting in choices.met {
-    if choices.find_winner_over(at) is none {
-      winners.add(setting.place)
-    } else {
-      losers.add(setting.place)
+spec fn matches(choices: Choices, line: Place) -> Bool {
+  any at in 0..choices.met.size { choices.met[at].place == line }
+}
+
+// Returns the lines of the shadowed settings.
+pub fn find_shadowed(known: [Resolution]) -> Set<Place> {
+  claim every line: Place {
+    result.has(line)
+      == ((any host in known { matches(host.choices, line) })
+        and not (any host in known { wins(host.choices, line) }))
+  }
+
+  // Every value that a known host uses comes from a line that she isn't told to delete.
+  claim every host in known {
+    every slot: Text {
+      if host.choices.winner(slot) is some(used) { not result.has(used.place) }
     }
+  }
+
+  var matched = Set<Place>(), winners = Set<Place>()
+  for at, next in known {
+    invariant every line: Place {
+      matched.has(line) == any host in known[..at] { matches(host.choices, line) }
+    }
+
+    invariant every line: Place {
+      winners.has(line) == any host in known[..at] { wins(host.choices, line) }
+    }
+
+    tally(next.choices, edit matched, edit winners)
+  }
+
+  matched.difference(winners)
+}
+
+fn tally(choices: Choices, edit matched: Set<Place>, edit winners: Set<Place>) {
+  claim every line: Place {
+    matched.has(line) == ((old matched).has(line) or matches(choices, line))
+  }
+
+  claim every line: Place {
+    winners.has(line) == ((old winners).has(line) or wins(choices, line))
+  }
+
+  for at, setting in choices.met {
+    matched.add(setting.place)
+    if choices.find_winner_over(at) is none { winners.add(setting.place) }
   }
 }
 
