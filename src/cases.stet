@@ -13,6 +13,10 @@ pub fn Answers.ask(self, question: Str, place: Place) -> Bool {
 
 // Returns whether both could be true at once.
 pub fn Answers.agrees_with(self, other: Answers) -> Bool {
+  claim result == every question, answer in @by_question {
+    if other.by_question.get(question) is some(other_answer) { other_answer == answer }
+  }
+
   @by_question.all((question, answer) => other.by_question.get(question) != not answer)
 }
 

@@ -69,7 +69,28 @@ fn addresses(written: Str) -> List<Address> {
   }
 }
 
+// Returns whether a listener would take a connection to `target`, which is one address or socket.
+spec fn takes(listener: Listener, target: Listener) -> Bool {
+  match (listener, target) {
+    (_, :tcp(:every_v4 | :every_v6, _)) => false
+    (:tcp(:every_v4, port), :tcp(:one(:v4(_)) | :named(_), wanted)) => port == wanted
+    (:tcp(:every_v6, port), :tcp(:one(:v6(_, _)), wanted)) => port == wanted
+    else => listener == target
+  }
+}
+
+spec fn some_target(listener: Listener) -> Listener {
+  match listener {
+    :tcp(:every_v4, port) => :tcp(:one(:v4(1)), port)
+    :tcp(:every_v6, port) => :tcp(:one(:v6(0, 1)), port)
+    else => listener
+  }
+}
+
 pub fn overlap(a: Listener, b: Listener) -> Bool {
+  claim result == any target: Listener { takes(a, target) and takes(b, target) }
+
+  prove takes(a, some_target(a)) and takes(b, some_target(b))
   match (a, b) {
     (:tcp(first, port), :tcp(second, other_port)) =>
       port == other_port and (covers(first, second) or covers(second, first))

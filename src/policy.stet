@@ -46,6 +46,10 @@ pub fn Policy.gateways(self) -> List<Jump> {
 
 // Returns the positions in `together` of the sets that have this host.
 pub fn Policy.groups_of(self, host: Str) -> List<Int> {
+  claim every at: Int {
+    result.has(at) == (0 <= at < @together.size and @together[at].has(host))
+  }
+
   var groups = List<Int>()
   for at, hosts in @together {
     if hosts.has(host) { groups.push(at) }

@@ -69,9 +69,26 @@ fn find_shared(a: Tunnel, b: Tunnel) -> Size? {
   a.listeners.find_where(first => b.listeners.any(second => listeners.overlap(first, second)))
 }
 
+spec fn clash(a: Tunnel, b: Tunnel) -> Bool {
+  is_declared = any group in a.session.groups { b.session.groups.has(group) }
+  overlaps = any first in a.listeners {
+    any second in b.listeners { listeners.overlap(first, second) }
+  }
+
+  (is_declared or a.session.host == b.session.host)
+    and a.session.answers.agrees_with(b.session.answers)
+    and overlaps
+}
+
 // Returns the position of the first tunnel that the one at `at` clashes with. A report that names
 // one rival for each tunnel leaves none out, and doesn't grow with the square of their number.
 pub fn find_rival(tunnels: [Tunnel], at: Size) -> Size? {
+  require at < tunnels.size
+  claim match result {
+    some(rival) => rival < tunnels.size and rival != at and clash(tunnels[at], tunnels[rival])
+    none => every other in 0..tunnels.size { other == at or not clash(tunnels[at], tunnels[other]) }
+  }
+
   tunnel = tunnels[at]
   for other_at, other in tunnels {
     if other_at != at
