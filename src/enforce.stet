@@ -16,29 +16,38 @@ pub fn finding(config: Config, rule: Rule, route: Route, at: Size, answers: Answ
   match rule.demand {
     :value(required) => value_finding(required, rule.place, route.hops[at])
     :gateway(gateways) => {
-      // That's reported as a loop, and it reaches nothing by any way.
-      if route.never_arrives() { return none }
-
-      allowed = gateways.map(jump => {
-        machine_of(resolve.resolve(config, Request.for_jump(jump, [], rule.place), answers))
-      })
-
-      if not is_bypass(route.hops[at..].map(machine_of), allowed) { return none }
+      resolved = gateways.map(
+        jump => resolve.resolve(config, Request.for_jump(jump, [], rule.place), answers)
+      )
+      if not is_bypass(route, at, resolved) { return none }
       bypass_finding(gateways, rule.place, describe_way(route, at))
     }
   }
 }
 
-// A gateway is known by where it leads, and not by the alias that a ProxyJump uses for it.
-pub data Machine { host_name: Text, port: Int }
+// A gateway is known by where it leads, and not by the alias that a ProxyJump uses for it. It
+// needn't pass itself. A route that never arrives bypasses nothing, and is reported as a loop.
+fn is_bypass(route: Route, at: Size, gateways: [Resolution]) -> Bool {
+  require at < route.hops.size
 
-fn machine_of(hop: Resolution) -> Machine {
-  Machine { host_name: hop.host_name(), port: hop.port() }
+  // Only the host itself and the hops before it count, and not those that it leads on to.
+  claim if route.end is :direct | :unknown_proxy {
+    result
+      == not (any hop in route.hops[at..] {
+        any gateway in gateways {
+          hop.host_name() == gateway.host_name() and hop.port() == gateway.port()
+        }
+      })
+  } else {
+    not result
+  }
+
+  not route.never_arrives()
+    and not route.hops[at..].any(hop => gateways.any(gateway => is_same_machine(hop, gateway)))
 }
 
-// `way` is a host and the jump hosts that it's reached through. A gateway needn't pass itself.
-pub fn is_bypass(way: [Machine], gateways: [Machine]) -> Bool {
-  not way.any(machine => gateways.has(machine))
+fn is_same_machine(a: Resolution, b: Resolution) -> Bool {
+  a.port() == b.port() and a.host_name() == b.host_name()
 }
 
 fn bypass_finding(gateways: [Jump], place: Place, detail: Str) -> Finding {

@@ -40,6 +40,8 @@ pub data Resolution {
 }
 
 pub fn resolve(config: Config, request: Request, answers: Answers) -> Resolution {
+  claim if succeeds { identical(result.request, request) }
+
   var resolution = Resolution { request, local_user: config.local_user, choices: Choices() }
   for setting in request.given { resolution.choices.meet(setting) }
   resolution.read(config.items, answers)
@@ -60,6 +62,8 @@ fn Resolution.settle_name(edit self, name: Str, place: Place) {
 }
 
 fn Resolution.read(edit self, items: [Item], answers: Answers) {
+  claim identical(@request, old @request)
+
   for item in items {
     match item {
       :setting(setting) => @choices.meet(setting)

@@ -19,9 +19,45 @@ pub type End =
 // The longest name that DNS allows. Nothing else stops `ProxyJump gate-%h` in a `Host *` block.
 const max_expanded_bytes = 255
 
+// Each hop after the first is the one that the hop before it asks for.
+spec fn is_chain(hops: [Resolution]) -> Bool {
+  every at in 1..hops.size { next_step(hops[at - 1]) == :through(hops[at].request) }
+}
+
 pub fn follow(config: Config, destination: Str, answers: Answers) -> Route {
+  // A hop's settings come from its own request, and from nothing else about the route.
+  claim if succeeds {
+    every hop in result.hops {
+      if resolve.resolve(config, hop.request, answers) returns own { own == hop }
+    }
+  }
+
+  claim if succeeds {
+    result.hops[0].request == Request { name: destination } and is_chain(result.hops)
+  }
+
+  // It ends where ssh would stop, or else where ssh would repeat one of its runs, and so go round.
+  claim if succeeds {
+    match next_step(result.hops[result.hops.size - 1]) {
+      :stop(end) => result.end == end and end is not :loop_to(_)
+      :through(next) =>
+        result.end is :loop_to(at) and at < result.hops.size and result.hops[at].request == next
+    }
+  }
+
   var hops = List<Resolution>(), request = Request { name: destination }
   loop {
+    invariant every hop in hops {
+      if resolve.resolve(config, hop.request, answers) returns own { own == hop }
+    }
+
+    invariant is_chain(hops)
+    invariant if hops.last() is some(last) {
+      hops[0].request == Request { name: destination } and next_step(last) == :through(request)
+    } else {
+      request == Request { name: destination }
+    }
+
     hop = resolve.resolve(config, request, answers)
     step = next_step(hop)
     hops.push(hop)
