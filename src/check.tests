@@ -1,3 +1,4 @@
+import tasks
 import ./helpers { report_of }
 
 test "a loop is reported once, wherever routes enter it" {
@@ -77,3 +78,21 @@ test "a command may end differently for each host, if it's told the host" {
   config = "Match host a exec {command}; DynamicForward 80; Match host b !exec {command}; DynamicForward 80"
   expect report_of(config, "a; b", "Together *").ends_with("1 problem.")
 }
+
+const busy_config = """
+  CanonicalizeHostname yes; CanonicalDomains é.example; Host db? !db2; HostName %h.é
+  ProxyJump bo@[::1]:2,ssh://%r@gate; LocalForward [::]:80 "/run/é"; DynamicForward *:80
+  Match final !exec 'up %h' user=ann,bo; Port 2; ProxyCommand ssh -qW %h:%p -lé -p2 db2
+  Host gate; ProxyJump none; GatewayPorts yes
+  """
+
+// A panic or a hang fails this. Refusing the input doesn't.
+test "a damaged configuration is checked or refused" (edits: List<(u16, u8)>) {
+  var bytes = copy busy_config.bytes
+  for (position, byte) in edits.first_items(3) { bytes[Int(position) % bytes.size] = byte }
+  _ = tasks.isolated(limits: tasks.Limits { cpu: :total(5s), memory: 1 << 28 }, () => {
+    report_of(bytes.utf8_lossy(), "db1; db2", "Hosts *; Gateway gate; Together *") catch _ { "" }
+  })
+}
+
+expect report_of(busy_config, "db1; db2").contains("clash")

@@ -7,6 +7,10 @@ pub data Inventory { groups_by_host: Map<Text, List<Text>> }
 // These would make it a pattern, a list, a login or a line of some other format.
 const not_in_names = ascii_set(`*?!,@[]"'`)
 
+pub fn is_host_name(text: Str) -> Bool {
+  not text.is_empty() and text.find_in(not_in_names) is none and not text.starts_with("-")
+}
+
 pub fn parse(file: Str, lines: [Line]) -> Inventory {
   // A check of nothing would pass, and hide whatever emptied the file.
   if lines.is_empty() {
@@ -15,7 +19,7 @@ pub fn parse(file: Str, lines: [Line]) -> Inventory {
 
   var groups_by_host = Map<Text, List<Text>>()
   for line in lines {
-    if line.keyword.find_in(not_in_names) is not none or line.keyword.starts_with("-") {
+    if not is_host_name(line.keyword) {
       fail line.place.invalid("\"{line.keyword}\" isn't the name of one host")
     }
 

@@ -22,7 +22,9 @@ data Options {
 
 type Command =
   | check(inventory: cli.File, CheckOptions)  // check every host in an inventory
-  | explain(host: Text)                       // show one host's route, and each hop's settings
+  | explain(host: HostName)                   // show one host's route, and each hop's settings
+
+type HostName = Text where inventory.is_host_name(it), "has to be the name of one host"
 
 data CheckOptions {
   policy: cli.File?,  // gateways, required values and sessions that run together

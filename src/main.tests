@@ -176,3 +176,9 @@ test "lines that do nothing get notes, which don't fail the check" with scenario
       """)
   })
 }
+
+test "explain takes a host's name, and not a login or a pattern" with scenarios {
+  with_files([("config", "User ops")], () => {
+    expect run_command("-F config explain {each("bo@db", "'db*'")}").exit_code == 2
+  })
+}

@@ -57,3 +57,40 @@ test "sockets clash if their paths are the same once tokens are replaced" {
 test "a Together line ends the Hosts block above it" {
   expect report("", "Hosts a; Together a b; Gateway gate") fails _
 }
+
+// Each address's bits are the targets that it takes: 127.0.0.1, 127.0.0.2, ::1 and another for
+// IPv6.
+table Bind | text: Str    | targets: u8 {
+  unnamed  | ""           | 0b0101
+  first    | "127.0.0.1:" | 0b0001
+  second   | "127.0.0.2:" | 0b0010
+  loopback | "[::1]:"     | 0b0100
+  every_v4 | "0.0.0.0:"   | 0b0011
+  every_v6 | "[::]:"      | 0b1100
+  star     | "*:"         | 0b1111
+}
+
+type Host = a | b | c
+data Sample { host: Host, bind: Bind, is_high: Bool }
+
+fn should_clash(x: Sample, y: Sample, pairs: [(Host, Host)]) -> Bool {
+  is_together = x.host == y.host or pairs.has((x.host, y.host)) or pairs.has((y.host, x.host))
+  is_together and x.is_high == y.is_high and (x.bind.targets & y.bind.targets) != 0
+}
+
+test "a report names just the tunnels that clash" (
+  samples: List<Sample>,
+  pairs: List<(Host, Host)>,
+) {
+  var config = ""
+  for at, sample in samples {
+    port = if sample.is_high { 81 } else { 80 }
+    config.add("Host {sample.host.name}; LocalForward {sample.bind.text}{port} target{at}:1;")
+  }
+
+  text = report(config, pairs.map(((x, y)) => "Together {x.name} {y.name}").join(";"))
+  for at, sample in samples {
+    rivals = samples.count(other => should_clash(sample, other, pairs)) - 1
+    expect text.contains(" target{at}:1 ") == (rivals > 0)
+  }
+}

@@ -28,3 +28,20 @@ expect_text err 'no such file or folder'
 
 expect_exit 0 "$PROGRAM" --help
 expect_text out usage
+
+# Dotfile managers link both files and folders into ~/.ssh, and some comments are in Latin-1.
+mkdir -p home/.ssh dotfiles/conf.d
+printf '# caf\351\r\nInclude conf.d/*\r\nUser late\r\n' > dotfiles/config
+echo 'User early' > dotfiles/user
+ln -s ../user dotfiles/conf.d/user
+ln -s ../gone dotfiles/conf.d/dangling
+ln -s "$PWD/dotfiles/config" "$PWD/dotfiles/conf.d" home/.ssh/
+echo db > hosts
+expect_exit 1 env HOME="$PWD/home" "$PROGRAM" check hosts
+expect_text out 'config:3: shadowed: User late'
+expect_text out 'conf.d/user:1), for db'
+
+# The inventory may come from a pipe, and no command in the configuration is run.
+printf 'Match exec "touch ran"\n  ProxyCommand touch ran\n' > config
+echo db | expect_exit 0 "$PROGRAM" -F config check /dev/stdin
+test ! -e ran
