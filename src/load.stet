@@ -17,6 +17,14 @@ fn read_lines_as(name: Str, path: Path) -> List<Line> {
   syntax.read_lines(name, io.read(path).utf8_lossy())
 }
 
+// A container or a scheduled job often has no $USER.
+pub fn account_name(user_id: Int) -> Text? {
+  accounts = io.read("/etc/passwd") catch io.Error { reason: :missing, .. } { return none }
+  text = accounts.utf8_lossy()
+  account = try text.lines().first_where(line => line.split(':').get(2)?.to_int() == user_id)
+  account.cut(':').0
+}
+
 pub fn read_config(path: Path, folders: Folders, local_user: Str) -> Config {
   var loader = Loader { folders }
   Config(loader.read_file(path, 0), local_user)

@@ -4,6 +4,7 @@ import io
 import printf
 import settings
 import system
+import unix { Process }
 import ./check
 import ./config { Config }
 import ./explain
@@ -62,7 +63,7 @@ fn read_config(options: Options) -> Config {
   ssh_folder = options.ssh_dir?.path() else settings.path("HOME/.ssh")
   local_user = options.local_user
     else Env.get("USER").map(name => "{name}")
-    else Env.get("LOGNAME").map(name => "{name}")
+    else load.account_name(Process.user())
     else fail settings.invalid("USER", "it isn't set, so give --local-user")
   load.read_config(path, load.Folders { home, ssh_folder }, local_user)
 }

@@ -45,3 +45,10 @@ expect_text out 'conf.d/user:1), for db'
 printf 'Match exec "touch ran"\n  ProxyCommand touch ran\n' > config
 echo db | expect_exit 0 "$PROGRAM" -F config check /dev/stdin
 test ! -e ran
+
+# With no $USER, the local user is the account's name.
+: > config
+if grep -q "^[^:]*:[^:]*:$(id -u):" /etc/passwd; then
+  expect_exit 0 env -u USER "$PROGRAM" -F config explain db
+  expect_text out "db is $(id -un)@db"
+fi
