@@ -13,3 +13,38 @@
 5. A production host never passes the check if its route avoids its gateway, or can't be followed to it.
 6. Two tunnels clash only when their sessions run together and their local addresses and ports overlap, and then I'm always told.
 7. Checking opens no connection, runs no command from my configuration and changes no file.
+
+## Other rules
+Reading the configuration:
+- Only the one configuration is read, as with `ssh -F`. The system's /etc/ssh/ssh_config isn't, unless it's included.
+- The first malformed line stops the check. Only the values that the checker has to understand are validated.
+- A port has to be a number, though ssh also takes a service's name. An Include can't begin with `~user`.
+- The local user is `--local-user`, or else $USER, or else the account's name in /etc/passwd.
+- An empty inventory is refused, and so is a policy's pattern or group that matches no host, unless it's a negated pattern.
+
+Conditions that can't be known:
+- `Match exec`, `localnetwork`, `version`, `sessiontype` and `command` are tried both ways, and so is each DNS lookup of CanonicalizeHostname. CNAME records aren't considered.
+- A problem in any of the cases is reported, with its conditions. A setting is shadowed only if it wins in none.
+- A command has one answer wherever it's run with the same text, and different commands are independent.
+- A host with more than 4,096 cases (twelve independent conditions) is refused.
+
+Shadowing:
+- The known hosts are the inventory's, the jump hosts on their routes and the policy's gateways. A jump host counts both as it's reached and by its name alone.
+- A setting that loses to the same value is still shadowed. A file that's included twice is judged by both inclusions.
+- Keys, certificates, tunnels, SendEnv and unknown options add up, and are never shadowed. A tunnel that ClearAllForwardings drops isn't either.
+- ssh breaks its first-value rule for a timeout of `none`, a RekeyLimit with a time, a ForwardAgent with a path, and StreamLocalBindMask. Those neither shadow nor are shadowed.
+
+Routes and policies:
+- In `ProxyJump a,b`, a is reached by its own ProxyJump and b's own is ignored, as in ssh.
+- A jump host that's spelled like the destination's HostName, with the same user and port, is a loop, because ssh refuses it.
+- A route is taken to be endless once tokens make a jump host's name or user longer than 255 bytes.
+- A looping route isn't also reported as a bypass. A route through an unknown ProxyCommand is one, unless a known hop is the gateway.
+- A hop is the gateway if it resolves to the same HostName and port, whatever its alias. A gateway needn't pass itself. Several Gateway lines all have to be met, in any order.
+- A rule covers its hosts by their inventory names, also when one is a jump host for another. It doesn't cover other aliases of the same machine.
+- `Require` ignores ssh's defaults, and compares values as they're written, except that `yes` is `true` and `no` is `false`, in any case. For an option that adds up, every value has to be the required one.
+
+Tunnels:
+- LocalForward and DynamicForward take a local port or socket, and RemoteForward doesn't. A jump host's tunnels count only under `ClearAllForwardings no`.
+- `Together a b` and `Together b c` don't put a with c.
+- `localhost` is 127.0.0.1 and ::1, `0.0.0.0` is all of IPv4 only, and `::` is all of IPv6 only. Any other name isn't looked up, and overlaps just itself and an IPv4 wildcard. Sockets overlap if their paths are spelled the same.
+- Each tunnel that clashes is reported with its first rival, and not with every one.

@@ -52,3 +52,11 @@ if grep -q "^[^:]*:[^:]*:$(id -u):" /etc/passwd; then
   expect_exit 0 env -u USER "$PROGRAM" -F config explain db
   expect_text out "db is $(id -un)@db"
 fi
+
+# Each line that the README's examples print is in the README.
+project=$(dirname "$0")/..
+cp -R "$project/example" .
+expect_exit 1 "$PROGRAM" -F example/config --ssh-dir example check example/hosts --policy example/policy
+while read -r line; do expect_text "$project/README.md" "$line"; done < out
+expect_exit 0 "$PROGRAM" -F example/config --ssh-dir example explain db1.prod
+while read -r line; do expect_text "$project/README.md" "$line"; done < out

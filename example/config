@@ -1,0 +1,4 @@
+Include conf.d/*.conf
+
+Host *
+  ForwardAgent no

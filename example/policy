@@ -1,0 +1,5 @@
+Hosts @production
+  Gateway gate
+  Require ForwardAgent no
+
+Together @databases
