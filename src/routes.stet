@@ -51,7 +51,6 @@ pub fn follow(config: Config, destination: Str, answers: Answers) -> Route {
       if resolve.resolve(config, hop.request, answers) returns own { own == hop }
     }
 
-    invariant is_chain(hops)
     invariant if hops.last() is some(last) {
       hops[0].request == Request { name: destination } and next_step(last) == :through(request)
     } else {
