@@ -65,8 +65,9 @@ pub fn explore<T: Owned>(host: Str, work: fn(Answers) -> T fails Unanswered) -> 
   cases
 }
 
-// Returns each thing that the cases found. One that's found in them all is returned once, with
-// nothing supposed.
+// Returns each thing that the cases found, with what it depends on. If the answers that its cases
+// share are enough to bring it about, it's returned once with just those, and otherwise once for
+// each case.
 pub fn merge<T: Key + Copy>(cases: [Case<List<T>>]) -> List<Case<T>> {
   var found_in = Map<T, List<Int>>()
   for at, case in cases {
@@ -78,8 +79,15 @@ pub fn merge<T: Key + Copy>(cases: [Case<List<T>>]) -> List<Case<T>> {
 
   var merged = List<Case<T>>()
   for outcome, positions in found_in {
-    if positions.size == cases.size {
-      merged.push(Case { answers: Answers {}, outcome })
+    var shared = copy cases[positions[0]].answers
+    for at in positions {
+      shared.by_question.retain(
+        (question, answer) => cases[at].answers.by_question.get(question) == answer
+      )
+    }
+
+    if cases.count(case => case.answers.agrees_with(shared)) == positions.size {
+      merged.push(Case { answers: shared, outcome })
     } else {
       for at in positions { merged.push(Case { answers: cases[at].answers, outcome }) }
     }

@@ -27,6 +27,19 @@ test "what's found in every case isn't qualified" {
     == ["1", "2 (if a succeeds)"]
 }
 
+test "a condition that makes no difference is left out, and alternatives are each given" {
+  found = explore("db", answers => {
+    (a, b) = (answers.ask("a", here()), answers.ask("b", here()))
+    var items = List<Text>()
+    if b { items.push("b") }
+    if a != b { items.push("one") }
+    items
+  })
+
+  expect merge(found).map(case => case.answers.qualify(case.outcome))
+    == ["b (if b succeeds)", "one (if a succeeds and b fails)", "one (if a fails and b succeeds)"]
+}
+
 fn count_cases(questions: Int) -> Int {
   explore("db", answers => for n in 0..questions { _ = answers.ask("{n}", here()) }).size
 }
