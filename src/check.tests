@@ -42,6 +42,32 @@ test "a setting that wins only for a jump host isn't shadowed" {
     == "Checked 1 host: 0 problems."
 }
 
+test "a setting that wins only for a jump host as it's reached isn't shadowed" {
+  gate = "Match originalhost gate !user ops; Port 2; Host gate; Port 3"
+  jump = each("ProxyJump ops@gate", "ProxyJump ops@gate,b", "ProxyCommand ssh -W %h:%p -l ops gate")
+  expect report_of("Host db; {jump}; {gate}", "db") == "Checked 1 host: 0 problems."
+  expect report_of("Host db; ProxyJump gate; {gate}", "db")
+    .starts_with("config:6: shadowed: Port 3")
+}
+
+test "a setting that wins only for a jump host by its name alone isn't shadowed" {
+  config = "Host db; ProxyJump a,bo@gate:2; Host gate; User ops; Port 3; ProxyJump none"
+  expect report_of(config, "db") == "Checked 1 host: 0 problems."
+}
+
+test "a jump host is known if any one of the cases reaches it" {
+  condition = each("exec on-vpn", "!exec on-vpn")
+  config = "Match host db {condition}; ProxyJump gate; Host db; User dba; Host *; User ops"
+  expect report_of(config, "db") == "Checked 1 host: 0 problems."
+}
+
+test "each of a policy's gateways is known, even if no route uses it" {
+  config = "Host db; ProxyJump gate; Host db gate; User dba; Host *; User ops"
+  policy = each("Gateway gate spare", "Gateway spare gate", "Gateway gate; Gateway gate spare")
+  expect report_of(config, "db", "Hosts db; {policy}") == "Checked 1 host: 0 problems."
+  expect report_of(config, "db", "Hosts db; Gateway gate").starts_with("config:6: shadowed")
+}
+
 test "a setting that wins one of the ways that a command can end isn't shadowed" {
   config = "Match exec on-vpn; User a; Host *; User b"
   expect report_of(config, "db") == "Checked 1 host: 0 problems."
