@@ -25,7 +25,7 @@ Reading the configuration:
 Conditions that can't be known:
 - `Match exec`, `localnetwork`, `version`, `sessiontype` and `command` are tried both ways, and so is each DNS lookup of CanonicalizeHostname. CNAME records aren't considered.
 - A problem in any of the cases is reported, with its conditions. A setting is shadowed only if it wins in none.
-- A command has one answer wherever it's run with the same text, and different commands are independent.
+- A command has one answer wherever it's run with the same text, and different commands are independent. Its tokens are replaced first, so one with `%C` may differ from host to host, and one with `%d` may not. `sessiontype` and `command` may always differ from host to host.
 - A host with more than 4,096 cases (twelve independent conditions) is refused.
 
 Shadowing:
@@ -46,5 +46,5 @@ Routes and policies:
 Tunnels:
 - LocalForward and DynamicForward take a local port or socket, and RemoteForward doesn't. A jump host's tunnels count only under `ClearAllForwardings no`.
 - `Together a b` and `Together b c` don't put a with c.
-- `localhost` is 127.0.0.1 and ::1, `0.0.0.0` is all of IPv4 only, and `::` is all of IPv6 only. Any other name isn't looked up, and overlaps just itself and an IPv4 wildcard. Sockets overlap if their paths are spelled the same.
+- `localhost` is 127.0.0.1 and ::1, `0.0.0.0` is all of IPv4 only, and `::` is all of IPv6 only. Any other name isn't looked up, and overlaps just itself and an IPv4 wildcard. Sockets overlap if their paths are spelled the same, once the tokens that differ from host to host are replaced. `%C` is shown with what it's a hash of, as in `%C(ann@db:22)`.
 - Each tunnel that clashes is reported with its first rival, and not with every one.

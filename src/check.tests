@@ -105,6 +105,27 @@ test "a command may end differently for each host, if it's told the host" {
   expect report_of(config, "a; b", "Together *").ends_with("1 problem.")
 }
 
+test "a command that isn't told the host ends the same way for all" {
+  command = each("up-%d", "up-%i%l%L%u", "up-%%")
+  first = "Match host a exec {command}; DynamicForward 80"
+  second = "Match host b !exec {command}; DynamicForward 80"
+  expect report_of("{first}; {second}", "a; b", "Together *") == "Checked 2 hosts: 0 problems."
+}
+
+test "a command may end differently once a line has changed what it's told" {
+  (token, change) = each(("%C", "User bo"), ("%k", "HostKeyAlias key"), ("%k", "HostName sql"))
+  condition = "Match exec up-{token}"
+  config = "{condition}; Compression yes; Host *; {change}; {condition}; Compression no"
+  expect report_of(config, "db") == "Checked 1 host: 0 problems."
+}
+
+test "each run of ssh has its own session type and command" {
+  condition = each("sessiontype shell", "command backup")
+  first = "Match host a {condition}; DynamicForward 80"
+  second = "Match host b !{condition}; DynamicForward 80"
+  expect report_of("{first}; {second}", "a; b", "Together *").ends_with("1 problem.")
+}
+
 const busy_config = """
   CanonicalizeHostname yes; CanonicalDomains é.example; Host db? !db2; HostName %h.é
   ProxyJump bo@[::1]:2,ssh://%r@gate; LocalForward [::]:80 "/run/é"; DynamicForward *:80

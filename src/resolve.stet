@@ -87,14 +87,17 @@ fn Resolution.meets(self, criterion: Criterion, place: Place, answers: Answers) 
   holds != criterion.is_negated
 }
 
-// A token that's left, such as %C, may stand for something different for each host.
+// Two conditions get the same question only if they must have the same answer.
 fn Resolution.question(self, keyword: Str, argument: Str) -> Text {
-  expanded = @expand(argument)
-  if expanded.has('%') {
-    "{keyword} \"{expanded}\" on {@name()}"
-  } else {
-    "{keyword} \"{expanded}\""
-  }
+  // These are about one run of ssh, and not about the machine that it runs on.
+  if keyword is "sessiontype" | "command" { return "{keyword} \"{argument}\" on {@name()}" }
+
+  expanded = tokens.expand(argument, letter => match letter {
+    'k' => @choices.winner("HostKeyAlias")?.arguments else @host_name()  // Match has its own %k.
+    else => @token_value(letter)
+  })
+
+  "{keyword} \"{expanded}\""
 }
 
 // Each name is the one that has been found so far, so a later line can't change the answer.
@@ -127,13 +130,22 @@ pub fn Resolution.port(self) -> Port {
   if @choices.winner("Port")?.meaning is some(:port(port)) { port } else { default_port }
 }
 
-// Replaces the tokens that depend on nothing but the configuration.
+// Replaces the tokens that differ from host to host, so that two results can be compared.
 pub fn Resolution.expand(self, text: Str) -> Text {
-  tokens.expand(text, letter => match letter {
+  tokens.expand(text, letter => @token_value(letter))
+}
+
+// A value that can't be worked out is stood in for by what it depends on.
+fn Resolution.token_value(self, letter: Char) -> Text? {
+  match letter {
     'h' => @host_name()
+    'k' => @choices.winner("HostKeyAlias")?.arguments.lower_ascii() else @name()
     'n' => @name()
     'p' => "{@port()}"
     'r' => @user()
-    else => none
-  })
+    'u' => @local_user
+    'C' => "%C({@user()}@{@host_name()}:{@port()})"
+    'd' | 'i' | 'l' | 'L' => none  // These are about the local machine.
+    else => "%{letter}({@name()})"
+  }
 }

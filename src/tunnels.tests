@@ -54,6 +54,21 @@ test "sockets clash if their paths are the same once tokens are replaced" {
   expect report("LocalForward /run/%r x:1", "Together a b").contains("/run/ann is also taken")
 }
 
+test "a socket that's named by %C or %k is shared only by hosts that agree on those" {
+  expect report("LocalForward /run/{each("%C", "%k")} x:1", "Together *") == clean
+  expect report("HostName sql; LocalForward /run/%k x:1", "Together *") == clean
+  expect report("HostName sql; LocalForward /run/%C x:1", "Together a b").contains("for b with a")
+  expect report("HostKeyAlias K; LocalForward /run/%k x:1", "Together a b")
+    .contains("/run/k is also")
+  own = each("User bo", "Port 2")
+  expect report("HostName sql; LocalForward /run/%C x:1; Host a; {own}", "Together a b") == clean
+}
+
+test "a socket that's named by the local user is the same for every host" {
+  config = "Host a; LocalForward %d/%u x:1; Host b; LocalForward %d/ann x:1"
+  expect report(config, "Together a b").contains("%d/ann is also taken")
+}
+
 test "a Together line ends the Hosts block above it" {
   expect report("", "Hosts a; Together a b; Gateway gate") fails _
 }
