@@ -46,5 +46,5 @@ Routes and policies:
 Tunnels:
 - LocalForward and DynamicForward take a local port or socket, and RemoteForward doesn't. A jump host's tunnels count only under `ClearAllForwardings no`.
 - `Together a b` and `Together b c` don't put a with c.
-- `localhost` is 127.0.0.1 and ::1, `0.0.0.0` is all of IPv4 only, and `::` is all of IPv6 only. Any other name isn't looked up, and overlaps just itself and an IPv4 wildcard. Sockets overlap if their paths are spelled the same, once the tokens that differ from host to host are replaced. `%C` is shown with what it's a hash of, as in `%C(ann@db:22)`.
+- `localhost` is 127.0.0.1 and ::1, `0.0.0.0` is all of IPv4 only, and `::` is all of IPv6 only. An address may be written in any way that ssh takes, such as `127.1`, or `0` for 0.0.0.0. Any other name isn't looked up, and overlaps just itself and an IPv4 wildcard. Sockets overlap if their paths are spelled the same, once the tokens that differ from host to host are replaced. `%C` is shown with what it's a hash of, as in `%C(ann@db:22)`.
 - Each tunnel that clashes is reported with its first rival, and not with every one.

@@ -1,9 +1,9 @@
 // CanonicalizeHostname, which completes a host name with the first domain in which DNS finds it.
-import addr
 import ./cases { Answers }
 import ./choices { Choices }
 import ./options
 import ./setting { Setting }
+import ./tokens
 
 // Returns the line that turns it on, which also makes ssh read the configuration a second time.
 pub fn switch(choices: Choices) -> read Setting? {
@@ -15,7 +15,7 @@ pub fn complete(name: Str, choices: Choices, answers: Answers) -> Text {
   mode = switch(choices) else return name
   is_direct = choices.winner("ProxyJump")?.meaning is none | some(:no_proxy)
   applies = is_direct or mode.arguments.equals_no_case_ascii("always")
-  if not applies or addr.parse(name) is not none { return name }
+  if not applies or tokens.parse_address(name) is not none { return name }
   if name.ends_with(".") { return name.trim_suffix(".") }
 
   max_dots = if choices.winner("CanonicalizeMaxDots")?.meaning is some(:count(n)) { n } else { 1 }

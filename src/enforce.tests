@@ -24,6 +24,12 @@ test "the gateway may be anywhere on the route, under any alias" {
   expect gateway_report("Host gate; HostName gate.example; Host db; {route}") == clean
 }
 
+test "a gateway's address may be spelled in any way" {
+  config = "Host gate; HostName 10.0.0.1; Host db; ProxyJump"
+  expect gateway_report("{config} 10.1") == clean
+  expect gateway_report("{config} 010.0.0.1").starts_with("policy:2: bypass")  // This is 8.0.0.1.
+}
+
 test "a bypass names the line that causes it" {
   expect gateway_report("") == bypass("it's direct, with no ProxyJump")
   expect gateway_report("Host db; ProxyJump none")

@@ -16,12 +16,18 @@ pub fn parse_forward(line: Line, has_target: Bool) -> Forward {
   [source, target] = line.words else fail line.place.invalid("{line.keyword} takes two arguments")
   fields =
     tokens.split_fields(target) else fail line.place.invalid("\"{target}\" has a stray bracket")
-  Forward { source: parse_source(source, line), target: fields }
+  Forward { source: parse_source(source, line), target: with_plain_port(fields) }
+}
+
+// To ssh, a tunnel to `db:080` repeats one to `db:80`.
+fn with_plain_port(target: [Text]) -> List<Text> {
+  if target is [host, port] and port.to_int() is some(number) { [host, "{number}"] } else { target }
 }
 
 fn parse_source(text: Str, line: Line) -> Source {
-  if text.has('/') { return :socket(text) }
   match tokens.split_fields(text) else [] {
+    [path] if path.has('/') => :socket(path)
+    _ if text.has('/') => :socket(text)
     [port] => :port(none, tokens.parse_port(port, line.place))
     [address, port] => :port(address, tokens.parse_port(port, line.place))
     else => fail line.place.invalid("\"{text}\" isn't of the form [address:]port")
@@ -32,9 +38,14 @@ fn parse_source(text: Str, line: Line) -> Source {
 pub type Listener = tcp(Address, Port) | socket(Text)
 
 // A name isn't looked up. It's taken for an IPv4 address that has no other spelling.
-pub type Address = every_v4 | every_v6 | one(Addr) | named(Text)
+pub type Address =
+  | every_v4
+  | every_v6
+  | one(Addr)
+  | named(Text)
+  | with_zone(Text)  // An IPv6 address on one interface, such as fe80::1%eth0.
 
-fn Address.is_v6(self) -> Bool { self is :every_v6 | :one(:v6(_, _)) }
+fn Address.is_v6(self) -> Bool { self is :every_v6 | :one(:v6(_, _)) | :with_zone(_) }
 
 pub Listener is Shown {
   fn text(self) -> Text {
@@ -43,6 +54,7 @@ pub Listener is Shown {
       :tcp(:every_v6, port) => "[::]:{port}"
       :tcp(:one(address), port) => addr.join_host_port("{address}", u16(port))
       :tcp(:named(name), port) => "{name}:{port}"
+      :tcp(:with_zone(address), port) => "[{address}]:{port}"
       :socket(path) => path
     }
   }
@@ -61,11 +73,11 @@ fn addresses(written: Str) -> List<Address> {
   name = written.lower_ascii()
   if name is "" | "*" { return [:every_v4, :every_v6] }
   if name == "localhost" { return [:one(:v4(0x7f00_0001)), :one(:v6(0, 1))] }
-  match addr.parse(name) {
+  match tokens.parse_address(name) {
     some(:v4(0)) => [:every_v4]
     some(:v6(0, 0)) => [:every_v6]
     some(address) => [:one(address)]
-    none => [:named(name)]
+    none => if name.has(':') { [:with_zone(name)] } else { [:named(name)] }
   }
 }
 
@@ -74,7 +86,7 @@ spec fn takes(listener: Listener, target: Listener) -> Bool {
   match (listener, target) {
     (_, :tcp(:every_v4 | :every_v6, _)) => false
     (:tcp(:every_v4, port), :tcp(:one(:v4(_)) | :named(_), wanted)) => port == wanted
-    (:tcp(:every_v6, port), :tcp(:one(:v6(_, _)), wanted)) => port == wanted
+    (:tcp(:every_v6, port), :tcp(:one(:v6(_, _)) | :with_zone(_), wanted)) => port == wanted
     else => listener == target
   }
 }
@@ -102,6 +114,6 @@ fn covers(wide: Address, narrow: Address) -> Bool {
   match wide {
     :every_v4 => not narrow.is_v6()
     :every_v6 => narrow.is_v6()
-    :one(_) | :named(_) => wide == narrow
+    :one(_) | :named(_) | :with_zone(_) => wide == narrow
   }
 }

@@ -29,7 +29,11 @@ test "addresses overlap by what they are, and not by how they're spelled" {
     ("*:80", "laptop:80"),
     ("0.0.0.0:80", "127.0.0.2:80"),
     ("[::]:80", "80"),
+    ("0:80", "80"),
+    ("127.1:80", "80"),
+    ("[fe80::1%eth0]:80", "[::]:80"),
     ("/run/db", "/run/db"),
+    ("[/run/db]", "/run/db"),
   )
   expect sources_overlap(a, b) and sources_overlap(b, a)
 }
@@ -41,6 +45,8 @@ test "another port, address or family doesn't overlap" {
     ("127.0.0.1:80", "[::1]:80"),
     ("0.0.0.0:80", "[::]:80"),
     ("laptop:80", "80"),
+    ("[fe80::1%eth0]:80", "[fe80::1%eth1]:80"),
+    ("[fe80::1%eth0]:80", "0.0.0.0:80"),
     ("/run/db", "/run/web"),
   )
   expect not sources_overlap(a, b) and not sources_overlap(b, a)

@@ -1,5 +1,4 @@
 // Works out the settings that one run of ssh would use.
-import addr
 import ./canonical
 import ./cases { Answers }
 import ./choices { Choices }
@@ -119,7 +118,7 @@ pub fn Resolution.host_name(self) -> Text {
   if @settled_name is some(name) { return name }
   written = @choices.winner("HostName")?.arguments else "%h"
   name = tokens.expand(written, _ => @name())
-  if addr.parse(name) is some(address) { "{address}" } else { name.lower_ascii() }
+  if tokens.parse_address(name) is some(address) { "{address}" } else { name.lower_ascii() }
 }
 
 pub fn Resolution.user(self) -> Str { @choices.winner("User")?.arguments else @local_user }

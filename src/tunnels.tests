@@ -28,7 +28,7 @@ test "one line clashes with itself if it matches sessions that run together" {
 }
 
 test "a session's own tunnels clash, unless one is an exact repeat" {
-  expect report("Host a; LocalForward 80 x:1; LocalForward 80 [x]:1", "") == clean
+  expect report("Host a; LocalForward 80 x:1; LocalForward 80 {each("[x]:1", "x:01")}", "") == clean
   expect report("Host a; LocalForward 80 x:1; LocalForward 80 y:1", "").contains("for a alone")
 }
 
