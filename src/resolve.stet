@@ -92,7 +92,8 @@ fn Resolution.question(self, keyword: Str, argument: Str) -> Text {
   if keyword is "sessiontype" | "command" { return "{keyword} \"{argument}\" on {@name()}" }
 
   expanded = tokens.expand(argument, letter => match letter {
-    'k' => @choices.winner("HostKeyAlias")?.arguments else @host_name()  // Match has its own %k.
+    'h' => @written_host_name()
+    'k' => @choices.winner("HostKeyAlias")?.arguments else @written_host_name()
     else => @token_value(letter)
   })
 
@@ -103,7 +104,7 @@ fn Resolution.question(self, keyword: Str, argument: Str) -> Text {
 fn Resolution.is_named(self, name: Name, patterns: Patterns) -> Bool {
   match name {
     :target => patterns.matches(@settled_name else @name())
-    :host_name => patterns.matches(@host_name())
+    :host_name => patterns.matches(@written_host_name().lower_ascii())
     :original_host => patterns.matches(@name().lower_ascii())
     :user => patterns.matches(@user())
     :local_user => patterns.matches(@local_user)
@@ -116,9 +117,14 @@ pub fn Resolution.name(self) -> Str { @request.name }
 // The name or address that ssh connects to, in one spelling for each.
 pub fn Resolution.host_name(self) -> Text {
   if @settled_name is some(name) { return name }
-  written = @choices.winner("HostName")?.arguments else "%h"
-  name = tokens.expand(written, _ => @name())
+  name = @written_host_name()
   if tokens.parse_address(name) is some(address) { "{address}" } else { name.lower_ascii() }
+}
+
+// Match sees the name as it's written, since ssh only respells it after the first pass.
+fn Resolution.written_host_name(self) -> Text {
+  if @settled_name is some(name) { return name }
+  tokens.expand(@choices.winner("HostName")?.arguments else "%h", _ => @name())
 }
 
 pub fn Resolution.user(self) -> Str { @choices.winner("User")?.arguments else @local_user }

@@ -50,6 +50,13 @@ test "Match tests the names that have been found so far" {
   expect resolved(config_of("Match host sql; Port 1; Host *; HostName sql"), "db").port() == 22
 }
 
+test "Match sees an address as it's written, until the second pass" {
+  (written, plain) = each(("10.1", "10.0.0.1"), ("0:0::A", "::a"))
+  text = "HostName {written}; Match host {plain}; Port 1; User a; Match host {written}; Port 2"
+  hop = resolved(config_of("{text}; Match final"), "db")
+  expect (hop.host_name(), hop.port(), hop.user()) == (plain, 2, "a")
+}
+
 test "Match final starts a second pass, in which Host lines test the HostName" {
   text = "Host sql; User dba; Host db; HostName SQL; IdentityFile a"
   expect settings_of(text, "db") == "HostName SQL; IdentityFile a"

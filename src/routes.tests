@@ -22,6 +22,10 @@ test "of a list, only the first host is reached by its own ProxyJump" {
   expect route.summary() == "outer -> a -> b -> c -> db"
 }
 
+test "a comment may follow a jump host with no space" {
+  expect route_to_db("Host db; ProxyJump gate#old").summary() == "gate -> db"
+}
+
 test "tokens in a jump host are the destination's" {
   route = route_to_db("Host db; HostName sql; User dba; ProxyJump %r@%n-%h-%p")
   expect logins(route) == ["dba@sql:22", "dba@db-sql-22:22"]

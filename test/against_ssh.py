@@ -1,33 +1,27 @@
 #!/usr/bin/env python3
-"""Compares the built program with OpenSSH itself, on random configurations.
-
-`ssh -G` prints a host's settings without connecting. With -v it also prints the command that it
-would run for a jump host, and running that with -G gives the next hop.
-"""
+"""Compares routes, settings and shadowed lines with OpenSSH itself, on random configurations."""
 import os
-import pwd
 import random
 import re
-import shlex
-import shutil
-import subprocess
 import sys
+
+from openssh import USER, hostcheck, route_by_ssh, skip_unless_installed, write
 
 ROUNDS = int(os.environ.get("ROUNDS", 60))
 HOSTS = ["db1", "db2", "Web", "gate", "relay"]
-USER = pwd.getpwuid(os.getuid()).pw_name
 
 HEADINGS = [
     "Host *", "Host db?", "Host db1 Web", "Host * !gate", "host=gate", "Host relay", "Host web",
     "Host *.example", "Match all", "Match host db*,!db2*", "Match originalhost web,gate",
     "Match !host *.example", "Match user ops", f"Match localuser {USER} host gate", "Match final",
-    "Match canonical host db1*",
+    "Match canonical host db1*", "Match originalhost relay !user ops", "Match host 10.0.0.1",
 ]
 SETTINGS = [
     "User ops", 'user = "dba"', "Port 2", "Port=3 # old", "HostName %h.example", "HostName GATE",
     "ProxyJump gate", "ProxyJump none", "ProxyJump ops@relay:2", "ProxyJump relay,db2,gate",
     "ProxyJump %r@db1", "ProxyCommand none", "ProxyCommand nc %h %p", "IdentityFile /a",
     "IdentityFile /b", "ConnectTimeout 5", "ConnectTimeout 6", "HostKeyAlias a", "HostKeyAlias b",
+    "ProxyJump ops@relay#old", "HostName 10.1",
 ]
 
 
@@ -44,44 +38,6 @@ def random_files(rng):
         f"{folder}/part1": lines([f"Include {folder}/part2"]),
         f"{folder}/part2": lines([]),
     }
-
-
-def write(files):
-    for path, lines in files.items():
-        with open(path, "w") as file:
-            file.write("\n".join(lines) + "\n")
-
-
-def run(*command):
-    return subprocess.run(command, capture_output=True, text=True, stdin=subprocess.DEVNULL)
-
-
-def hostcheck(*arguments):
-    done = run(os.environ["PROGRAM"], "-F", "config", "--local-user", USER, *arguments)
-    assert done.returncode in (0, 1), done.stderr
-    return done.stdout
-
-
-def route_by_ssh(host):
-    """Returns each hop's settings from the destination outward, or None for a loop."""
-    hops, earlier_runs, arguments = [], [], ["-F", "config", "-v", host]
-    while arguments not in earlier_runs:
-        earlier_runs.append(arguments)
-        done = run("ssh", "-G", *arguments)
-        if "jumphost loop" in done.stderr:
-            return None
-        assert done.returncode == 0, done.stderr
-        values = {}
-        for line in done.stdout.splitlines():
-            option, _, value = line.partition(" ")
-            values.setdefault(option, []).append(value)
-        hops.append(values)
-        command = re.search(r"implicit ProxyCommand from ProxyJump: \S+ (.*)", done.stderr)
-        if not command:
-            return hops
-        tokens = {"h": values["hostname"][0], "p": values["port"][0], "r": values["user"][0]}
-        arguments = shlex.split(re.sub("%(.)", lambda token: tokens[token[1]], command[1]))
-    return None
 
 
 def summarize(values):
@@ -127,12 +83,7 @@ def compare(files):
 
 
 def main():
-    # Other versions differ in a few corners, such as which Match lines ask for a second pass.
-    if not shutil.which("ssh") or "OpenSSH_9.2" not in run("ssh", "-V").stderr:
-        with open(os.environ["SKIP_FILE"], "w") as file:
-            file.write("OpenSSH 9.2 isn't installed")
-        return
-
+    skip_unless_installed()
     write({"hosts": HOSTS})
     counts = []
     for seed in range(ROUNDS):

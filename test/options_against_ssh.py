@@ -4,11 +4,10 @@
 A line must be called shadowed exactly when `ssh -G` prints the same without it.
 """
 import itertools
-import os
 import re
-import shutil
-import subprocess
 import sys
+
+from openssh import hostcheck, run, skip_unless_installed, write
 
 HOST = "127.0.0.1"  # Some options would make ssh look a name up.
 
@@ -88,17 +87,8 @@ EXEMPT = re.compile(r"""
     | RekeyLimit\ \S+\ \S+ | ForwardAgent\ /.* | StreamLocalBindMask\ .*""", re.VERBOSE)
 
 
-def run(*command):
-    return subprocess.run(command, capture_output=True, text=True, stdin=subprocess.DEVNULL)
-
-
-def write(path, lines):
-    with open(path, "w") as file:
-        file.write("\n".join(lines) + "\n")
-
-
 def settings_by_ssh(lines):
-    write("config", lines)
+    write({"config": lines})
     command = ["true"] if "ForkAfterAuthentication yes" in lines else []  # It insists on one.
     done = run("ssh", "-G", "-F", "config", HOST, *command)
     assert done.returncode == 0, f"{lines}: {done.stderr}"
@@ -106,10 +96,10 @@ def settings_by_ssh(lines):
 
 
 def shadowed_lines(lines):
-    write("config", lines)
-    done = run(os.environ["PROGRAM"], "-F", "config", "--local-user", "ann", "check", "hosts")
-    assert done.returncode in (0, 1) and "ignored:" not in done.stdout, f"{lines}: {done}"
-    return [int(line) for line in re.findall(r"^config:(\d+): shadowed:", done.stdout, re.MULTILINE)]
+    write({"config": lines})
+    report = hostcheck("check", "hosts")
+    assert "ignored:" not in report, report
+    return [int(line) for line in re.findall(r"^config:(\d+): shadowed:", report, re.MULTILINE)]
 
 
 def pairs_of_lines():
@@ -123,13 +113,8 @@ def pairs_of_lines():
 
 
 def main():
-    # Debian's build has options that others lack, such as the GSSAPI ones.
-    if not shutil.which("ssh") or not re.search(r"OpenSSH_9\.2.*Debian", run("ssh", "-V").stderr):
-        with open(os.environ["SKIP_FILE"], "w") as file:
-            file.write("Debian's OpenSSH 9.2 isn't installed")
-        return
-
-    write("hosts", [HOST])
+    skip_unless_installed("Debian")  # Its build has options that others lack.
+    write({"hosts": [HOST]})
     wrong = []
     for pair in pairs_of_lines():
         is_lost = settings_by_ssh(pair) == settings_by_ssh(pair[:1])
