@@ -1,0 +1,231 @@
+#!/usr/bin/env python3
+"""Compares loops, bypasses, broken Require lines and clashes with what OpenSSH itself would do.
+
+Each `Match exec` here tests for a file. ssh is asked once for each set of files that could exist,
+and the one report has to be right for all of them.
+"""
+import fnmatch
+import itertools
+import os
+import random
+import re
+import socket
+import sys
+from collections import Counter, namedtuple
+
+from openssh import hostcheck, route_by_ssh, run, skip_unless_installed, write
+
+ROUNDS = int(os.environ.get("ROUNDS", 60))
+HOSTS = ["db1", "db2", "web", "gate"]
+WORLDS = [set(), {"vpn"}, {"home"}, {"vpn", "home"}]
+
+HEADINGS = [
+    "Host *", "Host db?", "Host db1 web", "Host db2", "Host web", "Host gate", "Host relay",
+    'Match exec "test -e vpn"', 'Match !exec "test -e vpn" host db*', "Match user ops",
+    'Match originalhost web,gate exec "test -e home"', "Match final host db1*",
+    'Match exec "test -e home" !exec "test -e vpn"', 'Match host db2* !exec "test -e home"',
+]
+ROUTING = [
+    "ProxyJump gate", "ProxyJump ops@gate", "ProxyJump relay", "ProxyJump relay,gate",
+    "ProxyJump gate:2", "ProxyJump gate,db2,relay", "ProxyJump none", "ProxyCommand nc %h %p",
+    "ProxyJump db1", "HostName gate", "HostName %h.example", "Port 2",
+]
+SETTINGS = [
+    "User ops", "Compression yes", "Compression no", "IdentityFile /a", "IdentityFile /b",
+    "GatewayPorts yes", "AddressFamily inet", "AddressFamily inet6", "ClearAllForwardings yes",
+    "ClearAllForwardings no", "ClearAllForwardings no", "RemoteForward 80 remote:1",
+]
+SOURCES = [
+    "80", "81", "*:80", "localhost:80", "127.0.0.1:80", "127.2:80", "0:80", "[::]:80", "[::1]:81",
+    "/run/%C", "/run/%r", "/run/%k",
+]
+
+# Each has a target or a source of its own, by which it's known in ssh's answer and in a report.
+TUNNELS = [f"LocalForward {source} target{at}:1" for at, source in enumerate(SOURCES * 2)]
+TUNNELS += ["DynamicForward 80", "DynamicForward 81"]
+
+# None of these is ssh's default, so an option that has the value must have been set.
+REQUIRED = ["User ops", "Compression yes", "IdentityFile /a", "Port 2"]
+GATEWAYS = ["gate", "gate relay", "gate:2", "relay"]
+CHOICES = ["*", "db?", "db1 web", "* !gate", "@prod", "@prod @lab", "* !@lab", "!db1 @prod db2"]
+
+# `hosts` is worked out from the inventory here, and not by the program.
+Line = namedtuple("Line", "keyword arguments hosts")
+
+
+def random_config(rng):
+    # Unless the jump hosts are let off at the top, nearly every route with a jump loops.
+    lines = rng.choice([[]] + [["Host gate relay", "ProxyJump none"]] * 2)
+    for _ in range(rng.randrange(2, 9)):
+        kinds = rng.choices([ROUTING, SETTINGS, TUNNELS], k=rng.randrange(1, 4))
+        lines = lines + [rng.choice(HEADINGS)] + [rng.choice(kind) for kind in kinds]
+    return lines
+
+
+def random_groups(rng):
+    return {"prod": rng.sample(HOSTS, 2), "lab": rng.sample(HOSTS, 2)}
+
+
+def chosen(words, groups):
+    def named(word):
+        return groups[word[1:]] if word[0] == "@" else fnmatch.filter(HOSTS, word)
+
+    included = {host for word in words if word[0] != "!" for host in named(word)}
+    return included - {host for word in words if word[0] == "!" for host in named(word[1:])}
+
+
+def random_policy(rng, groups):
+    policy = []
+    for keyword in ["Hosts"] * 2 + ["Together"] * rng.randrange(3):
+        words = rng.choice(CHOICES)
+        hosts = chosen(words.split(), groups)
+        policy.append(Line(keyword, words, hosts))
+        if keyword == "Hosts":
+            policy.append(Line("Gateway", rng.choice(GATEWAYS), hosts))
+            policy.append(Line("Require", rng.choice(REQUIRED), hosts))
+    return policy
+
+
+def enter(world):
+    for name in set.union(*WORLDS):
+        if name in world:
+            write({name: []})
+        elif os.path.exists(name):
+            os.remove(name)
+
+
+def machine(hop):
+    return hop["hostname"][0], hop["port"][0]
+
+
+def gateway_machine(gateway):
+    printed = run("ssh", "-G", "-F", "config", "-o", "ProxyJump=none", f"ssh://{gateway}").stdout
+    return machine({option: [value] for option, value in re.findall(r"^(\S+) (.*)", printed, re.M)})
+
+
+def breaches_by_ssh(routes, policy):
+    """Returns the number of the policy's line and the host's name, for each rule that's broken."""
+    breaches = set()
+    for number, line in enumerate(policy, 1):
+        if line.keyword == "Gateway":
+            gateways = {gateway_machine(gateway) for gateway in line.arguments.split()}
+        for route in filter(None, routes.values()):
+            for at, hop in enumerate(route):
+                if line.keyword == "Gateway":
+                    is_broken = not gateways & {machine(earlier) for earlier in route[at:]}
+                elif line.keyword == "Require":
+                    option, value = line.arguments.split()
+                    is_broken = hop[option.lower()] != [value]
+                else:
+                    continue
+                if is_broken and hop["host"][0] in line.hosts:
+                    breaches.add((number, hop["host"][0]))
+    return breaches
+
+
+def targets_taken(source, hop):
+    """Returns the sockets and sample addresses at which a connection would reach a tunnel."""
+    if source.startswith("/"):
+        return {source}
+    address, _, port = source.rpartition(":")
+    address = address.strip("[]") or ("*" if hop["gatewayports"] == ["yes"] else "localhost")
+    samples = {"0.0.0.0": ["127.0.0.1", "127.0.0.2", "192.0.2.1"], "::": ["::1", "2001:db8::1"]}
+    if not (bound := {"*": ["0.0.0.0", "::"], "localhost": ["127.0.0.1", "::1"]}.get(address)):
+        bound = [socket.getaddrinfo(address, None, flags=socket.AI_NUMERICHOST)[0][4][0]]
+    return {(target, port) for each in bound for target in samples.get(each, [each])
+            if hop["addressfamily"] != ["inet" if ":" in target else "inet6"]}
+
+
+def tunnel_name(arguments):
+    return re.sub(r"[\[\]]", "", arguments.split()[-1])
+
+
+def clashes_by_ssh(routes, policy):
+    """Returns each pair of tunnels that clash, both ways round, as (host, tunnel's name)."""
+    tunnels = [((host, tunnel_name(forward)), targets_taken(forward.split()[0], hop))
+               for host, route in routes.items() for hop in route or []
+               for forward in hop.get("localforward", []) + hop.get("dynamicforward", [])]
+    together = [line.hosts for line in policy if line.keyword == "Together"]
+    return {(a, b) for (a, a_takes), (b, b_takes) in itertools.permutations(tunnels, 2)
+            if a_takes & b_takes and (a[0] == b[0] or any({a[0], b[0]} <= hosts for hosts in together))}
+
+
+def read_report(report):
+    """Yields each finding's kind and line, what it's about, and the worlds that it's said to be in."""
+    for line in report.splitlines()[:-1]:
+        if heading := re.match(r"\w+:(\d+): (\w+): (.*)", line):
+            number, kind, headline = int(heading[1]), heading[2], heading[3]
+            continue
+        detail, subjects = line.rsplit(", for ", 1)
+        for subject in subjects.split(", "):
+            answers = re.findall(r'exec "test -e (\w+)" (\w+)', subject)
+            worlds = [world for world in WORLDS
+                      if all((name in world) == (answer == "succeeds") for name, answer in answers)]
+            about = subject.split(" (if ")[0]
+            if kind == "clash":
+                tunnel = tunnel_name(headline.split(" competes")[0])
+                rival = tunnel if "this same line" in detail else tunnel_name(detail.split(" (config")[0])
+                about = (about.split()[0], tunnel), (about.removesuffix(" alone").split()[-1], rival)
+            yield kind, number, about, worlds
+
+
+def compare(config, groups, policy):
+    write({
+        "config": config,
+        "hosts": [" ".join([host] + [name for name in groups if host in groups[name]]) for host in HOSTS],
+        "policy": [f"{line.keyword} {line.arguments}" for line in policy],
+    })
+    findings = list(read_report(hostcheck("check", "hosts", "--policy", "policy", "-v")))
+    shadowed = {number for kind, number, _, _ in findings if kind == "shadowed"}
+    named = {tunnel for kind, _, pair, _ in findings if kind == "clash" for tunnel in pair}
+
+    for world in WORLDS:
+        def said(wanted):
+            return {(number, about) for kind, number, about, worlds in findings
+                    if kind == wanted and world in worlds}
+
+        enter(world)
+        write({"config": config})
+        routes = {host: route_by_ssh(host) for host in HOSTS}
+        looping = {host for host in HOSTS if not routes[host]}
+        assert {host for _, host in said("loop")} == looping, f"in {world}, the loops are {looping}"
+
+        breaches, clashes = breaches_by_ssh(routes, policy), clashes_by_ssh(routes, policy)
+        bypasses = {breach for breach in breaches if policy[breach[0] - 1].keyword == "Gateway"}
+        assert said("bypass") == bypasses, f"in {world}, the bypasses are {bypasses}"
+        assert said("policy") >= breaches - bypasses, f"in {world}, the breaches are {breaches}"
+        assert named >= {tunnel for tunnel, _ in clashes}, f"in {world}, the clashes are {clashes}"
+
+        # ssh refuses some loops before it prints any settings, and the checker still judges them.
+        if not looping:
+            assert said("policy") <= breaches, f"in {world}, the breaches are only {breaches}"
+        said_pairs = {(a, b) for _, (a, b) in said("clash") if not {a[0], b[0]} & looping}
+        assert said_pairs <= clashes, f"in {world}, the clashes are only {clashes}"
+
+        if shadowed:
+            write({"config": [line for at, line in enumerate(config, 1) if at not in shadowed]})
+            after = {host: route_by_ssh(host) for host in HOSTS}
+            assert after == routes, f"in {world}, deleting lines {shadowed} changed what ssh does"
+
+    return Counter((kind, worlds != WORLDS) for kind, _, _, worlds in findings)
+
+
+def main():
+    skip_unless_installed()
+    counts = Counter()
+    for seed in range(ROUNDS):
+        rng = random.Random(seed)
+        config, groups = random_config(rng), random_groups(rng)
+        policy = random_policy(rng, groups)
+        try:
+            counts += compare(config, groups, policy)
+        except AssertionError as error:
+            sys.exit(f"seed {seed}: {error}\n{config}\n{groups}\n{policy}")
+
+    for kind in ["loop", "bypass", "policy", "clash"]:
+        plain, conditional = counts[kind, False], counts[kind, True]
+        print(f"{kind}: compared {plain} plain findings, and {conditional} with conditions.")
+        assert min(plain, conditional) >= 5, "the configurations are too tame to show much"
+
+
+main()
