@@ -11,13 +11,40 @@ pub fn Answers.ask(self, question: Str, place: Place) -> Bool {
   @by_question.get(question) else fail Unanswered { question, place }
 }
 
-// Returns whether both could be true at once.
-pub fn Answers.agrees_with(self, other: Answers) -> Bool {
-  claim result == every question, answer in @by_question {
-    if other.by_question.get(question) is some(other_answer) { other_answer == answer }
+// Both could be true at once.
+pub spec fn agree(a: Answers, b: Answers) -> Bool {
+  every question: Text {
+    if a.by_question.get(question) is some(first) and b.by_question.get(question) is some(second) {
+      first == second
+    }
   }
+}
+
+// All that `part` supposes, `whole` does too.
+pub spec fn includes(whole: Answers, part: Answers) -> Bool {
+  every question: Text {
+    if part.by_question.get(question) is some(answer) { whole.by_question.get(question) == answer }
+  }
+}
+
+pub fn Answers.agrees_with(self, other: Answers) -> Bool {
+  claim result == agree(self, other)
 
   @by_question.all((question, answer) => other.by_question.get(question) != not answer)
+}
+
+fn Answers.supposing(self, question: Str, answer: Bool) -> Answers {
+  require not @by_question.has(question)
+  claim result.by_question.get(question) == answer
+  claim every other: Answers {
+    agree(result, other) == (agree(self, other) and other.by_question.get(question) != not answer)
+  }
+
+  claim includes(result, self)
+
+  var extended = copy self
+  extended.by_question[question] = answer
+  extended
 }
 
 pub fn Answers.joined(self, other: Answers) -> Answers {
@@ -36,13 +63,51 @@ pub fn Answers.qualify(self, name: Str) -> Text {
 
 pub data Case<T> { answers: Answers, outcome: T }
 
+// No two of the cases can both be the real one.
+pub spec fn are_exclusive<T>(cases: [Case<T>]) -> Bool {
+  every i in 0..cases.size {
+    every j in 0..cases.size { i == j or not agree(cases[i].answers, cases[j].answers) }
+  }
+}
+
 // Each condition doubles the work, so without a limit a few dozen would never finish.
 const max_cases = 4096
 
 // Runs `work` with every set of answers that it asks for. Exactly one of the cases is the real one.
 pub fn explore<T: Owned>(host: Str, work: fn(Answers) -> T fails Unanswered) -> List<Case<T>> {
+  claim if succeeds {
+    every case in result {
+      work(case.answers) returns outcome and identical(outcome, case.outcome)
+    }
+  }
+
+  claim if succeeds {
+    every real: Answers {
+      any case in result { agree(case.answers, real) }
+    }
+  }
+
+  claim if succeeds { are_exclusive(result) }
+
   var cases = List<Case<T>>(), pending: List<Answers> = [Answers {}]
   while pending.pop() is some(answers) {
+    invariant every case in cases {
+      work(case.answers) returns outcome and identical(outcome, case.outcome)
+    }
+
+    invariant every real: Answers {
+      (any case in cases { agree(case.answers, real) }) or any next in pending { agree(next, real) }
+    }
+
+    invariant are_exclusive(cases)
+    invariant every case in cases {
+      every next in pending { not agree(case.answers, next) }
+    }
+
+    invariant every i in 0..pending.size {
+      every j in 0..pending.size { i == j or not agree(pending[i], pending[j]) }
+    }
+
     outcome = work(answers) catch unanswered {
       if cases.size + pending.size + 2 > max_cases {
         fail unanswered.place.invalid(
@@ -50,12 +115,8 @@ pub fn explore<T: Owned>(host: Str, work: fn(Answers) -> T fails Unanswered) -> 
         )
       }
 
-      for answer in [false, true] {
-        var extended = copy answers
-        extended.by_question[unanswered.question] = answer
-        pending.push(extended)
-      }
-
+      pending.push(answers.supposing(unanswered.question, false))
+      pending.push(answers.supposing(unanswered.question, true))
       continue
     }
 
