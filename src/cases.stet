@@ -129,30 +129,155 @@ pub fn explore<T: Owned>(host: Str, work: fn(Answers) -> T fails Unanswered) -> 
 // Returns each thing that the cases found, with what it depends on. If the answers that its cases
 // share are enough to bring it about, it's returned once with just those, and otherwise once for
 // each case.
-pub fn merge<T: Key + Copy>(cases: [Case<List<T>>]) -> List<Case<T>> {
-  var found_in = Map<T, List<Int>>()
-  for at, case in cases {
-    for item in case.outcome {
-      edit positions = found_in.get_or_insert(item, [])
-      if positions.last() != at { positions.push(at) }
+pub fn merge<T: Key + Copy + Owned>(cases: [Case<List<T>>]) -> List<Case<T>> {
+  // Nothing is lost, or made to depend on more than its own case supposed.
+  claim every case in cases {
+    every item in case.outcome {
+      any found in result {
+        found.outcome == item and includes(case.answers, found.answers)
+      }
     }
   }
 
+  // Nothing is made up.
+  claim every found in result {
+    any case in cases {
+      case.outcome.has(found.outcome) and includes(case.answers, found.answers)
+    }
+  }
+
+  // The answers that come with a thing are enough to bring it about.
+  claim if are_exclusive(cases) {
+    every found in result {
+      every case in cases {
+        if agree(case.answers, found.answers) { case.outcome.has(found.outcome) }
+      }
+    }
+  }
+
+  claim if are_exclusive(cases) { has_no_repeats(result) }
+
   var merged = List<Case<T>>()
+  found_in = positions_by_item(cases)
   for outcome, positions in found_in {
-    var shared = copy cases[positions[0]].answers
-    for at in positions {
-      shared.by_question.retain(
-        (question, answer) => cases[at].answers.by_question.get(question) == answer
-      )
+    invariant every found in merged { not _rest.has(found.outcome) }
+    invariant every case in cases {
+      every item in case.outcome {
+        _rest.has(item) or any found in merged {
+          found.outcome == item and includes(case.answers, found.answers)
+        }
+      }
     }
 
-    if cases.count(case => case.answers.agrees_with(shared)) == positions.size {
-      merged.push(Case { answers: shared, outcome })
-    } else {
-      for at in positions { merged.push(Case { answers: cases[at].answers, outcome }) }
-    }
+    invariant if are_exclusive(cases) { has_no_repeats(merged) }
+
+    merged.append(conditions_for(cases, positions).map(answers => Case { answers, outcome }))
   }
 
   merged
+}
+
+// A thing is listed again only for answers that rule the others out.
+pub spec fn has_no_repeats<T: Equal>(merged: [Case<T>]) -> Bool {
+  every i in 0..merged.size {
+    every j in 0..merged.size {
+      if i != j and merged[i].outcome == merged[j].outcome {
+        not agree(merged[i].answers, merged[j].answers)
+      }
+    }
+  }
+}
+
+// Returns the positions of the cases that found each thing.
+fn positions_by_item<T: Key + Copy + Owned>(cases: [Case<List<T>>]) -> Map<T, Set<Int>> {
+  claim every _, positions in result { not positions.is_empty() }
+  claim every item: T {
+    every at: Int {
+      lists(result, item, at) == (0 <= at < cases.size and cases[at].outcome.has(item))
+    }
+  }
+
+  var found_in = Map<T, Set<Int>>()
+  for next, case in cases {
+    invariant every item: T {
+      every at: Int {
+        lists(found_in, item, at) == (0 <= at < next and cases[at].outcome.has(item))
+      }
+    }
+
+    list_under(case.outcome, next, edit found_in)
+  }
+
+  found_in
+}
+
+spec fn lists<T: Key>(found_in: Map<T, Set<Int>>, item: T, at: Int) -> Bool {
+  found_in.get(item) is some(positions) and positions.has(at)
+}
+
+fn list_under<T: Key + Copy + Owned>(items: [T], position: Int, edit found_in: Map<T, Set<Int>>) {
+  claim if every _, positions in old found_in { not positions.is_empty() } {
+    every _, positions in found_in { not positions.is_empty() }
+  }
+
+  claim every item: T {
+    every at: Int {
+      lists(found_in, item, at)
+        == (lists(old found_in, item, at) or (at == position and items.has(item)))
+    }
+  }
+
+  for done, next in items {
+    invariant every item: T {
+      every at: Int {
+        lists(found_in, item, at)
+          == (lists(old found_in, item, at) or (at == position and items[..done].has(item)))
+      }
+    }
+
+    found_in.get_or_insert(next, Set()).add(position)
+  }
+}
+
+// Returns the answers that pick out just the cases at these positions.
+fn conditions_for<T>(cases: [Case<T>], positions: Set<Int>) -> List<Answers> {
+  require not positions.is_empty() and positions.all(at => 0 <= at < cases.size)
+  claim every at in positions {
+    any answers in result { includes(cases[at].answers, answers) }
+  }
+
+  claim every answers in result {
+    any at in positions { includes(cases[at].answers, answers) }
+  }
+
+  claim if are_exclusive(cases) {
+    every answers in result {
+      every at in 0..cases.size {
+        if agree(cases[at].answers, answers) { positions.has(at) }
+      }
+    }
+  }
+
+  claim if are_exclusive(cases) {
+    every i in 0..result.size {
+      every j in 0..result.size { i == j or not agree(result[i], result[j]) }
+    }
+  }
+
+  var shared = copy cases[positions.key_at(0)].answers
+  for at in positions { shared.keep_shared(cases[at].answers) }
+
+  for at, case in cases {
+    if not positions.has(at) and case.answers.agrees_with(shared) {
+      return positions.map(position => cases[position].answers)
+    }
+  }
+
+  [shared]
+}
+
+fn Answers.keep_shared(edit self, other: Answers) {
+  claim includes(old self, self) and includes(other, self)
+
+  @by_question.retain((question, answer) => other.by_question.get(question) == answer)
 }
