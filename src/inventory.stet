@@ -12,6 +12,14 @@ pub fn is_host_name(text: Str) -> Bool {
 }
 
 pub fn parse(file: Str, lines: [Line]) -> Inventory {
+  // Every line counts, with all of its groups.
+  claim if succeeds {
+    every line in lines {
+      result.groups_by_host.get(line.keyword) is some(groups)
+        and every group in line.words { groups.has(group) }
+    }
+  }
+
   // A check of nothing would pass, and hide whatever emptied the file.
   if lines.is_empty() {
     fail Place { file, line: 1 }.invalid("the inventory lists no host")
@@ -31,11 +39,39 @@ pub fn parse(file: Str, lines: [Line]) -> Inventory {
 
 pub fn Inventory.hosts(self) -> List<Text> { @groups_by_host.keys() }
 
+spec fn Inventory.is_named(self, host: Str, name: Str) -> Bool {
+  opaque
+  groups = @groups_by_host.get(host) else return false
+  if name.strip_prefix("@") is some(group) { return groups.has(group) }
+  Patterns([name]).matches(host)
+}
+
+spec fn Inventory.is_included(self, host: Str, words: [Text]) -> Bool {
+  any word in words { not word.starts_with("!") and @is_named(host, word) }
+}
+
+spec fn Inventory.is_excluded(self, host: Str, words: [Text]) -> Bool {
+  any word in words {
+    word.strip_prefix("!") is some(name) and @is_named(host, name)
+  }
+}
+
+pub spec fn Inventory.is_chosen(self, host: Str, words: [Text]) -> Bool {
+  @is_included(host, words) and not @is_excluded(host, words)
+}
+
 // Returns the hosts that a policy's line chooses. Each word is a pattern or a @group, and one that
 // begins with ! takes hosts away. A misspelled word is refused, since it would leave hosts out.
 pub fn Inventory.select(self, line: Line) -> Set<Text> {
+  claim if succeeds {
+    every host: Text { result.has(host) == @is_chosen(host, line.words) }
+  }
+
   var chosen = Set<Text>(), excluded = Set<Text>()
-  for word in line.arguments() {
+  for at, word in line.arguments() {
+    invariant every host: Text { chosen.has(host) == @is_included(host, line.words[..at]) }
+    invariant every host: Text { excluded.has(host) == @is_excluded(host, line.words[..at]) }
+
     name = word.trim_prefix("!")
     hosts = @hosts_named(name)
     is_excluded = word.starts_with("!")
@@ -52,6 +88,8 @@ pub fn Inventory.select(self, line: Line) -> Set<Text> {
 }
 
 fn Inventory.hosts_named(self, name: Str) -> List<Text> {
+  claim every host: Text { result.has(host) == @is_named(host, name) }
+
   if name.strip_prefix("@") is some(group) {
     return @hosts().filter(host => @groups_by_host[host].has(group))
   }

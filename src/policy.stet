@@ -17,9 +17,65 @@ pub type Demand =
 
 pub data Required { option: Text, value: Text }
 
+spec fn is_hosts(line: Line) -> Bool { line.keyword.equals_no_case_ascii("hosts") }
+spec fn is_together(line: Line) -> Bool { line.keyword.equals_no_case_ascii("together") }
+spec fn is_rule(line: Line) -> Bool { not is_hosts(line) and not is_together(line) }
+
+spec fn chooses(line: Line, inventory: Inventory, hosts: Set<Text>) -> Bool {
+  every host: Text { hosts.has(host) == inventory.is_chosen(host, line.words) }
+}
+
+// These are the hosts of the Hosts line above `at`, with nothing but rules in between.
+spec fn are_in_force(hosts: Set<Text>, lines: [Line], at: Int, inventory: Inventory) -> Bool {
+  if at <= 0 or at > lines.size { return false }
+  above = lines[at - 1]
+  if is_rule(above) { return are_in_force(hosts, lines, at - 1, inventory) }
+  is_hosts(above) and chooses(above, inventory, hosts)
+}
+
+spec fn is_read_from(rule: Rule, lines: [Line], at: Int, inventory: Inventory) -> Bool {
+  0 <= at < lines.size
+    and is_rule(lines[at])
+    and rule.place == lines[at].place
+    and (parse_demand(lines[at]) returns demand and rule.demand == demand)
+    and are_in_force(rule.hosts, lines, at, inventory)
+}
+
 pub fn parse(lines: [Line], inventory: Inventory) -> Policy {
+  // Each line has its rule or its set of hosts.
+  claim if succeeds {
+    every at, line in lines {
+      if is_rule(line) {
+        any rule in result.rules { is_read_from(rule, lines, at, inventory) }
+      }
+    }
+  }
+
+  claim if succeeds {
+    every line in lines {
+      if is_together(line) {
+        any hosts in result.together { chooses(line, inventory, hosts) }
+      }
+    }
+  }
+
+  // There are no others.
+  claim if succeeds {
+    every rule in result.rules {
+      any at in 0..lines.size { is_read_from(rule, lines, at, inventory) }
+    }
+  }
+
+  claim if succeeds {
+    every hosts in result.together {
+      any line in lines { is_together(line) and chooses(line, inventory, hosts) }
+    }
+  }
+
   var policy = Policy {}, selected: Set<Text>? = none
-  for line in lines {
+  for next, line in lines {
+    invariant if selected is some(hosts) { are_in_force(hosts, lines, next, inventory) }
+
     if line.keyword.equals_no_case_ascii("hosts") {
       selected = inventory.select(line)
     } else if line.keyword.equals_no_case_ascii("together") {
@@ -36,6 +92,11 @@ pub fn parse(lines: [Line], inventory: Inventory) -> Policy {
 }
 
 pub fn Policy.gateways(self) -> List<Jump> {
+  claim every jump: Jump {
+    result.has(jump)
+      == any rule in @rules { rule.demand is :gateway(gateways) and gateways.has(jump) }
+  }
+
   var found = List<Jump>()
   for rule in @rules {
     if rule.demand is :gateway(gateways) { found.extend(gateways) }
