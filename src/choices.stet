@@ -54,8 +54,14 @@ pub fn Choices.find_winner_over(self, at: Size) -> Size? {
   if first < at { first } else { none }
 }
 
+pub spec fn Choices.uses(self, setting: Frozen<Setting>) -> Bool {
+  any at in 0..@met.size { @met[at] == setting and not @loses(at) }
+}
+
 // The settings that take effect, in order. A line that was met twice is listed once.
 pub fn Choices.in_effect(self) -> List<Frozen<Setting>> {
+  claim every setting: Frozen<Setting> { result.has(setting) == @uses(setting) }
+
   var settings = List<Frozen<Setting>>()
   for at, setting in @met {
     if @find_winner_over(at) is none { settings.push_unique(setting) }

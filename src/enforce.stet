@@ -1,17 +1,72 @@
 // Applies the policy's rules to a route.
 import ./cases { Answers }
+import ./choices { Choices }
 import ./config { Config }
 import ./jumps { Jump }
 import ./options
 import ./policy { Required, Rule }
-import ./report { Finding }
+import ./report { Finding, Kind }
 import ./resolve { Request, Resolution }
 import ./routes { Route }
 import ./syntax { Place }
 
+// The route reaches one of the gateways by the time that it gets to the hop at `at`.
+pub spec fn passes(
+  config: Config,
+  gateways: [Jump],
+  place: Place,
+  route: Route,
+  at: Int,
+  answers: Answers,
+) -> Bool {
+  any jump in gateways {
+    resolve.resolve(config, Request.for_jump(jump, [], place), answers) returns gateway
+      and any earlier in 0..route.hops.size {
+        earlier >= at
+          and route.hops[earlier].host_name() == gateway.host_name()
+          and route.hops[earlier].port() == gateway.port()
+      }
+  }
+}
+
+// The option is set, and every value of it that takes effect is the required one.
+pub spec fn has_value(choices: Choices, required: Required) -> Bool {
+  (any setting in choices.met { choices.uses(setting) and setting.option == required.option })
+    and every setting in choices.met {
+      if choices.uses(setting) and setting.option == required.option {
+        is_same_value(setting.arguments, required.value)
+      }
+    }
+}
+
+pub spec fn breaks(config: Config, rule: Rule, route: Route, at: Int, answers: Answers) -> Bool {
+  opaque
+  if not (0 <= at < route.hops.size and rule.hosts.has(route.hops[at].request.name)) {
+    return false
+  }
+
+  match rule.demand {
+    :value(required) => not has_value(route.hops[at].choices, required)
+    :gateway(gateways) => route.end is :direct | :unknown_proxy
+      and not passes(config, gateways, rule.place, route, at, answers)
+  }
+}
+
+pub spec fn kind_of(rule: Rule) -> Kind {
+  if rule.demand is :gateway(_) { :bypass } else { :policy }
+}
+
 // Returns how the hop at position `at` breaks a rule. A production host has to be reached through
 // its gateway even when it's only a jump host on the way to another.
 pub fn finding(config: Config, rule: Rule, route: Route, at: Size, answers: Answers) -> Finding? {
+  claim if succeeds {
+    (result is not none) == breaks(config, rule, route, at, answers)
+  }
+
+  claim if succeeds and result is some(found) {
+    found.kind == kind_of(rule) and found.place == rule.place
+  }
+
   if not rule.hosts.has(route.hops[at].name()) { return none }
   match rule.demand {
     :value(required) => value_finding(required, rule.place, route.hops[at])
@@ -65,6 +120,8 @@ fn describe_way(route: Route, at: Size) -> Text {
 
 // An option that isn't set breaks the rule, since ssh's defaults differ from system to system.
 fn value_finding(required: Required, place: Place, hop: Resolution) -> Finding? {
+  claim (result is none) == has_value(hop.choices, required)
+
   settings = hop.choices.in_effect().filter(setting => setting.option == required.option)
   detail = if settings.is_empty() {
     "it isn't set"

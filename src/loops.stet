@@ -4,6 +4,12 @@ import ./routes { Route }
 import ./syntax { Place }
 
 pub fn finding(route: Route) -> Finding? {
+  claim match route.end {
+    :direct => result is none
+    :unknown_proxy => result is some(note) and note.kind == :unfollowed
+    else => result is some(problem) and problem.kind == :loop
+  }
+
   last = route.hops.size - 1
   name = route.hops[last].name()
   match route.end {

@@ -27,19 +27,50 @@ pub type Report { entries: Map<Heading, Map<Text, Set<Text>>> = Map() }
 
 const hosts_in_short_list = 5
 
-pub fn Report.new() -> Report { Report {} }
+// The report has something of this kind to say about a line.
+pub spec fn Report.flags(self, kind: Kind, line: Place) -> Bool {
+  opaque
+  any heading, _ in @entries { heading.kind == kind and heading.place == line }
+}
+
+// The report is `before` with one more thing in it.
+pub spec fn Report.extends(self, before: Report, added: Kind, place: Place) -> Bool {
+  every kind: Kind {
+    every line: Place {
+      @flags(kind, line) == (before.flags(kind, line) or (kind == added and line == place))
+    }
+  }
+}
+
+pub fn Report.new() -> Report {
+  claim every kind: Kind {
+    every line: Place { not result.flags(kind, line) }
+  }
+
+  Report {}
+}
 
 pub fn Report.add(edit self, finding: Finding, host: Str) {
+  claim @extends(old self, finding.kind, finding.place)
+
   heading = Heading { kind: finding.kind, place: finding.place, text: finding.headline }
   @entries.get_or_insert(heading, Map()).get_or_insert(finding.detail, Set()).add(host)
 }
 
 // Adds something that's true of a line, whatever the host.
 pub fn Report.note(edit self, kind: Kind, place: Place, text: Str) {
+  claim @extends(old self, kind, place)
+
   @entries[Heading { kind, place, text }] = Map()
 }
 
-pub fn Report.problem_count(self) -> Int { @entries.count((heading, _) => heading.kind.is_problem) }
+pub fn Report.problem_count(self) -> Int {
+  claim (result > 0) == any kind: Kind {
+    kind.is_problem and any line: Place { @flags(kind, line) }
+  }
+
+  @entries.count((heading, _) => heading.kind.is_problem)
+}
 
 pub fn Report.lines(self, host_count: Int, names_every_host: Bool) -> List<Text> {
   var lines = List<Text>()
