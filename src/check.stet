@@ -1,9 +1,8 @@
 // Runs every check over the inventory.
 import ./cases { Answers }
 import ./config { Config }
-import ./enforce
+import ./faults
 import ./inventory { Inventory }
-import ./loops
 import ./policy { Policy }
 import ./report { Finding, Report }
 import ./resolve { Request, Resolution }
@@ -15,12 +14,7 @@ import ./unused
 pub fn check(config: Config, inventory: Inventory, policy: Policy) -> Report {
   var report = Report(), known = Set<Request>(), opened = List<Tunnel>()
   for host in inventory.hosts() {
-    findings = cases.explore(host, answers => check_route(config, policy, host, answers))
-    for case in cases.merge(findings) {
-      (finding, name) = case.outcome
-      report.add(finding, case.answers.qualify(name))
-    }
-
+    faults.add_findings(config, policy, host, edit report)
     possible = cases.explore(host, answers => routes.follow(config, host, answers))
     opened.append(tunnels.opened_by(host, policy.groups_of(host), possible))
     for case in possible { add_known_hosts(case.outcome, edit known) }
@@ -33,27 +27,6 @@ pub fn check(config: Config, inventory: Inventory, policy: Policy) -> Report {
   shadowing.for_each_finding(resolutions, (finding, host) => report.add(finding, host))
   unused.add_notes(config.items, resolutions, edit report)
   report
-}
-
-// Returns each finding with the name of the host that it's about.
-fn check_route(
-  config: Config,
-  policy: Policy,
-  host: Str,
-  answers: Answers,
-) -> List<(Finding, Text)> {
-  route = routes.follow(config, host, answers)
-  var findings = List<(Finding, Text)>()
-  if loops.finding(route) is some(finding) { findings.push((finding, host)) }
-  for at, hop in route.hops {
-    for rule in policy.rules {
-      if enforce.finding(config, rule, route, at, answers) is some(finding) {
-        findings.push((finding, hop.name()))
-      }
-    }
-  }
-
-  findings
 }
 
 // She can also log in to a jump host by its name alone. So its own User still counts as taking

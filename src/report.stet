@@ -42,6 +42,14 @@ pub spec fn Report.extends(self, before: Report, added: Kind, place: Place) -> B
   }
 }
 
+pub spec fn Report.keeps(self, before: Report) -> Bool {
+  every kind: Kind {
+    every line: Place {
+      if before.flags(kind, line) { @flags(kind, line) }
+    }
+  }
+}
+
 pub fn Report.new() -> Report {
   claim every kind: Kind {
     every line: Place { not result.flags(kind, line) }

@@ -1,0 +1,175 @@
+// Reports what's wrong with one host's route: a loop, a bypassed gateway or a broken Require.
+import ./cases { Answers, Case, agree }
+import ./config { Config }
+import ./enforce { breaks, kind_of }
+import ./loops
+import ./policy { Policy, Rule }
+import ./report { Finding, Kind, Report }
+import ./routes { Route }
+import ./syntax { Place }
+
+spec fn is_breach(
+  config: Config,
+  rules: [Rule],
+  route: Route,
+  at: Int,
+  answers: Answers,
+  kind: Kind,
+  line: Place,
+) -> Bool {
+  any rule in rules {
+    kind_of(rule) == kind and rule.place == line and breaks(config, rule, route, at, answers)
+  }
+}
+
+spec fn is_about(finding: Finding?, kind: Kind, line: Place) -> Bool {
+  finding is some(found) and found.kind == kind and found.place == line
+}
+
+// The route to `host` has a fault of this kind, which belongs at this line.
+pub spec fn has_fault(
+  config: Config,
+  policy: Policy,
+  host: Str,
+  answers: Answers,
+  kind: Kind,
+  line: Place,
+) -> Bool {
+  opaque
+  routes.follow(config, host, answers) returns route
+    and (is_about(loops.finding(route), kind, line) or any at in 0..route.hops.size {
+      is_breach(config, policy.rules, route, at, answers, kind, line)
+    })
+}
+
+// The route to `host` can be worked out, and the report has each of its faults.
+pub spec fn is_told(
+  config: Config,
+  policy: Policy,
+  host: Str,
+  answers: Answers,
+  report: Report,
+) -> Bool {
+  routes.follow(config, host, answers) returns _ and every kind: Kind {
+    every line: Place {
+      if has_fault(config, policy, host, answers, kind, line) { report.flags(kind, line) }
+    }
+  }
+}
+
+pub fn add_findings(config: Config, policy: Policy, host: Str, edit report: Report) {
+  claim report.keeps(old report)
+  claim if succeeds {
+    every real: Answers {
+      any answers: Answers {
+        agree(answers, real) and is_told(config, policy, host, answers, report)
+      }
+    }
+  }
+
+  claim if succeeds {
+    every kind: Kind {
+      every line: Place {
+        if report.flags(kind, line) and not (old report).flags(kind, line) {
+          any answers: Answers { has_fault(config, policy, host, answers, kind, line) }
+        }
+      }
+    }
+  }
+
+  possible = cases.explore(host, answers => find(config, policy, host, answers))
+  add_cases(possible, edit report)
+  prove every case in possible { is_told(config, policy, host, case.answers, report) }
+}
+
+spec fn lists(findings: [(Finding, Text)], kind: Kind, line: Place) -> Bool {
+  any (finding, _) in findings { finding.kind == kind and finding.place == line }
+}
+
+fn add_cases(possible: [Case<List<(Finding, Text)>>], edit report: Report) {
+  claim every kind: Kind {
+    every line: Place {
+      report.flags(kind, line)
+        == ((old report).flags(kind, line)
+          or any case in possible { lists(case.outcome, kind, line) })
+    }
+  }
+
+  merged = cases.merge(possible)
+  for at, case in merged {
+    invariant every kind: Kind {
+      every line: Place {
+        report.flags(kind, line)
+          == ((old report).flags(kind, line) or any done in merged[..at] {
+            done.outcome.0.kind == kind and done.outcome.0.place == line
+          })
+      }
+    }
+
+    (finding, name) = case.outcome
+    report.add(finding, case.answers.qualify(name))
+  }
+}
+
+// Returns each finding with the name of the host that it's about.
+fn find(config: Config, policy: Policy, host: Str, answers: Answers) -> List<(Finding, Text)> {
+  claim if succeeds { routes.follow(config, host, answers) returns _ }
+  claim if succeeds {
+    every kind: Kind {
+      every line: Place {
+        lists(result, kind, line) == has_fault(config, policy, host, answers, kind, line)
+      }
+    }
+  }
+
+  route = routes.follow(config, host, answers)
+  var findings = List<(Finding, Text)>()
+  if loops.finding(route) is some(finding) { findings.push((finding, host)) }
+  for next in 0..route.hops.size {
+    invariant every kind: Kind {
+      every line: Place {
+        lists(findings, kind, line)
+          == (is_about(loops.finding(route), kind, line) or any at in 0..next {
+            is_breach(config, policy.rules, route, at, answers, kind, line)
+          })
+      }
+    }
+
+    add_breaches(config, policy.rules, route, next, answers, edit findings)
+  }
+
+  findings
+}
+
+fn add_breaches(
+  config: Config,
+  rules: [Rule],
+  route: Route,
+  at: Size,
+  answers: Answers,
+  edit findings: List<(Finding, Text)>,
+) {
+  claim if succeeds {
+    every kind: Kind {
+      every line: Place {
+        lists(findings, kind, line)
+          == (lists(old findings, kind, line)
+            or is_breach(config, rules, route, at, answers, kind, line))
+      }
+    }
+  }
+
+  for next, rule in rules {
+    invariant every kind: Kind {
+      every line: Place {
+        lists(findings, kind, line)
+          == (lists(old findings, kind, line)
+            or is_breach(config, rules[..next], route, at, answers, kind, line))
+      }
+    }
+
+    if enforce.finding(config, rule, route, at, answers) is some(finding) {
+      findings.push((finding, route.hops[at].name()))
+    }
+  }
+}
