@@ -1,12 +1,11 @@
 // Shows what ssh would do for one host, and which line decides each thing.
-import ./cases
 import ./config { Config }
 import ./resolve { Resolution }
 import ./routes { Route }
 
 pub fn explain(config: Config, host: Str) -> List<Text> {
   var lines = List<Text>()
-  for case in cases.explore(host, answers => routes.follow(config, host, answers)) {
+  for case in routes.possible(config, host) {
     if not lines.is_empty() { lines.push("") }
     lines.push("{case.answers.qualify("Route")}: {case.outcome.summary()}")
     lines.append(describe_hops(case.outcome))

@@ -50,6 +50,14 @@ pub spec fn Report.keeps(self, before: Report) -> Bool {
   }
 }
 
+pub spec fn Report.has_same_problems(self, before: Report) -> Bool {
+  every kind: Kind {
+    every line: Place {
+      if kind.is_problem { @flags(kind, line) == before.flags(kind, line) }
+    }
+  }
+}
+
 pub fn Report.new() -> Report {
   claim every kind: Kind {
     every line: Place { not result.flags(kind, line) }

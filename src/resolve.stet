@@ -1,6 +1,6 @@
 // Works out the settings that one run of ssh would use.
 import ./canonical
-import ./cases { Answers }
+import ./cases { Answers, Case, agree }
 import ./choices { Choices }
 import ./config { Config, Item }
 import ./criteria { Criterion, Name }
@@ -52,6 +52,23 @@ pub fn resolve(config: Config, request: Request, answers: Answers) -> Resolution
   }
 
   resolution
+}
+
+// Resolves a request in each of the ways that its conditions could turn out.
+pub fn possible(config: Config, request: Request) -> List<Case<Resolution>> {
+  claim if succeeds {
+    every real: Answers {
+      any case in result { agree(case.answers, real) }
+    }
+  }
+
+  claim if succeeds {
+    every case in result {
+      resolve(config, request, case.answers) returns own and identical(own, case.outcome)
+    }
+  }
+
+  cases.explore(request.name, answers => resolve(config, request, answers))
 }
 
 // A HostName that's first met in the second pass comes too late.

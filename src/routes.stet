@@ -1,5 +1,5 @@
 // Follows jump hosts from a destination back to the engineer's own machine.
-import ./cases { Answers }
+import ./cases { Answers, Case, agree, are_exclusive }
 import ./config { Config }
 import ./jumps { Jump }
 import ./resolve { Request, Resolution }
@@ -70,6 +70,24 @@ pub fn follow(config: Config, destination: Str, answers: Answers) -> Route {
       return Route { hops, end: :loop_to(at) }
     }
   }
+}
+
+// Follows a route in each of the ways that its conditions could turn out.
+pub fn possible(config: Config, destination: Str) -> List<Case<Route>> {
+  claim if succeeds {
+    every real: Answers {
+      any case in result { agree(case.answers, real) }
+    }
+  }
+
+  claim if succeeds { are_exclusive(result) }
+  claim if succeeds {
+    every case in result {
+      follow(config, destination, case.answers) returns route and identical(route, case.outcome)
+    }
+  }
+
+  cases.explore(destination, answers => follow(config, destination, answers))
 }
 
 type Step = stop(End) | through(Request)

@@ -1,24 +1,25 @@
 // Finds the settings that lose for every known host that they match.
 import ./choices { Choices }
-import ./report { Finding }
+import ./report { Finding, Kind, Report }
 import ./resolve { Resolution }
 import ./syntax { Place }
 
-spec fn wins(choices: Choices, line: Place) -> Bool {
+pub spec fn wins(choices: Choices, line: Place) -> Bool {
   any at in 0..choices.met.size { choices.met[at].place == line and not choices.loses(at) }
 }
 
-spec fn matches(choices: Choices, line: Place) -> Bool {
+pub spec fn matches(choices: Choices, line: Place) -> Bool {
   any at in 0..choices.met.size { choices.met[at].place == line }
+}
+
+pub spec fn is_shadowed(known: [Resolution], line: Place) -> Bool {
+  (any host in known { matches(host.choices, line) })
+    and not (any host in known { wins(host.choices, line) })
 }
 
 // Returns the lines of the shadowed settings.
 pub fn find_shadowed(known: [Resolution]) -> Set<Place> {
-  claim every line: Place {
-    result.has(line)
-      == ((any host in known { matches(host.choices, line) })
-        and not (any host in known { wins(host.choices, line) }))
-  }
+  claim every line: Place { result.has(line) == is_shadowed(known, line) }
 
   // Every value that a known host uses comes from a line that she isn't told to delete.
   claim every host in known {
@@ -59,20 +60,59 @@ fn tally(choices: Choices, edit matched: Set<Place>, edit winners: Set<Place>) {
 }
 
 // Says what each shadowed setting loses to, for each host that it matches.
-pub fn for_each_finding(known: [Resolution], handle: fn(Finding, Str)) {
-  shadowed = find_shadowed(known)
-  for host in known {
-    for at, setting in host.choices.met {
-      if not shadowed.has(setting.place) { continue }
-      winner = host.choices.find_winner_over(at) else panic("a shadowed setting always loses")
-      finding = Finding {
-        kind: :shadowed,
-        place: setting.place,
-        headline: "{setting.summary()} never takes effect",
-        detail: "loses to {host.choices.met[winner].citation()}",
-      }
-
-      handle(finding, host.name())
+pub fn add_findings(known: [Resolution], edit report: Report) {
+  claim every kind: Kind {
+    every line: Place {
+      report.flags(kind, line)
+        == ((old report).flags(kind, line) or (kind == :shadowed and is_shadowed(known, line)))
     }
+  }
+
+  shadowed = find_shadowed(known)
+  for at, next in known {
+    invariant every kind: Kind {
+      every line: Place {
+        report.flags(kind, line)
+          == ((old report).flags(kind, line)
+            or (kind == :shadowed
+              and shadowed.has(line)
+              and any host in known[..at] { matches(host.choices, line) }))
+      }
+    }
+
+    add_losses(next, shadowed, edit report)
+  }
+}
+
+fn add_losses(host: Resolution, shadowed: Set<Place>, edit report: Report) {
+  claim every kind: Kind {
+    every line: Place {
+      report.flags(kind, line)
+        == ((old report).flags(kind, line)
+          or (kind == :shadowed and shadowed.has(line) and matches(host.choices, line)))
+    }
+  }
+
+  for at, setting in host.choices.met {
+    invariant every kind: Kind {
+      every line: Place {
+        report.flags(kind, line)
+          == ((old report).flags(kind, line)
+            or (kind == :shadowed
+              and shadowed.has(line)
+              and any done in 0..at { host.choices.met[done].place == line }))
+      }
+    }
+
+    if not shadowed.has(setting.place) { continue }
+    winner = host.choices.find_winner_over(at) else panic("a shadowed setting always loses")
+    finding = Finding {
+      kind: :shadowed,
+      place: setting.place,
+      headline: "{setting.summary()} never takes effect",
+      detail: "loses to {host.choices.met[winner].citation()}",
+    }
+
+    report.add(finding, host.name())
   }
 }
