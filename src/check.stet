@@ -22,7 +22,7 @@ pub fn check(config: Config, inventory: Inventory, policy: Policy) -> Report {
 
   for gateway in policy.gateways() { requests.add(Request { name: gateway.host }) }
 
-  tunnels.for_each_finding(opened, (finding, hosts) => report.add(finding, hosts))
+  tunnels.add_findings(opened, edit report)
   resolutions = known.resolve_all(config, requests)
   shadowing.add_findings(resolutions, edit report)
   unused.add_notes(config.items, resolutions, edit report)

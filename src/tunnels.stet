@@ -1,10 +1,11 @@
 // Finds the tunnels that compete for one local port.
-import ./cases { Answers, Case }
+import ./cases { Answers, Case, agree, are_exclusive, includes }
 import ./listeners { Binding, Forward, Listener }
-import ./report { Finding }
+import ./report { Finding, Kind, Report }
 import ./resolve { Resolution }
 import ./routes { Route }
 import ./setting { Setting }
+import ./syntax { Place }
 
 // A login to one host of the inventory.
 pub data Session {
@@ -13,33 +14,129 @@ pub data Session {
   answers: Answers,   // What has to be so for this session to open the tunnel that it's part of.
 }
 
-pub data Tunnel { session: Session, setting: Frozen<Setting>, listeners: List<Listener> }
+// `hop` keeps a line apart from itself, if two hops of one route both open it.
+pub data Opening { hop: Size, setting: Frozen<Setting>, listeners: List<Listener> }
+
+pub data Tunnel { session: Session, opening: Opening }
+
+// The setting at `at` is a tunnel, and no exact repeat of an earlier one.
+spec fn opens_at(hop: Resolution, at: Int, opening: Opening) -> Bool {
+  met = hop.choices.met
+  0 <= at < met.size
+    and met[at] == opening.setting
+    and met[at].meaning is :forward(forward)
+    and (every earlier in 0..at { met[earlier].meaning != :forward(forward) })
+    and opening.listeners == listeners_of(forward, hop)
+}
+
+pub spec fn opens(route: Route, opening: Opening) -> Bool {
+  opaque
+  hop = route.hops.get(opening.hop) else return false
+  keeps_tunnels = match hop.choices.flag("ClearAllForwardings") {
+    some(is_cleared) => not is_cleared
+    none => opening.hop == 0
+  }
+
+  keeps_tunnels and any at in 0..hop.choices.met.size { opens_at(hop, at, opening) }
+}
+
+// Whatever one of the routes to `host` opens is listed, with conditions that hold for that route.
+pub spec fn lists_all(tunnels: [Tunnel], host: Str, possible: [Case<Route>]) -> Bool {
+  every case in possible {
+    every opening: Opening {
+      if opens(case.outcome, opening) {
+        any tunnel in tunnels {
+          tunnel.session.host == host
+            and tunnel.opening == opening
+            and includes(case.answers, tunnel.session.answers)
+        }
+      }
+    }
+  }
+}
+
+// The tunnel is opened whenever its conditions hold.
+pub spec fn is_opened(tunnel: Tunnel, possible: [Case<Route>]) -> Bool {
+  every case in possible {
+    if agree(case.answers, tunnel.session.answers) { opens(case.outcome, tunnel.opening) }
+  }
+}
+
+// No tunnel is listed twice under conditions that can both hold, so none is its own rival.
+pub spec fn are_distinct(tunnels: [Tunnel]) -> Bool {
+  every i, a in tunnels {
+    every j, b in tunnels {
+      if i != j and a.session.host == b.session.host and a.opening == b.opening {
+        not agree(a.session.answers, b.session.answers)
+      }
+    }
+  }
+}
 
 // Returns the tunnels that a login to `host` opens, by any of its possible routes.
 pub fn opened_by(host: Str, groups: [Int], possible: [Case<Route>]) -> List<Tunnel> {
+  proved require are_exclusive(possible)
+  claim lists_all(result, host, possible)
+  claim every tunnel in result {
+    tunnel.session.host == host and tunnel.session.groups == groups
+  }
+
+  claim every tunnel in result { is_opened(tunnel, possible) }
+  claim are_distinct(result)
+
   by_route = possible.map(case => Case { answers: case.answers, outcome: openings(case.outcome) })
+  prove every at in 0..possible.size { identical(by_route[at].answers, possible[at].answers) }
+  prove every at in 0..possible.size {
+    every opening: Opening {
+      by_route[at].outcome.has(opening) == opens(possible[at].outcome, opening)
+    }
+  }
+
+  prove are_exclusive(by_route)
   cases.merge(by_route).map(case => Tunnel {
     session: Session { host, groups, answers: case.answers },
-    setting: case.outcome.setting,
-    listeners: case.outcome.listeners,
+    opening: case.outcome,
   })
 }
 
-// `hop` keeps a line apart from itself, if two hops of one route both open it.
-data Opening { hop: Size, setting: Frozen<Setting>, listeners: List<Listener> }
-
 fn openings(route: Route) -> List<Opening> {
+  claim every opening: Opening { result.has(opening) == opens(route, opening) }
+
   var found = List<Opening>()
   for at, hop in route.hops {
+    invariant every opening: Opening {
+      found.has(opening) == (opening.hop < at and opens(route, opening))
+    }
+
     // ssh drops a jump host's tunnels, unless that host's settings say not to.
     is_cleared = hop.choices.flag("ClearAllForwardings") else (at > 0)
-    if is_cleared { continue }
+    if not is_cleared { found.append(openings_of_hop(hop, at)) }
+  }
 
-    var seen = Set<Forward>()  // ssh ignores an exact repeat of a tunnel.
-    for setting in hop.choices.met {
-      if setting.meaning is :forward(forward) and seen.add(forward) {
-        found.push(Opening { hop: at, setting, listeners: listeners_of(forward, hop) })
-      }
+  found
+}
+
+fn openings_of_hop(hop: Resolution, position: Size) -> List<Opening> {
+  claim every opening: Opening {
+    result.has(opening)
+      == (opening.hop == position
+        and any at in 0..hop.choices.met.size { opens_at(hop, at, opening) })
+  }
+
+  var found = List<Opening>()
+  var seen = Set<Forward>()  // ssh ignores an exact repeat of a tunnel.
+  for next, setting in hop.choices.met {
+    invariant every forward: Forward {
+      seen.has(forward) == any at in 0..next { hop.choices.met[at].meaning == :forward(forward) }
+    }
+
+    invariant every opening: Opening {
+      found.has(opening)
+        == (opening.hop == position and any at in 0..next { opens_at(hop, at, opening) })
+    }
+
+    if setting.meaning is :forward(forward) and seen.add(forward) {
+      found.push(Opening { hop: position, setting, listeners: listeners_of(forward, hop) })
     }
   }
 
@@ -66,18 +163,22 @@ fn run_together(a: Session, b: Session) -> Bool {
 }
 
 fn find_shared(a: Tunnel, b: Tunnel) -> Size? {
-  a.listeners.find_where(first => b.listeners.any(second => listeners.overlap(first, second)))
+  a.opening.listeners.find_where(
+    first => b.opening.listeners.any(second => listeners.overlap(first, second))
+  )
 }
 
-spec fn clash(a: Tunnel, b: Tunnel) -> Bool {
-  is_declared = any group in a.session.groups { b.session.groups.has(group) }
-  overlaps = any first in a.listeners {
+pub spec fn overlap(a: Opening, b: Opening) -> Bool {
+  any first in a.listeners {
     any second in b.listeners { listeners.overlap(first, second) }
   }
+}
 
+pub spec fn clash(a: Tunnel, b: Tunnel) -> Bool {
+  is_declared = any group in a.session.groups { b.session.groups.has(group) }
   (is_declared or a.session.host == b.session.host)
-    and a.session.answers.agrees_with(b.session.answers)
-    and overlaps
+    and agree(a.session.answers, b.session.answers)
+    and overlap(a.opening, b.opening)
 }
 
 // Returns the position of the first tunnel that the one at `at` clashes with. A report that names
@@ -101,14 +202,60 @@ pub fn find_rival(tunnels: [Tunnel], at: Size) -> Size? {
   none
 }
 
-pub fn for_each_finding(tunnels: [Tunnel], handle: fn(Finding, Str)) {
+pub spec fn are_rivals(tunnels: [Tunnel], at: Int, other: Int) -> Bool {
+  0 <= at < tunnels.size
+    and 0 <= other < tunnels.size
+    and at != other
+    and clash(tunnels[at], tunnels[other])
+}
+
+// If the tunnel at `at` has a rival, a clash is reported at its own line or at a rival's.
+pub spec fn is_told(tunnels: [Tunnel], at: Int, report: Report) -> Bool {
+  if any other in 0..tunnels.size { are_rivals(tunnels, at, other) } {
+    any rival in 0..tunnels.size {
+      are_rivals(tunnels, at, rival)
+        and (report.flags(:clash, tunnels[at].opening.setting.place)
+          or report.flags(:clash, tunnels[rival].opening.setting.place))
+    }
+  }
+}
+
+pub spec fn has_clash_at(tunnels: [Tunnel], line: Place) -> Bool {
+  any at in 0..tunnels.size {
+    tunnels[at].opening.setting.place == line
+      and any rival in 0..tunnels.size { are_rivals(tunnels, at, rival) }
+  }
+}
+
+pub fn add_findings(tunnels: [Tunnel], edit report: Report) {
+  claim report.keeps(old report)
+  claim every at in 0..tunnels.size { is_told(tunnels, at, report) }
+  claim every kind: Kind {
+    every line: Place {
+      if report.flags(kind, line) and not (old report).flags(kind, line) {
+        kind == :clash and has_clash_at(tunnels, line)
+      }
+    }
+  }
+
   for at in 0..tunnels.size {
+    invariant report.keeps(old report)
+    invariant every done in 0..at { is_told(tunnels, done, report) }
+    invariant every kind: Kind {
+      every line: Place {
+        if report.flags(kind, line) and not (old report).flags(kind, line) {
+          kind == :clash and has_clash_at(tunnels, line)
+        }
+      }
+    }
+
     rival = find_rival(tunnels, at) else continue
+    prove are_rivals(tunnels, at, rival) and are_rivals(tunnels, rival, at)
 
     // Both tunnels of a pair give the same finding, which is at the later of their lines.
     is_later = line_order(tunnels, at) > line_order(tunnels, rival)
     (later, earlier) = if is_later { (at, rival) } else { (rival, at) }
-    handle(
+    report.add(
       finding(tunnels[later], tunnels[earlier]),
       name_sessions(tunnels[later], tunnels[earlier]),
     )
@@ -116,19 +263,19 @@ pub fn for_each_finding(tunnels: [Tunnel], handle: fn(Finding, Str)) {
 }
 
 fn line_order(tunnels: [Tunnel], at: Size) -> (Str, Int, Int) {
-  place = tunnels[at].setting.place
+  place = tunnels[at].opening.setting.place
   (place.file, place.line, at)
 }
 
 fn finding(later: Tunnel, earlier: Tunnel) -> Finding {
   shared = find_shared(later, earlier) else panic("rivals share an address")
-  is_same_line = later.setting.place == earlier.setting.place
-  rival = if is_same_line { "this same line" } else { earlier.setting.citation() }
+  is_same_line = later.opening.setting.place == earlier.opening.setting.place
+  rival = if is_same_line { "this same line" } else { earlier.opening.setting.citation() }
   Finding {
     kind: :clash,
-    place: later.setting.place,
-    headline: "{later.setting.summary()} competes for its local address",
-    detail: "{later.listeners[shared]} is also taken by {rival}",
+    place: later.opening.setting.place,
+    headline: "{later.opening.setting.summary()} competes for its local address",
+    detail: "{later.opening.listeners[shared]} is also taken by {rival}",
   }
 }
 
