@@ -36,6 +36,9 @@ pub spec fn has_fault(
   line: Place,
 ) -> Bool {
   opaque
+
+  claim if result { kind is :loop | :unfollowed | :bypass | :policy }
+
   routes.follow(config, host, answers) returns route
     and (is_about(loops.finding(route), kind, line) or any at in 0..route.hops.size {
       is_breach(config, policy.rules, route, at, answers, kind, line)
