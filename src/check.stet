@@ -1,16 +1,20 @@
 // Runs every check over the inventory.
-import ./cases { Answers, agree }
+part harms
+
+import ./cases { Answers, Case, agree, includes }
 import ./config { Config }
+import ./enforce
 import ./faults { has_fault }
 import ./inventory { Inventory }
 import ./known { may_match, may_win }
 import ./policy { Policy }
 import ./report { Kind, Report }
 import ./resolve { Request }
+import ./routes { Route }
 import ./shadowing
 import ./survey { Survey, is_known }
 import ./syntax { Place }
-import ./tunnels
+import ./tunnels { Opening, Tunnel }
 import ./unused
 
 // However the conditions really turn out, the report has every fault of every host's route.

@@ -19,6 +19,7 @@ pub spec fn passes(
   at: Int,
   answers: Answers,
 ) -> Bool {
+  opaque
   any jump in gateways {
     resolve.resolve(config, Request.for_jump(jump, [], place), answers) returns gateway
       and any earlier in 0..route.hops.size {

@@ -53,11 +53,15 @@ pub spec fn is_told(
   answers: Answers,
   report: Report,
 ) -> Bool {
-  routes.follow(config, host, answers) returns _ and every kind: Kind {
-    every line: Place {
-      if has_fault(config, policy, host, answers, kind, line) { report.flags(kind, line) }
+  // Only `returns _` rules out a panic, which a proof needs before it can use `follow`'s claims.
+  routes.follow(config, host, answers) returns _
+    and routes.follow(config, host, answers) returns route
+    and (not route.never_arrives() or any line: Place { report.flags(:loop, line) })
+    and every kind: Kind {
+      every line: Place {
+        if has_fault(config, policy, host, answers, kind, line) { report.flags(kind, line) }
+      }
     }
-  }
 }
 
 pub fn add_findings(config: Config, policy: Policy, host: Str, edit report: Report) {
@@ -117,6 +121,11 @@ fn add_cases(possible: [Case<List<(Finding, Text)>>], edit report: Report) {
 // Returns each finding with the name of the host that it's about.
 fn find(config: Config, policy: Policy, host: Str, answers: Answers) -> List<(Finding, Text)> {
   claim if succeeds { routes.follow(config, host, answers) returns _ }
+  claim if succeeds {
+    routes.follow(config, host, answers) returns route
+      and (not route.never_arrives() or any line: Place { lists(result, :loop, line) })
+  }
+
   claim if succeeds {
     every kind: Kind {
       every line: Place {

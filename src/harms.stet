@@ -1,0 +1,169 @@
+// What must never happen to an engineer who trusts a report. These follow from the claims on
+// `check`.
+part of check
+
+spec fn arrives_by_gateways(
+  config: Config,
+  policy: Policy,
+  host: Str,
+  route: Route,
+  answers: Answers,
+) -> Bool {
+  not route.never_arrives() and every rule in policy.rules {
+    if rule.hosts.has(host) and rule.demand is :gateway(gateways) {
+      enforce.passes(config, gateways, rule.place, route, 0, answers)
+    }
+  }
+}
+
+// Rules 4 and 5: a check doesn't pass while a host's route loops or avoids its gateway.
+pub proof fn no_unsafe_route_passes(
+  config: Config,
+  inventory: Inventory,
+  policy: Policy,
+  host: Text,
+  real: Answers,
+) {
+  require inventory.groups_by_host.has(host)
+  claim if check(config, inventory, policy) returns report and report.problem_count() == 0 {
+    any answers: Answers {
+      agree(answers, real)
+        and routes.follow(config, host, answers) returns route
+        and arrives_by_gateways(config, policy, host, route, answers)
+    }
+  }
+
+  if check(config, inventory, policy) returns report and report.problem_count() == 0 {
+    prove every answers: Answers {
+      if faults.is_told(config, policy, host, answers, report)
+          and routes.follow(config, host, answers) returns route {
+        arrives_by_gateways(config, policy, host, route, answers)
+      }
+    } by {
+      if routes.follow(config, host, answers) returns taken {
+        prove taken.hops[0].request.name == host
+        prove not taken.never_arrives()
+        prove every rule in policy.rules {
+          not enforce.breaks(config, rule, taken, 0, answers)
+        } by {
+          if enforce.breaks(config, rule, taken, 0, answers) {
+            prove has_fault(config, policy, host, answers, enforce.kind_of(rule), rule.place)
+            prove report.flags(enforce.kind_of(rule), rule.place)
+          }
+        }
+
+        prove arrives_by_gateways(config, policy, host, taken, answers)
+      }
+    }
+  }
+}
+
+// It's one of the routes that a login to `host` may take.
+spec fn may_take(config: Config, host: Str, route: Case<Route>) -> Bool {
+  routes.possible(config, host) returns possible and any case in possible { identical(case, route) }
+}
+
+// Rule 2: she isn't told to delete a line that any hop of any of her routes gets a value from.
+pub proof fn no_used_line_is_shadowed(
+  config: Config,
+  inventory: Inventory,
+  policy: Policy,
+  host: Text,
+  route: Case<Route>,
+  hop: Request,
+  slot: Text,
+) {
+  require inventory.groups_by_host.has(host) and may_take(config, host, route)
+  require any each in route.outcome.hops { each.request == hop }
+  claim if check(config, inventory, policy) returns report
+      and resolve.possible(config, hop) returns ways {
+    every way in ways {
+      if way.outcome.choices.winner(slot) is some(used) { not report.flags(:shadowed, used.place) }
+    }
+  }
+
+  prove survey.leads_to(config, host, hop)
+  prove is_known(config, inventory, policy, hop)
+
+  if resolve.possible(config, hop) returns ways {
+    prove every way in ways {
+      if way.outcome.choices.winner(slot) is some(used) {
+        shadowing.wins(way.outcome.choices, used.place)
+      }
+    }
+
+    prove every way in ways {
+      if way.outcome.choices.winner(slot) is some(used) { may_win(config, hop, used.place) }
+    }
+  }
+}
+
+// These are two tunnels, of sessions that run together, that would take the same connection.
+spec fn compete(policy: Policy, a: Text, first: Opening, b: Text, second: Opening) -> Bool {
+  (a != b or first != second)
+    and (a == b or any hosts in policy.together { hosts.has(a) and hosts.has(b) })
+    and tunnels.overlap(first, second)
+}
+
+// Rule 6: if two logins that can both happen open tunnels that compete, she's told of a clash.
+pub proof fn no_clash_is_missed(
+  config: Config,
+  inventory: Inventory,
+  policy: Policy,
+  a: Text,
+  x: Case<Route>,
+  first: Opening,
+  b: Text,
+  y: Case<Route>,
+  second: Opening,
+) {
+  require inventory.groups_by_host.has(a) and inventory.groups_by_host.has(b)
+  require may_take(config, a, x) and may_take(config, b, y) and agree(x.answers, y.answers)
+  require tunnels.opens(x.outcome, first) and tunnels.opens(y.outcome, second)
+  require compete(policy, a, first, b, second)
+  claim if check(config, inventory, policy) returns report {
+    any line: Place { report.flags(:clash, line) }
+  }
+
+  if check(config, inventory, policy) returns _
+      and Survey(config, inventory, policy) returns found {
+    prove any at in 0..found.opened.size { stands_for(found.opened[at], a, x.answers, first) }
+    prove any at in 0..found.opened.size { stands_for(found.opened[at], b, y.answers, second) }
+    prove every at in 0..found.opened.size {
+      every other in 0..found.opened.size {
+        if stands_for(found.opened[at], a, x.answers, first)
+            and stands_for(found.opened[other], b, y.answers, second) {
+          tunnels.are_rivals(found.opened, at, other)
+        }
+      }
+    }
+  }
+}
+
+spec fn stands_for(tunnel: Tunnel, host: Str, answers: Answers, opening: Opening) -> Bool {
+  tunnel.session.host == host
+    and tunnel.opening == opening
+    and includes(answers, tunnel.session.answers)
+}
+
+// Rule 6: a line is only said to clash if there are conditions under which it would.
+pub proof fn no_clash_is_made_up(
+  config: Config,
+  inventory: Inventory,
+  policy: Policy,
+  line: Place,
+) {
+  claim if check(config, inventory, policy) returns report and report.flags(:clash, line) {
+    any a: Tunnel {
+      any b: Tunnel {
+        a.opening.setting.place == line
+          and inventory.groups_by_host.has(a.session.host)
+          and inventory.groups_by_host.has(b.session.host)
+          and survey.is_opened(config, a)
+          and survey.is_opened(config, b)
+          and agree(a.session.answers, b.session.answers)
+          and compete(policy, a.session.host, a.opening, b.session.host, b.opening)
+      }
+    }
+  }
+}
