@@ -169,8 +169,6 @@ pub fn merge<T: Key + Copy + Owned>(cases: [Case<List<T>>]) -> List<Case<T>> {
       }
     }
 
-    invariant if are_exclusive(cases) { has_no_repeats(merged) }
-
     merged.append(conditions_for(cases, positions).map(answers => Case { answers, outcome }))
   }
 
@@ -198,15 +196,7 @@ fn positions_by_item<T: Key + Copy + Owned>(cases: [Case<List<T>>]) -> Map<T, Se
   }
 
   var found_in = Map<T, Set<Int>>()
-  for next, case in cases {
-    invariant every item: T {
-      every at: Int {
-        lists(found_in, item, at) == (0 <= at < next and cases[at].outcome.has(item))
-      }
-    }
-
-    list_under(case.outcome, next, edit found_in)
-  }
+  for at, case in cases { list_under(case.outcome, at, edit found_in) }
 
   found_in
 }

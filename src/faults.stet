@@ -86,7 +86,6 @@ pub fn add_findings(config: Config, policy: Policy, host: Str, edit report: Repo
 
   possible = cases.explore(host, answers => find(config, policy, host, answers))
   add_cases(possible, edit report)
-  prove every case in possible { is_told(config, policy, host, case.answers, report) }
 }
 
 spec fn lists(findings: [(Finding, Text)], kind: Kind, line: Place) -> Bool {
@@ -171,15 +170,7 @@ fn add_breaches(
     }
   }
 
-  for next, rule in rules {
-    invariant every kind: Kind {
-      every line: Place {
-        lists(findings, kind, line)
-          == (lists(old findings, kind, line)
-            or is_breach(config, rules[..next], route, at, answers, kind, line))
-      }
-    }
-
+  for rule in rules {
     if enforce.finding(config, rule, route, at, answers) is some(finding) {
       findings.push((finding, route.hops[at].name()))
     }

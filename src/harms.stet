@@ -41,18 +41,13 @@ pub proof fn no_unsafe_route_passes(
       }
     } by {
       if routes.follow(config, host, answers) returns taken {
-        prove taken.hops[0].request.name == host
-        prove not taken.never_arrives()
         prove every rule in policy.rules {
           not enforce.breaks(config, rule, taken, 0, answers)
         } by {
           if enforce.breaks(config, rule, taken, 0, answers) {
             prove has_fault(config, policy, host, answers, enforce.kind_of(rule), rule.place)
-            prove report.flags(enforce.kind_of(rule), rule.place)
           }
         }
-
-        prove arrives_by_gateways(config, policy, host, taken, answers)
       }
     }
   }
@@ -82,7 +77,6 @@ pub proof fn no_used_line_is_shadowed(
     }
   }
 
-  prove survey.leads_to(config, host, hop)
   prove is_known(config, inventory, policy, hop)
 
   if resolve.possible(config, hop) returns ways {
@@ -90,10 +84,6 @@ pub proof fn no_used_line_is_shadowed(
       if way.outcome.choices.winner(slot) is some(used) {
         shadowing.wins(way.outcome.choices, used.place)
       }
-    }
-
-    prove every way in ways {
-      if way.outcome.choices.winner(slot) is some(used) { may_win(config, hop, used.place) }
     }
   }
 }

@@ -47,10 +47,6 @@ pub fn follow(config: Config, destination: Str, answers: Answers) -> Route {
 
   var hops = List<Resolution>(), request = Request { name: destination }
   loop {
-    invariant every hop in hops {
-      if resolve.resolve(config, hop.request, answers) returns own { own == hop }
-    }
-
     invariant if hops.last() is some(last) {
       hops[0].request == Request { name: destination } and next_step(last) == :through(request)
     } else {

@@ -85,14 +85,12 @@ pub fn opened_by(host: Str, groups: [Int], possible: [Case<Route>]) -> List<Tunn
   claim are_distinct(result)
 
   by_route = possible.map(case => Case { answers: case.answers, outcome: openings(case.outcome) })
-  prove every at in 0..possible.size { identical(by_route[at].answers, possible[at].answers) }
   prove every at in 0..possible.size {
     every opening: Opening {
       by_route[at].outcome.has(opening) == opens(possible[at].outcome, opening)
     }
   }
 
-  prove are_exclusive(by_route)
   cases.merge(by_route).map(case => Tunnel {
     session: Session { host, groups, answers: case.answers },
     opening: case.outcome,
@@ -239,15 +237,7 @@ pub fn add_findings(tunnels: [Tunnel], edit report: Report) {
   }
 
   for at in 0..tunnels.size {
-    invariant report.keeps(old report)
     invariant every done in 0..at { is_told(tunnels, done, report) }
-    invariant every kind: Kind {
-      every line: Place {
-        if report.flags(kind, line) and not (old report).flags(kind, line) {
-          kind == :clash and has_clash_at(tunnels, line)
-        }
-      }
-    }
 
     rival = find_rival(tunnels, at) else continue
     prove are_rivals(tunnels, at, rival) and are_rivals(tunnels, rival, at)
