@@ -17,10 +17,16 @@ test "each domain is tried, and the completed name gets its own settings" {
 test "a name is left alone if it's proxied, an address or long enough" {
   expect outcomes(each("CanonicalizeHostname no", "CanonicalizeHostname yes; ProxyJump gate"))
     == ["db:22"]
+  expect outcomes("CanonicalizeHostname yes", "10.1") == ["10.0.0.1:22"]
+  expect outcomes("CanonicalizeHostname yes; CanonicalDomains none") == ["db:22"]
   expect outcomes("CanonicalizeHostname yes", "::1") == ["::1:22"]
   expect outcomes("CanonicalizeHostname yes; CanonicalizeMaxDots 0", "db.x") == ["db.x:22"]
 }
 
 test "the second pass happens even if the name is left alone" {
   expect outcomes("CanonicalizeHostname yes; HostName %h.b.example") == ["db.b.example:2"]
+}
+
+test "a name that ends in a dot is already complete" {
+  expect outcomes("CanonicalizeHostname yes; HostName %h.b.example.") == ["db.b.example:2"]
 }

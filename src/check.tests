@@ -100,7 +100,7 @@ test "tunnels that need opposite answers never clash" {
 }
 
 test "a command may end differently for each host, if it's told the host" {
-  command = each("up-%h", "up-%C")
+  command = each("up-%h", "up-%C", "up-%j")
   config = "Match host a exec {command}; DynamicForward 80; Match host b !exec {command}; DynamicForward 80"
   expect report_of(config, "a; b", "Together *").ends_with("1 problem.")
 }

@@ -74,6 +74,11 @@ test "each Gateway line has to be met" {
   expect report.starts_with("policy:3: bypass") and report.ends_with("1 problem.")
 }
 
+test "a required value is compared as it's written, unless it's yes or no" {
+  expect report_of("User Ops", "db", "Hosts db; Require User ops").ends_with("1 problem.")
+  expect report_of("Compression TRUE", "db", "Hosts db; Require Compression yes") == clean
+}
+
 test "a required option has to be set, to that value and no other" {
   config = "Host a; ForwardAgent False; Host b; ForwardAgent yes; Host d; ForwardAgent /agent; "
     + "Host b d; ForwardAgent no"

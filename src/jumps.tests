@@ -34,6 +34,14 @@ test "a command that might go elsewhere names none" {
     "ssh -W other:22 gate",
     "ssh -W %h:%p -o HostName=other gate",
     "ssh -W %h:%p -F other gate",
+    "ssh -W %h:%p -J other gate",
+    "ssh -W %h:%p -p 2 -p 3 gate",
+    "ssh -W %h:%p -l ann bo@gate",
+    "ssh -W %h:%p ssh://gate:2",
+    "ssh -W %h:%p gate other",
+    "ssh -W %h:2 gate",
+    "ssh gate",
+    "fakessh -W %h:%p gate",
     "ssh -W %h:%p $GATE",
     "ssh -W %h:%p gate||nc",
     "ssh -W %h:%p gate -p",

@@ -34,6 +34,7 @@ test "addresses overlap by what they are, and not by how they're spelled" {
     ("[fe80::1%eth0]:80", "[::]:80"),
     ("/run/db", "/run/db"),
     ("[/run/db]", "/run/db"),
+    ("/run/db:1", "[/run/db:1]"),
   )
   expect sources_overlap(a, b) and sources_overlap(b, a)
 }
@@ -56,6 +57,11 @@ test "GatewayPorts widens only a port with no address, and AddressFamily narrows
   expect shown("80", Binding {}) == "127.0.0.1:80 [::1]:80"
   expect shown("80", Binding { is_open_to_others: true }) == "0.0.0.0:80 [::]:80"
   expect shown("localhost:80", Binding { is_open_to_others: true, uses_v4: false }) == "[::1]:80"
+}
+
+test "an address that isn't looked up is shown as it's written" {
+  source = each("laptop:80", "[fe80::1%eth0]:80")
+  expect shown(source, Binding {}) == source
 }
 
 test "a malformed tunnel is refused" {

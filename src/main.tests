@@ -1,7 +1,7 @@
 // These tests run the real main on a simulated machine.
 import server/scenarios { CommandResult, run_command, write_file }
 
-// Each file is a path and their liness, where a semicolon stands for a line break.
+// Each file is a path and its lines, where a semicolon stands for a line break.
 fn with_files(files: [(Str, Str)], scene: fn()) {
   scenarios.run(main, autostart: false, settings: ["HOME=home", "USER=ann"], () => {
     for (path, lines) in files { write_file(path, lines.replace(";", "\n")) }
@@ -180,5 +180,42 @@ test "lines that do nothing get notes, which don't fail the check" with scenario
 test "explain takes a host's name, and not a login or a pattern" with scenarios {
   with_files([("config", "User ops")], () => {
     expect run_command("-F config explain {each("bo@db", "'db*'")}").exit_code == 2
+  })
+}
+
+test "explain says when a route never arrives" with scenarios {
+  with_files([("config", "Host db; ProxyJump db; Host *; ProxyJump gate-%h")], () => {
+    expect run_command("-F config explain db").stdout.starts_with("Route: a loop -> db\n")
+    expect run_command("-F config explain web") == printing("""
+      Route: endless jump hosts -> web
+      web is ann@web, port 22
+        ProxyJump gate-%h (config:4)
+      """)
+  })
+}
+
+test "a Match final asks for a second pass, even from an Include that doesn't apply"
+    with scenarios {
+  files = [
+    ("config", "Match canonical; Port 2; Host other; Include extra"),
+    ("home/.ssh/extra", "Match final"),
+  ]
+  with_files(files, () => {
+    expect run_command("-F config explain db").stdout.contains("port 2\n")
+  })
+}
+
+test "a problem of any kind fails the check" with scenarios {
+  (config, policy, kind) = each(
+    ("ProxyJump db", "", "loop"),
+    ("", "Hosts db; Gateway gate", "bypass"),
+    ("", "Hosts db; Require User ops", "policy"),
+    ("DynamicForward 80; DynamicForward *:80", "", "clash"),
+    ("User a; User b", "", "shadowed"),
+  )
+  with_files([("config", config), ("hosts", "db"), ("policy", policy)], () => {
+    checked = run_command("-F config check hosts --policy policy")
+    expect checked.exit_code == 1 and checked.stdout.contains(": {kind}: ")
+    expect checked.stdout.ends_with("1 problem.\n")
   })
 }

@@ -69,6 +69,11 @@ test "the second pass comes after all of the first, and can't change the host na
   expect (hop.host_name(), hop.port(), hop.user()) == ("db", 2, "a")
 }
 
+test "a host with no Tag has an empty one" {
+  expect resolved(config_of("Match tagged prod; Port 1; Match !tagged prod; Port 2"), "db").port()
+    == 2
+}
+
 test "a malformed Match is refused" {
   expect config_of(each("Match", "Match host", "Match host =", "Match hots db")) fails Invalid {
     ..,

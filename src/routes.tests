@@ -53,6 +53,18 @@ test "ssh refuses a jump host that's spelled like the destination, on the same p
   expect route_to_db("Host db; HostName gate; ProxyJump gate").end == :own_jump_host
   expect route_to_db("Host db; HostName gate; Port 2; ProxyJump gate").end == :direct
   expect route_to_db("Host db; HostName gate; ProxyJump bo@gate").end == :direct
+  expect route_to_db("Host db; HostName gate; ProxyJump gate:2").end == :direct
+  expect route_to_db("Host db; HostName gate; Port 2; ProxyJump ann@gate:2").end == :own_jump_host
+}
+
+test "ssh doesn't look for its own name in a ProxyCommand" {
+  expect route_to_db("Host db; HostName gate; ProxyCommand ssh -W %h:%p gate").end == :direct
+}
+
+test "a name that tokens grow is followed up to 255 bytes" {
+  expect route_to_db("Host db; ProxyJump {"x".repeat(253)}%h").end == :direct
+  expect route_to_db("Host db; ProxyJump {"x".repeat(254)}%h").end == :endless
+  expect route_to_db("Host db; ProxyJump {"x".repeat(300)}").end == :direct
 }
 
 test "names that grow without end are a loop, and a long chain is not" {

@@ -46,6 +46,11 @@ printf 'Match exec "touch ran"\n  ProxyCommand touch ran\n' > config
 echo db | expect_exit 0 "$PROGRAM" -F config check /dev/stdin
 test ! -e ran
 
+# A report that can't be written doesn't pass for a clean one.
+if [ -w /dev/full ]; then
+  expect_exit 3 sh -c '"$PROGRAM" -F config check hosts > /dev/full'
+fi
+
 # With no $USER, the local user is the account's name.
 : > config
 if grep -q "^[^:]*:[^:]*:$(id -u):" /etc/passwd; then
