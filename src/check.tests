@@ -99,6 +99,13 @@ test "tunnels that need opposite answers never clash" {
     .contains(`for b with a (if exec "on-vpn" succeeds)`)
 }
 
+test "a clash names the conditions of both of its tunnels" {
+  first = "Match host a !exec at-home; DynamicForward 80"
+  second = "Match host b exec on-vpn; DynamicForward 80"
+  expect report_of("{first}; {second}", "a; b", "Together *")
+    .contains(`for b with a (if exec "on-vpn" succeeds and exec "at-home" fails)`)
+}
+
 test "a command may end differently for each host, if it's told the host" {
   command = each("up-%h", "up-%C", "up-%j")
   config = "Match host a exec {command}; DynamicForward 80; Match host b !exec {command}; DynamicForward 80"

@@ -79,6 +79,12 @@ test "a required value is compared as it's written, unless it's yes or no" {
   expect report_of("Compression TRUE", "db", "Hosts db; Require Compression yes") == clean
 }
 
+test "a required value may have several words" {
+  policy = "Hosts db; Require RekeyLimit 1G 1h"
+  expect report_of("RekeyLimit 1G 1h", "db", policy) == clean
+  expect report_of("RekeyLimit 1G", "db", policy).ends_with("1 problem.")
+}
+
 test "a required option has to be set, to that value and no other" {
   config = "Host a; ForwardAgent False; Host b; ForwardAgent yes; Host d; ForwardAgent /agent; "
     + "Host b d; ForwardAgent no"

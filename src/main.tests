@@ -75,6 +75,13 @@ test "included files are read in order, from ~/.ssh and not from beside their in
   })
 }
 
+test "an Include's files are sorted by their whole paths" with scenarios {
+  files = [("config", "Include */x"), ("home/.ssh/a/x", "Port 1"), ("home/.ssh/a-b/x", "Port 2")]
+  with_files(files, () => {
+    expect run_command("-F config explain db").stdout.contains("port 2\n")
+  })
+}
+
 test "an Include applies only where its block does, and that block goes on after it"
     with scenarios {
   files = [

@@ -69,6 +69,14 @@ test "the second pass comes after all of the first, and can't change the host na
   expect (hop.host_name(), hop.port(), hop.user()) == ("db", 2, "a")
 }
 
+test "Match ignores the case of the name that's given, and Host doesn't" {
+  expect resolved(config_of("Host db; Port 1; Match originalhost db; Port 2"), "DB").port() == 2
+}
+
+test "a command isn't tried for a host that the rest of its Match rules out" {
+  expect resolved(config_of("Match exec on-vpn host other; Port 1"), "db").port() == 22
+}
+
 test "a host with no Tag has an empty one" {
   expect resolved(config_of("Match tagged prod; Port 1; Match !tagged prod; Port 2"), "db").port()
     == 2

@@ -39,6 +39,13 @@ test "each session's own GatewayPorts and AddressFamily count" {
   expect report("Host b; GatewayPorts yes; AddressFamily inet6; {config}", "Together a b") == clean
 }
 
+test "sessions that keep to different families don't clash, however they spell them" {
+  expect report(
+    "DynamicForward 80; Host a; AddressFamily INET; Host b; AddressFamily Inet6",
+    "Together a b",
+  ) == clean
+}
+
 test "a cleared tunnel takes no port" {
   expect report("LocalForward 80 x:1; Host a; ClearAllForwardings yes", "Together a b") == clean
 }
