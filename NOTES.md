@@ -3,6 +3,7 @@
 ## Open questions
 - **Do two tunnels of one session clash?** The spec asks for sessions that are "declared to run together". A session can't help running with itself, so its own tunnels are compared with no declaration.
 - **Is a setting that matches no known host shadowed?** It loses to nothing, and may be for a host that the inventory leaves out. So it isn't called shadowed. Its block gets a note, which doesn't fail the check.
+- **Is the route of a jump host by its name alone one of my connections?** In `ProxyJump a,b`, b's own ProxyJump is unused, so a host that only it names isn't known, and a line that wins only for that host is called shadowed. The same goes for a gateway that no route uses. Listing b in the inventory makes its route count.
 - **Which program's configuration is it?** The spec names none. It's taken to be OpenSSH's ssh_config, as version 9.2 reads it.
 
 ## Rules that must always hold
@@ -18,7 +19,8 @@
 Reading the configuration:
 - Only the one configuration is read, as with `ssh -F`. The system's /etc/ssh/ssh_config isn't, unless it's included.
 - The first malformed line stops the check. Only the values that the checker has to understand are validated.
-- A port has to be a number, though ssh also takes a service's name. An Include can't begin with `~user`.
+- ssh applies SyslogFacility and StreamLocalBindMask even from a block that doesn't match. The checker keeps them to their blocks.
+- A port has to be a number, though ssh also takes a service's name. In a tunnel's target a name is allowed, but `db:http` doesn't count as a repeat of `db:80`. An Include can't begin with `~user`.
 - The local user is `--local-user`, or else $USER, or else the account's name in /etc/passwd.
 - An empty inventory is refused, and so is a policy's pattern or group that matches no host, unless it's a negated pattern.
 
