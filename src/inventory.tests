@@ -1,3 +1,4 @@
+import unicode
 import ./helpers { report_of }
 import ./syntax { Invalid }
 
@@ -8,4 +9,28 @@ test "a slip that would take a host out of its group is refused" {
     "web prod; {line}",
     "Hosts @prod; Gateway gate",
   ) fails Invalid { .. }
+}
+
+// A reader would take `prod{char}sql` for one name.
+fn joins_a_name(char: Char) -> Bool {
+  is_written = unicode.category(char).label[0] is 'L' | 'M' | 'N'
+  (is_written and not unicode.is_default_ignorable(char)) or "-_.:=/+%~^".char_list().has(char)
+}
+
+test "a character is part of a name just when it looks so, and never hides a host or a group" {
+  for code in 0..0x10000 {
+    char = Char.of(u32(code)) else continue
+    if char is ' ' | '\t' | '\n' | '=' { continue }  // These may end a word.
+    name = "prod{char}sql"
+    as_host = parse("hosts", syntax.read_lines("hosts", name)).hosts() catch _ { [] }
+    as_group = parse(
+      "hosts",
+      syntax.read_lines("hosts", "db {name}"),
+    ).groups_by_host["db"] catch _ {
+      []
+    }
+
+    expected: List<Text> = if joins_a_name(char) { [name] } else { [] }
+    expect as_host == expected and as_group == expected
+  }
 }
