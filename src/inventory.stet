@@ -1,15 +1,25 @@
 // The hosts to check. Each line has a name, as it's given to ssh, and then the host's groups.
+import unicode
 import ./patterns { Patterns }
 import ./syntax { Line, Place }
 
 pub data Inventory { groups_by_host: Map<Text, List<Text>> }
 
-// These would make it a pattern, a list, a login or a line of some other format.
-const not_in_names = ascii_set(`*?!,@[]"'`)
+const joiners = ascii_set("-_.:=/+%~^")
 
-pub fn is_host_name(text: Str) -> Bool {
-  not text.is_empty() and text.find_in(not_in_names) is none and not text.starts_with("-")
+// Other punctuation would make it a pattern, a list or a login, or join a comment to it. That, or
+// a character that can't be seen, would quietly keep a host from the policy that's meant for it.
+fn is_name(text: Str) -> Bool { not text.is_empty() and text.char_list().all(is_in_names) }
+
+fn is_in_names(char: Char) -> Bool {
+  if unicode.is_punctuation_or_symbol(char) {
+    return u8.of(Int(char)) is some(byte) and joiners.has(byte)
+  }
+
+  unicode.is_printable(char) and char != ' ' and not unicode.is_default_ignorable(char)
 }
+
+pub fn is_host_name(text: Str) -> Bool { is_name(text) and not text.starts_with("-") }
 
 pub fn parse(file: Str, lines: [Line]) -> Inventory {
   // Every line counts, with all of its groups.
@@ -29,6 +39,10 @@ pub fn parse(file: Str, lines: [Line]) -> Inventory {
   for line in lines {
     if not is_host_name(line.keyword) {
       fail line.place.invalid("\"{line.keyword}\" isn't the name of one host")
+    }
+
+    if line.words.first_where(word => not is_name(word)) is some(word) {
+      fail line.place.invalid("\"{word}\" isn't the name of one group")
     }
 
     groups_by_host.get_or_insert(line.keyword, []).extend(line.words)

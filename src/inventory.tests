@@ -34,3 +34,6 @@ test "a character is part of a name just when it looks so, and never hides a hos
     expect as_host == expected and as_group == expected
   }
 }
+
+expect parse("hosts", syntax.read_lines("hosts", "db env=prod")).groups_by_host["db"]
+  == ["env=prod"]
