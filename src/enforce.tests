@@ -96,3 +96,8 @@ test "a required option has to be set, to that value and no other" {
     Checked 4 hosts: 1 problem.
     """
 }
+
+test "a Match line's single quotes are part of its pattern, so the host goes direct" {
+  expect gateway_report("Match host 'db'; ProxyJump gate").starts_with("policy:2: bypass")
+  expect gateway_report(`Match host "db"; ProxyJump gate`) == clean
+}
