@@ -1,0 +1,38 @@
+#!/usr/bin/env python3
+"""Compares how lines are read with OpenSSH itself, on many spellings of each."""
+import itertools
+import os
+import sys
+
+from openssh import USER, run, skip_unless_installed, write
+
+
+def explain(lines):
+    """Returns what the checker prints for db, or None if it refuses the lines."""
+    write({"config": lines})
+    done = run(os.environ["PROGRAM"], "-F", "config", "--local-user", USER, "explain", "db")
+    assert done.returncode in (0, 2), done.stderr
+    return done.stdout if done.returncode == 0 else None
+
+
+def compare_users(lines):
+    """If ssh takes the lines, the checker must too, and find the same user."""
+    explained = explain(lines)
+    done = run("ssh", "-G", "-F", "config", "db")
+    if done.returncode == 0:
+        user = next(line[5:] for line in done.stdout.splitlines() if line.startswith("user "))
+        if f"db is {user}@" not in (explained or ""):
+            yield f"{lines}: ssh logs in as {user}, and the checker says {explained!r}"
+
+
+def headings():
+    keywords = ["Host ", "Match host ", "Match=host=", '"Match" "host" = ', "Match !host\t"]
+    patterns = ["db", '"db"', "'db'", 'd"b"', "d'b'", "web,'db'", '"x y,db"', "*,!'db'", r"d\b",
+                r"x\ y,db", "x=y", '"x=y,db"', "db#x", '"d"b', '"#x,db"']
+    ends = ["", " # it's old", " user *", " !user='*'", '="originalhost"d?']
+    for parts in itertools.product(keywords, patterns, ends):
+        yield from compare_users(["".join(parts), "User matched"])
+
+
+skip_unless_installed()
+sys.exit("\n".join(headings()) or None)
