@@ -150,3 +150,7 @@ test "a damaged configuration is checked or refused" (edits: List<(u16, u8)>) {
 }
 
 expect report_of(busy_config, "db1; db2").contains("clash")
+
+test "a Match line that matches nothing is shown with its quotes" {
+  expect report_of("Match host 'db'", "db").contains("unmatched: Match host 'db' matches no")
+}

@@ -37,8 +37,7 @@ pub fn parse<E>(lines: [Line], include: fn(Line) -> List<Item> fails E) -> List<
     keyword = line.keyword.lower_ascii()
     if keyword is "host" | "match" {
       if open.take() is some(finished) { items.push(:block(finished)) }
-      tests = if keyword == "host" { criteria.parse_host(line) } else { criteria.parse_match(line) }
-      open = Block { place: line.place, heading: line.summary(), criteria: tests }
+      open = parse_heading(line)
       continue
     }
 
@@ -52,4 +51,14 @@ pub fn parse<E>(lines: [Line], include: fn(Line) -> List<Item> fails E) -> List<
 
   if open is some(finished) { items.push(:block(finished)) }
   items
+}
+
+// A Match line is shown with its quotes, since they may be why it doesn't match.
+fn parse_heading(line: Line) -> Block {
+  if line.keyword.equals_no_case_ascii("host") {
+    return Block { place: line.place, heading: line.summary(), criteria: criteria.parse_host(line) }
+  }
+
+  heading = "{line.keyword} {line.rest}"
+  Block { place: line.place, heading, criteria: criteria.parse_match(line) }
 }

@@ -1,6 +1,6 @@
 // What a Host or a Match line asks of a connection.
 import ./patterns { Patterns }
-import ./syntax { Line }
+import ./syntax { Line, Place }
 
 pub data Criterion { test: Test, is_negated: Bool = false }
 
@@ -18,8 +18,16 @@ pub fn parse_host(line: Line) -> List<Criterion> {
   [Criterion { test: :name(:target, Patterns(line.arguments())) }]
 }
 
+// ssh 9.2 splits the line into terms. Later versions split it into words, and so take some lines
+// that 9.2 refuses, such as `Match exec 'ping %h'`.
 pub fn parse_match(line: Line) -> List<Criterion> {
-  var criteria = List<Criterion>(), words = line.arguments().reversed()
+  words = line.arguments()
+  terms = syntax.split_terms(line.rest) else return parse_criteria(words, line.place)
+  parse_criteria(terms, line.place) catch _ { parse_criteria(words, line.place) }
+}
+
+fn parse_criteria(arguments: [Text], place: Place) -> List<Criterion> {
+  var criteria = List<Criterion>(), words = arguments.reversed()
   while words.pop() is some(word) {
     (attribute, joined) = word.cut('=')
     keyword = attribute.trim_prefix("!").lower_ascii()
@@ -29,9 +37,8 @@ pub fn parse_match(line: Line) -> List<Criterion> {
       "canonical" => :canonical
       else => {
         argument = take_argument(joined, edit words)
-          else fail line.place.invalid("Match {keyword} needs an argument")
-        parse_test(keyword, argument)
-          else fail line.place.invalid("Match has no criterion {keyword}")
+          else fail place.invalid("Match {keyword} needs an argument")
+        parse_test(keyword, argument) else fail place.invalid("Match has no criterion {keyword}")
       }
     }
 

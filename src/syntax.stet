@@ -20,7 +20,7 @@ pub data Line {
 }
 
 const blank = ascii_set(" \t")
-const keyword_end = ascii_set(" \t=")
+const term_end = ascii_set(" \t=\"")
 
 // Returns the lines of a file that are neither blank nor comments.
 pub fn read_lines(file: Str, contents: Str) -> List<Line> {
@@ -35,11 +35,38 @@ pub fn read_lines(file: Str, contents: Str) -> List<Line> {
 }
 
 fn read_line(place: Place, text: Str) -> Line {
-  end = text.find_in(keyword_end) else text.size
-  if end == 0 { fail place.invalid("the line begins with =") }
-  rest = text[end..].trim_start().trim_prefix("=").trim_start()
+  (keyword, rest) = cut_term(text) else fail place.invalid("a quote isn't closed")
+  if keyword.is_empty() {
+    fail place.invalid("the line begins with {text.char_list()[0]}")
+  }
+
   words = split_words(rest) else fail place.invalid("a quote isn't closed")
-  Line { place, keyword: text[..end], words, rest }
+  Line { place, keyword, words, rest }
+}
+
+// A keyword is a term, and so is each part of a Match line. Unlike a word, a term may end at an
+// equals sign, and has no escapes or single quotes. Returns none if a quote isn't closed.
+fn cut_term(text: Str) -> (Text, Str)? {
+  end = text.find_in(term_end) else text.size
+  if text[end..].strip_prefix("\"") is some(quoted) {
+    (inside, after) = quoted.cut('"')
+    return ("{text[..end]}{inside}", (try after).trim_start())
+  }
+
+  (text[..end], text[end..].trim_start().trim_prefix("=").trim_start())
+}
+
+// Returns the terms before any comment, or none if one is empty or a quote isn't closed.
+pub fn split_terms(text: Str) -> List<Text>? {
+  var terms = List<Text>(), rest = text
+  while not rest.is_empty() and not rest.starts_with("#") {
+    (term, after) = try cut_term(rest)
+    if term.is_empty() { return none }
+    terms.push(term)
+    rest = after
+  }
+
+  terms
 }
 
 // Splits arguments as ssh does. Returns none if a quote isn't closed.

@@ -33,3 +33,9 @@ test "quoted words read back the same" (words: List<Text>) {
   quoted = words.map(word => "\"{word.replace(`\`, `\\`).replace(`"`, `\"`)}\"")
   expect split_words(quoted.join(" ")) == words
 }
+
+test "a keyword and a Match line's terms have only double quotes, and may end at an equals sign" {
+  expect read_lines("config", `"Host" db`)[0].summary() == "Host db"
+  expect split_terms(`a = 'b c'="d e"f\ g # "h`) == ["a", "'b", "c'", "d e", `f\`, "g"]
+  expect split_terms(each(`a "b`, "a==b")) is none
+}
