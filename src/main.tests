@@ -226,3 +226,15 @@ test "a problem of any kind fails the check" with scenarios {
     expect checked.stdout.ends_with("1 problem.\n")
   })
 }
+
+test "a gateway in a file that ssh doesn't include doesn't count" with scenarios {
+  files = [
+    ("config", each("Include conf.d/*/", "Include conf.d/[^_]*")),
+    ("home/.ssh/conf.d/prod", "Host db; ProxyJump gate"),
+    ("hosts", "db"),
+    ("policy", "Hosts db; Gateway gate"),
+  ]
+  with_files(files, () => {
+    expect run_command("-F config check hosts --policy policy").stdout.contains("bypass")
+  })
+}
