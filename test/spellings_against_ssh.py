@@ -2,6 +2,7 @@
 """Compares how lines are read with OpenSSH itself, on many spellings of each."""
 import itertools
 import os
+import re
 import sys
 
 from openssh import USER, run, skip_unless_installed, write
@@ -34,5 +35,20 @@ def headings():
         yield from compare_users(["".join(parts), "User matched"])
 
 
+def includes():
+    """Each file adds a key that's named after it, which shows the files that are read, in order."""
+    os.makedirs("files/top/a/b", exist_ok=True)
+    names = ["x", "_x", "^x", ".x", "[", "]x", "a-x", "a/x", "a/_x", "a/.x", "a/b/x"]
+    write({f"files/top/{name}": [f"IdentityFile /{name}"] for name in names})
+    parts = ["*", "?x", ".*", "x", "a", "[^_]*", "[!_]*", "[_^]x", "[]^]x", "[[^]*", "[", "[^]x",
+             r"\[^*", "[a-z]*", "[[:alpha:]]", "{a,x}", "**", ".", "..", ""]
+    for pattern in parts + ["/".join(pair) for pair in itertools.product(parts[:-3], parts)]:
+        explained = explain([f"Include {os.getcwd()}/files/top/{pattern}"])
+        keys = re.findall(r"(?m)^  IdentityFile (\S+)", explained or "")
+        wanted = re.findall(r"(?m)^identityfile (/\S+)", run("ssh", "-G", "-F", "config", "db").stdout)
+        if keys != wanted or not explained:
+            yield f"Include {pattern}: ssh reads {wanted}, and the checker reads {keys}"
+
+
 skip_unless_installed()
-sys.exit("\n".join(headings()) or None)
+sys.exit("\n".join([*headings(), *includes()]) or None)
