@@ -21,7 +21,7 @@ Reading the configuration:
 - The first malformed line stops the check. Only the values that the checker has to understand are validated.
 - In a Match line, single quotes and backslashes are ordinary characters, so `Match host 'db'` doesn't match db. Only a line that makes no sense that way, such as `Match exec 'ping %h'`, is read as later versions read it.
 - ssh applies SyslogFacility and StreamLocalBindMask even from a block that doesn't match. The checker keeps them to their blocks.
-- A port has to be a number, though ssh also takes a service's name. In a tunnel's target a name is allowed, but `db:http` doesn't count as a repeat of `db:80`. An Include can't begin with `~user`.
+- A port has to be a number, though ssh also takes a service's name. In a tunnel's target a name is allowed, but `db:http` doesn't count as a repeat of `db:80`. An Include can't begin with `~user`, and as in ssh, only `!` negates a set such as `[!_]`.
 - The local user is `--local-user`, or else $USER, or else the account's name in /etc/passwd.
 - An empty inventory is refused, and so is a policy's pattern or group that matches no host, unless it's a negated pattern.
 

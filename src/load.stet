@@ -64,6 +64,7 @@ fn Loader.include(edit self, line: Line, depth: Int) -> List<Item> {
 // Returns the files that a pattern matches, in the order in which ssh reads them.
 fn Loader.find_files(self, pattern: Str, place: Place) -> List<Text> {
   (start, below) = @split_start(pattern, place)
+  if below.ends_with("/") { return [] }  // It matches only folders.
   var paths: List<Text> = [start]
   for name in below.split('/') {
     if not name.is_empty() {
@@ -103,11 +104,12 @@ fn find_in(folder: Str, pattern: Str, place: Place) -> List<Text> {
     []
   }
 
-  names.filter(name => matches(pattern, name, place)).map(name => "{folder}/{name}")
+  (names + [".", ".."]).filter(name => matches(pattern, name, place)).map(name => "{folder}/{name}")
 }
 
 fn matches(pattern: Str, name: Str, place: Place) -> Bool {
-  glob.fnmatch(pattern, name, glob.Options { literal_leading_dot: true }) catch e {
+  escaped = pattern.replace("[^", `[\^`)  // To ssh, only ! negates a set.
+  glob.fnmatch(escaped, name, glob.Options { literal_leading_dot: true }) catch e {
     fail place.invalid("{pattern}: {e}")
   }
 }
