@@ -101,3 +101,12 @@ test "a Match line's single quotes are part of its pattern, so the host goes dir
   expect gateway_report("Match host 'db'; ProxyJump gate").starts_with("policy:2: bypass")
   expect gateway_report(`Match host "db"; ProxyJump gate`) == clean
 }
+
+test "a flag in a ProxyCommand can break a jump host's rule" {
+  config = "Host db; ProxyCommand ssh -A -W %h:%p gate; Host *; ForwardAgent no"
+  expect report_of(config, "db; gate", "Hosts *; Require ForwardAgent no") == """
+    policy:2: policy: ForwardAgent must be no
+      it's yes (config:2), for gate
+    Checked 2 hosts: 1 problem.
+    """
+}
