@@ -3,6 +3,7 @@
 import itertools
 import os
 import re
+import string
 import sys
 
 from openssh import USER, run, skip_unless_installed, write
@@ -50,5 +51,27 @@ def includes():
             yield f"Include {pattern}: ssh reads {wanted}, and the checker reads {keys}"
 
 
+def settings_by_ssh(*arguments):
+    return set(run("ssh", "-G", "-F", "config", *arguments).stdout.lower().splitlines())
+
+
+def flags():
+    """If a ProxyCommand is followed, the hop's settings have to be those that ssh gives that run."""
+    write({"key": []})
+    singles = [f"-{letter}" for letter in string.ascii_letters + "46"]
+    pairs = [f"-{a}{b}" for a, b in itertools.permutations("46AaCqv", 2)]
+    values = [f"{flag} {value}" for flag in singles for value in ("key", "2")]
+    own = ["Host gate", "ForwardX11 yes", "ForwardAgent yes", "AddressFamily inet6"]
+    for given, lines in itertools.product(singles + pairs + values, [[], own]):
+        command = f"ssh {given} -W %h:%p gate"
+        _, is_followed, hop = explain(["Host db", f"ProxyCommand {command}", *lines]).partition("\ngate is ")
+        if not is_followed or given == "-i 2":  # ssh skips a key that doesn't exist.
+            continue
+        actual = settings_by_ssh(*given.split(), "-W", "db:22", "gate")
+        write({"config": re.findall(r"(?m)^  (.*) \(config", hop)})
+        if differences := actual ^ settings_by_ssh("-W", "db:22", "gate"):
+            yield f"{command}: ssh and the checker differ in {sorted(differences)[:2]}"
+
+
 skip_unless_installed()
-sys.exit("\n".join([*headings(), *includes()]) or None)
+sys.exit("\n".join([*headings(), *includes(), *flags()]) or None)
