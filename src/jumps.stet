@@ -3,7 +3,12 @@ import ./syntax { Place }
 import ./tokens { Port }
 
 // The host and the user may hold tokens, such as %h.
-pub data Jump { host: Text, user: Text? = none, port: Port? = none }
+pub data Jump {
+  host: Text,
+  user: Text? = none,
+  port: Port? = none,
+  settings: List<(Text, Text)> = [],  // Each option that a ProxyCommand's flags set, and its value.
+}
 
 pub Jump is Shown {
   fn text(self) -> Text {
@@ -42,6 +47,21 @@ fn split_user(login: Str) -> (Str?, Str) {
 const shell_syntax = ascii_set("$`;&|<>()*?\{")
 const flags_that_keep_route = ascii_set("46AaCNqTvx")
 
+// -N and -T set nothing that -W doesn't.
+fn setting_of(flag: u8) -> (Str, Str)? {
+  match flag {
+    '4' => ("AddressFamily", "inet")
+    '6' => ("AddressFamily", "inet6")
+    'A' => ("ForwardAgent", "yes")
+    'a' => ("ForwardAgent", "no")
+    'C' => ("Compression", "yes")
+    'q' => ("LogLevel", "QUIET")
+    'v' => ("LogLevel", "DEBUG")
+    'x' => ("ForwardX11", "no")
+    else => none
+  }
+}
+
 // Returns the jump host of a ProxyCommand such as `ssh -W %h:%p gate`. Returns none for any other
 // command, and for one with an option that could change the route.
 pub fn from_command(command: Str) -> Jump? {
@@ -50,7 +70,7 @@ pub fn from_command(command: Str) -> Jump? {
   program = try words.first()
   if program != "ssh" and not program.ends_with("/ssh") { return none }
 
-  (values, operands) = try parse_arguments(words[1..])
+  Arguments { values, flags, operands } = try parse_arguments(words[1..])
   [login] = operands else return none
   if (try values.get('W')) is not "%h:%p" | "[%h]:%p" { return none }
 
@@ -58,12 +78,21 @@ pub fn from_command(command: Str) -> Jump? {
   if host.has('/') or (user is not none and values.has('l')) { return none }
   var jump = Jump { host, user: user else values.get('l') }
   if values.get('p') is some(port) { jump.port = try Port.of(try port.to_int()) }
+  if values.get('i') is some(key) { jump.settings.push(("IdentityFile", key)) }
+
+  // On a command line it's the last value that wins.
+  for flag in flags.reversed() {
+    if setting_of(flag) is some((option, value)) { jump.settings.push((option, value)) }
+  }
+
   jump
 }
 
-// Returns the value of each option by its letter, and the words that aren't options.
-fn parse_arguments(words: [Text]) -> (Map<u8, Text>, List<Text>)? {
-  var values = Map<u8, Text>(), operands = List<Text>(), waiting: u8? = none
+// An option is known by its letter. `flags` has those that take no value.
+data Arguments { values: Map<u8, Text>, flags: List<u8>, operands: List<Text> }
+
+fn parse_arguments(words: [Text]) -> Arguments? {
+  var values = Map<u8, Text>(), flags = List<u8>(), operands = List<Text>(), waiting: u8? = none
   for word in words {
     if waiting.take() is some(letter) {
       values[letter] = word
@@ -71,11 +100,12 @@ fn parse_arguments(words: [Text]) -> (Map<u8, Text>, List<Text>)? {
       operands.push(word)
     } else {
       at = word.skip(1, flags_that_keep_route)
+      flags.extend(word[1..at])
       letter = word.get(at) else continue
       if letter is not 'W' | 'l' | 'p' | 'i' or values.has(letter) { return none }
       if at + 1 == word.size { waiting = letter } else { values[letter] = word[at + 1..] }
     }
   }
 
-  if waiting is none { (values, operands) } else { none }
+  if waiting is none { Arguments { values, flags, operands } } else { none }
 }

@@ -19,12 +19,17 @@ test "a malformed jump host is refused" {
 }
 
 test "ssh -W as a ProxyCommand names a jump host" {
-  command = each(
-    "ssh -W %h:%p -p 2222 ann@gate",
-    "ssh gate -l ann -p2222 -W '[%h]:%p' # old style",
-    "exec /usr/bin/ssh -qW %h:%p -i ~/key -A -p 2222 ann@gate",
-  )
+  command = each("ssh -W %h:%p -p 2222 ann@gate", "ssh gate -l ann -p2222 -W '[%h]:%p' # old style")
   expect from_command(command) == Jump { host: "gate", user: "ann", port: 2222 }
+}
+
+test "a ProxyCommand's flags are settings of its jump host, the last one first" {
+  expect from_command("exec /usr/bin/ssh -qW %h:%p -i ~/key -A -p 2222 ann@gate") == Jump {
+    host: "gate",
+    user: "ann",
+    port: 2222,
+    settings: [("IdentityFile", "~/key"), ("ForwardAgent", "yes"), ("LogLevel", "QUIET")],
+  }
 }
 
 test "a command that might go elsewhere names none" {

@@ -5,6 +5,7 @@ import ./choices { Choices }
 import ./config { Config, Item }
 import ./criteria { Criterion, Name }
 import ./jumps { Jump }
+import ./options
 import ./patterns { Patterns }
 import ./setting { Meaning, Setting }
 import ./syntax { Place }
@@ -18,6 +19,7 @@ pub fn Request.for_jump(jump: Jump, earlier: List<Jump>, place: Place) -> Reques
   var given = List<Frozen<Setting>>()
   if jump.user is some(user) { given.push(implied(place, "User", user, :plain)) }
   if jump.port is some(port) { given.push(implied(place, "Port", "{port}", :port(port))) }
+  for (option, value) in jump.settings { given.push(implied(place, option, value, :plain)) }
   if not earlier.is_empty() {
     given.push(implied(place, "ProxyJump", earlier.map(it => "{it}").join(","), :jumps(earlier)))
   }
@@ -27,7 +29,13 @@ pub fn Request.for_jump(jump: Jump, earlier: List<Jump>, place: Place) -> Reques
 
 // A setting that has no line of its own, and follows from the one at `place`.
 fn implied(place: Place, option: Str, arguments: Str, meaning: Meaning) -> Frozen<Setting> {
-  Frozen.of(Setting { place, option, slot: option, arguments, meaning })
+  Frozen.of(Setting {
+    place,
+    option,
+    slot: options.slot_of(option, [arguments]),
+    arguments,
+    meaning,
+  })
 }
 
 pub data Resolution {

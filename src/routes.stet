@@ -116,11 +116,7 @@ fn is_spelled_like(jump: Jump, hop: Resolution) -> Bool {
 }
 
 fn expand(jump: Jump, hop: Resolution) -> Jump {
-  Jump {
-    host: hop.expand(jump.host),
-    user: jump.user.map(user => hop.expand(user)),
-    port: jump.port,
-  }
+  Jump { ..jump, host: hop.expand(jump.host), user: jump.user.map(user => hop.expand(user)) }
 }
 
 pub fn Route.never_arrives(self) -> Bool { @end is :loop_to(_) | :own_jump_host | :endless }

@@ -109,3 +109,10 @@ test "Match sees the user that a ProxyJump gives a hop" {
   text = "Match user bo; ProxyJump none; Host db; ProxyJump bo@gate; Host gate; ProxyJump db"
   expect route_to_db(text).summary() == "gate -> db"
 }
+
+test "a ProxyCommand's flags come before the hop's own settings, and its key adds to theirs" {
+  gate = "Host gate; ForwardAgent no; IdentityFile own"
+  hop = route_to_db("Host db; ProxyCommand ssh -aA -i given -W %h:%p gate; {gate}").hops[1]
+  expect hop.choices.in_effect().map(setting => setting.summary())
+    == ["IdentityFile given", "ForwardAgent yes", "IdentityFile own"]
+}
