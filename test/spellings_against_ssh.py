@@ -73,5 +73,32 @@ def flags():
             yield f"{command}: ssh and the checker differ in {sorted(differences)[:2]}"
 
 
+def logins_by_ssh():
+    """Returns each hop of db's route, or None if ssh fails. A real shell splits each command."""
+    logins, command = [], "-F config -v db"
+    while command:
+        done = run("sh", "-c", f"exec ssh -G {command.replace('[%h]:%p', 'x:22')}")
+        if done.returncode != 0:
+            return None
+        values = dict(line.split(" ", 1) for line in done.stdout.splitlines())
+        logins.append(f"{values['user']}@{values['hostname']}, port {values['port']}")
+        command = "".join(re.findall(r"implicit ProxyCommand from ProxyJump: \S+ (.*)", done.stderr))
+    return logins
+
+
+def jumps():
+    """The route has to be ssh's. The line is refused if ssh fails, or has a comma after its list."""
+    lists = ["a", "a,b", "bo@a:2,b,c", '"a"', '"a,b"', "'a','b'", '"bo"@a', "none", "NONE", '"none"',
+             "none,b", "NONE,b,c", "a,none", "bo@none,b", "ssh://bo@a:2/,b", "ssh://a.", "a.", "[::1]:2",
+             '"x y"@a', "a,"]
+    ends = ["", " # old", "#old", " x", " # old, gone", "#old,gone", " ,c", " x,c"]
+    for written, end in itertools.product(lists, ends):
+        explained = explain(["Host db", f"ProxyJump {written}{end}", "Host b none", "ProxyJump c"])
+        actual = explained and re.findall(r"(?m)^\S+ is (.*)", explained)
+        expected = None if "," in end else logins_by_ssh()
+        if actual != expected:
+            yield f"ProxyJump {written}{end}: the route should be {expected}, and is {actual}"
+
+
 skip_unless_installed()
-sys.exit("\n".join([*headings(), *includes(), *flags()]) or None)
+sys.exit("\n".join([*headings(), *includes(), *flags(), *jumps()]) or None)
