@@ -39,6 +39,7 @@ Shadowing:
 
 Routes and policies:
 - In `ProxyJump a,b`, a is reached by its own ProxyJump and b's own is ignored, as in ssh.
+- A ProxyJump with a comma after its list, even in a comment, is refused, since ssh misreads it. `ProxyJump none # why` names a host called none, as in ssh. A `$` or a backslash in a jump host is kept as it's written, though ssh hands it to a shell.
 - The flags of a `ProxyCommand ssh -W %h:%p HOST`, such as -A and -i, come before that jump host's own settings. `-vv` is taken for `-v`. The command is taken to read the configuration that's being checked, though ssh doesn't pass its -F on.
 - A jump host that's spelled like the destination's HostName, with the same user and port, is a loop, because ssh refuses it.
 - A route is taken to be endless once tokens make a jump host's name or user longer than 255 bytes.

@@ -1,5 +1,5 @@
 // Reads the jump hosts that ProxyJump and ProxyCommand name.
-import ./syntax { Place }
+import ./syntax { Invalid, Place }
 import ./tokens { Port }
 
 // The host and the user may hold tokens, such as %h.
@@ -18,25 +18,35 @@ pub Jump is Shown {
   }
 }
 
-// Reads a ProxyJump's list, which is in the order that a connection travels.
+const list_end = ascii_set(" \t#")
+
+// Reads the rest of a ProxyJump line as a list, in the order that a connection travels. ssh
+// splits it at commas before a shell removes any quotes, and ignores what follows the list.
 pub fn parse_list(text: Str, place: Place) -> List<Jump> {
-  tokens.check(text, "hnpr", place)
-  text.split(',').map(part => parse(part, place))
+  end = text.find_in(list_end) else text.size
+  if text[end..].has(',') {
+    fail place.invalid("ssh misreads a ProxyJump that has a comma after a space or in a comment")
+  }
+
+  tokens.check(text[..end], "hnpr", place)
+  text[..end].split(',').map(part => {
+    some([word]) = syntax.split_words(part) else fail malformed(part, place)
+    parse(word, place)
+  })
 }
 
 // Reads `[user@]host[:port]`, or the same as an ssh:// address.
 pub fn parse(text: Str, place: Place) -> Jump {
-  login = if text.strip_prefix("ssh://") is some(rest) { rest.trim_suffix("/") } else { text }
-  (user, address) = split_user(login)
-  if tokens.split_fields(address) is some(fields) and fields[0] != "" and user != "" {
-    match fields {
-      [host] => return Jump { host, user }
-      [host, port] => return Jump { host, user, port: tokens.parse_port(port, place) }
-      else => {}
-    }
-  }
+  uri = text.strip_prefix("ssh://")
+  (user, address) = split_user(uri?.trim_suffix("/") else text)
+  fields = tokens.split_fields(address) else fail malformed(text, place)
+  host = if uri is none { fields[0] } else { fields[0].trim_suffix(".") }
+  if host == "" or user == "" or fields.size > 2 { fail malformed(text, place) }
+  Jump { host, user, port: fields.get(1).map(port => tokens.parse_port(port, place)) }
+}
 
-  fail place.invalid("\"{text}\" isn't of the form [user@]host[:port]")
+fn malformed(text: Str, place: Place) -> Invalid {
+  place.invalid("\"{text}\" isn't of the form [user@]host[:port]")
 }
 
 fn split_user(login: Str) -> (Str?, Str) {

@@ -21,7 +21,9 @@ pub fn Request.for_jump(jump: Jump, earlier: List<Jump>, place: Place) -> Reques
   if jump.port is some(port) { given.push(implied(place, "Port", "{port}", :port(port))) }
   for (option, value) in jump.settings { given.push(implied(place, option, value, :plain)) }
   if not earlier.is_empty() {
-    given.push(implied(place, "ProxyJump", earlier.map(it => "{it}").join(","), :jumps(earlier)))
+    list = earlier.map(it => "{it}").join(",")
+    meaning: Meaning = if list.equals_no_case_ascii("none") { :no_proxy } else { :jumps(earlier) }
+    given.push(implied(place, "ProxyJump", list, meaning))
   }
 
   Request { name: jump.host, given }

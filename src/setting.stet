@@ -72,12 +72,7 @@ fn check_choice(line: Line, choices: [Str]) {
 
 fn parse_proxy(option: Str, line: Line) -> Meaning {
   if line.rest.equals_no_case_ascii("none") { return :no_proxy }
-
-  // ssh ignores whatever follows a ProxyJump's first word, or a # inside it.
-  if option == "ProxyJump" {
-    return :jumps(jumps.parse_list(line.words[0].cut('#').0, line.place))
-  }
-
+  if option == "ProxyJump" { return :jumps(jumps.parse_list(line.rest, line.place)) }
   if jumps.from_command(line.rest) is some(jump) { :jumps([jump]) } else { :unknown_proxy }
 }
 
