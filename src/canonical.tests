@@ -30,3 +30,14 @@ test "the second pass happens even if the name is left alone" {
 test "a name that ends in a dot is already complete" {
   expect outcomes("CanonicalizeHostname yes; HostName %h.b.example.") == ["db.b.example:2"]
 }
+
+test "ProxyJump none counts as a proxy here, and ProxyCommand none doesn't" {
+  sure = "CanonicalizeHostname yes; CanonicalizeFallbackLocal no"
+  expect outcomes("{sure}; ProxyJump none") == ["db:22"]
+  expect outcomes("{sure}; ProxyCommand none") == ["db.a.example:22", "db.b.example:2"]
+}
+
+test "a name keeps the dot at its end if it isn't found" {
+  expect outcomes("CanonicalizeHostname always; ProxyJump gate; HostName %h.b.example.")
+    == ["db.b.example:2", "db.b.example.:22"]
+}
