@@ -14,12 +14,16 @@ import sys
 USER = pwd.getpwuid(os.getuid()).pw_name
 
 
+def skip(reason):
+    with open(os.environ["SKIP_FILE"], "w") as file:
+        file.write(reason)
+    sys.exit()
+
+
 def skip_unless_installed(build=""):
     # Other versions differ in a few corners, such as which Match lines ask for a second pass.
     if not shutil.which("ssh") or not re.search(rf"OpenSSH_9\.2.*{build}", run("ssh", "-V").stderr):
-        with open(os.environ["SKIP_FILE"], "w") as file:
-            file.write(f"OpenSSH 9.2 {build}".strip() + " isn't installed")
-        sys.exit()
+        skip(f"OpenSSH 9.2 {build}".strip() + " isn't installed")
 
 
 def write(files):

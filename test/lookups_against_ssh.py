@@ -1,0 +1,77 @@
+#!/usr/bin/env python3
+"""Compares CanonicalizeHostname with OpenSSH itself, for each set of names that DNS could have.
+
+ssh is given a fake resolver, so nothing is really looked up.
+"""
+import itertools
+import os
+import re
+import shutil
+import sys
+
+from openssh import hostcheck, run, skip, skip_unless_installed, write
+
+# It finds the names in $FOUND, each of which has a space on both sides.
+RESOLVER = r"""
+#define _GNU_SOURCE
+#include <dlfcn.h>
+#include <netdb.h>
+#include <stdio.h>
+#include <stdlib.h>
+#include <string.h>
+
+int getaddrinfo(const char *name, const char *port, const struct addrinfo *hints, struct addrinfo **out) {
+    __typeof__(getaddrinfo) *real = dlsym(RTLD_NEXT, "getaddrinfo");
+    if (hints->ai_flags & AI_NUMERICHOST) return real(name, port, hints, out);
+    char word[300];
+    snprintf(word, sizeof word, " %s ", name);
+    return strcasestr(getenv("FOUND"), word) ? real("127.0.0.1", port, hints, out) : EAI_NONAME;
+}
+"""
+CHOICES = [
+    ["CanonicalizeHostname yes", "CanonicalizeHostname always"],
+    ["", "ProxyJump none", "ProxyCommand none", "ProxyJump gate", "ProxyCommand nc"],
+    ["", "CanonicalizeFallbackLocal no"],
+    ["", "CanonicalizeMaxDots 0"],
+    ["", "HostName DB.x", "HostName db.two.", "HostName 10.1"],
+]
+REST = ["CanonicalDomains one two", "Host *.one", "Port 1", "Host *.two", "Port 2"]
+WORLDS = [[], ["db.one", "db.x.one"], ["db.two", "db.x.two"], ["db.one", "db.x.one", "db.two"]]
+
+
+def machine_by_ssh(world):
+    """Returns None if ssh gives up."""
+    found = "".join(f" {name}. " for name in world)
+    done = run("env", f"LD_PRELOAD={os.getcwd()}/resolver.so", f"FOUND={found}",
+               "ssh", "-G", "-F", "config", "db")
+    if "Could not resolve host" in done.stderr:
+        return None
+    assert done.returncode == 0, done.stderr
+    values = dict(line.split(" ", 1) for line in done.stdout.splitlines())
+    return f"{values['hostname']}, port {values['port']}"
+
+
+def machines_by_hostcheck(explained, world):
+    """Returns the machine of each case that agrees with the world."""
+    return [re.search(r"db is \S+?@(.*)", case)[1] for case in explained.split("\n\n")
+            if all((name in world) == (answer == "succeeds")
+                   for name, answer in re.findall(r"looking up (\S+) (\w+)", case))]
+
+
+def differences():
+    for lines in itertools.product(*CHOICES):
+        write({"config": ["Host db", *lines, *REST]})
+        explained = hostcheck("explain", "db")
+        for world in WORLDS:
+            expected, actual = machine_by_ssh(world), machines_by_hostcheck(explained, world)
+            if expected and actual != [expected]:
+                yield f"{lines}, with {world} in DNS: ssh says {expected}, and hostcheck says {actual}"
+
+
+skip_unless_installed()
+if sys.platform != "linux" or not shutil.which("cc"):
+    skip("the fake resolver needs Linux and a C compiler")
+write({"resolver.c": [RESOLVER]})
+compiled = run("cc", "-shared", "-fPIC", "resolver.c", "-o", "resolver.so", "-ldl")
+assert compiled.returncode == 0, compiled.stderr
+sys.exit("\n".join(differences()) or None)
