@@ -26,7 +26,7 @@ Reading the configuration:
 - An empty inventory is refused, and so is a policy's pattern or group that matches no host, unless it's a negated pattern.
 
 Conditions that can't be known:
-- `Match exec`, `localnetwork`, `version`, `sessiontype` and `command` are tried both ways, and so is each DNS lookup of CanonicalizeHostname. CNAME records aren't considered.
+- `Match exec`, `localnetwork`, `version`, `sessiontype` and `command` are tried both ways, and so is each DNS lookup of CanonicalizeHostname. CNAME records aren't considered. Under `CanonicalizeHostname yes`, `ProxyJump none` stops the lookups, as in ssh.
 - A problem in any of the cases is reported, with its conditions. A setting is shadowed only if it wins in none.
 - A command has one answer wherever it's run with the same text, and different commands are independent. Its tokens are replaced first, so one with `%C` may differ from host to host, and one with `%d` may not. `sessiontype` and `command` may always differ from host to host.
 - A host with more than 4,096 cases (twelve independent conditions) is refused.

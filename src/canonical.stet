@@ -13,23 +13,32 @@ pub fn switch(choices: Choices) -> read Setting? {
 
 pub fn complete(name: Str, choices: Choices, answers: Answers) -> Text {
   mode = switch(choices) else return name
-  is_direct = choices.winner("ProxyJump")?.meaning is none | some(:no_proxy)
-  applies = is_direct or mode.arguments.equals_no_case_ascii("always")
+  applies = is_direct(choices) or mode.arguments.equals_no_case_ascii("always")
   if not applies or tokens.parse_address(name) is not none { return name }
-  if name.ends_with(".") { return name.trim_suffix(".") }
 
-  max_dots = if choices.winner("CanonicalizeMaxDots")?.meaning is some(:count(n)) { n } else { 1 }
-  listed = choices.winner("CanonicalDomains")?.arguments else "none"
-  if name.count(".") > max_dots or listed.equals_no_case_ascii("none") { return name }
-
-  // With no fallback, ssh gives up unless some domain has the name, so the last is sure to.
+  // With no fallback, ssh gives up unless it finds some candidate, so it's sure to find the last.
   has_fallback = choices.flag("CanonicalizeFallbackLocal") else true
-  domains = listed.words().list()
-  for at, domain in domains {
-    completed = "{name}.{domain.trim_suffix(".").lower_ascii()}"
-    is_certain = not has_fallback and at == domains.size - 1
+  names = candidates(name, choices)
+  for at, completed in names {
+    is_certain = not has_fallback and at == names.size - 1
     if is_certain or answers.ask("looking up {completed}", mode.place) { return completed }
   }
 
   name
+}
+
+// Here ssh 9.2 takes `ProxyJump none` for a proxy.
+fn is_direct(choices: Choices) -> Bool {
+  proxy = choices.winner("ProxyJump") else return true
+  proxy.option == "ProxyCommand" and proxy.meaning is :no_proxy
+}
+
+// The names that ssh looks up, in order.
+fn candidates(name: Str, choices: Choices) -> List<Text> {
+  if name.strip_suffix(".") is some(anchored) { return [anchored] }
+
+  max_dots = if choices.winner("CanonicalizeMaxDots")?.meaning is some(:count(n)) { n } else { 1 }
+  listed = choices.winner("CanonicalDomains")?.arguments else "none"
+  if name.count(".") > max_dots or listed.equals_no_case_ascii("none") { return [] }
+  listed.words().map(domain => "{name}.{domain.trim_suffix(".").lower_ascii()}")
 }

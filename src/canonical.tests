@@ -28,7 +28,9 @@ test "the second pass happens even if the name is left alone" {
 }
 
 test "a name that ends in a dot is already complete" {
-  expect outcomes("CanonicalizeHostname yes; HostName %h.b.example.") == ["db.b.example:2"]
+  anchored = "CanonicalizeHostname yes; HostName %h.b.example."
+  expect outcomes(anchored) == ["db.b.example:2", "db.b.example.:22"]
+  expect outcomes("{anchored}; CanonicalizeFallbackLocal no") == ["db.b.example:2"]
 }
 
 test "ProxyJump none counts as a proxy here, and ProxyCommand none doesn't" {
