@@ -1,16 +1,24 @@
 # Notes
 
 ## Open questions
+- **Are two machines with one private address the same gateway?** A gateway is known by its HostName and port. So if gate-eu and gate-us are both 10.0.0.5, behind different jump hosts, a route through gate-us passes `Gateway gate-eu`. Comparing the hops before it too would catch that, but would fail a second way to the same gateway. A second Gateway line, for the jump host in front, catches it today.
+- **Should more ProxyCommands be followed?** `ssh gate nc %h %p`, or `ssh -W` with `-o`, gets only a note. So a loop through it passes, the tunnels that it opens aren't seen, and a line that wins only for gate is called shadowed, unless gate is in the inventory or is a gateway.
+- **Should a jump host be held to the rules of the machine that it is?** A rule covers its hosts by name, so `ProxyJump 10.0.0.9` may reach a production host at that address without its gateway.
+- **Should a misspelled name fail the check?** A host in the group `Prod` isn't in `@prod`, and nothing says so. Refusing a group that the policy never names would catch that, but would forbid spare groups. An unknown option gets only a note, since a later ssh may know it, though 9.2 then refuses to run at all.
+- **Should CanonicalizePermittedCNAMEs fail the check?** A CNAME can give a host any name, and so the settings of blocks that the checker never tries for it. A broken rule can then pass with no warning.
+- **Should a tunnel's address be looked up?** It isn't, so `ip6-localhost:80` doesn't clash with `80`. Nor does the socket `/run//a` with `/run/a`.
+- **Should the options that ssh treats specially be followed exactly?** Under "Other rules" they're simplified. So a second `RekeyLimit 2G 2h` breaks a `Require` though it never takes effect, a `ForwardAgent no` after a path isn't called shadowed, and a StreamLocalBindMask in another host's block can break a `Require` unseen.
+- **How many conditions does a real configuration have?** Each one that's asked for every host doubles the time and the memory. README.md has figures.
 - **Do two tunnels of one session clash?** The spec asks for sessions that are "declared to run together". A session can't help running with itself, so its own tunnels are compared with no declaration.
 - **Is a setting that matches no known host shadowed?** It loses to nothing, and may be for a host that the inventory leaves out. So it isn't called shadowed. Its block gets a note, which doesn't fail the check.
 - **Is the route of a jump host by its name alone one of my connections?** In `ProxyJump a,b`, b's own ProxyJump is unused, so a host that only it names isn't known, and a line that wins only for that host is called shadowed. The same goes for a gateway that no route uses. Listing b in the inventory makes its route count.
-- **Which program's configuration is it?** The spec names none. It's taken to be OpenSSH's ssh_config, as version 9.2 reads it.
+- **Which program's configuration is it?** The spec names none. It's taken to be OpenSSH's ssh_config, as version 9.2 reads it. That includes quirks that later versions may not share, such as single quotes in a Match line and a comma in a ProxyJump's comment.
 
 ## Rules that must always hold
 1. The first value found for an option is the one that I get, as with ssh.
-2. A setting is called shadowed only if it loses for every known host that it matches, so deleting it changes none of my connections.
+2. A setting is called shadowed only if it loses for every known host that it matches, so deleting it changes nothing for a known host.
 3. Each hop is resolved under its own settings, and never under my destination's.
-4. A route is reported as a loop exactly when it would never arrive.
+4. A route that can be followed is reported as a loop exactly when it would never arrive.
 5. A production host never passes the check if its route avoids its gateway, or can't be followed to it.
 6. Two tunnels clash only when their sessions run together and their local addresses and ports overlap, and then I'm always told.
 7. Checking opens no connection, runs no command from my configuration and changes no file.
@@ -21,7 +29,7 @@ Reading the configuration:
 - The first malformed line stops the check. Only the values that the checker has to understand are validated.
 - In a Match line, single quotes and backslashes are ordinary characters, so `Match host 'db'` doesn't match db. Only a line that makes no sense that way, such as `Match exec 'ping %h'`, is read as later versions read it.
 - ssh applies SyslogFacility and StreamLocalBindMask even from a block that doesn't match. The checker keeps them to their blocks.
-- A port has to be a number, though ssh also takes a service's name. In a tunnel's target a name is allowed, but `db:http` doesn't count as a repeat of `db:80`. An Include can't begin with `~user`, and as in ssh, only `!` negates a set such as `[!_]`.
+- A port has to be a number, though ssh also takes a service's name, a `$` variable in a tunnel, or nothing after a jump host's colon. An `ssh://` address can't have an escape such as `%40`. In a tunnel's target a name is allowed, but `db:http` doesn't count as a repeat of `db:80`. An Include can't begin with `~user`, and as in ssh, only `!` negates a set such as `[!_]`.
 - The local user is `--local-user`, or else $USER, or else the account's name in /etc/passwd.
 - An empty inventory is refused, and so is a policy's pattern or group that matches no host, unless it's a negated pattern.
 

@@ -53,12 +53,12 @@ The policy is optional. It chooses hosts of the inventory by ssh's patterns or b
 The proofs run from the parsed configuration and inventory, and the lines of the policy, to the report's entries, that is, which kind of problem is reported at which line. They cover a check that finishes, and not one that's refused.
 
 - **First values.** Of the settings that match a host, the first for an option is the one that's used. Which blocks match, going through their lines in order, and which settings compete, is only tested.
-- **Shadowing.** A line is reported as shadowed exactly when it matches some known host and wins for none. The known hosts are exactly the hosts of the inventory, each jump host on their routes, both as it's reached and by its name alone, and the gateways. So no line that a hop gets a value from is reported.
-- **Routes.** Each hop's settings are those that resolving that hop alone gives, with the user, port and earlier jump hosts that it was asked for with. A route is taken for a cycle only if a hop would be asked for twice in the same way. A loop is reported exactly when some host's route is a cycle or one of the two other kinds of loop: a host that's its own jump host, and names that grow. Recognizing those two is only tested, and so is working out the next hop.
+- **Shadowing.** A line is reported as shadowed exactly when it matches some known host and wins for none. The known hosts are exactly the hosts of the inventory, each jump host on their routes, both as it's reached and by its name alone, and the gateways. So no line that one of those hops gets a value from is reported. A host that only an `unfollowed` command reaches isn't known, so list it in the inventory.
+- **Routes.** Each hop's settings are those that resolving that hop alone gives, with the user, port and earlier jump hosts that it was asked for with. A route is taken for a cycle only if a hop would be asked for twice in the same way. A loop is reported exactly when some host's route is a cycle or one of the two other kinds of loop: a host that's its own jump host, and names that grow. Recognizing those two is only tested, and so is working out the next hop. A loop through an `unfollowed` command isn't seen.
 - **The policy.** Each `Gateway` and `Require` line covers exactly the hosts that the `Hosts` line above it chooses, and each `Together` line those that it chooses. Matching one pattern against one name is only tested, and so is reading a line's gateways or value.
-- **Gateways.** A `Gateway` line is reported exactly when one of its hosts is on a route that doesn't loop, and neither that host nor a hop before it has a gateway's host name and port. So a check never passes while a covered host's route loops or avoids its gateway. Working out names and ports is only tested.
+- **Gateways.** A `Gateway` line is reported exactly when one of its hosts is on a route that doesn't loop, and neither that host nor a hop before it has a gateway's host name and port. So a check never passes while a covered host's route loops or avoids that name and port. Two machines that share a private address and a port count as one. Working out names and ports is only tested.
 - **Required values.** A `Require` line is reported exactly when, on some route, one of its hosts doesn't have the option set, or has another value in effect. Comparing two values is only tested.
-- **Tunnels.** A session's tunnels are exactly those of its hops, less exact repeats and those that ClearAllForwardings drops. If two of them overlap, in one session or in two that share a `Together` line, under conditions that can both hold, then each has a clash reported at its own line or a rival's. No other line has one. Two listening addresses overlap exactly when some connection could reach both. Working out a tunnel's addresses from its line is only tested.
+- **Tunnels.** A session's tunnels are exactly those of its hops, less exact repeats and those that ClearAllForwardings drops. If two of them overlap, in one session or in two that share a `Together` line, under conditions that can both hold, then each has a clash reported at its own line or a rival's. No other line has one. Two numeric addresses overlap exactly when some connection could reach both. Names other than `localhost`, and sockets, are compared by their spelling. Working out a tunnel's addresses from its line is only tested.
 - **Conditions.** However each `Match exec` or DNS lookup turns out, one of the cases that are tried agrees with it, and no two cases can both be true. All of the above holds over those cases, and merging them loses no finding and makes none up. Deciding which conditions are the same one is only tested, and so is that a case's result depends on just the conditions that it asked about.
 
 src/check.stet has the claims about the whole check, and src/harms.stet has what must never happen.
@@ -66,11 +66,13 @@ src/check.stet has the claims about the whole check, and src/harms.stet has what
 ## What's only tested
 Besides the parts that are named above, these are reading the files, the notes, the exit code, and the report's wording. That includes the hosts and conditions that a finding lists, and the line that a loop is reported at.
 
-Three scripts compare the built program with `ssh -G`. They're skipped unless OpenSSH 9.2 is installed, and the second needs Debian's build.
+Five scripts compare the built program with `ssh -G`. They're skipped unless OpenSSH 9.2 is installed. The second needs Debian's build, and the last a C compiler.
 - test/against_ssh.py compares routes and settings on random configurations, and deletes the shadowed lines to see that ssh doesn't notice.
 - test/options_against_ssh.py tries each option of that version with pairs of values, to see which compete.
 - test/policy_against_ssh.py compares loops, bypasses, `Require` lines and clashes on random configurations and policies, for each way that their `Match exec` commands could end. It takes the tunnels from ssh, and works out their overlaps with a model of its own.
+- test/spellings_against_ssh.py tries many spellings of Host, Match, Include and ProxyJump lines, and each flag of `ssh -W` as a ProxyCommand.
+- test/lookups_against_ssh.py compares CanonicalizeHostname's lookups, under a fake resolver.
 
-CanonicalizeHostname's lookups, `ssh -W` as a ProxyCommand and what later versions added have only the project's own tests. test/large.py checks 5,000 hosts against 1,500 blocks, which takes a few seconds.
+What later versions added has only the project's own tests. test/large.py checks 5,000 hosts against 1,500 blocks, which takes a few seconds. Each `Match exec` that's tried for every host doubles the work, so 500 hosts and 400 blocks take about a second with four of them, and a minute and 400 MB with ten.
 
 That it can't connect, run a program or write a file is enforced by the limits in package.stet. NOTES.md has the finer rules, and the open questions.
