@@ -238,3 +238,21 @@ test "a gateway in a file that ssh doesn't include doesn't count" with scenarios
     expect run_command("-F config check hosts --policy policy").stdout.contains("bypass")
   })
 }
+
+test "a second policy or configuration is refused, and doesn't replace the first" with scenarios {
+  files = [
+    ("direct", ""),
+    ("sound", "Host db; ProxyJump gate"),
+    ("hosts", "db"),
+    ("gateways", "Hosts db; Gateway gate"),
+    ("sessions", "Together db"),
+  ]
+  with_files(files, () => {
+    expect run_command("-F direct check hosts -p gateways --policy sessions")
+      == refusal("--policy was given twice (see --help)")
+    expect run_command("-F direct --config sound check hosts -p gateways")
+      == refusal("--config was given twice (see --help)")
+    expect run_command("-F direct check hosts -p gateways --config sound")
+      == refusal("--config was given twice (see --help)")
+  })
+}
