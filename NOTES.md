@@ -30,6 +30,7 @@ Reading the configuration:
 - In a Match line, single quotes and backslashes are ordinary characters, so `Match host 'db'` doesn't match db. Only a line that makes no sense that way, such as `Match exec 'ping %h'`, is read as later versions read it.
 - ssh applies SyslogFacility and StreamLocalBindMask even from a block that doesn't match. The checker keeps them to their blocks.
 - A port has to be a number, though ssh also takes a service's name, a `$` variable in a tunnel, or nothing after a jump host's colon. An `ssh://` address can't have an escape such as `%40`. In a tunnel's target a name is allowed, but `db:http` doesn't count as a repeat of `db:80`. An Include can't begin with `~user`, and as in ssh, only `!` negates a set such as `[!_]`.
+- An option that's given twice on the command line is refused, so that a second `--policy` or `-F` can't replace the first.
 - The local user is `--local-user`, or else $USER, or else the account's name in /etc/passwd.
 - An empty inventory is refused, and so is a policy's pattern or group that matches no host, unless it's a negated pattern.
 

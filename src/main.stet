@@ -87,7 +87,7 @@ fn report_error(exit_code: u8, message: Str) -> u8 {
 }
 
 fn main() -> u8 {
-  options = cli.read<Options>("hostcheck") catch e { return cli.report(e) }
+  options = cli.read<Options>("hostcheck", reject_repeats: true) catch e { return cli.report(e) }
   outcome = run(options) catch e {
     message = match e {
       syntax.Invalid(invalid) => "{invalid.place}: {invalid.reason}"
