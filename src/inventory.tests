@@ -37,3 +37,11 @@ test "a character is part of a name just when it looks so, and never hides a hos
 
 expect parse("hosts", syntax.read_lines("hosts", "db env=prod")).groups_by_host["db"]
   == ["env=prod"]
+
+test "a host isn't checked as another, whose name it begins with" {
+  expect report_of(
+    "Host db; ProxyJump gate",
+    "db=2 prod",
+    "Hosts @prod; Gateway gate",
+  ) fails Invalid { reason: `"db=2" isn't the name of one host`, .. }
+}
