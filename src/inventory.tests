@@ -45,3 +45,15 @@ test "a host isn't checked as another, whose name it begins with" {
     "Hosts @prod; Gateway gate",
   ) fails Invalid { reason: `"db=2" isn't the name of one host`, .. }
 }
+
+test "a host is all of its line's first word, or else the line is refused" {
+  for first in u8('!')..=u8('~') {
+    for second in u8('!')..=u8('~') {
+      name = "a{Char(first)}b{Char(second)}c"
+      hosts = parse("hosts", syntax.read_lines("hosts", "{name} prod")).hosts() catch _ { [] }
+      is_whole = [first, second].all(byte => byte != '=' and joins_a_name(Char(byte)))
+      expected: List<Text> = if is_whole { [name] } else { [] }
+      expect hosts == expected
+    }
+  }
+}
