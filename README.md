@@ -36,7 +36,7 @@ As in ssh, a relative `Include` starts at ~/.ssh, wherever the configuration is.
 It exits with 0 if there's no problem, 1 if there is, 2 if an input is missing or malformed, and 3 if output was lost. Three kinds of note don't fail the check: `unmatched`, for a block or an Include that matches nothing, `ignored`, for an obsolete or unknown option, and `unfollowed`, for a ProxyCommand other than a plain `ssh -W %h:%p HOST`.
 
 ## The inventory and the policy
-Each line of the inventory has a host's name, as you'd give it to ssh, and then any groups that it's in. A name may have letters, digits and any of `-_.:=/+%~^`. In both files, a `#` at the start of a word begins a comment.
+Each line of the inventory has a host's name, as you'd give it to ssh, and then any groups that it's in. A name may have letters, digits and any of `-_.:/+%~^`, and a group's may have `=`. In both files, a `#` at the start of a word begins a comment.
 
     db1.prod      production databases
     build.lab

@@ -37,8 +37,9 @@ pub fn parse(file: Str, lines: [Line]) -> Inventory {
 
   var groups_by_host = Map<Text, List<Text>>()
   for line in lines {
-    if not is_host_name(line.keyword) {
-      fail line.place.invalid("\"{line.keyword}\" isn't the name of one host")
+    // A keyword ends early at an equals sign or a quote, and would then name another host.
+    if line.keyword != line.head or not is_host_name(line.keyword) {
+      fail line.place.invalid("\"{line.head}\" isn't the name of one host")
     }
 
     if line.words.first_where(word => not is_name(word)) is some(word) {

@@ -17,6 +17,7 @@ pub data Line {
   keyword: Text,
   words: List<Text>,  // The arguments, without their quotes or a comment.
   rest: Text,         // All that follows the keyword, as it's written.
+  head: Text,         // All before the first blank, as it's written, such as `Port=22`.
 }
 
 const blank = ascii_set(" \t")
@@ -41,7 +42,7 @@ fn read_line(place: Place, text: Str) -> Line {
   }
 
   words = split_words(rest) else fail place.invalid("a quote isn't closed")
-  Line { place, keyword, words, rest }
+  Line { place, keyword, words, rest, head: text[..(text.find_in(blank) else text.size)] }
 }
 
 // A keyword is a term, and so is each part of a Match line. Unlike a word, a term may end at an
