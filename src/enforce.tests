@@ -110,3 +110,9 @@ test "a flag in a ProxyCommand can break a jump host's rule" {
     Checked 2 hosts: 1 problem.
     """
 }
+
+test "a character that can't be seen doesn't hide a bypass" {
+  config =
+    each("Host db\u{0}; ProxyJump none; Host db; ProxyJump gate", "Host \u{c}db; ProxyJump gate")
+  expect report_of(config, "db", "Hosts db; Gateway gate") fails syntax.Invalid { .. }
+}
