@@ -36,6 +36,18 @@ def headings():
         yield from compare_users(["".join(parts), "User matched"])
 
 
+def controls():
+    """A NUL is refused, and so is a form feed or a CR inside a line. The rest are read as ssh does."""
+    lines = ["Host{}db", "Host {}db", "Host={}db", "Host db{}", "Host db{}x", "Host x {} db",
+             "Match host{}db", "Match host {}db", "Match host db{}", "Match host db{}user *"]
+    for template, code in itertools.product(lines, [*range(32), 127]):
+        line = template.format(chr(code))
+        if not re.search(r"\0|[\f\r].", line):
+            yield from compare_users([line, "User matched"])
+        elif explain([line]) is not None:
+            yield f"{line!r} should be refused"
+
+
 def includes():
     """Each file adds a key that's named after it, which shows the files that are read, in order."""
     os.makedirs("files/top/a/b", exist_ok=True)
@@ -101,4 +113,4 @@ def jumps():
 
 
 skip_unless_installed()
-sys.exit("\n".join([*headings(), *includes(), *flags(), *jumps()]) or None)
+sys.exit("\n".join([*headings(), *controls(), *includes(), *flags(), *jumps()]) or None)
