@@ -26,7 +26,7 @@
 ## Other rules
 Reading the configuration:
 - Only the one configuration is read, as with `ssh -F`. The system's /etc/ssh/ssh_config isn't, unless it's included.
-- The first malformed line stops the check. Only the values that the checker has to understand are validated.
+- The first malformed line stops the check. That includes one with a NUL, or with a form feed or a carriage return in the middle, unless the whole line is a comment. Only the values that the checker has to understand are validated.
 - In a Match line, single quotes and backslashes are ordinary characters, so `Match host 'db'` doesn't match db. Only a line that makes no sense that way, such as `Match exec 'ping %h'`, is read as later versions read it.
 - ssh applies SyslogFacility and StreamLocalBindMask even from a block that doesn't match. The checker keeps them to their blocks.
 - A port has to be a number, though ssh also takes a service's name, a `$` variable in a tunnel, or nothing after a jump host's colon. An `ssh://` address can't have an escape such as `%40`. In a tunnel's target a name is allowed, but `db:http` doesn't count as a repeat of `db:80`. An Include can't begin with `~user`, and as in ssh, only `!` negates a set such as `[!_]`.

@@ -23,6 +23,9 @@ pub data Line {
 const blank = ascii_set(" \t")
 const term_end = ascii_set(" \t=\"")
 
+// ssh ends a line at a NUL, and takes the others for blanks in only some places.
+const misleading = ascii_set("\u{0}\u{c}\r")
+
 // Returns the lines of a file that are neither blank nor comments.
 pub fn read_lines(file: Str, contents: Str) -> List<Line> {
   var lines = List<Line>()
@@ -36,6 +39,10 @@ pub fn read_lines(file: Str, contents: Str) -> List<Line> {
 }
 
 fn read_line(place: Place, text: Str) -> Line {
+  if text.find_in(misleading) is not none {
+    fail place.invalid("the line has a NUL, a form feed or a carriage return inside it")
+  }
+
   (keyword, rest) = cut_term(text) else fail place.invalid("a quote isn't closed")
   if keyword.is_empty() {
     fail place.invalid("the line begins with {text.char_list()[0]}")
