@@ -5,10 +5,11 @@
 - **Should more ProxyCommands be followed?** `ssh gate nc %h %p`, or `ssh -W` with `-o`, gets only a note. So a loop through it passes, the tunnels that it opens aren't seen, and a line that wins only for gate is called shadowed, unless gate is in the inventory or is a gateway.
 - **Should a jump host be held to the rules of the machine that it is?** A rule covers its hosts by name, so `ProxyJump 10.0.0.9` may reach a production host at that address without its gateway.
 - **Should a misspelled name fail the check?** A host in the group `Prod` isn't in `@prod`, and nothing says so. Refusing a group that the policy never names would catch that, but would forbid spare groups. An unknown option gets only a note, since a later ssh may know it, though 9.2 then refuses to run at all.
+- **Should a policy that demands nothing be refused?** An empty policy file passes, as no policy does, and so does a Hosts line with no rule under it. So with `Hosts db`, `Hosts web` and `Gateway gate` on three lines, db may go direct with no warning. Refusing those would catch a file that was cut short, but would forbid commenting a rule out.
 - **Should CanonicalizePermittedCNAMEs fail the check?** A CNAME can give a host any name, and so the settings of blocks that the checker never tries for it. A broken rule can then pass with no warning.
 - **Should a tunnel's address be looked up?** It isn't, so `ip6-localhost:80` doesn't clash with `80`. Nor does the socket `/run//a` with `/run/a`.
 - **Should the options that ssh treats specially be followed exactly?** Under "Other rules" they're simplified. So a second `RekeyLimit 2G 2h` breaks a `Require` though it never takes effect, a `ForwardAgent no` after a path isn't called shadowed, and a StreamLocalBindMask in another host's block can break a `Require` unseen.
-- **How many conditions does a real configuration have?** Each one that's asked for every host doubles the time and the memory. README.md has figures.
+- **How many conditions does a real configuration have?** Each one that's asked for every host doubles the time and the memory. README.md has figures. A route whose names grow, as by `ProxyJump gate-%h`, reaches the limit if each hop has a condition of its own, and is then refused instead of being called a loop.
 - **Do two tunnels of one session clash?** The spec asks for sessions that are "declared to run together". A session can't help running with itself, so its own tunnels are compared with no declaration.
 - **Is a setting that matches no known host shadowed?** It loses to nothing, and may be for a host that the inventory leaves out. So it isn't called shadowed. Its block gets a note, which doesn't fail the check.
 - **Is the route of a jump host by its name alone one of my connections?** In `ProxyJump a,b`, b's own ProxyJump is unused, so a host that only it names isn't known, and a line that wins only for that host is called shadowed. The same goes for a gateway that no route uses. Listing b in the inventory makes its route count.

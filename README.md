@@ -73,6 +73,6 @@ Five scripts compare the built program with `ssh -G`. They're skipped unless Ope
 - test/spellings_against_ssh.py tries many spellings of Host, Match, Include and ProxyJump lines, and each flag of `ssh -W` as a ProxyCommand.
 - test/lookups_against_ssh.py compares CanonicalizeHostname's lookups, under a fake resolver.
 
-What later versions added has only the project's own tests. test/large.py checks 5,000 hosts against 1,500 blocks, which takes a few seconds. Each `Match exec` that's tried for every host doubles the work, so 500 hosts and 400 blocks take about a second with four of them, and a minute and 400 MB with ten.
+What later versions added has only the project's own tests. test/large.py checks 5,000 hosts against 1,500 blocks, which takes a few seconds. Each `Match exec` that's tried for every host doubles the work, so 500 hosts and 400 blocks take about a second with four of them, and a minute and 400 MB with ten. Tunnels are compared in pairs, so 15,000 take about a second, and 60,000 about sixteen.
 
 That it can't connect, run a program or write a file is enforced by the limits in package.stet. NOTES.md has the finer rules, and the open questions.
