@@ -3,17 +3,8 @@
 ## Open questions
 - **Are two machines with one private address the same gateway?** A gateway is known by its HostName and port. So if gate-eu and gate-us are both 10.0.0.5, behind different jump hosts, a route through gate-us passes `Gateway gate-eu`. Comparing the hops before it too would catch that, but would fail a second way to the same gateway. A second Gateway line, for the jump host in front, catches it today.
 - **Should more ProxyCommands be followed?** `ssh gate nc %h %p`, or `ssh -W` with `-o`, gets only a note. So a loop through it passes, the tunnels that it opens aren't seen, and a line that wins only for gate is called shadowed, unless gate is in the inventory or is a gateway.
-- **Should a jump host be held to the rules of the machine that it is?** A rule covers its hosts by name, so `ProxyJump 10.0.0.9` may reach a production host at that address without its gateway.
 - **Should a misspelled name fail the check?** A host in the group `Prod` isn't in `@prod`, and nothing says so. Refusing a group that the policy never names would catch that, but would forbid spare groups. An unknown option gets only a note, since a later ssh may know it, though 9.2 then refuses to run at all.
 - **Should a policy that demands nothing be refused?** An empty policy file passes, as no policy does, and so does a Hosts line with no rule under it. So with `Hosts db`, `Hosts web` and `Gateway gate` on three lines, db may go direct with no warning. Refusing those would catch a file that was cut short, but would forbid commenting a rule out.
-- **Should CanonicalizePermittedCNAMEs fail the check?** A CNAME can give a host any name, and so the settings of blocks that the checker never tries for it. A broken rule can then pass with no warning.
-- **Should a tunnel's address be looked up?** It isn't, so `ip6-localhost:80` doesn't clash with `80`. Nor does the socket `/run//a` with `/run/a`.
-- **Should the options that ssh treats specially be followed exactly?** Under "Other rules" they're simplified. So a second `RekeyLimit 2G 2h` breaks a `Require` though it never takes effect, a `ForwardAgent no` after a path isn't called shadowed, and a StreamLocalBindMask in another host's block can break a `Require` unseen.
-- **How many conditions does a real configuration have?** Each one that's asked for every host doubles the time and the memory. README.md has figures. A route whose names grow, as by `ProxyJump gate-%h`, reaches the limit if each hop has a condition of its own, and is then refused instead of being called a loop.
-- **Do two tunnels of one session clash?** The spec asks for sessions that are "declared to run together". A session can't help running with itself, so its own tunnels are compared with no declaration.
-- **Is a setting that matches no known host shadowed?** It loses to nothing, and may be for a host that the inventory leaves out. So it isn't called shadowed. Its block gets a note, which doesn't fail the check.
-- **Is the route of a jump host by its name alone one of my connections?** In `ProxyJump a,b`, b's own ProxyJump is unused, so a host that only it names isn't known, and a line that wins only for that host is called shadowed. The same goes for a gateway that no route uses. Listing b in the inventory makes its route count.
-- **Which program's configuration is it?** The spec names none. It's taken to be OpenSSH's ssh_config, as version 9.2 reads it. That includes quirks that later versions may not share, such as single quotes in a Match line and a comma in a ProxyJump's comment.
 
 ## Rules that must always hold
 1. The first value found for an option is the one that I get, as with ssh.
@@ -26,6 +17,7 @@
 
 ## Other rules
 Reading the configuration:
+- The format is OpenSSH 9.2's, with quirks that later versions may not share.
 - Only the one configuration is read, as with `ssh -F`. The system's /etc/ssh/ssh_config isn't, unless it's included.
 - The first malformed line stops the check. That includes one with a NUL, or with a form feed or a carriage return in the middle, unless the whole line is a comment. Only the values that the checker has to understand are validated.
 - In a Match line, single quotes and backslashes are ordinary characters, so `Match host 'db'` doesn't match db. Only a line that makes no sense that way, such as `Match exec 'ping %h'`, is read as later versions read it.
@@ -36,16 +28,18 @@ Reading the configuration:
 - An empty inventory is refused, and so is a policy's pattern or group that matches no host, unless it's a negated pattern.
 
 Conditions that can't be known:
-- `Match exec`, `localnetwork`, `version`, `sessiontype` and `command` are tried both ways, and so is each DNS lookup of CanonicalizeHostname. CNAME records aren't considered. Under `CanonicalizeHostname yes`, `ProxyJump none` stops the lookups, as in ssh.
+- `Match exec`, `localnetwork`, `version`, `sessiontype` and `command` are tried both ways, and so is each DNS lookup of CanonicalizeHostname. CNAMEs aren't looked up, so a block that a host would match only by one is never tried for it. Under `CanonicalizeHostname yes`, `ProxyJump none` stops the lookups, as in ssh.
 - A problem in any of the cases is reported, with its conditions. A setting is shadowed only if it wins in none.
 - A command has one answer wherever it's run with the same text, and different commands are independent. Its tokens are replaced first, so one with `%C` may differ from host to host, and one with `%d` may not. `sessiontype` and `command` may always differ from host to host.
-- A host with more than 4,096 cases (twelve independent conditions) is refused.
+- A host with more than 4,096 cases (twelve independent conditions) is refused. So a route whose names grow, as by `ProxyJump gate-%h`, is refused and not called a loop if each hop has a condition of its own.
 
 Shadowing:
 - The known hosts are the inventory's, the jump hosts on their routes and the policy's gateways. A jump host counts both as it's reached and by its name alone.
+- A jump host's or a gateway's unused route adds no known hosts. In `ProxyJump a,b`, a host that only b's own ProxyJump names is known only if b is in the inventory.
+- A setting that matches no known host isn't shadowed. Its block gets a note.
 - A setting that loses to the same value is still shadowed. A file that's included twice is judged by both inclusions.
 - Keys, certificates, tunnels, SendEnv and unknown options add up, and are never shadowed. A tunnel that ClearAllForwardings drops isn't either.
-- ssh breaks its first-value rule for a timeout of `none`, a RekeyLimit with a time, a ForwardAgent with a path, and StreamLocalBindMask. Those neither shadow nor are shadowed.
+- ssh breaks its first-value rule for a timeout of `none`, a RekeyLimit with a time, a ForwardAgent with a path, and StreamLocalBindMask. Those neither shadow nor are shadowed, and each counts for a `Require`, even a second `RekeyLimit 2G 2h` that has no effect.
 
 Routes and policies:
 - In `ProxyJump a,b`, a is reached by its own ProxyJump and b's own is ignored, as in ssh.
@@ -55,11 +49,11 @@ Routes and policies:
 - A route is taken to be endless once tokens make a jump host's name or user longer than 255 bytes.
 - A looping route isn't also reported as a bypass. A route through an unknown ProxyCommand is one, unless a known hop is the gateway.
 - A hop is the gateway if it resolves to the same HostName and port, whatever its alias. A gateway needn't pass itself. Several Gateway lines all have to be met, in any order.
-- A rule covers its hosts by their inventory names, also when one is a jump host for another. It doesn't cover other aliases of the same machine.
+- A rule covers its hosts by their inventory names, also when one is a jump host for another. It doesn't cover the same machine under another alias or by its address.
 - `Require` ignores ssh's defaults, and compares values as they're written, except that `yes` is `true` and `no` is `false`, in any case. For an option that adds up, every value has to be the required one.
 
 Tunnels:
 - LocalForward and DynamicForward take a local port or socket, and RemoteForward doesn't. A jump host's tunnels count only under `ClearAllForwardings no`.
-- `Together a b` and `Together b c` don't put a with c.
+- A session's own tunnels clash without a Together line. `Together a b` and `Together b c` don't put a with c.
 - `localhost` is 127.0.0.1 and ::1, `0.0.0.0` is all of IPv4 only, and `::` is all of IPv6 only. An address may be written in any way that ssh takes, such as `127.1`, or `0` for 0.0.0.0. Any other name isn't looked up, and overlaps just itself and an IPv4 wildcard. Sockets overlap if their paths are spelled the same, once the tokens that differ from host to host are replaced. `%C` is shown with what it's a hash of, as in `%C(ann@db:22)`.
 - Each tunnel that clashes is reported with its first rival, and not with every one.
