@@ -154,3 +154,17 @@ expect report_of(busy_config, "db1; db2").contains("clash")
 test "a Match line that matches nothing is shown with its quotes" {
   expect report_of("Match host 'db'", "db").contains("unmatched: Match host 'db' matches no")
 }
+
+test "a loop through nc is reported" {
+  expect report_of("Host *; ProxyCommand ssh gate nc %h %p", "db") == """
+    config:2: loop: gate needs gate
+      by ProxyCommand ssh gate nc %h %p (config:2), for db
+    Checked 1 host: 1 problem.
+    """
+}
+
+test "a jump host that runs nc is known, and may be the gateway" {
+  config = "Host db; User dba; ProxyCommand ssh -q gate /usr/bin/ncat -w 30 %h %p; Host *; User ops"
+  expect report_of(config, "db", each("", "Hosts db; Gateway gate"))
+    == "Checked 1 host: 0 problems."
+}
