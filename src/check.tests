@@ -168,3 +168,52 @@ test "a jump host that runs nc is known, and may be the gateway" {
   expect report_of(config, "db", each("", "Hosts db; Gateway gate"))
     == "Checked 1 host: 0 problems."
 }
+
+type Host = a | b | c | d
+
+table Flags | text: Str {
+  bare      | ""
+  agent     | "-A"
+  quiet     | "-qaT -i key"
+  login     | "-l ops -p2"
+}
+
+table Netcat | text: Str {
+  nc         | "nc %h %p"
+  ncat       | "/usr/bin/ncat -w 30 %h %p"
+  netcat     | "netcat -q0 -w 5 %h %p"
+  quoted     | "'nc %h %p'"
+}
+
+table Own  | text: Str {
+  user     | "User ops"
+  port     | "Port 2"
+  address  | "HostName 10.0.0.5"
+  no_agent | "ForwardAgent no"
+  direct   | "ProxyJump none"
+}
+
+type Sample = heading(Host?) | setting(Own) | proxy(Flags, Host, Netcat)
+
+// The commands that the report quotes are left out of it.
+fn report_by_form(samples: [Sample], uses_netcat: Bool) -> Text {
+  lines = samples.map(sample => match sample {
+    :heading(host) => "Host {host?.name else "*"}"
+    :setting(own) => "{own.text}"
+    :proxy(flags, host, remote) => {
+      form = if uses_netcat { remote.text } else { "-W %h:%p" }
+      "ProxyCommand ssh {flags.text} {host.name} {form}"
+    }
+  })
+
+  config = "Host d; ProxyJump none; Host a; {lines.join(";")}"
+  var text = report_of(config, "a; b", "Hosts *; Gateway c; Require ForwardAgent no")
+  for remote in Netcat.all { text = text.replace(" {remote.text}", "") }
+  text.replace(" -W %h:%p", "")
+}
+
+test "with no tunnels, hops through nc get the same report as hops through -W" (
+  samples: List<Sample>,
+) {
+  expect report_by_form(samples, uses_netcat: true) == report_by_form(samples, uses_netcat: false)
+}

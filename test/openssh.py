@@ -1,7 +1,8 @@
 """What the comparisons with OpenSSH share.
 
 `ssh -G` prints a host's settings without connecting. With -v it also prints the command that it
-would run for a jump host, and running that with -G gives the next hop.
+would run for a jump host, and running that with -G gives the next hop. So does running a ProxyCommand
+that begins with ssh.
 """
 import os
 import pwd
@@ -44,10 +45,10 @@ def hostcheck(*arguments):
 
 def route_by_ssh(host):
     """Returns each hop's settings from the destination outward, or None for a loop."""
-    hops, earlier_runs, arguments = [], [], ["-F", "config", "-v", host]
+    hops, earlier_runs, arguments = [], [], [host]
     while arguments not in earlier_runs:
         earlier_runs.append(arguments)
-        done = run("ssh", "-G", *arguments)
+        done = run("ssh", "-G", "-F", "config", "-v", *arguments)
         if "jumphost loop" in done.stderr:
             return None
         assert done.returncode == 0, done.stderr
@@ -57,6 +58,7 @@ def route_by_ssh(host):
             values.setdefault(option, []).append(value)
         hops.append(values)
         command = re.search(r"implicit ProxyCommand from ProxyJump: \S+ (.*)", done.stderr)
+        command = command or re.match("ssh (.*)", values.get("proxycommand", [""])[0])
         if not command:
             return hops
         tokens = {"h": values["hostname"][0], "p": values["port"][0], "r": values["user"][0]}

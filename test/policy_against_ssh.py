@@ -29,6 +29,8 @@ ROUTING = [
     "ProxyJump gate", "ProxyJump ops@gate", "ProxyJump relay", "ProxyJump relay,gate",
     "ProxyJump gate:2", "ProxyJump gate,db2,relay", "ProxyJump none", "ProxyCommand nc %h %p",
     "ProxyJump db1", "HostName gate", "HostName %h.example", "Port 2",
+    "ProxyCommand ssh gate nc %h %p", "ProxyCommand ssh -C relay -l ops /bin/ncat -w 5 %h %p",
+    "ProxyCommand ssh -W %h:%p relay",
 ]
 SETTINGS = [
     "User ops", "Compression yes", "Compression no", "IdentityFile /a", "IdentityFile /b",
