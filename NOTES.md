@@ -2,7 +2,7 @@
 
 ## Open questions
 - **Are two machines with one private address the same gateway?** A gateway is known by its HostName and port. So if gate-eu and gate-us are both 10.0.0.5, behind different jump hosts, a route through gate-us passes `Gateway gate-eu`. Comparing the hops before it too would catch that, but would fail a second way to the same gateway. A second Gateway line, for the jump host in front, catches it today.
-- **Should more ProxyCommands be followed?** `ssh gate nc %h %p`, or `ssh -W` with `-o`, gets only a note. So a loop through it passes, the tunnels that it opens aren't seen, and a line that wins only for gate is called shadowed, unless gate is in the inventory or is a gateway.
+- **Should `ssh -N gate nc %h %p` fail the check?** It's followed, since the nc form takes the same flags as -W. But -N keeps ssh from running nc, so the login hangs. A RemoteCommand for gate stops it too, and isn't reported either.
 - **Should a misspelled name fail the check?** A host in the group `Prod` isn't in `@prod`, and nothing says so. Refusing a group that the policy never names would catch that, but would forbid spare groups. An unknown option gets only a note, since a later ssh may know it, though 9.2 then refuses to run at all.
 - **Should a policy that demands nothing be refused?** An empty policy file passes, as no policy does, and so does a Hosts line with no rule under it. So with `Hosts db`, `Hosts web` and `Gateway gate` on three lines, db may go direct with no warning. Refusing those would catch a file that was cut short, but would forbid commenting a rule out.
 
@@ -14,6 +14,7 @@
 5. A production host never passes the check if its route avoids its gateway, or can't be followed to it.
 6. Two tunnels clash only when their sessions run together and their local addresses and ports overlap, and then I'm always told.
 7. Checking opens no connection, runs no command from my configuration and changes no file.
+8. A hop through `nc` is checked for loops, gateways, required values and shadowing just as one through `-W` is.
 
 ## Other rules
 Reading the configuration:
@@ -44,7 +45,7 @@ Shadowing:
 Routes and policies:
 - In `ProxyJump a,b`, a is reached by its own ProxyJump and b's own is ignored, as in ssh.
 - A ProxyJump with a comma after its list, even in a comment, is refused, since ssh misreads it. `ProxyJump none # why` names a host called none, as in ssh. A `$` or a backslash in a jump host is kept as it's written, though ssh hands it to a shell.
-- The flags of a `ProxyCommand ssh -W %h:%p HOST`, such as -A and -i, come before that jump host's own settings. `-vv` is taken for `-v`. The command is taken to read the configuration that's being checked, though ssh doesn't pass its -F on.
+- The flags of a ProxyCommand's ssh, such as -A and -i, come before that jump host's own settings. `-vv` is taken for `-v`, and -N and -T set nothing. The command is taken to read the configuration that's being checked, though ssh doesn't pass its -F on.
 - A jump host that's spelled like the destination's HostName, with the same user and port, is a loop, because ssh refuses it.
 - A route is taken to be endless once tokens make a jump host's name or user longer than 255 bytes.
 - A looping route isn't also reported as a bypass. A route through an unknown ProxyCommand is one, unless a known hop is the gateway.
@@ -53,7 +54,7 @@ Routes and policies:
 - `Require` ignores ssh's defaults, and compares values as they're written, except that `yes` is `true` and `no` is `false`, in any case. For an option that adds up, every value has to be the required one.
 
 Tunnels:
-- LocalForward and DynamicForward take a local port or socket, and RemoteForward doesn't. A jump host's tunnels count only under `ClearAllForwardings no`.
+- LocalForward and DynamicForward take a local port or socket, and RemoteForward doesn't. A jump host's tunnels count only under `ClearAllForwardings no`, but if it runs nc, they count unless it has `ClearAllForwardings yes`.
 - A session's own tunnels clash without a Together line. `Together a b` and `Together b c` don't put a with c.
 - `localhost` is 127.0.0.1 and ::1, `0.0.0.0` is all of IPv4 only, and `::` is all of IPv6 only. An address may be written in any way that ssh takes, such as `127.1`, or `0` for 0.0.0.0. Any other name isn't looked up, and overlaps just itself and an IPv4 wildcard. Sockets overlap if their paths are spelled the same, once the tokens that differ from host to host are replaced. `%C` is shown with what it's a hash of, as in `%C(ann@db:22)`.
 - Each tunnel that clashes is reported with its first rival, and not with every one.

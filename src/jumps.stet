@@ -8,6 +8,7 @@ pub data Jump {
   user: Text? = none,
   port: Port? = none,
   settings: List<(Text, Text)> = [],  // Each option that a ProxyCommand's flags set, and its value.
+  runs_netcat: Bool = false,          // It passes the connection on by nc, and not by -W.
 }
 
 pub Jump is Shown {
@@ -57,7 +58,7 @@ fn split_user(login: Str) -> (Str?, Str) {
 const shell_syntax = ascii_set("$`;&|<>()*?\{")
 const flags_that_keep_route = ascii_set("46AaCNqTvx")
 
-// -N and -T set nothing that -W doesn't.
+// -N and -T set nothing that -W doesn't, and a hop through nc gets the same settings.
 fn setting_of(flag: u8) -> (Str, Str)? {
   match flag {
     '4' => ("AddressFamily", "inet")
@@ -72,21 +73,25 @@ fn setting_of(flag: u8) -> (Str, Str)? {
   }
 }
 
-// Returns the jump host of a ProxyCommand such as `ssh -W %h:%p gate`. Returns none for any other
-// command, and for one with an option that could change the route.
+// Returns the jump host of a ProxyCommand such as `ssh -W %h:%p gate` or `ssh gate nc %h %p`.
+// Returns none for any other command, and for one with an option that could change the route.
 pub fn from_command(command: Str) -> Jump? {
   if command.find_in(shell_syntax) is not none { return none }
   words = try syntax.split_words(command.trim_prefix("exec "))
   program = try words.first()
   if program != "ssh" and not program.ends_with("/ssh") { return none }
 
-  Arguments { values, flags, operands } = try parse_arguments(words[1..])
-  [login] = operands else return none
-  if (try values.get('W')) is not "%h:%p" | "[%h]:%p" { return none }
+  Arguments { values, flags, login, remote } = try parse_arguments(words[1..])
+  reaches_destination = match values.get('W') {
+    some(target) => target is "%h:%p" | "[%h]:%p" and remote.is_empty()
+    none => is_netcat(remote.join(" "))
+  }
+
+  if not reaches_destination { return none }
 
   (user, host) = split_user(login)
   if host.has('/') or (user is not none and values.has('l')) { return none }
-  var jump = Jump { host, user: user else values.get('l') }
+  var jump = Jump { host, user: user else values.get('l'), runs_netcat: not remote.is_empty() }
   if values.get('p') is some(port) { jump.port = try Port.of(try port.to_int()) }
   if values.get('i') is some(key) { jump.settings.push(("IdentityFile", key)) }
 
@@ -98,16 +103,38 @@ pub fn from_command(command: Str) -> Jump? {
   jump
 }
 
-// An option is known by its letter. `flags` has those that take no value.
-data Arguments { values: Map<u8, Text>, flags: List<u8>, operands: List<Text> }
+// Returns whether a remote command only connects to the destination, as `nc -w 30 %h %p` does.
+fn is_netcat(command: Str) -> Bool {
+  var words = command.words().list().reversed(), operands = List<Str>()
+  program = words.pop() else return false
+  if program.split('/').last() is not some("nc" | "ncat" | "netcat") { return false }
+  while words.pop() is some(word) {
+    if (word.strip_prefix("-w") else word.strip_prefix("-q")) is some(joined) {
+      seconds = if joined.is_empty() { words.pop() else return false } else { joined }
+      if seconds.to_int() is none { return false }
+    } else {
+      operands.push(word)
+    }
+  }
 
+  operands == ["%h", "%p"]
+}
+
+// An option is known by its letter. `flags` has those that take no value.
+data Arguments { values: Map<u8, Text>, flags: List<u8>, login: Text, remote: List<Text> }
+
+// ssh takes options on both sides of the login, up to the first word of the remote command.
 fn parse_arguments(words: [Text]) -> Arguments? {
-  var values = Map<u8, Text>(), flags = List<u8>(), operands = List<Text>(), waiting: u8? = none
-  for word in words {
+  var values = Map<u8, Text>(), flags = List<u8>(), login: Text? = none, waiting: u8? = none
+  for index, word in words {
     if waiting.take() is some(letter) {
       values[letter] = word
     } else if not word.starts_with("-") {
-      operands.push(word)
+      if login is some(name) {
+        return Arguments { values, flags, login: name, remote: words[index..] }
+      }
+
+      login = word
     } else {
       at = word.skip(1, flags_that_keep_route)
       flags.extend(word[1..at])
@@ -117,5 +144,5 @@ fn parse_arguments(words: [Text]) -> Arguments? {
     }
   }
 
-  if waiting is none { Arguments { values, flags, operands } } else { none }
+  if waiting is none { Arguments { values, flags, login: try login, remote: [] } } else { none }
 }

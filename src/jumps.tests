@@ -32,10 +32,30 @@ test "a ProxyCommand's flags are settings of its jump host, the last one first" 
   }
 }
 
+test "ssh with nc names a jump host, and nc's options aren't ssh's" {
+  program = each("nc", "ncat", "netcat", "/usr/bin/nc", "bin/ncat")
+  arguments = each("%h %p", "-w 30 %h %p", "-q 0 -w5 %h %p", "-q -1 %h %p", "%h %p -w 1")
+  quote = each("", "'")
+  expect from_command("ssh -p 2 gate -l ann {quote}{program} {arguments}{quote}")
+    == Jump { host: "gate", user: "ann", port: 2, runs_netcat: true }
+}
+
 test "a command that might go elsewhere names none" {
   command = each(
     "nc -x gate:1080 %h %p",
-    "ssh gate nc %h %p",
+    "ssh gate nc other %p",
+    "ssh gate nc %p %h",
+    "ssh gate nc %h %p 2",
+    "ssh gate nc -x relay %h %p",
+    "ssh gate nc -w %h %p",
+    "ssh gate nc -w soon %h %p",
+    "ssh gate nc %h %p -q",
+    "ssh gate nc %h %p -A",
+    "ssh gate sync %h %p",
+    "ssh gate sudo nc %h %p",
+    "ssh gate ssh relay nc %h %p",
+    "ssh -W %h:%p gate nc %h %p",
+    "ssh nc %h %p",
     "ssh -W other:22 gate",
     "ssh -W %h:%p -o HostName=other gate",
     "ssh -W %h:%p -F other gate",

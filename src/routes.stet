@@ -126,6 +126,12 @@ pub fn Route.proxy(self, at: Size) -> read Setting {
   @hops[at].choices.winner("ProxyJump") else panic("only a direct hop can have no proxy")
 }
 
+// Returns whether the hop at `at` is a jump host that's asked to run nc.
+pub fn Route.runs_netcat(self, at: Size) -> Bool {
+  @hops.get(at - 1)?.choices.winner("ProxyJump")?.meaning is some(:jumps([jump]))
+    and jump.runs_netcat
+}
+
 // The hops in the order that a connection travels, as in `gate -> db`.
 pub fn Route.summary(self) -> Text {
   names = @hops.reversed().map(hop => hop.name()).join(" -> ")

@@ -34,7 +34,7 @@ pub spec fn opens(route: Route, opening: Opening) -> Bool {
   hop = route.hops.get(opening.hop) else return false
   keeps_tunnels = match hop.choices.flag("ClearAllForwardings") {
     some(is_cleared) => not is_cleared
-    none => opening.hop == 0
+    none => opening.hop == 0 or route.runs_netcat(opening.hop)
   }
 
   keeps_tunnels and any at in 0..hop.choices.met.size { opens_at(hop, at, opening) }
@@ -106,8 +106,8 @@ fn openings(route: Route) -> List<Opening> {
       found.has(opening) == (opening.hop < at and opens(route, opening))
     }
 
-    // ssh drops a jump host's tunnels, unless that host's settings say not to.
-    is_cleared = hop.choices.flag("ClearAllForwardings") else (at > 0)
+    // ssh -W drops a jump host's tunnels, unless that host's settings say not to.
+    is_cleared = hop.choices.flag("ClearAllForwardings") else (at > 0 and not route.runs_netcat(at))
     if not is_cleared { found.append(openings_of_hop(hop, at)) }
   }
 

@@ -56,6 +56,19 @@ test "a jump host's tunnels are opened only if it says so" {
   expect report("{config}; ClearAllForwardings no", "Together a b").contains("for b with a")
 }
 
+test "a jump host that runs nc opens its tunnels, unless it says not to" {
+  config = "Host a b; ProxyCommand ssh gate nc %h %p; Host c; ProxyJump gate; Host gate; DynamicForward 1080"
+  expect report(config, "Together *").contains("this same line, for b with a\n")
+  expect report("{config}; ClearAllForwardings yes", "Together *") == clean
+}
+
+test "only the hop that runs nc opens its tunnels" {
+  config = "Host a b; ProxyJump inner; Host inner; ProxyCommand ssh gate nc %h %p; Host gate; ProxyJump outer"
+  hop = each("inner", "gate", "outer")
+  expect report("{config}; Host {hop}; DynamicForward 1080", "Together a b").contains("clash")
+    == (hop == "gate")
+}
+
 test "sockets clash if their paths are the same once tokens are replaced" {
   expect report("LocalForward /run/%h x:1", "Together a b") == clean
   expect report("LocalForward /run/%r x:1", "Together a b").contains("/run/ann is also taken")
