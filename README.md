@@ -35,7 +35,7 @@ As in ssh, a relative `Include` starts at ~/.ssh, wherever the configuration is.
 
 It exits with 0 if there's no problem, 1 if there is, 2 if an input is missing or malformed, and 3 if output was lost. Three kinds of note don't fail the check: `unmatched`, for a block or an Include that matches nothing, `ignored`, for an obsolete or unknown option, and `unfollowed`, for a ProxyCommand that isn't followed.
 
-A ProxyCommand is followed if it's `ssh -W %h:%p HOST` or `ssh HOST nc %h %p`. ssh may have any of `-46AaCNqTvx`, and one each of `-i`, `-l` and `-p`. The remote program may be `nc`, `ncat` or `netcat`, with or without a path, and may have `-w` or `-q` with a whole number.
+A ProxyCommand is followed if it's `ssh -W %h:%p HOST` or `ssh HOST nc %h %p`. ssh may have any of `-46AaCNqTvx`, and one each of `-i`, `-l` and `-p`. The remote program may be `nc`, `ncat` or `netcat`, with or without a path, and may have `-w` or `-q` with a whole number. Either form may end in `2>/dev/null`, and has no other shell syntax, such as `$` or `*`.
 
 ## The inventory and the policy
 Each line of the inventory has a host's name, as you'd give it to ssh, and then any groups that it's in. A name may have letters, digits and any of `-_.:/+%~^`, and a group's may have `=`. In both files, a `#` at the start of a word begins a comment.

@@ -75,7 +75,8 @@ fn setting_of(flag: u8) -> (Str, Str)? {
 
 // Returns the jump host of a ProxyCommand such as `ssh -W %h:%p gate` or `ssh gate nc %h %p`.
 // Returns none for any other command, and for one with an option that could change the route.
-pub fn from_command(command: Str) -> Jump? {
+pub fn from_command(written: Str) -> Jump? {
+  command = without_error_redirect(written)
   if command.find_in(shell_syntax) is not none { return none }
   words = try syntax.split_words(command.trim_prefix("exec "))
   program = try words.first()
@@ -101,6 +102,13 @@ pub fn from_command(command: Str) -> Jump? {
   }
 
   jump
+}
+
+// Drops a final `2>/dev/null`. The 2 has to stand alone, or it's the connection that's thrown away.
+fn without_error_redirect(command: Str) -> Str {
+  (before, some(target)) = command.cut_text("2>") else return command
+  stands_alone = before.ends_with(" ") or before.ends_with("\t")
+  if stands_alone and syntax.split_words(target) is some(["/dev/null"]) { before } else { command }
 }
 
 // Returns whether a remote command only connects to the destination, as `nc -w 30 %h %p` does.

@@ -74,3 +74,14 @@ test "a command that might go elsewhere names none" {
   )
   expect from_command(command) is none
 }
+
+test "a command may end by throwing its errors away, and have no other redirection" {
+  command = each("ssh -W %h:%p gate", "ssh gate nc %h %p")
+  for end in [" 2>/dev/null", " 2> /dev/null", "\t2>/dev/null # too noisy"] {
+    expect from_command("{command}{end}") == from_command(command)
+  }
+
+  others = ["2>/dev/null", " 12>/dev/null", " 2 >/dev/null", " >/dev/null", " 2>log", " 2>&1"]
+  for end in others { expect from_command("{command}{end}") is none }
+  expect from_command("{command} 2>/dev/null {each("-p 2", "| nc", ">/dev/null")}") is none
+}
