@@ -176,6 +176,7 @@ table Flags | text: Str {
   agent     | "-A"
   quiet     | "-qaT -i key"
   login     | "-l ops -p2"
+  options   | "-o HostName=10.0.0.5 -oForwardAgent=yes"
 }
 
 table Netcat | text: Str {

@@ -111,6 +111,19 @@ test "a flag in a ProxyCommand can break a jump host's rule" {
     """
 }
 
+test "an -o can break a jump host's rule, or take it away from the gateway" {
+  command = "ssh -o BatchMode=yes -oForwardAgent=yes -o ForwardAgent=no -W %h:%p gate"
+  config = "Host db; ProxyCommand {command}; Host *; ForwardAgent no"
+  expect report_of(config, "db; gate", "Hosts *; Gateway gate; Require ForwardAgent no") == """
+    policy:3: policy: ForwardAgent must be no
+      it's yes (config:2), for gate
+    Checked 2 hosts: 1 problem.
+    """
+  expect gateway_report(
+    "Host db; ProxyCommand ssh -W %h:%p -o {each("HostName=other", "Port=2")} gate"
+  ).starts_with("policy:2: bypass")
+}
+
 test "a character that can't be seen doesn't hide a bypass" {
   config =
     each("Host db\u{0}; ProxyJump none; Host db; ProxyJump gate", "Host \u{c}db; ProxyJump gate")

@@ -1,4 +1,5 @@
 // Reads the jump hosts that ProxyJump and ProxyCommand name.
+import ./options
 import ./syntax { Invalid, Place }
 import ./tokens { Port }
 
@@ -8,7 +9,8 @@ pub data Jump {
   user: Text? = none,
   port: Port? = none,
   settings: List<(Text, Text)> = [],  // Each option that a ProxyCommand's flags set, and its value.
-  runs_netcat: Bool = false,          // It passes the connection on by nc, and not by -W.
+  option_lines: List<Text> = [],  // What follows each of its -o flags. These may hold tokens too.
+  runs_netcat: Bool = false,  // It passes the connection on by nc, and not by -W.
 }
 
 pub Jump is Shown {
@@ -82,21 +84,27 @@ pub fn from_command(written: Str) -> Jump? {
   program = try words.first()
   if program != "ssh" and not program.ends_with("/ssh") { return none }
 
-  Arguments { values, flags, login, remote } = try parse_arguments(words[1..])
+  Arguments { values, flags, option_lines, login, remote } = try parse_arguments(words[1..])
   reaches_destination = match values.get('W') {
     some(target) => target is "%h:%p" | "[%h]:%p" and remote.is_empty()
     none => is_netcat(remote.join(" "))
   }
 
-  if not reaches_destination { return none }
+  if not reaches_destination or not option_lines.all(can_follow) { return none }
 
-  (user, host) = split_user(login)
+  (user, host) = split_user(try login)
   if host.has('/') or (user is not none and values.has('l')) { return none }
-  var jump = Jump { host, user: user else values.get('l'), runs_netcat: not remote.is_empty() }
+  var jump = Jump {
+    host,
+    user: user else values.get('l'),
+    option_lines,
+    runs_netcat: not remote.is_empty(),
+  }
+
   if values.get('p') is some(port) { jump.port = try Port.of(try port.to_int()) }
   if values.get('i') is some(key) { jump.settings.push(("IdentityFile", key)) }
 
-  // On a command line it's the last value that wins.
+  // Of these flags, it's the last that wins.
   for flag in flags.reversed() {
     if setting_of(flag) is some((option, value)) { jump.settings.push((option, value)) }
   }
@@ -128,29 +136,56 @@ fn is_netcat(command: Str) -> Bool {
   operands == ["%h", "%p"]
 }
 
+fn keyword_of(option_line: Str) -> Text? { (try syntax.cut_term(option_line)).0 }
+
+fn can_follow(option_line: Str) -> Bool {
+  keyword = keyword_of(option_line) else return false
+  option = options.name_of(keyword) else return options.is_obsolete(keyword)
+  option is not "ProxyJump" | "ProxyCommand" | "LocalForward" | "RemoteForward" | "DynamicForward"
+}
+
 // An option is known by its letter. `flags` has those that take no value.
-data Arguments { values: Map<u8, Text>, flags: List<u8>, login: Text, remote: List<Text> }
+data Arguments {
+  values: Map<u8, Text> = Map(),
+  flags: List<u8> = [],
+  option_lines: List<Text> = [],
+  login: Text? = none,
+  remote: List<Text> = [],
+}
 
 // ssh takes options on both sides of the login, up to the first word of the remote command.
 fn parse_arguments(words: [Text]) -> Arguments? {
-  var values = Map<u8, Text>(), flags = List<u8>(), login: Text? = none, waiting: u8? = none
+  var arguments = Arguments {}, waiting: u8? = none
   for index, word in words {
     if waiting.take() is some(letter) {
-      values[letter] = word
-    } else if not word.starts_with("-") {
-      if login is some(name) {
-        return Arguments { values, flags, login: name, remote: words[index..] }
-      }
-
-      login = word
-    } else {
+      arguments.add(letter, word)
+    } else if word.starts_with("-") {
       at = word.skip(1, flags_that_keep_route)
-      flags.extend(word[1..at])
+      arguments.flags.extend(word[1..at])
       letter = word.get(at) else continue
-      if letter is not 'W' | 'l' | 'p' | 'i' or values.has(letter) { return none }
-      if at + 1 == word.size { waiting = letter } else { values[letter] = word[at + 1..] }
+      if letter is not 'W' | 'l' | 'p' | 'i' | 'o' or arguments.values.has(letter) { return none }
+      if at + 1 == word.size { waiting = letter } else { arguments.add(letter, word[at + 1..]) }
+    } else if arguments.login is none {
+      arguments.login = if arguments.has_option("User") { split_user(word).1 } else { word }
+    } else {
+      arguments.remote = words[index..]
+      break
     }
   }
 
-  if waiting is none { Arguments { values, flags, login: try login, remote: [] } } else { none }
+  if waiting is none { arguments } else { none }
+}
+
+// The first user and the first port win, however they're given.
+fn Arguments.add(edit self, letter: u8, value: Str) {
+  match letter {
+    'o' => @option_lines.push(value.trim())
+    'l' if @has_option("User") => {}
+    'p' if @has_option("Port") => {}
+    else => @values[letter] = value
+  }
+}
+
+fn Arguments.has_option(self, option: Str) -> Bool {
+  @option_lines.filter_map(keyword_of).any(keyword => keyword.equals_no_case_ascii(option))
 }

@@ -57,7 +57,6 @@ test "a command that might go elsewhere names none" {
     "ssh -W %h:%p gate nc %h %p",
     "ssh nc %h %p",
     "ssh -W other:22 gate",
-    "ssh -W %h:%p -o HostName=other gate",
     "ssh -W %h:%p -F other gate",
     "ssh -W %h:%p -J other gate",
     "ssh -W %h:%p -p 2 -p 3 gate",

@@ -4,6 +4,7 @@ import ./config { Config }
 import ./jumps { Jump }
 import ./resolve { Request, Resolution }
 import ./setting { Setting }
+import ./syntax { Place }
 
 // `hops` begins with the destination, and each one is reached through the next.
 pub data Route { hops: List<Resolution>, end: End } where not hops.is_empty()
@@ -99,10 +100,28 @@ fn next_step(hop: Resolution) -> Step {
   if proxy.option == "ProxyJump" and is_spelled_like(written, hop) { return :stop(:own_jump_host) }
 
   expanded = list.map(jump => expand(jump, hop))
-  if expanded != list and expanded.any(is_too_long) { return :stop(:endless) }
-
   last = expanded.size - 1
-  :through(Request.for_jump(expanded[last], expanded[..last], proxy.place))
+  given = read_options(expanded[last], proxy.place) else return :stop(:unknown_proxy)
+  if expanded != list and (expanded.any(is_too_long) or given.any(it => gives_long_name(it))) {
+    return :stop(:endless)
+  }
+
+  var request = Request.for_jump(expanded[last], expanded[..last], proxy.place)
+  request.given.append(given)  // A flag such as -A wins over an -o on either side of it.
+  :through(request)
+}
+
+// An -o can only be read once its tokens are replaced. Returns none if one is malformed.
+fn read_options(jump: Jump, place: Place) -> List<Frozen<Setting>>? {
+  jump.option_lines.map(text => Frozen.of(setting.parse(syntax.read_line(place, text)))) catch _ {
+    return none
+  }
+}
+
+// Tokens are made from these options, so they can grow from hop to hop as a name can.
+fn gives_long_name(given: Setting) -> Bool {
+  given.option is "HostName" | "User" | "HostKeyAlias" | "CanonicalDomains"
+    and given.arguments.size > max_expanded_bytes
 }
 
 fn is_too_long(jump: Jump) -> Bool {
@@ -116,7 +135,12 @@ fn is_spelled_like(jump: Jump, hop: Resolution) -> Bool {
 }
 
 fn expand(jump: Jump, hop: Resolution) -> Jump {
-  Jump { ..jump, host: hop.expand(jump.host), user: jump.user.map(user => hop.expand(user)) }
+  Jump {
+    ..jump,
+    host: hop.expand(jump.host),
+    user: jump.user.map(user => hop.expand(user)),
+    option_lines: jump.option_lines.map(text => hop.expand(text)),
+  }
 }
 
 pub fn Route.never_arrives(self) -> Bool { @end is :loop_to(_) | :own_jump_host | :endless }

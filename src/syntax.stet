@@ -38,7 +38,7 @@ pub fn read_lines(file: Str, contents: Str) -> List<Line> {
   lines
 }
 
-fn read_line(place: Place, text: Str) -> Line {
+pub fn read_line(place: Place, text: Str) -> Line {
   if text.find_in(misleading) is not none {
     fail place.invalid("the line has a NUL, a form feed or a carriage return inside it")
   }
@@ -54,7 +54,7 @@ fn read_line(place: Place, text: Str) -> Line {
 
 // A keyword is a term, and so is each part of a Match line. Unlike a word, a term may end at an
 // equals sign, and has no escapes or single quotes. Returns none if a quote isn't closed.
-fn cut_term(text: Str) -> (Text, Str)? {
+pub fn cut_term(text: Str) -> (Text, Str)? {
   end = text.find_in(term_end) else text.size
   if text[end..].strip_prefix("\"") is some(quoted) {
     (inside, after) = quoted.cut('"')

@@ -69,6 +69,12 @@ test "only the hop that runs nc opens its tunnels" {
     == (hop == "gate")
 }
 
+test "an -o decides whether a jump host's tunnels are opened" {
+  config = "Host gate; DynamicForward 1080; Host a b; ProxyCommand ssh gate -o ClearAllForwardings"
+  expect report("{config}=yes nc %h %p", "Together a b") == clean
+  expect report("{config}=no -W %h:%p", "Together a b").contains("for b with a")
+}
+
 test "sockets clash if their paths are the same once tokens are replaced" {
   expect report("LocalForward /run/%h x:1", "Together a b") == clean
   expect report("LocalForward /run/%r x:1", "Together a b").contains("/run/ann is also taken")

@@ -30,7 +30,7 @@ ROUTING = [
     "ProxyJump gate:2", "ProxyJump gate,db2,relay", "ProxyJump none", "ProxyCommand nc %h %p",
     "ProxyJump db1", "HostName gate", "HostName %h.example", "Port 2",
     "ProxyCommand ssh gate nc %h %p", "ProxyCommand ssh -C relay -l ops /bin/ncat -w 5 %h %p",
-    "ProxyCommand ssh -W %h:%p relay",
+    "ProxyCommand ssh -W %h:%p relay", "ProxyCommand ssh -o Port=%p -o GatewayPorts=yes gate nc %h %p",
 ]
 SETTINGS = [
     "User ops", "Compression yes", "Compression no", "IdentityFile /a", "IdentityFile /b",

@@ -3,6 +3,7 @@
 import itertools
 import os
 import re
+import shlex
 import string
 import sys
 
@@ -68,18 +69,27 @@ def settings_by_ssh(*arguments):
 
 
 def flags():
-    """If a ProxyCommand is followed, the hop's settings have to be those that ssh gives that run."""
+    """If a ProxyCommand is followed, the hop's settings have to be those that ssh -W gives it."""
     write({"key": []})
     singles = [f"-{letter}" for letter in string.ascii_letters + "46"]
     pairs = [f"-{a}{b}" for a, b in itertools.permutations("46AaCqv", 2)]
     values = [f"{flag} {value}" for flag in singles for value in ("key", "2")]
     own = ["Host gate", "ForwardX11 yes", "ForwardAgent yes", "AddressFamily inet6"]
-    for given, lines in itertools.product(singles + pairs + values, [[], own]):
-        command = f"ssh {given} -W %h:%p gate"
+    rivals = [("-A", "-o ForwardAgent=no"), ("-a", "-oForwardAgent=yes"), ("-6", "-o AddressFamily=inet"),
+              ("-q", "-o LogLevel=ERROR"), ("-v", "-o LogLevel=ERROR"), ("-C", "-o compression=no"),
+              ("-x", "-o ForwardX11=yes"), ("-l bo", "-o User=cy"), ("-p 2", "-Co 'Port 3'"),
+              ("-o KeepAlive=no", "-o ' TCPKeepAlive = yes # on'")]
+    options = [" ".join(order) for pair in rivals for order in itertools.permutations([*pair, "gate"])]
+    options += ["bo@gate -o User=cy", "-o User=cy bo@gate"]
+    runs = [f"{flag} gate" for flag in singles + pairs + values] + options
+    for given, form, lines in itertools.product(runs, ["-W %h:%p", "nc %h %p"], [[], own]):
+        command = f"ssh {given} {form}"
         _, is_followed, hop = explain(["Host db", f"ProxyCommand {command}", *lines]).partition("\ngate is ")
-        if not is_followed or given == "-i 2":  # ssh skips a key that doesn't exist.
+        if given in options and not is_followed:
+            yield f"{command} should be followed"
+        if not is_followed or given == "-i 2 gate":  # ssh skips a key that doesn't exist.
             continue
-        actual = settings_by_ssh(*given.split(), "-W", "db:22", "gate")
+        actual = settings_by_ssh(*shlex.split(given), "-W", "db:22")
         write({"config": re.findall(r"(?m)^  (.*) \(config", hop)})
         if differences := actual ^ settings_by_ssh("-W", "db:22", "gate"):
             yield f"{command}: ssh and the checker differ in {sorted(differences)[:2]}"
