@@ -129,3 +129,18 @@ test "a character that can't be seen doesn't hide a bypass" {
     each("Host db\u{0}; ProxyJump none; Host db; ProxyJump gate", "Host \u{c}db; ProxyJump gate")
   expect report_of(config, "db", "Hosts db; Gateway gate") fails syntax.Invalid { .. }
 }
+
+const two_sites = """
+  Host gate-eu; HostName 10.0.0.5; ProxyJump edge-eu
+  Host gate-us; HostName 10.0.0.5; ProxyJump edge-us
+  """
+
+test "a machine at the gateway's address, behind another jump host, isn't the gateway" {
+  config = "Host db1; ProxyJump gate-us; Host db2; ProxyJump edge-eu,10.0.0.5; "
+    + "Host db3; ProxyJump spare-eu,gate-eu; {two_sites}"
+  expect report_of(config, "db1; db2; db3", "Hosts db*; Gateway gate-eu") == """
+    policy:2: bypass: the route must pass through gate-eu
+      it goes through edge-us -> gate-us, by ProxyJump gate-us (config:2), for db1
+    Checked 3 hosts: 1 problem.
+    """
+}
