@@ -6,8 +6,9 @@ import ./config { Config }
 import ./enforce
 import ./faults { has_fault }
 import ./inventory { Inventory }
+import ./jumps { Jump }
 import ./known { may_match, may_win }
-import ./policy { Policy }
+import ./policy { Policy, Rule }
 import ./report { Kind, Report }
 import ./resolve { Request }
 import ./routes { Route }

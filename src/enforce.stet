@@ -10,6 +10,33 @@ import ./resolve { Request, Resolution }
 import ./routes { Route }
 import ./syntax { Place }
 
+// The hop at `at` is reached just as the destination of `own` is, all the way from the start.
+spec fn has_same_way(route: Route, at: Int, own: Route) -> Bool {
+  route.end is :direct
+    and own.end is :direct
+    and at >= 0
+    and at + own.hops.size == route.hops.size
+    and every step in 0..own.hops.size {
+      route.hops[at + step].host_name() == own.hops[step].host_name()
+        and route.hops[at + step].port() == own.hops[step].port()
+    }
+}
+
+spec fn counts_as(
+  config: Config,
+  route: Route,
+  at: Int,
+  gateway: Resolution,
+  answers: Answers,
+) -> Bool {
+  0 <= at < route.hops.size
+    and route.hops[at].host_name() == gateway.host_name()
+    and route.hops[at].port() == gateway.port()
+    and (route.hops[at].request.name == gateway.request.name
+      or (routes.follow_request(config, gateway.request, answers) returns own
+        and has_same_way(route, at, own)))
+}
+
 // The route reaches one of the gateways by the time that it gets to the hop at `at`.
 pub spec fn passes(
   config: Config,
@@ -23,9 +50,7 @@ pub spec fn passes(
   any jump in gateways {
     resolve.resolve(config, Request.for_jump(jump, [], place), answers) returns gateway
       and any earlier in 0..route.hops.size {
-        earlier >= at
-          and route.hops[earlier].host_name() == gateway.host_name()
-          and route.hops[earlier].port() == gateway.port()
+        earlier >= at and counts_as(config, route, earlier, gateway, answers)
       }
   }
 }

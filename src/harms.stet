@@ -53,6 +53,30 @@ pub proof fn no_unsafe_route_passes(
   }
 }
 
+// Rule 9: a route that never names the gateway, and misses a machine on the gateway's own way in,
+// is a bypass, whatever addresses its hops have.
+pub proof fn no_lookalike_passes(
+  config: Config,
+  rule: Rule,
+  gateway: Jump,
+  route: Route,
+  missed: Size,
+  answers: Answers,
+) {
+  require rule.demand == :gateway([gateway]) and rule.hosts.has(route.hops[0].request.name)
+  require not route.never_arrives() and every hop in route.hops { hop.request.name != gateway.host }
+  claim if routes.follow_request(
+    config,
+    Request.for_jump(gateway, [], rule.place),
+    answers,
+  ) returns own
+      and missed < own.hops.size
+      and (every hop in route.hops { hop.host_name() != own.hops[missed].host_name() })
+      and enforce.finding(config, rule, route, 0, answers) returns found {
+    found is some(finding) and finding.kind == :bypass
+  }
+}
+
 // It's one of the routes that a login to `host` may take.
 spec fn may_take(config: Config, host: Str, route: Case<Route>) -> Bool {
   routes.possible(config, host) returns possible and any case in possible { identical(case, route) }

@@ -26,6 +26,10 @@ spec fn is_chain(hops: [Resolution]) -> Bool {
 }
 
 pub fn follow(config: Config, destination: Str, answers: Answers) -> Route {
+  follow_request(config, Request { name: destination }, answers)
+}
+
+pub fn follow_request(config: Config, first: Request, answers: Answers) -> Route {
   // A hop's settings come from its own request, and from nothing else about the route.
   claim if succeeds {
     every hop in result.hops {
@@ -33,9 +37,7 @@ pub fn follow(config: Config, destination: Str, answers: Answers) -> Route {
     }
   }
 
-  claim if succeeds {
-    result.hops[0].request == Request { name: destination } and is_chain(result.hops)
-  }
+  claim if succeeds { result.hops[0].request == first and is_chain(result.hops) }
 
   // It ends where ssh would stop, or else where ssh would repeat one of its runs, and so go round.
   claim if succeeds {
@@ -46,12 +48,12 @@ pub fn follow(config: Config, destination: Str, answers: Answers) -> Route {
     }
   }
 
-  var hops = List<Resolution>(), request = Request { name: destination }
+  var hops = List<Resolution>(), request = first
   loop {
     invariant if hops.last() is some(last) {
-      hops[0].request == Request { name: destination } and next_step(last) == :through(request)
+      hops[0].request == first and next_step(last) == :through(request)
     } else {
-      request == Request { name: destination }
+      request == first
     }
 
     hop = resolve.resolve(config, request, answers)

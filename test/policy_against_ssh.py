@@ -105,16 +105,29 @@ def gateway_machine(gateway):
     return machine({option: [value] for option, value in re.findall(r"^(\S+) (.*)", printed, re.M)})
 
 
+def is_gateway(way, name, address, own_way):
+    """Returns whether the first hop of `way` counts as a gateway. `own_way` is None for a loop."""
+    if machine(way[0]) != address:
+        return False
+    if way[0]["host"] == [name]:
+        return True
+    if not own_way or "proxycommand" in way[-1] or "proxycommand" in own_way[-1]:
+        return False
+    return list(map(machine, way)) == list(map(machine, own_way))
+
+
 def breaches_by_ssh(routes, policy):
     """Returns the number of the policy's line and the host's name, for each rule that's broken."""
     breaches = set()
     for number, line in enumerate(policy, 1):
         if line.keyword == "Gateway":
-            gateways = {gateway_machine(gateway) for gateway in line.arguments.split()}
+            gateways = [(gateway.split(":")[0], gateway_machine(gateway), route_by_ssh(f"ssh://{gateway}"))
+                        for gateway in line.arguments.split()]
         for route in filter(None, routes.values()):
             for at, hop in enumerate(route):
                 if line.keyword == "Gateway":
-                    is_broken = not gateways & {machine(earlier) for earlier in route[at:]}
+                    is_broken = not any(is_gateway(route[earlier:], *gateway)
+                                        for earlier in range(at, len(route)) for gateway in gateways)
                 elif line.keyword == "Require":
                     option, value = line.arguments.split()
                     is_broken = hop[option.lower()] != [value]
