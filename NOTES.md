@@ -1,7 +1,6 @@
 # Notes
 
 ## Open questions
-- **Are two machines with one private address the same gateway?** A gateway is known by its HostName and port. So if gate-eu and gate-us are both 10.0.0.5, behind different jump hosts, a route through gate-us passes `Gateway gate-eu`. Comparing the hops before it too would catch that, but would fail a second way to the same gateway. A second Gateway line, for the jump host in front, catches it today.
 - **Should `ssh -N gate nc %h %p` fail the check?** It's followed, since the nc form takes the same flags as -W. But -N keeps ssh from running nc, so the login hangs. A RemoteCommand for gate stops it too, and isn't reported either.
 - **Should a misspelled name fail the check?** A host in the group `Prod` isn't in `@prod`, and nothing says so. Refusing a group that the policy never names would catch that, but would forbid spare groups. An unknown option gets only a note, since a later ssh may know it, though 9.2 then refuses to run at all.
 - **Should a policy that demands nothing be refused?** An empty policy file passes, as no policy does, and so does a Hosts line with no rule under it. So with `Hosts db`, `Hosts web` and `Gateway gate` on three lines, db may go direct with no warning. Refusing those would catch a file that was cut short, but would forbid commenting a rule out.
@@ -15,6 +14,7 @@
 6. Two tunnels clash only when their sessions run together and their local addresses and ports overlap, and then I'm always told.
 7. Checking opens no connection, runs no command from my configuration and changes no file.
 8. A hop through `nc` is checked for loops, gateways, required values and shadowing just as one through `-W` is.
+9. A machine that only shares my gateway's address, behind other jump hosts and under another name, never passes for it.
 
 ## Other rules
 Reading the configuration:
@@ -50,7 +50,7 @@ Routes and policies:
 - A jump host that's spelled like the destination's HostName, with the same user and port, is a loop, because ssh refuses it.
 - A route is taken to be endless once tokens make a jump host's name or user longer than 255 bytes, or the HostName, User, HostKeyAlias or CanonicalDomains of an `-o`.
 - A looping route isn't also reported as a bypass. A route through an unknown ProxyCommand is one, unless a known hop is the gateway.
-- A hop is the gateway if it resolves to the same HostName and port, whatever its alias. A gateway needn't pass itself. Several Gateway lines all have to be met, in any order.
+- A gateway's name is compared with its case, as a Host line's is. Its own route is the one for the user and port that the Gateway line gives it. A gateway needn't pass itself. Several Gateway lines all have to be met, in any order.
 - A rule covers its hosts by their inventory names, also when one is a jump host for another. It doesn't cover the same machine under another alias or by its address.
 - `Require` ignores ssh's defaults, and compares values as they're written, except that `yes` is `true` and `no` is `false`, in any case. For an option that adds up, every value has to be the required one.
 

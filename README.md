@@ -51,6 +51,8 @@ The policy is optional. It chooses hosts of the inventory by ssh's patterns or b
 
     Together @databases          # These sessions run at the same time.
 
+A hop counts as a gateway only if it has that gateway's HostName and port. If it also has the name on the Gateway line, the name is trusted, however the hop is reached. Under any other name it has to be reached as the gateway itself is, under the same conditions: both routes can be followed to their start, and their hops have the same HostNames and ports, in order. So an alias with another way in belongs on the Gateway line.
+
 ## What's proved
 The proofs run from the parsed configuration and inventory, and the lines of the policy, to the report's entries, that is, which kind of problem is reported at which line. They cover a check that finishes, and not one that's refused.
 
@@ -58,7 +60,7 @@ The proofs run from the parsed configuration and inventory, and the lines of the
 - **Shadowing.** A line is reported as shadowed exactly when it matches some known host and wins for none. The known hosts are exactly the hosts of the inventory, each jump host on their routes, both as it's reached and by its name alone, and the gateways. So no line that one of those hops gets a value from is reported. A host that only an `unfollowed` command reaches isn't known, so list it in the inventory.
 - **Routes.** Each hop's settings are those that resolving that hop alone gives, with the user, port and earlier jump hosts that it was asked for with. A route is taken for a cycle only if a hop would be asked for twice in the same way. A loop is reported exactly when some host's route is a cycle or one of the two other kinds of loop: a host that's its own jump host, and names that grow. Recognizing those two is only tested, and so is working out the next hop. A loop through an `unfollowed` command isn't seen.
 - **The policy.** Each `Gateway` and `Require` line covers exactly the hosts that the `Hosts` line above it chooses, and each `Together` line those that it chooses. Matching one pattern against one name is only tested, and so is reading a line's gateways or value.
-- **Gateways.** A `Gateway` line is reported exactly when one of its hosts is on a route that doesn't loop, and neither that host nor a hop before it has a gateway's host name and port. So a check never passes while a covered host's route loops or avoids that name and port. Two machines that share a private address and a port count as one. Working out names and ports is only tested.
+- **Gateways.** A `Gateway` line is reported exactly when one of its hosts is on a route that doesn't loop, and neither that host nor a hop before it counts as one of its gateways, by the rule above. So a check never passes while a covered host's route loops or avoids its gateway, and a machine that only shares the gateway's address, under another name and behind other jump hosts, doesn't count. Working out names and ports is only tested.
 - **Required values.** A `Require` line is reported exactly when, on some route, one of its hosts doesn't have the option set, or has another value in effect. Comparing two values is only tested.
 - **Tunnels.** A session's tunnels are exactly those of its hops, less exact repeats and those that ClearAllForwardings drops. If two of them overlap, in one session or in two that share a `Together` line, under conditions that can both hold, then each has a clash reported at its own line or a rival's. No other line has one. Two numeric addresses overlap exactly when some connection could reach both. Names other than `localhost`, and sockets, are compared by their spelling. Working out a tunnel's addresses from its line is only tested.
 - **Conditions.** However each `Match exec` or DNS lookup turns out, one of the cases that are tried agrees with it, and no two cases can both be true. All of the above holds over those cases, and merging them loses no finding and makes none up. Deciding which conditions are the same one is only tested, and so is that a case's result depends on just the conditions that it asked about.

@@ -6,7 +6,6 @@ import ./config { Config }
 import ./enforce
 import ./faults { has_fault }
 import ./inventory { Inventory }
-import ./jumps { Jump }
 import ./known { may_match, may_win }
 import ./policy { Policy, Rule }
 import ./report { Kind, Report }

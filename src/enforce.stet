@@ -22,13 +22,14 @@ spec fn has_same_way(route: Route, at: Int, own: Route) -> Bool {
     }
 }
 
-spec fn counts_as(
+pub spec fn counts_as(
   config: Config,
   route: Route,
   at: Int,
   gateway: Resolution,
   answers: Answers,
 ) -> Bool {
+  opaque
   0 <= at < route.hops.size
     and route.hops[at].host_name() == gateway.host_name()
     and route.hops[at].port() == gateway.port()
@@ -100,34 +101,78 @@ pub fn finding(config: Config, rule: Rule, route: Route, at: Size, answers: Answ
       resolved = gateways.map(
         jump => resolve.resolve(config, Request.for_jump(jump, [], rule.place), answers)
       )
-      if not is_bypass(route, at, resolved) { return none }
+      if not is_bypass(config, route, at, resolved, answers) { return none }
       bypass_finding(gateways, rule.place, describe_way(route, at))
     }
   }
 }
 
-// A gateway is known by where it leads, and not by the alias that a ProxyJump uses for it. It
-// needn't pass itself. A route that never arrives bypasses nothing, and is reported as a loop.
-fn is_bypass(route: Route, at: Size, gateways: [Resolution]) -> Bool {
+// A gateway needn't pass itself. A route that never arrives bypasses nothing, and is reported as a
+// loop.
+fn is_bypass(
+  config: Config,
+  route: Route,
+  at: Size,
+  gateways: [Resolution],
+  answers: Answers,
+) -> Bool {
   require at < route.hops.size
 
   // Only the host itself and the hops before it count, and not those that it leads on to.
-  claim if route.end is :direct | :unknown_proxy {
+  claim if succeeds {
     result
-      == not (any hop in route.hops[at..] {
-        any gateway in gateways {
-          hop.host_name() == gateway.host_name() and hop.port() == gateway.port()
-        }
-      })
-  } else {
-    not result
+      == (route.end is :direct | :unknown_proxy
+        and not (any earlier in at..route.hops.size {
+          any gateway in gateways { counts_as(config, route, earlier, gateway, answers) }
+        }))
   }
 
-  not route.never_arrives()
-    and not route.hops[at..].any(hop => gateways.any(gateway => is_same_machine(hop, gateway)))
+  if route.never_arrives() { return false }
+
+  // Names go first, since following a gateway's own route may add conditions to try.
+  if route.hops[at..].any(hop => gateways.any(gateway => is_named_as(hop, gateway))) {
+    return false
+  }
+
+  for earlier in at..route.hops.size {
+    for gateway in gateways {
+      if is_reached_as(config, route, earlier, gateway, answers) { return false }
+    }
+  }
+
+  true
 }
 
-fn is_same_machine(a: Resolution, b: Resolution) -> Bool {
+fn is_named_as(hop: Resolution, gateway: Resolution) -> Bool {
+  hop.name() == gateway.name() and has_same_address(hop, gateway)
+}
+
+// A private address may be another machine behind each jump host, so the whole way has to agree.
+fn is_reached_as(
+  config: Config,
+  route: Route,
+  at: Size,
+  gateway: Resolution,
+  answers: Answers,
+) -> Bool {
+  require at < route.hops.size
+  claim if succeeds {
+    counts_as(config, route, at, gateway, answers)
+      == (result or is_named_as(route.hops[at], gateway))
+  }
+
+  way = route.hops[at..]
+  if route.end is not :direct or not has_same_address(way[0], gateway) { return false }
+  own = routes.follow_request(config, gateway.request, answers)
+  if own.end is not :direct or own.hops.size != way.size { return false }
+  for step, hop in way {
+    if not has_same_address(hop, own.hops[step]) { return false }
+  }
+
+  true
+}
+
+fn has_same_address(a: Resolution, b: Resolution) -> Bool {
   a.port() == b.port() and a.host_name() == b.host_name()
 }
 

@@ -12,7 +12,7 @@ fn bypass(detail: Str) -> Text {
     """
 }
 
-test "the gateway may be anywhere on the route, under any alias" {
+test "the gateway may be anywhere on the route, and under an alias with the same way in" {
   route = each(
     "ProxyJump gate",
     "ProxyJump outer,bo@gate,inner",
@@ -143,4 +143,56 @@ test "a machine at the gateway's address, behind another jump host, isn't the ga
       it goes through edge-us -> gate-us, by ProxyJump gate-us (config:2), for db1
     Checked 3 hosts: 1 problem.
     """
+}
+
+fn passes_eu(config: Str, gateways: Str = "gate-eu") -> Bool {
+  not report_of("Host db; {config}; {two_sites}", "db", "Hosts db; Gateway {gateways}")
+    .contains("bypass")
+}
+
+test "under another name, a hop needs the gateway's whole way in, by HostName and port" {
+  expect passes_eu("ProxyJump bo@alias,10.5; Host alias; HostName EDGE-eu")
+  expect passes_eu("ProxyJump 10.5; Host 10.5; ProxyCommand ssh edge-eu nc %h %p")
+  for way in ["", "edge-eu:2,", "outer,edge-eu,", "edge-eu,inner,"] {
+    expect not passes_eu("ProxyJump {way}10.0.0.5")
+  }
+
+  expect not passes_eu("ProxyJump b,a,10.0.0.5; Host gate-eu; ProxyJump a,b")
+  expect not passes_eu("HostName 10.0.0.5; ProxyJump edge-us")
+  expect passes_eu("HostName 10.0.0.5; ProxyJump edge-eu")
+}
+
+test "only the gateway's name will do if either way in can't be followed to its start" {
+  start = each(
+    "Host edge-eu; ProxyCommand connect %h",
+    "Match user bo; ProxyCommand connect %h",
+    "Match host edge-eu user ann; ProxyCommand connect %h",
+    "Match host edge-eu user ann; ProxyJump edge-eu",
+  )
+  expect not passes_eu("ProxyJump bo@edge-eu,10.0.0.5; {start}")
+  expect passes_eu("ProxyJump bo@edge-eu,gate-eu; {start}")
+}
+
+test "a name counts only with its own gateway's address" {
+  expect passes_eu("ProxyJump gate-us", "gate-eu gate-us")
+  expect not passes_eu("ProxyJump gate-us", "gate-eu gate-us:2")
+}
+
+test "a gateway's own way in is that of the user that the policy gives it" {
+  config = "ProxyJump gate-us; Match user bo; ProxyJump edge-us"
+  expect passes_eu(config, "bo@gate-eu") and not passes_eu(config)
+}
+
+test "the two ways in are compared under the same conditions" {
+  config = "Host db; ProxyJump alias; Host alias; HostName gate; Match exec away originalhost"
+  expect gateway_report("{config} gate,alias; ProxyJump edge") == clean
+  expect gateway_report("{config} gate; ProxyJump edge")
+    .contains("for db (if exec \"away\" succeeds)\n")
+}
+
+test "a gateway's own route isn't tried if a hop has its name" {
+  var config =
+    "Host db; ProxyJump side,gate,inner,alias; Host alias; HostName gate; Host gate; ProxyJump edge"
+  for n in 0..13 { config.add("; Match host edge exec test{n}") }
+  expect gateway_report(config).ends_with("0 problems, 13 notes.")
 }

@@ -53,27 +53,33 @@ pub proof fn no_unsafe_route_passes(
   }
 }
 
-// Rule 9: a route that never names the gateway, and misses a machine on the gateway's own way in,
-// is a bypass, whatever addresses its hops have.
-pub proof fn no_lookalike_passes(
-  config: Config,
-  rule: Rule,
-  gateway: Jump,
-  route: Route,
-  missed: Size,
-  answers: Answers,
-) {
-  require rule.demand == :gateway([gateway]) and rule.hosts.has(route.hops[0].request.name)
-  require not route.never_arrives() and every hop in route.hops { hop.request.name != gateway.host }
-  claim if routes.follow_request(
-    config,
-    Request.for_jump(gateway, [], rule.place),
-    answers,
-  ) returns own
-      and missed < own.hops.size
-      and (every hop in route.hops { hop.host_name() != own.hops[missed].host_name() })
-      and enforce.finding(config, rule, route, 0, answers) returns found {
+// The route never names the gateway, and misses a machine on the gateway's own way in.
+spec fn goes_elsewhere(config: Config, route: Route, gateway: Request, answers: Answers) -> Bool {
+  opaque
+  (every hop in route.hops { hop.request.name != gateway.name })
+    and routes.follow_request(config, gateway, answers) returns own
+    and any missed in own.hops {
+      every hop in route.hops { hop.host_name() != missed.host_name() }
+    }
+}
+
+// Rule 9: such a route is a bypass, whatever addresses its hops have.
+pub proof fn no_lookalike_passes(config: Config, rule: Rule, route: Route, answers: Answers) {
+  require rule.hosts.has(route.hops[0].request.name) and not route.never_arrives()
+  require rule.demand is :gateway(gateways) and every jump in gateways {
+    goes_elsewhere(config, route, Request.for_jump(jump, [], rule.place), answers)
+  }
+
+  claim if enforce.finding(config, rule, route, 0, answers) returns found {
     found is some(finding) and finding.kind == :bypass
+  }
+
+  prove every gateway: resolve.Resolution {
+    every at in 0..route.hops.size {
+      if goes_elsewhere(config, route, gateway.request, answers) {
+        not enforce.counts_as(config, route, at, gateway, answers)
+      }
+    }
   }
 }
 
