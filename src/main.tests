@@ -256,3 +256,18 @@ test "a second policy or configuration is refused, and doesn't replace the first
       == refusal("--config was given twice (see --help)")
   })
 }
+
+test "a policy that demands nothing is refused, and no policy is fine" with scenarios {
+  (policy, message) = each(
+    ("Hosts db; Hosts web; Gateway gate", "Hosts needs a Gateway or a Require line under it"),
+    ("", "the policy demands nothing"),
+    ("# Hosts db;;  # Gateway gate", "the policy demands nothing"),
+  )
+  with_files(
+    [("config", "Host web; ProxyJump gate"), ("hosts", "db; web"), ("policy", policy)],
+    () => {
+      expect run_command("-F config check hosts --policy policy") == refusal("policy:1: {message}")
+      expect run_command("-F config check hosts") == printing("Checked 2 hosts: 0 problems.")
+    },
+  )
+}
