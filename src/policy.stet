@@ -59,6 +59,16 @@ pub fn parse(lines: [Line], inventory: Inventory) -> Policy {
     }
   }
 
+  // It demands something, and so does each Hosts line.
+  claim if succeeds { not result.rules.is_empty() or not result.together.is_empty() }
+  claim if succeeds {
+    every line in lines {
+      if is_hosts(line) {
+        any rule in result.rules { chooses(line, inventory, rule.hosts) }
+      }
+    }
+  }
+
   // There are no others.
   claim if succeeds {
     every rule in result.rules {
