@@ -3,7 +3,6 @@
 ## Open questions
 - **Should `ssh -N gate nc %h %p` fail the check?** It's followed, since the nc form takes the same flags as -W. But -N keeps ssh from running nc, so the login hangs. A RemoteCommand for gate stops it too, and isn't reported either.
 - **Should a misspelled name fail the check?** A host in the group `Prod` isn't in `@prod`, and nothing says so. Refusing a group that the policy never names would catch that, but would forbid spare groups. An unknown option gets only a note, since a later ssh may know it, though 9.2 then refuses to run at all.
-- **Should a policy that demands nothing be refused?** An empty policy file passes, as no policy does, and so does a Hosts line with no rule under it. So with `Hosts db`, `Hosts web` and `Gateway gate` on three lines, db may go direct with no warning. Refusing those would catch a file that was cut short, but would forbid commenting a rule out.
 
 ## Rules that must always hold
 1. The first value found for an option is the one that I get, as with ssh.

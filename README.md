@@ -43,7 +43,7 @@ Each line of the inventory has a host's name, as you'd give it to ssh, and then 
     db1.prod      production databases
     build.lab
 
-The policy is optional. It chooses hosts of the inventory by ssh's patterns or by `@group`, and `!` before either takes hosts away.
+The policy is optional. It chooses hosts of the inventory by ssh's patterns or by `@group`, and `!` before either takes hosts away. A `Hosts` line with no rule under it is refused, and so is a policy that's empty or has only comments.
 
     Hosts @production !reports.*
       Gateway gate gate2         # The route must pass through one of these.
@@ -59,7 +59,7 @@ The proofs run from the parsed configuration and inventory, and the lines of the
 - **First values.** Of the settings that match a host, the first for an option is the one that's used. Which blocks match, going through their lines in order, and which settings compete, is only tested.
 - **Shadowing.** A line is reported as shadowed exactly when it matches some known host and wins for none. The known hosts are exactly the hosts of the inventory, each jump host on their routes, both as it's reached and by its name alone, and the gateways. So no line that one of those hops gets a value from is reported. A host that only an `unfollowed` command reaches isn't known, so list it in the inventory.
 - **Routes.** Each hop's settings are those that resolving that hop alone gives, with the user, port and earlier jump hosts that it was asked for with. A route is taken for a cycle only if a hop would be asked for twice in the same way. A loop is reported exactly when some host's route is a cycle or one of the two other kinds of loop: a host that's its own jump host, and names that grow. Recognizing those two is only tested, and so is working out the next hop. A loop through an `unfollowed` command isn't seen.
-- **The policy.** Each `Gateway` and `Require` line covers exactly the hosts that the `Hosts` line above it chooses, and each `Together` line those that it chooses. Matching one pattern against one name is only tested, and so is reading a line's gateways or value.
+- **The policy.** Each `Gateway` and `Require` line covers exactly the hosts that the `Hosts` line above it chooses, and each `Together` line those that it chooses. A policy is accepted only if it demands something, and has a rule for the hosts of each `Hosts` line. Matching one pattern against one name is only tested, and so is reading a line's gateways or value.
 - **Gateways.** A `Gateway` line is reported exactly when one of its hosts is on a route that doesn't loop, and neither that host nor a hop before it counts as one of its gateways, by the rule above. So a check never passes while a covered host's route loops or avoids its gateway, and a machine that only shares the gateway's address, under another name and behind other jump hosts, doesn't count. Working out names and ports is only tested.
 - **Required values.** A `Require` line is reported exactly when, on some route, one of its hosts doesn't have the option set, or has another value in effect. Comparing two values is only tested.
 - **Tunnels.** A session's tunnels are exactly those of its hops, less exact repeats and those that ClearAllForwardings drops. If two of them overlap, in one session or in two that share a `Together` line, under conditions that can both hold, then each has a clash reported at its own line or a rival's. No other line has one. Two numeric addresses overlap exactly when some connection could reach both. Names other than `localhost`, and sockets, are compared by their spelling. Working out a tunnel's addresses from its line is only tested.

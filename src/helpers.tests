@@ -3,7 +3,7 @@ import ./cases { Answers }
 import ./check
 import ./config { Config }
 import ./inventory
-import ./policy
+import ./policy { Policy }
 import ./resolve { Request, Resolution }
 import ./syntax { Line }
 
@@ -22,7 +22,11 @@ pub fn resolved(config: Config, name: Str) -> Resolution {
 
 pub fn report_of(config_text: Str, hosts: Str, policy_text: Str = "") -> Text {
   inventory = inventory.parse("hosts", lines_of("hosts", hosts))
-  policy = policy.parse(lines_of("policy", policy_text), inventory)
+  policy = match policy_text {
+    "" => Policy {}
+    else => policy.parse("policy", lines_of("policy", policy_text), inventory)
+  }
+
   report = check.check(config_of(config_text), inventory, policy)
   report.lines(inventory.hosts().size, false).join("\n")
 }

@@ -10,7 +10,7 @@ import ./config { Config }
 import ./explain
 import ./inventory
 import ./load
-import ./policy
+import ./policy { Policy }
 import ./syntax
 
 // Checks an ssh configuration without opening any connection.
@@ -70,8 +70,12 @@ fn read_config(options: Options) -> Config {
 
 fn run_check(config: Config, inventory_path: Path, options: CheckOptions) -> Outcome {
   inventory = inventory.parse(inventory_path.display(), load.read_lines(inventory_path))
-  policy_lines = options.policy.map(file => load.read_lines(file.path())) else []
-  report = check.check(config, inventory, policy.parse(policy_lines, inventory))
+  policy = match options.policy?.path() {
+    some(path) => policy.parse(path.display(), load.read_lines(path), inventory)
+    none => Policy {}
+  }
+
+  report = check.check(config, inventory, policy)
   Outcome {
     lines: report.lines(inventory.hosts().size, options.verbose),
     has_problems: report.problem_count() > 0,

@@ -214,11 +214,11 @@ test "a Match final asks for a second pass, even from an Include that doesn't ap
 
 test "a problem of any kind fails the check" with scenarios {
   (config, policy, kind) = each(
-    ("ProxyJump db", "", "loop"),
+    ("ProxyJump db", "Together db", "loop"),
     ("", "Hosts db; Gateway gate", "bypass"),
     ("", "Hosts db; Require User ops", "policy"),
-    ("DynamicForward 80; DynamicForward *:80", "", "clash"),
-    ("User a; User b", "", "shadowed"),
+    ("DynamicForward 80; DynamicForward *:80", "Together db", "clash"),
+    ("User a; User b", "Together db", "shadowed"),
   )
   with_files([("config", config), ("hosts", "db"), ("policy", policy)], () => {
     checked = run_command("-F config check hosts --policy policy")

@@ -41,7 +41,7 @@ spec fn is_read_from(rule: Rule, lines: [Line], at: Int, inventory: Inventory) -
     and are_in_force(rule.hosts, lines, at, inventory)
 }
 
-pub fn parse(lines: [Line], inventory: Inventory) -> Policy {
+pub fn parse(file: Str, lines: [Line], inventory: Inventory) -> Policy {
   // Each line has its rule or its set of hosts.
   claim if succeeds {
     every at, line in lines {
@@ -60,7 +60,10 @@ pub fn parse(lines: [Line], inventory: Inventory) -> Policy {
   }
 
   // It demands something, and so does each Hosts line.
-  claim if succeeds { not result.rules.is_empty() or not result.together.is_empty() }
+  claim if succeeds {
+    not result.rules.is_empty() or not result.together.is_empty()
+  }
+
   claim if succeeds {
     every line in lines {
       if is_hosts(line) {
@@ -82,12 +85,22 @@ pub fn parse(lines: [Line], inventory: Inventory) -> Policy {
     }
   }
 
+  if lines.is_empty() {
+    fail Place { file, line: 1 }.invalid("the policy demands nothing")
+  }
+
   var policy = Policy {}, selected: Set<Text>? = none
   for next, line in lines {
     invariant if selected is some(hosts) { are_in_force(hosts, lines, next, inventory) }
+    invariant every at in 0..next {
+      if is_hosts(lines[at]) { at + 1 < lines.size and is_rule(lines[at + 1]) }
+    }
 
     if line.keyword.equals_no_case_ascii("hosts") {
       selected = inventory.select(line)
+      if ends_block(lines.get(next + 1)?.keyword) {
+        fail line.place.invalid("{line.keyword} needs a Gateway or a Require line under it")
+      }
     } else if line.keyword.equals_no_case_ascii("together") {
       policy.together.push(inventory.select(line))
       selected = none
@@ -99,6 +112,12 @@ pub fn parse(lines: [Line], inventory: Inventory) -> Policy {
   }
 
   policy
+}
+
+// The end of the file has no keyword.
+fn ends_block(keyword: Str?) -> Bool {
+  word = keyword else return true
+  word.equals_no_case_ascii("hosts") or word.equals_no_case_ascii("together")
 }
 
 pub fn Policy.gateways(self) -> List<Jump> {

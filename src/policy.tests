@@ -3,7 +3,7 @@ import ./syntax { Invalid }
 
 fn policy_of(text: Str) -> Policy {
   hosts = lines_of("hosts", "db prod sql; web prod; gate prod; db.test sql")
-  parse(lines_of("policy", text), inventory.parse("hosts", hosts))
+  parse("policy", lines_of("policy", text), inventory.parse("hosts", hosts))
 }
 
 fn selected(words: Str) -> List<Text> {
@@ -25,11 +25,11 @@ test "each rule is for the Hosts line above it" {
 
 test "a slip that would switch a rule off is refused" {
   text = each(
-    "Hosts @prdo",
-    "Hosts db wbe",
-    "Hosts * !@tset",
-    "Hosts !db",
-    "Hosts",
+    "Hosts @prdo; Gateway gate",
+    "Hosts db wbe; Gateway gate",
+    "Hosts * !@tset; Gateway gate",
+    "Hosts !db; Gateway gate",
+    "Hosts; Gateway gate",
     "Gateway gate",
     "Hosts db; Gatewya gate",
     "Hosts db; Gateway",
@@ -38,4 +38,12 @@ test "a slip that would switch a rule off is refused" {
     "Hosts db; Require ForwardAgent",
   )
   expect policy_of(text) fails Invalid { .. }
+}
+
+test "a Hosts line with no rule is refused at that line, whatever follows it" {
+  rest = each("", "# Gateway g", "HOSTS db; Gateway g", "together db; Gateway g")
+  expect policy_of("Hosts db; Gateway g; hosts web; {rest}") fails Invalid {
+    place: Place { line: 3, .. },
+    ..,
+  }
 }

@@ -96,7 +96,7 @@ test "a socket that's named by the local user is the same for every host" {
 }
 
 test "a Together line ends the Hosts block above it" {
-  expect report("", "Hosts a; Together a b; Gateway gate") fails _
+  expect report("", "Hosts a; Gateway gate; Together a b; Gateway gate") fails _
 }
 
 // Each address's bits are the targets that it takes: 127.0.0.1, 127.0.0.2, ::1 and another for
