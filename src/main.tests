@@ -271,3 +271,15 @@ test "a policy that demands nothing is refused, and no policy is fine" with scen
     },
   )
 }
+
+test "a capital letter doesn't take a host out of production" with scenarios {
+  files = [
+    ("config", "Host db1; ProxyJump gate"),
+    ("hosts", "db1 prod; db2 Prod"),
+    ("policy", "Hosts @prod; Gateway gate"),
+  ]
+  with_files(files, () => {
+    expect run_command("-F config check hosts --policy policy")
+      == refusal("hosts:2: the groups prod and Prod differ only in case")
+  })
+}
