@@ -57,3 +57,35 @@ test "a host is all of its line's first word, or else the line is refused" {
     }
   }
 }
+
+table Group      | text: Str | word: Int {
+  lower          | "prod"    | 0
+  title          | "Prod"    | 0
+  mixed          | "prOD"    | 0
+  longer         | "prod2"   | 1
+  plain          | "ete"     | 2
+  accented       | "été"     | 3
+  accented_upper | "Été"     | 3
+  greek          | "οδος"    | 4
+  greek_upper    | "ΟΔΟΣ"    | 4
+}
+
+// Returns the number of the first line by which some word has been spelled in two ways.
+fn first_respelling(rows: [List<Group>]) -> Int? {
+  for count in 1..=rows.size {
+    groups = rows[..count].flat_map(row => row)
+    if groups.any(a => groups.any(b => a != b and a.word == b.word)) { return count }
+  }
+
+  none
+}
+
+test "an inventory is refused just where a group is first spelled in a second case" (
+  rows: List<List<Group>>,
+) {
+  // A host's name isn't a group, whatever its case.
+  text = rows.map(row => "PROD {row.map(group => group.text).join(" ")}\n").join("") + "db"
+  var refused_at: Int? = none
+  _ = parse("hosts", syntax.read_lines("hosts", text)) catch e { refused_at = e.place.line }
+  expect refused_at == first_respelling(rows)
+}
