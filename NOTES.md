@@ -2,7 +2,7 @@
 
 ## Open questions
 - **Should `ssh -N gate nc %h %p` fail the check?** It's followed, since the nc form takes the same flags as -W. But -N keeps ssh from running nc, so the login hangs. A RemoteCommand for gate stops it too, and isn't reported either.
-- **Should a misspelled name fail the check?** A host in the group `Prod` isn't in `@prod`, and nothing says so. Refusing a group that the policy never names would catch that, but would forbid spare groups. An unknown option gets only a note, since a later ssh may know it, though 9.2 then refuses to run at all.
+- **Should a misspelled name fail the check?** An unknown option gets only a note, since a later ssh may know it, though 9.2 then refuses to run at all.
 
 ## Rules that must always hold
 1. The first value found for an option is the one that I get, as with ssh.
@@ -26,6 +26,7 @@ Reading the configuration:
 - An option that's given twice on the command line is refused, so that a second `--policy` or `-F` can't replace the first.
 - The local user is `--local-user`, or else $USER, or else the account's name in /etc/passwd.
 - An empty inventory is refused, and so is a policy's pattern or group that matches no host, unless it's a negated pattern.
+- Groups' cases are compared a letter at a time, in any alphabet, so `Été` is refused beside `été`, and `SS` isn't beside `ß`.
 
 Conditions that can't be known:
 - `Match exec`, `localnetwork`, `version`, `sessiontype` and `command` are tried both ways, and so is each DNS lookup of CanonicalizeHostname. CNAMEs aren't looked up, so a block that a host would match only by one is never tried for it. Under `CanonicalizeHostname yes`, `ProxyJump none` stops the lookups, as in ssh.

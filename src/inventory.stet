@@ -35,7 +35,7 @@ pub fn parse(file: Str, lines: [Line]) -> Inventory {
     fail Place { file, line: 1 }.invalid("the inventory lists no host")
   }
 
-  var groups_by_host = Map<Text, List<Text>>()
+  var groups_by_host = Map<Text, List<Text>>(), first_spellings = Map<Text, Text>()
   for line in lines {
     // A keyword ends early at an equals sign or a quote, and would then name another host.
     if line.keyword != line.head or not is_host_name(line.keyword) {
@@ -46,10 +46,21 @@ pub fn parse(file: Str, lines: [Line]) -> Inventory {
       fail line.place.invalid("\"{word}\" isn't the name of one group")
     }
 
+    check_spellings(line, edit first_spellings)
     groups_by_host.get_or_insert(line.keyword, []).extend(line.words)
   }
 
   Inventory { groups_by_host }
+}
+
+// A host in `Prod` would quietly escape the rules for @prod.
+fn check_spellings(line: Line, edit first_spellings: Map<Text, Text>) {
+  for group in line.words {
+    first = first_spellings.get_or_insert(unicode.fold_simple(group), group)
+    if first != group {
+      fail line.place.invalid("the groups {first} and {group} differ only in case")
+    }
+  }
 }
 
 pub fn Inventory.hosts(self) -> List<Text> { @groups_by_host.keys() }
