@@ -283,3 +283,11 @@ test "a capital letter doesn't take a host out of production" with scenarios {
       == refusal("hosts:2: the groups prod and Prod differ only in case")
   })
 }
+
+test "an unknown option is refused, even in a block that matches nothing" with scenarios {
+  config = "IgnoreUnknown other,vendor*; Host db; VendorMode fast; Host retired; ProxyJmp gate"
+  with_files([("config", config), ("hosts", "db")], () => {
+    expect run_command("-F config {each("check hosts", "explain db")}")
+      == refusal("config:5: ssh has no option ProxyJmp")
+  })
+}
