@@ -64,6 +64,23 @@ def includes():
             yield f"Include {pattern}: ssh reads {wanted}, and the checker reads {keys}"
 
 
+def keywords():
+    """A keyword is refused just when ssh refuses it, whichever files it and IgnoreUnknown are in."""
+    names = ["ProxyJmp", "vendorMODE", "Hosts", "COMPRESSION", "KeepAlive", "UseRoaming"]
+    lists = ["other", "VendorMode", "x,VENDOR*", "*,!vendor?ode", "!x", "vendor", '"x, vendormode"',
+             "x vendormode"]
+    include = f"Include {os.getcwd()}/part"
+    for name, patterns in itertools.product(names, lists):
+        option, ignore = f"{name} yes", f"IgnoreUnknown {patterns}"
+        for lines, part in [([ignore, "Host other", option], []), ([option, ignore], []),
+                            ([ignore, "Host other", include], [option]), ([include, ignore], [option]),
+                            ([include, option], [ignore]), ([option, include], [ignore])]:
+            write({"part": part})
+            is_refused = explain(lines) is None
+            if is_refused != (run("ssh", "-G", "-F", "config", "db").returncode != 0):
+                yield f"{lines} with {part}: only {'the checker' if is_refused else 'ssh'} refuses it"
+
+
 def settings_by_ssh(*arguments):
     return set(run("ssh", "-G", "-F", "config", *arguments).stdout.lower().splitlines())
 
@@ -123,4 +140,4 @@ def jumps():
 
 
 skip_unless_installed()
-sys.exit("\n".join([*headings(), *controls(), *includes(), *flags(), *jumps()]) or None)
+sys.exit("\n".join([*headings(), *controls(), *includes(), *keywords(), *flags(), *jumps()]) or None)
