@@ -2,7 +2,6 @@
 
 ## Open questions
 - **Should `ssh -N gate nc %h %p` fail the check?** It's followed, since the nc form takes the same flags as -W. But -N keeps ssh from running nc, so the login hangs. A RemoteCommand for gate stops it too, and isn't reported either.
-- **Should a misspelled name fail the check?** An unknown option gets only a note, since a later ssh may know it, though 9.2 then refuses to run at all.
 
 ## Rules that must always hold
 1. The first value found for an option is the one that I get, as with ssh.
@@ -20,6 +19,7 @@ Reading the configuration:
 - The format is OpenSSH 9.2's, with quirks that later versions may not share.
 - Only the one configuration is read, as with `ssh -F`. The system's /etc/ssh/ssh_config isn't, unless it's included.
 - The first malformed line stops the check. That includes one with a NUL, or with a form feed or a carriage return in the middle, unless the whole line is a comment. Only the values that the checker has to understand are validated.
+- As in ssh, IgnoreUnknown takes one list, with commas between its patterns, and a `!` takes a name out of that list.
 - In a Match line, single quotes and backslashes are ordinary characters, so `Match host 'db'` doesn't match db. Only a line that makes no sense that way, such as `Match exec 'ping %h'`, is read as later versions read it.
 - ssh applies SyslogFacility and StreamLocalBindMask even from a block that doesn't match. The checker keeps them to their blocks.
 - A port has to be a number, though ssh also takes a service's name, a `$` variable in a tunnel, or nothing after a jump host's colon. An `ssh://` address can't have an escape such as `%40`. In a tunnel's target a name is allowed, but `db:http` doesn't count as a repeat of `db:80`. An Include can't begin with `~user`, and as in ssh, only `!` negates a set such as `[!_]`.

@@ -33,7 +33,9 @@ Build it with `stet release -o out/hostcheck`, and put out/ on your PATH. Then `
 
 As in ssh, a relative `Include` starts at ~/.ssh, wherever the configuration is. `--ssh-dir` names another folder. `check -v` names every host of a finding, and `--help` has the rest.
 
-It exits with 0 if there's no problem, 1 if there is, 2 if an input is missing or malformed, and 3 if output was lost. Three kinds of note don't fail the check: `unmatched`, for a block or an Include that matches nothing, `ignored`, for an obsolete or unknown option, and `unfollowed`, for a ProxyCommand that isn't followed.
+It exits with 0 if there's no problem, 1 if there is, 2 if an input is missing or malformed, and 3 if output was lost. Three kinds of note don't fail the check: `unmatched`, for a block or an Include that matches nothing, `ignored`, for an obsolete option or an unknown one that `IgnoreUnknown` allows, and `unfollowed`, for a ProxyCommand that isn't followed.
+
+An unknown option is refused in any block, by both `check` and `explain`, unless an `IgnoreUnknown` line that was read before it matches it, ignoring case. Any such line counts, whichever block it's in. ssh uses only the first that applies to the host, so it may still refuse a file that passes here.
 
 A ProxyCommand is followed if it's `ssh -W %h:%p HOST` or `ssh HOST nc %h %p`. ssh may have any of `-46AaCNqTvx`, and one each of `-i`, `-l` and `-p`. It may have `-o Option=value` too, unless that's for ProxyJump, ProxyCommand, LocalForward, RemoteForward, DynamicForward or an unknown option. The remote program may be `nc`, `ncat` or `netcat`, with or without a path, and may have `-w` or `-q` with a whole number. Either form may end in `2>/dev/null`, and has no other shell syntax, such as `$` or `*`.
 
@@ -74,7 +76,7 @@ Five scripts compare the built program with `ssh -G`. They're skipped unless Ope
 - test/against_ssh.py compares routes and settings on random configurations, and deletes the shadowed lines to see that ssh doesn't notice.
 - test/options_against_ssh.py tries each option of that version with pairs of values, to see which compete.
 - test/policy_against_ssh.py compares loops, bypasses, `Require` lines and clashes on random configurations and policies, for each way that their `Match exec` commands could end. It takes the tunnels from ssh, and works out their overlaps with a model of its own.
-- test/spellings_against_ssh.py tries many spellings of Host, Match, Include and ProxyJump lines, and each flag of ssh in a ProxyCommand, also against an `-o`.
+- test/spellings_against_ssh.py tries many spellings of Host, Match, Include, IgnoreUnknown and ProxyJump lines, and each flag of ssh in a ProxyCommand, also against an `-o`.
 - test/lookups_against_ssh.py compares CanonicalizeHostname's lookups, under a fake resolver.
 
 What later versions added has only the project's own tests. test/large.py checks 5,000 hosts against 1,500 blocks, which takes a few seconds. Each `Match exec` that's tried for every host doubles the work, so 500 hosts and 400 blocks take about a second with four of them, and a minute and 400 MB with ten. Tunnels are compared in pairs, so 15,000 take about a second, and 60,000 about sixteen.

@@ -1,5 +1,7 @@
 // A configuration, as a tree of blocks and settings.
 import ./criteria { Criterion }
+import ./options
+import ./patterns { Patterns }
 import ./setting { Setting }
 import ./syntax { Line, Place }
 
@@ -31,7 +33,12 @@ pub data Block { place: Place, heading: Text, criteria: List<Criterion>, items: 
 
 // Parses one file. `include` returns the items of the files that an Include line names. They go
 // inside the block that holds that line, so they apply only where it does, and it goes on after.
-pub fn parse<E>(lines: [Line], include: fn(Line) -> List<Item> fails E) -> List<Item> {
+// `ignored` has the list of each IgnoreUnknown line that has been read so far, in any file.
+pub fn parse<E>(
+  lines: [Line],
+  edit ignored: List<Patterns>,
+  include: fn(Line, edit List<Patterns>) -> List<Item> fails E,
+) -> List<Item> {
   var items = List<Item>(), open: Block? = none
   for line in lines {
     keyword = line.keyword.lower_ascii()
@@ -42,8 +49,8 @@ pub fn parse<E>(lines: [Line], include: fn(Line) -> List<Item> fails E) -> List<
     }
 
     added: List<Item> = match keyword {
-      "include" => include(line)
-      else => [:setting(Frozen.of(setting.parse(line)))]
+      "include" => include(line, edit ignored)
+      else => [:setting(Frozen.of(parse_setting(line, edit ignored)))]
     }
 
     if edit open is some(block) { block.items.append(added) } else { items.append(added) }
@@ -51,6 +58,20 @@ pub fn parse<E>(lines: [Line], include: fn(Line) -> List<Item> fails E) -> List<
 
   if open is some(finished) { items.push(:block(finished)) }
   items
+}
+
+fn parse_setting(line: Line, edit ignored: List<Patterns>) -> Setting {
+  keyword = line.keyword.lower_ascii()
+  is_known = options.name_of(keyword) is not none or options.is_obsolete(keyword)
+  if not is_known and not ignored.any(list => list.matches(keyword)) {
+    fail line.place.invalid("ssh has no option {line.keyword}")
+  }
+
+  if keyword == "ignoreunknown" {
+    ignored.push(criteria.comma_list(line.only_word().lower_ascii()))
+  }
+
+  setting.parse(line)
 }
 
 // A Match line is shown with its quotes, since they may be why it doesn't match.

@@ -72,4 +72,4 @@ fn parse_test(keyword: Str, argument: Str) -> Test? {
   }
 }
 
-fn comma_list(text: Str) -> Patterns { Patterns(text.split(',').map(part => "{part}")) }
+pub fn comma_list(text: Str) -> Patterns { Patterns(text.split(',').map(part => "{part}")) }

@@ -3,6 +3,7 @@ import ./cases { Answers }
 import ./check
 import ./config { Config }
 import ./inventory
+import ./patterns { Patterns }
 import ./policy { Policy }
 import ./resolve { Request, Resolution }
 import ./syntax { Line }
@@ -13,7 +14,8 @@ pub fn lines_of(file: Str, text: Str) -> List<Line> {
 
 // Parses a configuration that includes no files.
 pub fn config_of(text: Str) -> Config {
-  Config(config.parse(lines_of("config", text), _ => []), "ann")
+  var ignored = List<Patterns>()
+  Config(config.parse(lines_of("config", text), edit ignored, (_, edit _ignored) => []), "ann")
 }
 
 pub fn resolved(config: Config, name: Str) -> Resolution {

@@ -3,6 +3,7 @@ import glob
 import io
 import system
 import ./config { Config, Item }
+import ./patterns { Patterns }
 import ./syntax { Line, Place }
 
 const max_include_depth = 16  // This is ssh's own limit.
@@ -26,8 +27,8 @@ pub fn account_name(user_id: Int) -> Text? {
 }
 
 pub fn read_config(path: Path, folders: Folders, local_user: Str) -> Config {
-  var loader = Loader { folders }
-  Config(loader.read_file(path, 0), local_user)
+  var loader = Loader { folders }, ignored = List<Patterns>()
+  Config(loader.read_file(path, 0, edit ignored), local_user)
 }
 
 type Loader {
@@ -38,13 +39,17 @@ type Loader {
   names: Map<(Int, Int), Text> = Map(),
 }
 
-fn Loader.read_file(edit self, path: Path, depth: Int) -> List<Item> {
+fn Loader.read_file(edit self, path: Path, depth: Int, edit ignored: List<Patterns>) -> List<Item> {
   stat = io.stat(path) else fail io.error(path, :missing)
   name = copy @names.get_or_insert((stat.device, stat.inode), path.display())
-  config.parse(read_lines_as(name, path), line => @include(line, depth + 1))
+  config.parse(
+    read_lines_as(name, path),
+    edit ignored,
+    (line, edit so_far) => @include(line, depth + 1, edit so_far),
+  )
 }
 
-fn Loader.include(edit self, line: Line, depth: Int) -> List<Item> {
+fn Loader.include(edit self, line: Line, depth: Int, edit ignored: List<Patterns>) -> List<Item> {
   var items = List<Item>()
   for pattern in line.arguments() {
     files = @find_files(pattern, line.place)
@@ -54,7 +59,7 @@ fn Loader.include(edit self, line: Line, depth: Int) -> List<Item> {
         fail line.place.invalid("includes nest more than {max_include_depth} deep, or in a loop")
       }
 
-      items.append(@read_file(named_by_include(file), depth))
+      items.append(@read_file(named_by_include(file), depth, edit ignored))
     }
   }
 

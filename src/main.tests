@@ -171,14 +171,14 @@ test "explain shows each way that a command could end" with scenarios {
 }
 
 test "lines that do nothing get notes, which don't fail the check" with scenarios {
-  config = "Include gone/*; Protocol 2; ProxyJmp a; ProxyJmp b; Host old; Cipher des; Host db"
+  config = "Include gone/*; Protocol 2; IgnoreUnknown *; ProxyJmp a; ProxyJmp b; Host old; Cipher des; Host db"
   with_files([("config", config), ("hosts", "db")], () => {
     expect run_command("-F config check hosts") == printing("""
       config:1: unmatched: gone/* matches no file
-      config:5: unmatched: Host old matches no known host
+      config:6: unmatched: Host old matches no known host
       config:2: ignored: ssh no longer uses Protocol
-      config:3: ignored: ProxyJmp isn't a known option
       config:4: ignored: ProxyJmp isn't a known option
+      config:5: ignored: ProxyJmp isn't a known option
       Checked 1 host: 0 problems, 5 notes.
       """)
   })
@@ -289,5 +289,19 @@ test "an unknown option is refused, even in a block that matches nothing" with s
   with_files([("config", config), ("hosts", "db")], () => {
     expect run_command("-F config {each("check hosts", "explain db")}")
       == refusal("config:5: ssh has no option ProxyJmp")
+  })
+}
+
+test "an IgnoreUnknown line counts for all that's read after it, in any file" with scenarios {
+  files = [
+    ("home/.ssh/ignore", "IgnoreUnknown VendorMode"),
+    ("home/.ssh/vendor", "Host db; VendorMode fast"),
+    ("early", "Host other; Include ignore; Host db; Include vendor"),
+    ("late", "Host other; Include vendor ignore"),
+  ]
+  with_files(files, () => {
+    expect run_command("-F early explain db").stdout.contains("VendorMode fast")
+    expect run_command("-F late explain db")
+      == refusal("home/.ssh/vendor:2: ssh has no option VendorMode")
   })
 }

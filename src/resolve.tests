@@ -87,3 +87,17 @@ test "a malformed Match is refused" {
     ..,
   }
 }
+
+test "any earlier IgnoreUnknown line lets an option through, whichever block it's in" {
+  earlier = each(
+    "Host other; IgnoreUnknown VENDOR*",
+    "IgnoreUnknown other; IgnoreUnknown vendor?ode",
+    "IgnoreUnknown vendormode; IgnoreUnknown *,!vendormode",
+  )
+  expect settings_of("{earlier}; Host db; VendorMode fast", "db").ends_with("VendorMode fast")
+}
+
+test "an obsolete option, or another version's, needs no IgnoreUnknown" {
+  line = each("Protocol 2", "UseKeychain yes", "WarnWeakCrypto no")
+  expect settings_of(line, "db") == line
+}
