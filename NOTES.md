@@ -46,6 +46,7 @@ Routes and policies:
 - In `ProxyJump a,b`, a is reached by its own ProxyJump and b's own is ignored, as in ssh.
 - A ProxyJump with a comma after its list, even in a comment, is refused, since ssh misreads it. `ProxyJump none # why` names a host called none, as in ssh. A `$` or a backslash in a jump host is kept as it's written, though ssh hands it to a shell.
 - The flags of a ProxyCommand's ssh, such as -A and -i, come before that jump host's own settings. `-vv` is taken for `-v`, and -N and -T set nothing. The command is taken to read the configuration that's being checked, though ssh doesn't pass its -F on.
+- The remote command may be quoted as a whole, as in `ssh gate 'nc %h %p'`, but a `2>/dev/null` has to be outside the quotes.
 - As in ssh, a flag such as -A wins over an `-o`, and otherwise the first value on the command line does. Tokens in an `-o` are the destination's. A malformed one, such as `-o Port=x`, leaves the command unfollowed. The key of an -i is listed before those of an `-o`.
 - A jump host that's spelled like the destination's HostName, with the same user and port, is a loop, because ssh refuses it.
 - A route is taken to be endless once tokens make a jump host's name or user longer than 255 bytes, or the HostName, User, HostKeyAlias or CanonicalDomains of an `-o`.

@@ -64,13 +64,13 @@ The proofs run from the parsed configuration and inventory, and the lines of the
 - **The policy.** Each `Gateway` and `Require` line covers exactly the hosts that the `Hosts` line above it chooses, and each `Together` line those that it chooses. A policy is accepted only if it demands something, and has a rule for the hosts of each `Hosts` line. Matching one pattern against one name is only tested, and so is reading a line's gateways or value.
 - **Gateways.** A `Gateway` line is reported exactly when one of its hosts is on a route that doesn't loop, and neither that host nor a hop before it counts as one of its gateways, by the rule above. So a check never passes while a covered host's route loops or avoids its gateway, and a machine that only shares the gateway's address, under another name and behind other jump hosts, doesn't count. Working out names and ports is only tested.
 - **Required values.** A `Require` line is reported exactly when, on some route, one of its hosts doesn't have the option set, or has another value in effect. Comparing two values is only tested.
-- **Tunnels.** A session's tunnels are exactly those of its hops, less exact repeats and those that ClearAllForwardings drops. If two of them overlap, in one session or in two that share a `Together` line, under conditions that can both hold, then each has a clash reported at its own line or a rival's. No other line has one. Two numeric addresses overlap exactly when some connection could reach both. Names other than `localhost`, and sockets, are compared by their spelling. Working out a tunnel's addresses from its line is only tested.
+- **Tunnels.** A session's tunnels are exactly those of its hops, less exact repeats and those that ClearAllForwardings drops. If two of them overlap, in one session or in two that share a `Together` line, under conditions that can both hold, then each has a clash reported at its own line or a rival's. No other line has one. Two numeric addresses overlap exactly when some connection could reach both. Names other than `localhost`, and sockets, are compared by their spelling. Working out a tunnel's addresses from its line is only tested, and so is telling which jump hosts run nc, and so keep their tunnels.
 - **Conditions.** However each `Match exec` or DNS lookup turns out, one of the cases that are tried agrees with it, and no two cases can both be true. All of the above holds over those cases, and merging them loses no finding and makes none up. Deciding which conditions are the same one is only tested, and so is that a case's result depends on just the conditions that it asked about.
 
 src/check.stet has the claims about the whole check, and src/harms.stet has what must never happen.
 
 ## What's only tested
-Besides the parts that are named above, these are reading the files, the notes, the exit code, and the report's wording. That includes the hosts and conditions that a finding lists, and the line that a loop is reported at.
+Besides the parts that are named above, these are reading the files, the notes, the exit code, and the report's wording. That includes the hosts and conditions that a finding lists, and the line that a loop is reported at. Refusing an unknown option or a group in a second case is only tested too. That a hop through `nc` is judged as one through `-W` is, apart from its tunnels, is tested on generated configurations.
 
 Five scripts compare the built program with `ssh -G`. They're skipped unless OpenSSH 9.2 is installed. The second needs Debian's build, and the last a C compiler.
 - test/against_ssh.py compares routes and settings on random configurations, and deletes the shadowed lines to see that ssh doesn't notice.

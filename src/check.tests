@@ -138,6 +138,7 @@ const busy_config = """
   ProxyJump bo@[::1]:2,ssh://%r@gate; LocalForward [::]:80 "/run/é"; DynamicForward *:80
   Match final !exec 'up %h' user=ann,bo; Port 2; ProxyCommand ssh -qW %h:%p -lé -p2 db2
   Host gate; ProxyJump none; GatewayPorts yes
+  Host db3; ProxyCommand ssh -oPort=%p -o 'User é%r' gate nc -w1 %h %p 2>/dev/null
   """
 
 // A panic or a hang fails this. Refusing the input doesn't.
@@ -145,7 +146,9 @@ test "a damaged configuration is checked or refused" (edits: List<(u16, u8)>) {
   var bytes = copy busy_config.bytes
   for (position, byte) in edits.first_items(3) { bytes[Int(position) % bytes.size] = byte }
   _ = tasks.isolated(limits: tasks.Limits { cpu: :total(5s), memory: 1 << 28 }, () => {
-    report_of(bytes.utf8_lossy(), "db1; db2", "Hosts *; Gateway gate; Together *") catch _ { "" }
+    report_of(bytes.utf8_lossy(), "db1; db2; db3", "Hosts *; Gateway gate; Together *") catch _ {
+      ""
+    }
   })
 }
 

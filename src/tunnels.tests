@@ -62,6 +62,16 @@ test "a jump host that runs nc opens its tunnels, unless it says not to" {
   expect report("{config}; ClearAllForwardings yes", "Together *") == clean
 }
 
+test "of the sessions that share a gateway, only those through nc clash on its tunnel" {
+  config = "Host db1 db2; ProxyCommand ssh gate nc %h %p; "
+    + "Host web; ProxyCommand ssh -W %h:%p gate 2> /dev/null; Host gate; DynamicForward 1080"
+  expect report_of(config, "db1; db2; web", "Hosts *; Gateway gate; Together *") == """
+    config:6: clash: DynamicForward 1080 competes for its local address
+      127.0.0.1:1080 is also taken by this same line, for db2 with db1
+    Checked 3 hosts: 1 problem.
+    """
+}
+
 test "only the hop that runs nc opens its tunnels" {
   config = "Host a b; ProxyJump inner; Host inner; ProxyCommand ssh gate nc %h %p; Host gate; ProxyJump outer"
   hop = each("inner", "gate", "outer")
