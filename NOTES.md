@@ -1,7 +1,8 @@
 # Notes
 
 ## Open questions
-- **Should `ssh -N gate nc %h %p` fail the check?** It's followed, since the nc form takes the same flags as -W. But -N keeps ssh from running nc, so the login hangs. A RemoteCommand for gate stops it too, and isn't reported either.
+- **Should a second IgnoreUnknown line be called shadowed while an unknown option relies on it?** It is, since ssh uses only the first. But the checker accepts an option that any such line matches, so once that line is deleted, `diff` refuses the configuration, as `check` does. ssh refused it all along.
+- **Should `-o SessionType=none` leave the nc form unfollowed, as -N does?** It keeps nc from running too, but only -N was settled, so it's still followed.
 
 ## Rules that must always hold
 1. The first value found for an option is the one that I get, as with ssh.
@@ -10,9 +11,11 @@
 4. A route that can be followed is reported as a loop exactly when it would never arrive.
 5. A production host never passes the check if its route avoids its gateway, or can't be followed to it.
 6. Two tunnels clash only when their sessions run together and their local addresses and ports overlap, and then I'm always told.
-7. Checking opens no connection, runs no command from my configuration and changes no file.
+7. Checking or comparing opens no connection, runs no command from my configuration and changes no file.
 8. A hop through `nc` is checked for loops, gateways, required values and shadowing just as one through `-W` is.
 9. A machine that only shares my gateway's address, behind other jump hosts and under another name, never passes for it.
+10. A host counts as changed exactly when, for some way that the conditions could turn out, its route differs, or a compared value does, its own or a jump host's.
+11. Deleting the lines that `check` calls shadowed changes no host of that inventory.
 
 ## Other rules
 Reading the configuration:
@@ -45,7 +48,7 @@ Shadowing:
 Routes and policies:
 - In `ProxyJump a,b`, a is reached by its own ProxyJump and b's own is ignored, as in ssh.
 - A ProxyJump with a comma after its list, even in a comment, is refused, since ssh misreads it. `ProxyJump none # why` names a host called none, as in ssh. A `$` or a backslash in a jump host is kept as it's written, though ssh hands it to a shell.
-- The flags of a ProxyCommand's ssh, such as -A and -i, come before that jump host's own settings. `-vv` is taken for `-v`, and -N and -T set nothing. The command is taken to read the configuration that's being checked, though ssh doesn't pass its -F on.
+- The flags of a ProxyCommand's ssh, such as -A and -i, come before that jump host's own settings. `-vv` is taken for `-v`, and -N and -T set nothing. With -N, the nc form is unfollowed, since nc never runs. The command is taken to read the configuration that's being checked, though ssh doesn't pass its -F on.
 - The remote command may be quoted as a whole, as in `ssh gate 'nc %h %p'`, but a `2>/dev/null` has to be outside the quotes.
 - As in ssh, a flag such as -A wins over an `-o`, and otherwise the first value on the command line does. Tokens in an `-o` are the destination's. A malformed one, such as `-o Port=x`, leaves the command unfollowed. The key of an -i is listed before those of an `-o`.
 - A jump host that's spelled like the destination's HostName, with the same user and port, is a loop, because ssh refuses it.
@@ -60,3 +63,11 @@ Tunnels:
 - A session's own tunnels clash without a Together line. `Together a b` and `Together b c` don't put a with c.
 - `localhost` is 127.0.0.1 and ::1, `0.0.0.0` is all of IPv4 only, and `::` is all of IPv6 only. An address may be written in any way that ssh takes, such as `127.1`, or `0` for 0.0.0.0. Any other name isn't looked up, and overlaps just itself and an IPv4 wildcard. Sockets overlap if their paths are spelled the same, once the tokens that differ from host to host are replaced. `%C` is shown with what it's a hash of, as in `%C(ann@db:22)`.
 - Each tunnel that clashes is reported with its first rival, and not with every one.
+
+Comparing with a saved copy:
+- Values are compared as `Require` compares them, so `User yes` is `User true`, and tokens stay as they're written. HostName, User and Port have the values in `explain`'s heading. The case of an unknown or obsolete keyword doesn't count, and it's shown in its present spelling, if it has one.
+- Each line of an option that adds up is one item of its list, so `SendEnv A B` differs from `SendEnv A` and `SendEnv B`. The exceptions to the first-value rule make lists too.
+- An exact repeat of a key, a certificate or a tunnel is dropped. A LocalForward or a DynamicForward is a repeat if it would be one for clashes, and the others only if they're spelled the same.
+- A route loops if `check` would call it a loop, which includes `endless jump hosts`. The known jump hosts of a route through an unknown command are compared.
+- A host's limit of 4,096 cases covers both configurations together. The copy's conditions are listed first.
+- `--ssh-dir` is only for the present configuration. OLD's folder is the one in its path, even if OLD is a link.
