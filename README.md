@@ -37,7 +37,7 @@ It exits with 0 if there's no problem, 1 if there is, 2 if an input is missing o
 
 An unknown option is refused in any block, by both `check` and `explain`, unless an `IgnoreUnknown` line that was read before it matches it, ignoring case. Any such line counts, whichever block it's in. ssh uses only the first that applies to the host, so it may still refuse a file that passes here.
 
-A ProxyCommand is followed if it's `ssh -W %h:%p HOST` or `ssh HOST nc %h %p`. ssh may have any of `-46AaCNqTvx`, and one each of `-i`, `-l` and `-p`. It may have `-o Option=value` too, unless that's for ProxyJump, ProxyCommand, LocalForward, RemoteForward, DynamicForward or an unknown option. The remote program may be `nc`, `ncat` or `netcat`, with or without a path, and may have `-w` or `-q` with a whole number. Either form may end in `2>/dev/null`, and has no other shell syntax, such as `$` or `*`.
+A ProxyCommand is followed if it's `ssh -W %h:%p HOST` or `ssh HOST nc %h %p`. ssh may have any of `-46AaCNqTvx`, and one each of `-i`, `-l` and `-p`. It may have `-o Option=value` too, unless that's for ProxyJump, ProxyCommand, LocalForward, RemoteForward, DynamicForward or an unknown option. The remote program may be `nc`, `ncat` or `netcat`, with or without a path, and may have `-w` or `-q` with a whole number. Either form may end in `2>/dev/null`, and has no other shell syntax, such as `$` or `*`. With `-N`, the nc form isn't followed, since nc never runs. A RemoteCommand for the jump host stops nc too, but that isn't reported.
 
 ## The inventory and the policy
 Each line of the inventory has a host's name, as you'd give it to ssh, and then any groups that it's in. A name may have letters, digits and any of `-_.:/+%~^`, and a group's may have `=`. Two groups that differ only in case are refused. Other misspellings aren't caught, so a host in `prdo` escapes the rules for `@prod`. In both files, a `#` at the start of a word begins a comment.

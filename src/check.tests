@@ -172,6 +172,17 @@ test "a jump host that runs nc is known, and may be the gateway" {
     == "Checked 1 host: 0 problems."
 }
 
+test "a gateway that's told not to run nc isn't passed" {
+  config = "Host db; ProxyCommand ssh -N gate nc %h %p; Host web; ProxyCommand ssh -N -W %h:%p gate"
+  expect report_of(config, "db; web", "Hosts db web; Gateway gate") == """
+    policy:2: bypass: the route must pass through gate
+      it goes through an unknown command, by ProxyCommand ssh -N gate nc %h %p (config:2), for db
+    config:2: unfollowed: a route is only followed up to this command
+      by ProxyCommand ssh -N gate nc %h %p (config:2), for db
+    Checked 2 hosts: 1 problem, 1 note.
+    """
+}
+
 type Host = a | b | c | d
 
 table Flags | text: Str {

@@ -87,7 +87,7 @@ pub fn from_command(written: Str) -> Jump? {
   Arguments { values, flags, option_lines, login, remote } = try parse_arguments(words[1..])
   reaches_destination = match values.get('W') {
     some(target) => target is "%h:%p" | "[%h]:%p" and remote.is_empty()
-    none => is_netcat(remote.join(" "))
+    none => is_netcat(remote.join(" ")) and not flags.has('N')  // With -N, ssh runs no command.
   }
 
   if not reaches_destination or not option_lines.all(can_follow) { return none }

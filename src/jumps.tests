@@ -40,6 +40,16 @@ test "ssh with nc names a jump host, and nc's options aren't ssh's" {
     == Jump { host: "gate", user: "ann", port: 2, runs_netcat: true }
 }
 
+test "-N keeps nc from running, wherever it stands, and makes no difference to -W" {
+  login = each("-N gate", "gate -N", "-qNT gate", "-Np 2 gate")
+  expect from_command("ssh {login} nc %h %p") is none
+  expect from_command("ssh {login} -W %h:%p")?.host == "gate"
+}
+
+test "an N in a flag's value isn't -N" {
+  expect from_command("ssh {each("-lN", "-i -N")} gate nc %h %p")?.host == "gate"
+}
+
 test "a command that might go elsewhere names none" {
   command = each(
     "nc -x gate:1080 %h %p",
