@@ -2,6 +2,7 @@
 import ./cases { Answers }
 import ./check
 import ./config { Config }
+import ./diff
 import ./inventory
 import ./patterns { Patterns }
 import ./policy { Policy }
@@ -13,9 +14,9 @@ pub fn lines_of(file: Str, text: Str) -> List<Line> {
 }
 
 // Parses a configuration that includes no files.
-pub fn config_of(text: Str) -> Config {
+pub fn config_of(text: Str, file: Str = "config") -> Config {
   var ignored = List<Patterns>()
-  Config(config.parse(lines_of("config", text), edit ignored, (_, edit _ignored) => []), "ann")
+  Config(config.parse(lines_of(file, text), edit ignored, (_, edit _ignored) => []), "ann")
 }
 
 pub fn resolved(config: Config, name: Str) -> Resolution {
@@ -31,4 +32,10 @@ pub fn report_of(config_text: Str, hosts: Str, policy_text: Str = "") -> Text {
 
   report = check.check(config_of(config_text), inventory, policy)
   report.lines(inventory.hosts().size, false).join("\n")
+}
+
+pub fn diff_of(saved: Str, present: Str, hosts: Str) -> Text {
+  inventory = inventory.parse("hosts", lines_of("hosts", hosts))
+  comparison = diff.compare(config_of(saved, "old/config"), config_of(present), inventory)
+  comparison.lines(inventory.hosts().size, false).join("\n")
 }

@@ -7,8 +7,9 @@ import system
 import unix { Process }
 import ./check
 import ./config { Config }
+import ./diff
 import ./explain
-import ./inventory
+import ./inventory { Inventory }
 import ./load
 import ./policy { Policy }
 import ./syntax
@@ -23,13 +24,18 @@ data Options {
 
 type Command =
   | check(inventory: cli.File, CheckOptions)  // check every host in an inventory
-  | explain(host: HostName)                   // show one host's route, and each hop's settings
+  | explain(host: HostName)  // show one host's route, and each hop's settings
+  | diff(old: cli.File, inventory: cli.File, DiffOptions)  // show what changed since a saved copy
 
 type HostName = Text where inventory.is_host_name(it), "has to be the name of one host"
 
 data CheckOptions {
   policy: cli.File?,  // gateways, required values and sessions that run together
   verbose: Bool,      // name every host, and not just the first few of each finding
+}
+
+data DiffOptions {
+  verbose: Bool,  // name every host, and not just the first few of each change
 }
 
 Options is cli.Cli {
@@ -40,18 +46,21 @@ Options is cli.Cli {
 }
 
 CheckOptions is cli.Cli { policy as "-p --policy FILE", verbose as "-v --verbose" }
+DiffOptions is cli.Cli { verbose as "-v --verbose" }
 
-const exit_problems: u8 = 1
+const exit_findings: u8 = 1  // There's a problem, or a host has changed.
 const exit_bad_input: u8 = 2
 const exit_output_lost: u8 = 3
 
-data Outcome { lines: List<Text>, has_problems: Bool = false }
+data Outcome { lines: List<Text>, has_findings: Bool = false }
 
 fn run(options: Options) -> Outcome {
   config = read_config(options)
   match options.command {
     :check(inventory_file, check_options) => run_check(config, inventory_file.path(), check_options)
     :explain(host) => Outcome { lines: explain.explain(config, host) }
+    :diff(saved_file, inventory_file, diff_options) =>
+      run_diff(config, saved_file, inventory_file.path(), diff_options)
   }
 }
 
@@ -68,8 +77,12 @@ fn read_config(options: Options) -> Config {
   load.read_config(path, load.Folders { home, ssh_folder }, local_user)
 }
 
+fn read_inventory(path: Path) -> Inventory {
+  inventory.parse(path.display(), load.read_lines(path))
+}
+
 fn run_check(config: Config, inventory_path: Path, options: CheckOptions) -> Outcome {
-  inventory = inventory.parse(inventory_path.display(), load.read_lines(inventory_path))
+  inventory = read_inventory(inventory_path)
   policy = match options.policy?.path() {
     some(path) => policy.parse(path.display(), load.read_lines(path), inventory)
     none => Policy {}
@@ -78,8 +91,29 @@ fn run_check(config: Config, inventory_path: Path, options: CheckOptions) -> Out
   report = check.check(config, inventory, policy)
   Outcome {
     lines: report.lines(inventory.hosts().size, options.verbose),
-    has_problems: report.problem_count() > 0,
+    has_findings: report.problem_count() > 0,
   }
+}
+
+fn run_diff(
+  present: Config,
+  saved_file: cli.File,
+  inventory_path: Path,
+  options: DiffOptions,
+) -> Outcome {
+  saved = read_saved_config(saved_file, present.local_user)
+  inventory = read_inventory(inventory_path)
+  comparison = diff.compare(saved, present, inventory)
+  Outcome {
+    lines: comparison.lines(inventory.hosts().size, options.verbose),
+    has_findings: comparison.changed_count() > 0,
+  }
+}
+
+fn read_saved_config(file: cli.File, local_user: Str) -> Config {
+  folder: Path = "{file.setting().parent_folder()}"
+  folders = load.Folders { home: settings.path("HOME"), ssh_folder: folder }
+  load.read_config(file.path(), folders, local_user)
 }
 
 fn print(lines: [Text]) {
@@ -106,5 +140,5 @@ fn main() -> u8 {
     return report_error(exit_output_lost, "the output is incomplete: {e}")
   }
 
-  if outcome.has_problems { exit_problems } else { 0 }
+  if outcome.has_findings { exit_findings } else { 0 }
 }

@@ -305,3 +305,44 @@ test "an IgnoreUnknown line counts for all that's read after it, in any file" wi
       == refusal("home/.ssh/vendor:2: ssh has no option VendorMode")
   })
 }
+
+test "diff exits with 1 if a host changed, and names five hosts without -v" with scenarios {
+  files = [
+    ("old/config", "Host web*; ProxyJump gate"),
+    ("config", "Host *; ProxyJump gate"),
+    ("hosts", "web1; web2; web3; web4; web5; web6"),
+  ]
+  with_files(files, () => {
+    expected = """
+      route: was gate, now a loop -> gate, for web1, web2, web3, web4, web5 and 1 more
+      Compared 6 hosts: 6 changed.
+      """
+    expect run_command("-F config diff old/config hosts") == printing(expected, 1)
+    expect run_command("-F config diff old/config hosts -v").stdout.contains("web5, web6\n")
+  })
+}
+
+test "diff exits with 0 if no host changed, whatever check would find" with scenarios {
+  config = "ProxyJump gate; User a; User b"
+  with_files([("saved", config), ("home/.ssh/config", config), ("hosts", "db")], () => {
+    expect run_command("diff saved hosts") == printing("Compared 1 host: 0 changed.")
+  })
+}
+
+test "diff refuses a missing or malformed input, old or present" with scenarios {
+  files = [
+    ("old/config", "Host db; ProxyJmp gate"),
+    ("config", "Host db; ProxyJump gate"),
+    ("hosts", "db"),
+    ("empty", ""),
+  ]
+  (command, message) = each(
+    ("-F config diff old/config hosts", "old/config:2: ssh has no option ProxyJmp"),
+    ("-F old/config diff config hosts", "old/config:2: ssh has no option ProxyJmp"),
+    ("-F config diff config empty", "empty:1: the inventory lists no host"),
+    ("-F config diff gone hosts", "gone: no such file or folder"),
+    ("-F gone diff config hosts", "gone: no such file or folder"),
+    ("-F config diff config gone", "gone: no such file or folder"),
+  )
+  with_files(files, () => { expect run_command(command) == refusal(message) })
+}

@@ -105,7 +105,7 @@ pub fn Report.lines(self, host_count: Int, names_every_host: Bool) -> List<Text>
   lines
 }
 
-fn list_hosts(hosts: [Text], names_every_host: Bool) -> Text {
+pub fn list_hosts(hosts: [Text], names_every_host: Bool) -> Text {
   if names_every_host or hosts.size <= hosts_in_short_list { return hosts.join(", ") }
   "{hosts[..hosts_in_short_list].join(", ")} and {hosts.size - hosts_in_short_list} more"
 }

@@ -158,13 +158,20 @@ pub fn Route.runs_netcat(self, at: Size) -> Bool {
     and jump.runs_netcat
 }
 
-// The hops in the order that a connection travels, as in `gate -> db`.
-pub fn Route.summary(self) -> Text {
-  names = @hops.reversed().map(hop => hop.name()).join(" -> ")
+// The jump hosts in the order that a connection travels, as in `edge -> gate`.
+pub fn Route.way_in(self) -> Text {
+  var names = @hops[1..].map(hop => hop.name())
   match @end {
-    :direct => if @hops.size == 1 { "direct" } else { names }
-    :unknown_proxy => "an unknown command -> {names}"
-    :loop_to(_) | :own_jump_host => "a loop -> {names}"
-    :endless => "endless jump hosts -> {@hops[0].name()}"
+    :direct => if names.is_empty() { return "direct" }
+    :unknown_proxy => names.push("an unknown command")
+    :loop_to(_) | :own_jump_host => names.push("a loop")
+    :endless => return "endless jump hosts"
   }
+
+  names.reversed().join(" -> ")
+}
+
+// The way in and then the destination, as in `gate -> db`, or just `direct`.
+pub fn Route.summary(self) -> Text {
+  if @end is :direct and @hops.size == 1 { @way_in() } else { "{@way_in()} -> {@hops[0].name()}" }
 }

@@ -44,11 +44,13 @@ expect_text out 'conf.d/user:1), for db'
 # The inventory may come from a pipe, and no command in the configuration is run.
 printf 'Match exec "touch ran"\n  ProxyCommand touch ran\n' > config
 echo db | expect_exit 0 "$PROGRAM" -F config check /dev/stdin
+echo db | expect_exit 0 "$PROGRAM" -F config diff config /dev/stdin
 test ! -e ran
 
 # A report that can't be written doesn't pass for a clean one.
 if [ -w /dev/full ]; then
   expect_exit 3 sh -c '"$PROGRAM" -F config check hosts > /dev/full'
+  expect_exit 3 sh -c '"$PROGRAM" -F config diff config hosts > /dev/full'
 fi
 
 # With no $USER, the local user is the account's name.
