@@ -112,7 +112,7 @@ fn run_diff(
 
 fn read_saved_config(file: cli.File, local_user: Str) -> Config {
   folder: Path = "{file.setting().parent_folder()}"
-  folders = load.Folders { home: settings.path("HOME"), ssh_folder: folder }
+  folders = load.Folders { home: settings.path("HOME"), ssh_folder: folder, is_saved_copy: true }
   load.read_config(file.path(), folders, local_user)
 }
 

@@ -346,3 +346,50 @@ test "diff refuses a missing or malformed input, old or present" with scenarios 
   )
   with_files(files, () => { expect run_command(command) == refusal(message) })
 }
+
+test "throughout a saved copy, its folder stands for ~/.ssh, whatever --ssh-dir says"
+    with scenarios {
+  files = [
+    ("old/config", "Include ~/.ssh/conf.d/*"),
+    ("old/conf.d/a", "Include gates; Host *; ProxyJump gate"),
+    ("old/gates", "Host gate; ProxyJump none; User jump"),
+    ("new/config", "Include conf.d/*"),
+    ("new/conf.d/a", "Include gates; Host *; ProxyJump gate"),
+    ("new/gates", "Host gateway; ProxyJump none; User jump"),
+    ("hosts", "db; web"),
+  ]
+  with_files(files, () => {
+    expected = """
+      route: was gate, now a loop -> gate, for db, web
+      Compared 2 hosts: 2 changed.
+      """
+    expect run_command("-F new/config --ssh-dir new diff old/config hosts") == printing(expected, 1)
+  })
+}
+
+test "a copy's other includes are read where they point" with scenarios {
+  (pattern, way) = each(
+    ("way", "copied"),
+    ("~/.ssh/way", "copied"),
+    ("~/.ssh//w*", "copied"),
+    ("~/way", "home"),
+    ("~/.ssh2/way", "beside"),
+    ("/etc/way", "system"),
+  )
+  folder = each("", "old/", "copy[1]/")
+  (saved, saved_way, include) = ("{folder}saved", "{folder}way", "Include {pattern}")
+  files: List<(Str, Str)> = [
+    (saved, include),
+    (saved_way, "Host db; ProxyJump copied"),
+    ("home/way", "Host db; ProxyJump home"),
+    ("home/.ssh2/way", "Host db; ProxyJump beside"),
+    ("/etc/way", "Host db; ProxyJump system"),
+    ("home/.ssh/config", "Include ~/.ssh/way"),
+    ("home/.ssh/way", "Host db; ProxyJump present"),
+    ("hosts", "db"),
+  ]
+  with_files(files, () => {
+    expect run_command("--ssh-dir elsewhere diff {saved} hosts").stdout
+      .starts_with("route: was {way}, now present, for db\n")
+  })
+}
