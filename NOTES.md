@@ -65,7 +65,7 @@ Tunnels:
 - Each tunnel that clashes is reported with its first rival, and not with every one.
 
 Comparing with a saved copy:
-- Values are compared as `Require` compares them, so `User yes` is `User true`, and tokens stay as they're written. HostName, User and Port have the values in `explain`'s heading. The case of an unknown or obsolete keyword doesn't count, and it's shown in its present spelling, if it has one.
+- Values are compared as `Require` compares them, so `User yes` is `User true`, and tokens stay as they're written. HostName, User and Port have the values in `explain`'s heading. The case of an unknown or obsolete keyword doesn't count, and it's shown as it was last spelled, in the present configuration if it's there.
 - Each line of an option that adds up is one item of its list, so `SendEnv A B` differs from `SendEnv A` and `SendEnv B`. The exceptions to the first-value rule make lists too.
 - An exact repeat of a key, a certificate or a tunnel is dropped. A LocalForward or a DynamicForward is a repeat if it would be one for clashes, and the others only if they're spelled the same.
 - A route loops if `check` would call it a loop, which includes `endless jump hosts`. The known jump hosts of a route through an unknown command are compared.

@@ -61,7 +61,7 @@ pub spec fn has_value(choices: Choices, required: Required) -> Bool {
   (any setting in choices.met { choices.uses(setting) and setting.option == required.option })
     and every setting in choices.met {
       if choices.uses(setting) and setting.option == required.option {
-        is_same_value(setting.arguments, required.value)
+        options.is_same_value(setting.arguments, required.value)
       }
     }
 }
@@ -197,14 +197,11 @@ fn value_finding(required: Required, place: Place, hop: Resolution) -> Finding? 
   detail = if settings.is_empty() {
     "it isn't set"
   } else {
-    wrong =
-      try settings.first_where(setting => not is_same_value(setting.arguments, required.value))
+    wrong = try settings.first_where(
+      setting => not options.is_same_value(setting.arguments, required.value)
+    )
     "it's {wrong.arguments} ({wrong.place})"
   }
 
   Finding { kind: :policy, place, headline: "{required.option} must be {required.value}", detail }
-}
-
-fn is_same_value(a: Str, b: Str) -> Bool {
-  a == b or (options.parse_flag(a) is some(flag) and options.parse_flag(b) == flag)
 }
