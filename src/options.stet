@@ -66,6 +66,10 @@ pub fn is_command(option: Str) -> Bool {
   option is "ProxyCommand" | "LocalCommand" | "RemoteCommand" | "KnownHostsCommand"
 }
 
+pub fn is_tunnel(option: Str) -> Bool {
+  option is "LocalForward" | "RemoteForward" | "DynamicForward"
+}
+
 // Settings with the same slot compete, and the first one wins. Returns none for a setting that
 // neither loses to an earlier one nor keeps a later one out.
 pub fn slot_of(option: Str, words: [Text]) -> Text? {

@@ -158,6 +158,12 @@ pub fn Route.runs_netcat(self, at: Size) -> Bool {
     and jump.runs_netcat
 }
 
+// ssh -W drops a jump host's tunnels, unless that host's settings say not to.
+pub fn Route.opens_tunnels(self, at: Size) -> Bool {
+  is_cleared = @hops[at].choices.flag("ClearAllForwardings") else (at > 0 and not @runs_netcat(at))
+  not is_cleared
+}
+
 // The jump hosts in the order that a connection travels, as in `edge -> gate`.
 pub fn Route.way_in(self) -> Text {
   var names = @hops[1..].map(hop => hop.name())

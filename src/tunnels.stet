@@ -106,9 +106,7 @@ fn openings(route: Route) -> List<Opening> {
       found.has(opening) == (opening.hop < at and opens(route, opening))
     }
 
-    // ssh -W drops a jump host's tunnels, unless that host's settings say not to.
-    is_cleared = hop.choices.flag("ClearAllForwardings") else (at > 0 and not route.runs_netcat(at))
-    if not is_cleared { found.append(openings_of_hop(hop, at)) }
+    if route.opens_tunnels(at) { found.append(openings_of_hop(hop, at)) }
   }
 
   found

@@ -1,6 +1,8 @@
 // The values that a comparison looks at, for one hop of a route.
+import ./options
 import ./resolve { Resolution }
 import ./routes { Route }
+import ./setting { Setting }
 import ./syntax { Place }
 
 pub data Value {
@@ -22,8 +24,11 @@ pub fn Value.citation(self) -> Text {
 pub fn of_hop(route: Route, at: Size) -> List<Value> {
   hop = route.hops[at]
   var found = heading(hop)
-  for setting in hop.choices.in_effect() {
+  in_effect = hop.choices.in_effect()
+  for index, setting in in_effect {
     if setting.option is "HostName" | "User" | "Port" { continue }
+    if options.is_tunnel(setting.option) and not route.opens_tunnels(at) { continue }
+    if is_ignored_repeat(setting, in_effect[..index]) { continue }
     found.push(Value(setting.option, setting.arguments, setting.place))
   }
 
@@ -35,4 +40,14 @@ fn heading(hop: Resolution) -> List<Value> {
   [("HostName", hop.host_name()), ("User", "{hop.user()}"), ("Port", "{hop.port()}")].map(
     ((option, text)) => Value(option, text, hop.choices.winner(option)?.place)
   )
+}
+
+// ssh ignores an exact repeat of a key, a certificate or a tunnel.
+fn is_ignored_repeat(setting: Setting, earlier: [Frozen<Setting>]) -> Bool {
+  match setting.option {
+    "LocalForward" | "DynamicForward" => earlier.any(it => it.meaning == setting.meaning)
+    "IdentityFile" | "CertificateFile" | "RemoteForward" =>
+      earlier.any(it => it.option == setting.option and it.arguments == setting.arguments)
+    else => false
+  }
 }
