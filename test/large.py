@@ -1,6 +1,10 @@
 #!/usr/bin/env python3
-"""Checks 5,000 hosts against 1,500 wildcard blocks in 50 files, with one mistake of each kind."""
+"""Checks 5,000 hosts against 1,500 wildcard blocks in 50 files, with one mistake of each kind.
+
+Then mends two of them, and compares the result with a copy.
+"""
 import os
+import shutil
 import subprocess
 import time
 
@@ -10,6 +14,15 @@ SITES, SERVICES, COPIES = 50, 25, 4
 def write(path, lines):
     with open(path, "w") as file:
         file.write("\n".join(lines) + "\n")
+
+
+def hostcheck(command, *arguments):
+    started = time.monotonic()
+    done = subprocess.run(
+        [os.environ["PROGRAM"], "-F", "config", "--ssh-dir", ".", "--local-user", "ann", command, *arguments],
+        capture_output=True, text=True, timeout=60)
+    print(f"{command} took {time.monotonic() - started:.1f} s")
+    return done
 
 
 os.makedirs("sites", exist_ok=True)
@@ -28,20 +41,15 @@ for site in range(SITES):
 
 write("hosts", hosts)
 write("policy", policy)
-write("config", [
+config = [
     "Host gate.site7", "ProxyJump svc0-0.site7",  # This is a loop, and shadows its ProxyJump none.
     "Host svc3-1.site9", "ProxyJump none",
     "Host svc5-2.site1", "ForwardAgent yes", "DynamicForward *:2000",
     "Host *", "Include sites/*.conf", "ForwardAgent no", "LocalForward /run/%n /run/service",
-])
+]
+write("config", config)
 
-started = time.monotonic()
-done = subprocess.run(
-    [os.environ["PROGRAM"], "-F", "config", "--ssh-dir", ".", "--local-user", "ann",
-     "check", "hosts", "--policy", "policy"],
-    capture_output=True, text=True, timeout=60)
-print(f"{len(hosts)} hosts took {time.monotonic() - started:.1f} s")
-
+done = hostcheck("check", "hosts", "--policy", "policy")
 headings = [line.split(": ")[:2] for line in done.stdout.splitlines() if not line.startswith(" ")]
 assert done.returncode == 1 and headings == [
     ["./sites/7.conf:62", "loop"],
@@ -51,3 +59,20 @@ assert done.returncode == 1 and headings == [
     ["./sites/7.conf:2", "shadowed"],
     ["Checked 5,000 hosts", "5 problems."],
 ], done.stdout + done.stderr
+
+shutil.copytree("sites", "old/sites", dirs_exist_ok=True)
+write("old/config", config)
+write("config", config[4:] + ["Compression yes"])
+done = hostcheck("diff", "old/config", "hosts", "-v")
+*lines, last = done.stdout.splitlines()
+counts = {change: len(names.split(", ")) for change, names in (line.split(", for ") for line in lines)}
+assert done.returncode == 1 and last == "Compared 5,000 hosts: 5,000 changed.", last + done.stderr
+assert counts == {
+    "route: was a loop -> gate.site7, now gate.site7": 1,
+    "route: was a loop -> svc0-0.site7 -> gate.site7, now gate.site7": 99,
+    "route: was direct, now gate.site9": 1,
+    "ProxyJump: was none (old/config:4), now gate.site9 (./sites/9.conf:62)": 1,
+    "Compression: was unset, now yes (config:8)": 5000,
+    **{f"Compression at gate.site{site}: was unset, now yes (config:8)": 100 - (site == 9)
+       for site in range(SITES) if site != 7},
+}, counts
