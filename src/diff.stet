@@ -1,5 +1,5 @@
 // Compares the present configuration with a saved copy, for every host of the inventory.
-import ./cases { Answers }
+import ./cases { Answers, agree }
 import ./changes { Change }
 import ./config { Config }
 import ./inventory { Inventory }
@@ -11,13 +11,60 @@ pub type Comparison {
   hosts_by_change: Map<Change, List<Text>> = Map(),  // Each host comes with its conditions.
 }
 
+// Under these answers both routes can be worked out, and `is_changed` says whether they differ.
+spec fn turns_out(
+  saved: Config,
+  present: Config,
+  host: Str,
+  answers: Answers,
+  is_changed: Bool,
+) -> Bool {
+  opaque
+  routes.follow(saved, host, answers) returns was
+    and routes.follow(present, host, answers) returns now
+    and changes.differ(was, now) == is_changed
+}
+
+spec fn may_change(saved: Config, present: Config, host: Str) -> Bool {
+  opaque
+  any answers: Answers { turns_out(saved, present, host, answers, is_changed: true) }
+}
+
+spec fn never_changes(saved: Config, present: Config, host: Str) -> Bool {
+  opaque
+  every real: Answers {
+    any answers: Answers {
+      agree(answers, real) and turns_out(saved, present, host, answers, is_changed: false)
+    }
+  }
+}
+
 pub fn compare(saved: Config, present: Config, inventory: Inventory) -> Comparison {
+  // Rule 10: a host counts as changed exactly when it differs in some case.
+  claim if succeeds {
+    every host in result.changed {
+      inventory.groups_by_host.has(host) and may_change(saved, present, host)
+    }
+  }
+
+  claim if succeeds {
+    every host, _ in inventory.groups_by_host {
+      result.changed.has(host) or never_changes(saved, present, host)
+    }
+  }
+
   var comparison = Comparison {}
   for host, _ in inventory.groups_by_host { comparison.add_host(saved, present, host) }
   comparison
 }
 
 fn Comparison.add_host(edit self, saved: Config, present: Config, host: Str) {
+  claim every other in old @changed { @changed.has(other) }
+  claim if succeeds { @changed.has(host) or never_changes(saved, present, host) }
+  claim every other in @changed {
+    (old @changed).has(other) or (other == host and may_change(saved, present, host))
+  }
+
   possible = cases.explore(host, answers => find(saved, present, host, answers))
   merged = cases.merge(possible)
   if not merged.is_empty() { @changed.add(host) }
@@ -27,6 +74,10 @@ fn Comparison.add_host(edit self, saved: Config, present: Config, host: Str) {
 }
 
 fn find(saved: Config, present: Config, host: Str, answers: Answers) -> List<Change> {
+  claim if succeeds {
+    turns_out(saved, present, host, answers, is_changed: not result.is_empty())
+  }
+
   changes.between(routes.follow(saved, host, answers), routes.follow(present, host, answers))
 }
 
