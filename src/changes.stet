@@ -1,5 +1,7 @@
 // Finds how one host's route and settings differ between the saved configuration and the present
 // one.
+part change_harms
+
 import ./options
 import ./routes { Route }
 import ./values { Value }
@@ -32,11 +34,12 @@ spec fn lists_differ(was: [Value], now: [Value]) -> Bool {
     or any at in 0..was.size { not options.is_same_value(was[at].text, now[at].text) }
 }
 
+spec fn list_of(all: [Value], keyword: Str) -> [Value] {
+  all.filter(value => value.keyword == keyword)
+}
+
 spec fn option_differs(was: [Value], now: [Value], keyword: Str) -> Bool {
-  lists_differ(
-    was.filter(value => value.keyword == keyword),
-    now.filter(value => value.keyword == keyword),
-  )
+  lists_differ(list_of(was, keyword), list_of(now, keyword))
 }
 
 spec fn options_differ(was: [Value], now: [Value]) -> Bool {

@@ -93,3 +93,14 @@ pub fn Comparison.lines(self, host_count: Int, names_every_host: Bool) -> List<T
   lines.push("Compared {compared}: {@changed_count().with_commas()} changed.")
   lines
 }
+
+// She's never told that a host changed if she changed nothing.
+pub proof fn no_change_is_made_up(config: Config, inventory: Inventory) {
+  claim if compare(config, config, inventory) returns comparison { comparison.changed_count() == 0 }
+
+  prove every route: routes.Route { not changes.differ(route, route) } by {
+    changes.no_route_differs_from_itself(route)
+  }
+
+  prove every host: Text { not may_change(config, config, host) }
+}
