@@ -44,10 +44,12 @@ proof fn same_option_has_same_values(was: [Value], now: [Value], value: Value) {
   before = list_of(was, value.keyword)
   after = list_of(now, value.keyword)
   if before.find(value) is some(at) {
+    // Its like is at the same position in the other list.
     prove now.has(after[at]) and after[at].keyword == value.keyword
   }
 
   if after.find(value) is some(at) {
+    // The same holds the other way round.
     prove was.has(before[at]) and before[at].keyword == value.keyword
   }
 }
@@ -65,8 +67,4 @@ pub proof fn no_route_differs_from_itself(route: Route) {
 proof fn namesakes_are_not_paired(route: Route, at: Int, later: Int) {
   require 0 < at < later < route.hops.size
   claim not are_paired(route, at, route, later)
-
-  hops = route.hops
-  prove identical(hops[1..later], hops[1..at] + hops[at..later])
-  prove hops[at..later].count(hop => hop.request.name == hops[at].request.name) > 0
 }

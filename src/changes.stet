@@ -106,8 +106,10 @@ fn of_options(was: [Value], now: [Value], suffix: Str) -> List<Change> {
 
   var found = List<Change>()
   last_spellings = Map.of(was + now, value => (value.keyword, value.option))
-  prove every value in was { last_spellings.has(value.keyword) }
-  prove every value in now { last_spellings.has(value.keyword) }
+
+  // The loop covers the options of both sides, and no other option can differ.
+  prove (every value in was { last_spellings.has(value.keyword) })
+    and every value in now { last_spellings.has(value.keyword) }
   prove every other: Text {
     last_spellings.has(other) or not option_differs(was, now, other)
   }

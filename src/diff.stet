@@ -101,6 +101,4 @@ pub proof fn no_change_is_made_up(config: Config, inventory: Inventory) {
   prove every route: routes.Route { not changes.differ(route, route) } by {
     changes.no_route_differs_from_itself(route)
   }
-
-  prove every host: Text { not may_change(config, config, host) }
 }
