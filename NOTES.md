@@ -3,6 +3,7 @@
 ## Open questions
 - **Should a second IgnoreUnknown line be called shadowed while an unknown option relies on it?** It is, since ssh uses only the first. But the checker accepts an option that any such line matches, so once that line is deleted, `diff` refuses the configuration, as `check` does. ssh refused it all along.
 - **Should `-o SessionType=none` leave the nc form unfollowed, as -N does?** It keeps nc from running too, but only -N was settled, so it's still followed.
+- **Should a loop that's only worded differently count as a change?** It does, since a route is compared as `explain` words it. If a loop's ProxyJump gives a user or a port, splitting that line in two can make `explain` list one more hop of the same loop.
 
 ## Rules that must always hold
 1. The first value found for an option is the one that I get, as with ssh.

@@ -1,6 +1,6 @@
 # hostcheck
 
-Checks an OpenSSH client configuration for settings that never take effect, jump hosts that loop, bypassed gateways and tunnels that compete for a local port. It only reads files. It opens no connection, and runs no command.
+Checks an OpenSSH client configuration for settings that never take effect, jump hosts that loop, bypassed gateways and tunnels that compete for a local port. It also shows what an edit changes for each host. It only reads files. It opens no connection, and runs no command.
 
 Build it with `stet release -o out/hostcheck`, and put out/ on your PATH. Then `hostcheck check INVENTORY --policy POLICY` checks ~/.ssh/config and all that it includes. To try the sample, which has one of each problem:
 
@@ -35,7 +35,7 @@ As in ssh, a relative `Include` starts at ~/.ssh, wherever the configuration is.
 
 It exits with 0 if there's no problem, 1 if there is, 2 if an input is missing or malformed, and 3 if output was lost. Three kinds of note don't fail the check: `unmatched`, for a block or an Include that matches nothing, `ignored`, for an obsolete option or an unknown one that `IgnoreUnknown` allows, and `unfollowed`, for a ProxyCommand that isn't followed.
 
-An unknown option is refused in any block, by both `check` and `explain`, unless an `IgnoreUnknown` line that was read before it matches it, ignoring case. Any such line counts, whichever block it's in. ssh uses only the first that applies to the host, so it may still refuse a file that passes here.
+An unknown option is refused in any block, by every command, unless an `IgnoreUnknown` line that was read before it matches it, ignoring case. Any such line counts, whichever block it's in. ssh uses only the first that applies to the host, so it may still refuse a file that passes here.
 
 A ProxyCommand is followed if it's `ssh -W %h:%p HOST` or `ssh HOST nc %h %p`. ssh may have any of `-46AaCNqTvx`, and one each of `-i`, `-l` and `-p`. It may have `-o Option=value` too, unless that's for ProxyJump, ProxyCommand, LocalForward, RemoteForward, DynamicForward or an unknown option. The remote program may be `nc`, `ncat` or `netcat`, with or without a path, and may have `-w` or `-q` with a whole number. Either form may end in `2>/dev/null`, and has no other shell syntax, such as `$` or `*`. With `-N`, the nc form isn't followed, since nc never runs. A RemoteCommand for the jump host stops nc too, but that isn't reported.
 
@@ -55,6 +55,21 @@ The policy is optional. It chooses hosts of the inventory by ssh's patterns or b
 
 A hop counts as a gateway only if it has that gateway's HostName and port. If it also has the name on the Gateway line, the name is trusted, however the hop is reached. Under any other name it has to be reached as the gateway itself is, under the same conditions: both routes can be followed to their start, and their hops have the same HostNames and ports, in order. So an alias with another way in belongs on the Gateway line.
 
+## Seeing what an edit changes
+`hostcheck diff OLD INVENTORY` compares your configuration with a saved copy, whose main file is OLD. Here the sample's shadowed line is mended, by moving its defaults to the end:
+
+    $ cp -R example new
+    $ mv new/conf.d/10-defaults.conf new/conf.d/90-defaults.conf
+    $ hostcheck -F new/config --ssh-dir new diff example/config example/hosts
+    User: was ops (example/conf.d/10-defaults.conf:6), now dba (new/conf.d/20-hosts.conf:6), for db1.prod, db2.prod
+    Compared 4 hosts: 2 changed.
+
+It compares each host's route and options, and the options of each jump host that's on both routes, unless either loops. If a jump host's name repeats, its hops are paired from the host outward. Values are compared as `Require` compares them, and where a line stands doesn't count. An option with no value is `unset`, except for HostName, User and Port, so spelling out `Port 22` changes nothing. The order of an option that adds up matters, and a tunnel counts only if its hop would open tunnels. Each condition, such as `Match exec`, is tried both ways, with the same answer in both configurations.
+
+It exits with 0 if no host changed and 1 if any did, whatever `check` would find. 2, 3 and `-v` are as for `check`.
+
+Throughout the copy, OLD's folder stands for ~/.ssh in each Include that's relative or begins with `~/.ssh/`. **Any other Include is read where it points, so edits there go unseen.** So do edits to a file that the copy only links to, or shares by being in the same folder, as ~/.ssh/config.bak would. Give the copy a folder of its own, with the files that it includes.
+
 ## What's proved
 The proofs run from the parsed configuration and inventory, and the lines of the policy, to the report's entries, that is, which kind of problem is reported at which line. They cover a check that finishes, and not one that's refused.
 
@@ -67,10 +82,17 @@ The proofs run from the parsed configuration and inventory, and the lines of the
 - **Tunnels.** A session's tunnels are exactly those of its hops, less exact repeats and those that ClearAllForwardings drops. If two of them overlap, in one session or in two that share a `Together` line, under conditions that can both hold, then each has a clash reported at its own line or a rival's. No other line has one. Two numeric addresses overlap exactly when some connection could reach both. Names other than `localhost`, and sockets, are compared by their spelling. Working out a tunnel's addresses from its line is only tested, and so is telling which jump hosts run nc, and so keep their tunnels.
 - **Conditions.** However each `Match exec` or DNS lookup turns out, one of the cases that are tried agrees with it, and no two cases can both be true. All of the above holds over those cases, and merging them loses no finding and makes none up. Deciding which conditions are the same one is only tested, and so is that a case's result depends on just the conditions that it asked about.
 
-src/check.stet has the claims about the whole check, and src/harms.stet has what must never happen.
+For a `diff` that finishes, the proofs run from the two parsed configurations to the hosts that count as changed.
+
+- **Changed hosts.** A host counts as changed only if, for some way that the conditions could turn out, its route's wording differs, or an option's list of values does, its own or a paired jump host's. For any other host of the inventory, however they turn out, a case that agrees with that has no such difference. A configuration that's compared with itself changes no host.
+- **Compared values.** Besides HostName, User and Port, a hop's compared values are exactly its settings in effect, less exact repeats and unopened tunnels. In a case with no change, the host has neither lost nor gained a compared value. Working out those three, the order within a list, a route's wording and comparing two values are only tested.
+
+src/check.stet and src/diff.stet have the claims about the whole commands, and src/harms.stet and src/change_harms.stet have what must never happen.
 
 ## What's only tested
 Besides the parts that are named above, these are reading the files, the notes, the exit code, and the report's wording. That includes the hosts and conditions that a finding lists, and the line that a loop is reported at. Refusing an unknown option or a group in a second case is only tested too. That a hop through `nc` is judged as one through `-W` is, apart from its tunnels, is tested on generated configurations.
+
+That deleting the shadowed lines changes no host in a `diff` is only tested. test/diff_against_explain.py tries it on 1,000 random configurations. It also edits each one, and compares `diff`'s lines with a model that works from what `explain` prints.
 
 Five scripts compare the built program with `ssh -G`. They're skipped unless OpenSSH 9.2 is installed. The second needs Debian's build, and the last a C compiler.
 - test/against_ssh.py compares routes and settings on random configurations, and deletes the shadowed lines to see that ssh doesn't notice.
@@ -79,6 +101,6 @@ Five scripts compare the built program with `ssh -G`. They're skipped unless Ope
 - test/spellings_against_ssh.py tries many spellings of Host, Match, Include, IgnoreUnknown and ProxyJump lines, and each flag of ssh in a ProxyCommand, also against an `-o`.
 - test/lookups_against_ssh.py compares CanonicalizeHostname's lookups, under a fake resolver.
 
-What later versions added has only the project's own tests. test/large.py checks 5,000 hosts against 1,500 blocks, which takes a few seconds. Each `Match exec` that's tried for every host doubles the work, so 500 hosts and 400 blocks take about a second with four of them, and a minute and 400 MB with ten. Tunnels are compared in pairs, so 15,000 take about a second, and 60,000 about sixteen.
+What later versions added has only the project's own tests. test/large.py checks 5,000 hosts against 1,500 blocks, and compares them with a copy, which each take a second or two. Each `Match exec` that's tried for every host doubles the work, so 500 hosts and 400 blocks take about a second with four of them, and a minute and 400 MB with ten. Tunnels are compared in pairs, so 15,000 take about a second, and 60,000 about sixteen.
 
 That it can't connect, run a program or write a file is enforced by the limits in package.stet. NOTES.md has the finer rules, and the open questions.

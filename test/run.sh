@@ -67,3 +67,7 @@ expect_exit 1 "$PROGRAM" -F example/config --ssh-dir example check example/hosts
 while read -r line; do expect_text "$project/README.md" "$line"; done < out
 expect_exit 0 "$PROGRAM" -F example/config --ssh-dir example explain db1.prod
 while read -r line; do expect_text "$project/README.md" "$line"; done < out
+cp -R example new
+mv new/conf.d/10-defaults.conf new/conf.d/90-defaults.conf
+expect_exit 1 "$PROGRAM" -F new/config --ssh-dir new diff example/config example/hosts
+while read -r line; do expect_text "$project/README.md" "$line"; done < out
