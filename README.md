@@ -85,7 +85,7 @@ The proofs run from the parsed configuration and inventory, and the lines of the
 For a `diff` that finishes, the proofs run from the two parsed configurations to the hosts that count as changed.
 
 - **Changed hosts.** A host counts as changed only if, for some way that the conditions could turn out, its route's wording differs, or an option's list of values does, its own or a paired jump host's. For any other host of the inventory, however they turn out, a case that agrees with that has no such difference. A configuration that's compared with itself changes no host.
-- **Compared values.** Besides HostName, User and Port, a hop's compared values are exactly its settings in effect, less exact repeats and unopened tunnels. In a case with no change, the host has neither lost nor gained a compared value. Working out those three, the order within a list, a route's wording and comparing two values are only tested.
+- **Compared values.** Besides HostName, User and Port, a hop's compared values are exactly its settings in effect, less exact repeats and unopened tunnels. In a case with no change, the host has neither lost nor gained a compared value. Working out those three, which hops open tunnels, the order within a list, a route's wording and comparing two values are only tested.
 
 src/check.stet and src/diff.stet have the claims about the whole commands, and src/harms.stet and src/change_harms.stet have what must never happen.
 
