@@ -1,22 +1,22 @@
 # Notes
 
 ## Open questions
-- **Should a second IgnoreUnknown line be called shadowed while an unknown option relies on it?** It is, since ssh uses only the first. But the checker accepts an option that any such line matches, so once that line is deleted, `diff` refuses the configuration, as `check` does. ssh refused it all along.
-- **Should `-o SessionType=none` leave the nc form unfollowed, as -N does?** It keeps nc from running too, but only -N was settled, so it's still followed.
-- **Should a loop that's only worded differently count as a change?** It does, since a route is compared as `explain` words it. If a loop's ProxyJump gives a user or a port, splitting that line in two can make `explain` list one more hop of the same loop.
+- **Who should `--only` tell of a shadowed line that's on nobody's route?** Such a line matches only an unused gateway, or a jump host in a way that no route reaches it. It's about no chosen host, but choosing every host has to give every problem. So it's reported when every host is chosen, and otherwise left out. People who split an inventory between them won't see it.
 
 ## Rules that must always hold
 1. The first value found for an option is the one that I get, as with ssh.
-2. A setting is called shadowed only if it loses for every known host that it matches, so deleting it changes nothing for a known host.
+2. A setting is called shadowed only if it loses for every known host that it matches, so deleting it changes nothing for a known host, even one that `--only` didn't choose.
 3. Each hop is resolved under its own settings, and never under my destination's.
 4. A route that can be followed is reported as a loop exactly when it would never arrive.
 5. A production host never passes the check if its route avoids its gateway, or can't be followed to it.
-6. Two tunnels clash only when their sessions run together and their local addresses and ports overlap, and then I'm always told.
+6. Two tunnels clash only when their sessions run together and their local addresses and ports overlap, and then I'm always told, unless `--only` chose neither session's host.
 7. Checking or comparing opens no connection, runs no command from my configuration and changes no file.
 8. A hop through `nc` is checked for loops, gateways, required values and shadowing just as one through `-W` is.
 9. A machine that only shares my gateway's address, behind other jump hosts and under another name, never passes for it.
-10. A host counts as changed exactly when, for some way that the conditions could turn out, its route differs, or a compared value does, its own or a jump host's.
+10. A host that's compared counts as changed exactly when, for some way that the conditions could turn out, its route differs, or a compared value does, its own or a jump host's.
 11. Deleting the lines that `check` calls shadowed changes no host of that inventory.
+12. Choosing every host gives the same problems, changes and exit code as leaving `--only` out.
+13. A loop, a bypass or a broken Require is reported exactly when it's on a chosen host's route.
 
 ## Other rules
 Reading the configuration:
@@ -43,13 +43,14 @@ Shadowing:
 - A jump host's or a gateway's unused route adds no known hosts. In `ProxyJump a,b`, a host that only b's own ProxyJump names is known only if b is in the inventory.
 - A setting that matches no known host isn't shadowed. Its block gets a note.
 - A setting that loses to the same value is still shadowed. A file that's included twice is judged by both inclusions.
+- A second IgnoreUnknown line is shadowed, since ssh uses only the first. If an unknown option relies on it, the configuration is refused once it's deleted, as it was by ssh all along.
 - Keys, certificates, tunnels, SendEnv and unknown options add up, and are never shadowed. A tunnel that ClearAllForwardings drops isn't either.
 - ssh breaks its first-value rule for a timeout of `none`, a RekeyLimit with a time, a ForwardAgent with a path, and StreamLocalBindMask. Those neither shadow nor are shadowed, and each counts for a `Require`, even a second `RekeyLimit 2G 2h` that has no effect.
 
 Routes and policies:
 - In `ProxyJump a,b`, a is reached by its own ProxyJump and b's own is ignored, as in ssh.
 - A ProxyJump with a comma after its list, even in a comment, is refused, since ssh misreads it. `ProxyJump none # why` names a host called none, as in ssh. A `$` or a backslash in a jump host is kept as it's written, though ssh hands it to a shell.
-- The flags of a ProxyCommand's ssh, such as -A and -i, come before that jump host's own settings. `-vv` is taken for `-v`, and -N and -T set nothing. With -N, the nc form is unfollowed, since nc never runs. The command is taken to read the configuration that's being checked, though ssh doesn't pass its -F on.
+- The flags of a ProxyCommand's ssh, such as -A and -i, come before that jump host's own settings. `-vv` is taken for `-v`, and -N and -T set nothing. With -N, or if the first `-o SessionType` is none or subsystem, in any case, the nc form is unfollowed, since nc never runs. The command is taken to read the configuration that's being checked, though ssh doesn't pass its -F on.
 - The remote command may be quoted as a whole, as in `ssh gate 'nc %h %p'`, but a `2>/dev/null` has to be outside the quotes.
 - As in ssh, a flag such as -A wins over an `-o`, and otherwise the first value on the command line does. Tokens in an `-o` are the destination's. A malformed one, such as `-o Port=x`, leaves the command unfollowed. The key of an -i is listed before those of an `-o`.
 - A jump host that's spelled like the destination's HostName, with the same user and port, is a loop, because ssh refuses it.
@@ -70,5 +71,13 @@ Comparing with a saved copy:
 - Each line of an option that adds up is one item of its list, so `SendEnv A B` differs from `SendEnv A` and `SendEnv B`. The exceptions to the first-value rule make lists too.
 - An exact repeat of a key, a certificate or a tunnel is dropped. A LocalForward or a DynamicForward is a repeat if it would be one for clashes, and the others only if they're spelled the same.
 - A route loops if `check` would call it a loop, which includes `endless jump hosts`. The known jump hosts of a route through an unknown command are compared.
+- A loop that's only worded differently is a change, as when splitting a ProxyJump line makes `explain` list one more of its hops.
 - A host's limit of 4,096 cases covers both configurations together. The copy's conditions are listed first.
 - `--ssh-dir` is only for the present configuration. OLD's folder is the one in its path, even if OLD is a link.
+
+Choosing hosts with `--only`:
+- Only commas separate the words. A blank, a quote or a `#` is part of its word, so `db1, db2` is refused. The message names every word that's refused for matching nothing.
+- What remains of a report is in the order that it has in the whole report, even where another host set that order.
+- A clash is listed if either of its sessions is to a chosen host. Rivals are found among all the hosts, so choosing b and c of `b with a, c with a` keeps both, and adds no `c with b`.
+- A jump host counts with the user, port, flags and conditions that a chosen host's route reaches it with. Choosing the jump host itself chooses its own route, and not the ways that other hosts reach it.
+- `check` still resolves every host, so it's refused if any has too many cases. `diff` isn't.
