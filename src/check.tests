@@ -183,6 +183,18 @@ test "a gateway that's told not to run nc isn't passed" {
     """
 }
 
+test "a gateway that's asked for no session isn't passed by nc" {
+  config = "Host db1; ProxyCommand ssh -o SessionType=none gate nc %h %p; "
+    + "Host db2; ProxyCommand ssh -o SessionType=none -W %h:%p gate"
+  expect report_of(config, "db1; db2", "Hosts *; Gateway gate") == """
+    policy:2: bypass: the route must pass through gate
+      it goes through an unknown command, by ProxyCommand ssh -o SessionType=none gate nc %h %p (config:2), for db1
+    config:2: unfollowed: a route is only followed up to this command
+      by ProxyCommand ssh -o SessionType=none gate nc %h %p (config:2), for db1
+    Checked 2 hosts: 1 problem, 1 note.
+    """
+}
+
 type Host = a | b | c | d
 
 table Flags | text: Str {

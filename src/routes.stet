@@ -104,6 +104,7 @@ fn next_step(hop: Resolution) -> Step {
   expanded = list.map(jump => expand(jump, hop))
   last = expanded.size - 1
   given = read_options(expanded[last], proxy.place) else return :stop(:unknown_proxy)
+  if written.runs_netcat and runs_no_command(given) { return :stop(:unknown_proxy) }
   if expanded != list and (expanded.any(is_too_long) or given.any(it => gives_long_name(it))) {
     return :stop(:endless)
   }
@@ -118,6 +119,11 @@ fn read_options(jump: Jump, place: Place) -> List<Frozen<Setting>>? {
   jump.option_lines.map(text => Frozen.of(setting.parse(syntax.read_line(place, text)))) catch _ {
     return none
   }
+}
+
+fn runs_no_command(given: [Frozen<Setting>]) -> Bool {
+  session_type = given.first_where(it => it.option == "SessionType") else return false
+  session_type.arguments.lower_ascii() is "none" | "subsystem"
 }
 
 // Tokens are made from these options, so they can grow from hop to hop as a name can.

@@ -176,3 +176,17 @@ test "names that an -o grows without end are a loop, and a long value is not" {
   expect route_to_db("ProxyCommand ssh -o {growing} gate nc %h %p").end == :endless
   expect route_with("-o SetEnv=TO=%h{"x".repeat(300)}").end == :direct
 }
+
+test "an -o for no session or a subsystem keeps nc from running, and makes no difference to -W" {
+  (flags, way) = each(
+    ("-o SessionType=none", "an unknown command"),
+    ("-qosessiontype=Subsystem", "an unknown command"),
+    (`-o BatchMode=yes -o 'SessionType "NONE"'`, "an unknown command"),
+    ("-o SessionType=none -o SessionType=default", "an unknown command"),
+    ("-o SessionType=default -o SessionType=none", "gate"),
+    ("-o EscapeChar=none", "gate"),
+  )
+  command = "Host db; ProxyCommand ssh {each("{flags} gate", "gate {flags}")}"
+  expect route_to_db("{command} nc %h %p").way_in() == way
+  expect route_to_db("{command} -W %h:%p").way_in() == "gate"
+}
