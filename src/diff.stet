@@ -1,10 +1,11 @@
-// Compares the present configuration with a saved copy, for every host of the inventory.
+// Compares the present configuration with a saved copy, for each host in scope.
 import ./cases { Answers, agree }
 import ./changes { Change }
 import ./config { Config }
 import ./inventory { Inventory }
 import ./report
 import ./routes
+import ./scope { Scope }
 
 pub type Comparison {
   changed: Set<Text> = Set(),
@@ -39,22 +40,27 @@ spec fn never_changes(saved: Config, present: Config, host: Str) -> Bool {
   }
 }
 
-pub fn compare(saved: Config, present: Config, inventory: Inventory) -> Comparison {
+pub fn compare(saved: Config, present: Config, inventory: Inventory, scope: Scope) -> Comparison {
   // Rule 10: a host counts as changed exactly when it differs in some case.
   claim if succeeds {
     every host in result.changed {
-      inventory.groups_by_host.has(host) and may_change(saved, present, host)
+      inventory.groups_by_host.has(host) and scope.has(host) and may_change(saved, present, host)
     }
   }
 
   claim if succeeds {
     every host, _ in inventory.groups_by_host {
-      result.changed.has(host) or never_changes(saved, present, host)
+      if scope.has(host) {
+        result.changed.has(host) or never_changes(saved, present, host)
+      }
     }
   }
 
   var comparison = Comparison {}
-  for host, _ in inventory.groups_by_host { comparison.add_host(saved, present, host) }
+  for host, _ in inventory.groups_by_host {
+    if scope.has(host) { comparison.add_host(saved, present, host) }
+  }
+
   comparison
 }
 
@@ -83,20 +89,21 @@ fn find(saved: Config, present: Config, host: Str, answers: Answers) -> List<Cha
 
 pub fn Comparison.changed_count(self) -> Int { @changed.size }
 
-pub fn Comparison.lines(self, host_count: Int, names_every_host: Bool) -> List<Text> {
+pub fn Comparison.lines(self, host_count: Str, names_every_host: Bool) -> List<Text> {
   ranked = @hosts_by_change.map((change, hosts) => {
     (Int(change.kind), "{change.text}, for {report.list_hosts(hosts, names_every_host)}")
   })
 
   var lines = ranked.sorted().map(((_, line)) => line)
-  compared = host_count.with_noun("host", "hosts")
-  lines.push("Compared {compared}: {@changed_count().with_commas()} changed.")
+  lines.push("Compared {host_count}: {@changed_count().with_commas()} changed.")
   lines
 }
 
 // She's never told that a host changed if she changed nothing.
-pub proof fn no_change_is_made_up(config: Config, inventory: Inventory) {
-  claim if compare(config, config, inventory) returns comparison { comparison.changed_count() == 0 }
+pub proof fn no_change_is_made_up(config: Config, inventory: Inventory, scope: Scope) {
+  claim if compare(config, config, inventory, scope) returns comparison {
+    comparison.changed_count() == 0
+  }
 
   prove every route: routes.Route { not changes.differ(route, route) } by {
     changes.no_route_differs_from_itself(route)

@@ -36,6 +36,7 @@ pub fn report_of(config_text: Str, hosts: Str, policy_text: Str = "") -> Text {
 
 pub fn diff_of(saved: Str, present: Str, hosts: Str) -> Text {
   inventory = inventory.parse("hosts", lines_of("hosts", hosts))
-  comparison = diff.compare(config_of(saved, "old/config"), config_of(present), inventory)
-  comparison.lines(inventory.hosts().size, false).join("\n")
+  comparison =
+    diff.compare(config_of(saved, "old/config"), config_of(present), inventory, :every_host)
+  comparison.lines(inventory.host_count(), false).join("\n")
 }

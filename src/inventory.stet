@@ -65,6 +65,8 @@ fn check_spellings(line: Line, edit first_spellings: Map<Text, Text>) {
 
 pub fn Inventory.hosts(self) -> List<Text> { @groups_by_host.keys() }
 
+pub fn Inventory.host_count(self) -> Text { @groups_by_host.size.with_noun("host", "hosts") }
+
 spec fn Inventory.is_named(self, host: Str, name: Str) -> Bool {
   opaque
   groups = @groups_by_host.get(host) else return false
@@ -86,31 +88,45 @@ pub spec fn Inventory.is_chosen(self, host: Str, words: [Text]) -> Bool {
   @is_included(host, words) and not @is_excluded(host, words)
 }
 
-// Returns the hosts that a policy's line chooses. Each word is a pattern or a @group, and one that
-// begins with ! takes hosts away. A misspelled word is refused, since it would leave hosts out.
+pub data Selection {
+  hosts: Set<Text>,
+  misspelled: List<Text>,  // The words that match no host, other than negated patterns.
+}
+
+// Each word is a pattern or a @group, and one that begins with ! takes hosts away.
+pub fn Inventory.selection(self, words: [Text]) -> Selection {
+  claim every host: Text { result.hosts.has(host) == @is_chosen(host, words) }
+
+  var chosen = Set<Text>(), excluded = Set<Text>(), misspelled = List<Text>()
+  for at, word in words {
+    invariant every host: Text { chosen.has(host) == @is_included(host, words[..at]) }
+    invariant every host: Text { excluded.has(host) == @is_excluded(host, words[..at]) }
+
+    name = word.trim_prefix("!")
+    hosts = @hosts_named(name)
+    is_excluded = word.starts_with("!")
+    if hosts.is_empty() and (not is_excluded or name.starts_with("@")) { misspelled.push(word) }
+    if is_excluded { excluded.extend(hosts) } else { chosen.extend(hosts) }
+  }
+
+  chosen.remove_all(excluded)
+  Selection { hosts: chosen, misspelled }
+}
+
+// Returns the hosts that a policy's line chooses. A misspelled word is refused, since it would
+// leave hosts out.
 pub fn Inventory.select(self, line: Line) -> Set<Text> {
   claim if succeeds {
     every host: Text { result.has(host) == @is_chosen(host, line.words) }
   }
 
-  var chosen = Set<Text>(), excluded = Set<Text>()
-  for at, word in line.arguments() {
-    invariant every host: Text { chosen.has(host) == @is_included(host, line.words[..at]) }
-    invariant every host: Text { excluded.has(host) == @is_excluded(host, line.words[..at]) }
-
-    name = word.trim_prefix("!")
-    hosts = @hosts_named(name)
-    is_excluded = word.starts_with("!")
-    if hosts.is_empty() and (not is_excluded or name.starts_with("@")) {
-      fail line.place.invalid("{name} matches no host in the inventory")
-    }
-
-    if is_excluded { excluded.extend(hosts) } else { chosen.extend(hosts) }
+  Selection { hosts, misspelled } = @selection(line.arguments())
+  if misspelled.first() is some(word) {
+    fail line.place.invalid("{word.trim_prefix("!")} matches no host in the inventory")
   }
 
-  chosen.remove_all(excluded)
-  if chosen.is_empty() { fail line.place.invalid("this line chooses no host") }
-  chosen
+  if hosts.is_empty() { fail line.place.invalid("this line chooses no host") }
+  hosts
 }
 
 fn Inventory.hosts_named(self, name: Str) -> List<Text> {

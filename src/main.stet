@@ -12,6 +12,7 @@ import ./explain
 import ./inventory { Inventory }
 import ./load
 import ./policy { Policy }
+import ./scope { InvalidList, Scope, choose }
 import ./syntax
 
 // Checks an ssh configuration without opening any connection.
@@ -35,6 +36,7 @@ data CheckOptions {
 }
 
 data DiffOptions {
+  only: Text?,    // compare just these hosts, as in '@databases,web*,!web9'
   verbose: Bool,  // name every host, and not just the first few of each change
 }
 
@@ -46,7 +48,7 @@ Options is cli.Cli {
 }
 
 CheckOptions is cli.Cli { policy as "-p --policy FILE", verbose as "-v --verbose" }
-DiffOptions is cli.Cli { verbose as "-v --verbose" }
+DiffOptions is cli.Cli { only as "--only LIST", verbose as "-v --verbose" }
 
 const exit_findings: u8 = 1  // There's a problem, or a host has changed.
 const exit_bad_input: u8 = 2
@@ -81,6 +83,17 @@ fn read_inventory(path: Path) -> Inventory {
   inventory.parse(path.display(), load.read_lines(path))
 }
 
+fn read_scope(only: Str?, inventory: Inventory) -> Scope {
+  list = only else return :every_host
+  choose(list.split(',').map(word => "{word}"), inventory)
+}
+
+// With --only, a last line gives both numbers, even if they're equal.
+fn count_hosts(only: Str?, inventory: Inventory, scope: Scope) -> Text {
+  if only is none { return inventory.host_count() }
+  "{inventory.hosts().count(host => scope.has(host)).with_commas()} of {inventory.host_count()}"
+}
+
 fn run_check(config: Config, inventory_path: Path, options: CheckOptions) -> Outcome {
   inventory = read_inventory(inventory_path)
   policy = match options.policy?.path() {
@@ -103,9 +116,10 @@ fn run_diff(
 ) -> Outcome {
   saved = read_saved_config(saved_file, present.local_user)
   inventory = read_inventory(inventory_path)
-  comparison = diff.compare(saved, present, inventory)
+  scope = read_scope(options.only, inventory)
+  comparison = diff.compare(saved, present, inventory, scope)
   Outcome {
-    lines: comparison.lines(inventory.hosts().size, options.verbose),
+    lines: comparison.lines(count_hosts(options.only, inventory, scope), options.verbose),
     has_findings: comparison.changed_count() > 0,
   }
 }
@@ -129,6 +143,7 @@ fn main() -> u8 {
   outcome = run(options) catch e {
     message = match e {
       syntax.Invalid(invalid) => "{invalid.place}: {invalid.reason}"
+      InvalidList(invalid) => "--only: {invalid.reason}"
       io.Error(error) => error.unquoted()
       settings.Invalid(error) => "{error}"
     }

@@ -393,3 +393,43 @@ test "a copy's other includes are read where they point" with scenarios {
       .starts_with("route: was {way}, now present, for db\n")
   })
 }
+
+test "diff --only compares just the chosen hosts" with scenarios {
+  files = [
+    ("old/config", "Host db1 web; User ops"),
+    ("config", "Host db1 web; User admin; Host web; Port 2222"),
+    ("hosts", "db1 databases; db2 databases; web"),
+    ("one", "db2"),
+  ]
+  with_files(files, () => {
+    expected = """
+      User: was ops (old/config:2), now admin (config:2), for db1
+      Compared 2 of 3 hosts: 1 changed.
+      """
+    expect run_command("-F config diff old/config hosts --only @databases") == printing(expected, 1)
+    expect run_command("-F config diff old/config hosts --only db2,db2")
+      == printing("Compared 1 of 3 hosts: 0 changed.")
+    expect run_command("-F config diff old/config one --only db2")
+      == printing("Compared 1 of 1 host: 0 changed.")
+  })
+}
+
+test "--only is refused if a word is empty or misspelled, or no host is left" with scenarios {
+  (list, reason) = each(
+    ("@databases,wbe*", `"wbe*" matches no host in the inventory`),
+    ("db1, web", `" web" matches no host in the inventory`),
+    (
+      "gate,*,!@prdo",
+      `"gate" matches no host in the inventory; "!@prdo" matches no host in the inventory`,
+    ),
+    ("db1,!@prod", "db1,!@prod chooses no host"),
+    ("!retired", "!retired chooses no host"),
+    ("", "a word is empty"),
+    ("db1,", "a word is empty"),
+    ("db1,,web", "a word is empty"),
+  )
+  files = [("config", "Host db1; ProxyJump gate"), ("hosts", "db1 prod databases; web prod")]
+  with_files(files, () => {
+    expect run_command("-F config diff config hosts --only '{list}'") == refusal("--only: {reason}")
+  })
+}
