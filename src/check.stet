@@ -1,4 +1,4 @@
-// Runs every check over the inventory.
+// Runs every check over the whole inventory, and shows what concerns the hosts in scope.
 part harms
 
 import ./cases { Answers, Case, agree, includes }
@@ -6,23 +6,32 @@ import ./config { Config }
 import ./enforce
 import ./faults { has_fault }
 import ./inventory { Inventory }
-import ./known { may_match, may_win }
+import ./known { may_match, may_match_on_route, may_win }
 import ./policy { Policy, Rule }
 import ./report { Kind, Report }
-import ./resolve { Request }
+import ./resolve { Request, Resolution }
 import ./routes { Route }
+import ./scope { Scope }
 import ./shadowing
 import ./survey { Survey, is_known }
 import ./syntax { Place }
 import ./tunnels { Opening, Tunnel }
 import ./unused
 
-// However the conditions really turn out, the report has every fault of every host's route.
-spec fn tells_faults(config: Config, inventory: Inventory, policy: Policy, report: Report) -> Bool {
+// However the conditions really turn out, the report has every fault of every route in scope.
+spec fn tells_faults(
+  config: Config,
+  inventory: Inventory,
+  policy: Policy,
+  scope: Scope,
+  report: Report,
+) -> Bool {
   every host, _ in inventory.groups_by_host {
-    every real: Answers {
-      any answers: Answers {
-        agree(answers, real) and faults.is_told(config, policy, host, answers, report)
+    if scope.has(host) {
+      every real: Answers {
+        any answers: Answers {
+          agree(answers, real) and faults.is_told(config, policy, host, answers, report)
+        }
       }
     }
   }
@@ -32,21 +41,28 @@ spec fn may_have_fault(
   config: Config,
   inventory: Inventory,
   policy: Policy,
+  scope: Scope,
   kind: Kind,
   line: Place,
 ) -> Bool {
   any host, _ in inventory.groups_by_host {
-    any answers: Answers { has_fault(config, policy, host, answers, kind, line) }
+    scope.has(host)
+      and any answers: Answers { has_fault(config, policy, host, answers, kind, line) }
   }
 }
 
-pub fn check(config: Config, inventory: Inventory, policy: Policy) -> Report {
-  claim if succeeds { tells_faults(config, inventory, policy, result) }
+spec fn concerns(config: Config, scope: Scope, line: Place) -> Bool {
+  :only(hosts) = scope else return true
+  any host in hosts { may_match_on_route(config, host, line) }
+}
+
+pub fn check(config: Config, inventory: Inventory, policy: Policy, scope: Scope) -> Report {
+  claim if succeeds { tells_faults(config, inventory, policy, scope, result) }
   claim if succeeds {
     every kind: Kind {
       every line: Place {
         if kind is :loop | :bypass | :policy and result.flags(kind, line) {
-          may_have_fault(config, inventory, policy, kind, line)
+          may_have_fault(config, inventory, policy, scope, kind, line)
         }
       }
     }
@@ -60,38 +76,84 @@ pub fn check(config: Config, inventory: Inventory, policy: Policy) -> Report {
         })
           and not (any request: Request {
             is_known(config, inventory, policy, request) and may_win(config, request, line)
-          }))
+          })
+          and concerns(config, scope, line))
     }
   }
 
   claim if succeeds {
     Survey(config, inventory, policy) returns survey
-      and (every at in 0..survey.opened.size { tunnels.is_told(survey.opened, at, result) })
+      and (every at in 0..survey.opened.size {
+        if scope.has(survey.opened[at].session.host) { tunnels.is_told(survey.opened, at, result) }
+      })
       and every line: Place {
-        if result.flags(:clash, line) { tunnels.has_clash_at(survey.opened, line) }
+        if result.flags(:clash, line) { tunnels.has_clash_at(survey.opened, scope, line) }
       }
   }
 
-  var report = check_routes(config, inventory, policy)
+  var report = check_routes(config, inventory, policy, scope)
   survey = Survey(config, inventory, policy)
-  tunnels.add_findings(survey.opened, edit report)
+  tunnels.add_findings(survey.opened, scope, edit report)
   resolutions = known.resolve_all(config, survey.known)
-  shadowing.add_findings(resolutions, edit report)
+  check_shadowing(config, resolutions, scope, edit report)
   unused.add_notes(config.items, resolutions, edit report)
   report
 }
 
-fn check_routes(config: Config, inventory: Inventory, policy: Policy) -> Report {
-  claim if succeeds { tells_faults(config, inventory, policy, result) }
+fn check_routes(config: Config, inventory: Inventory, policy: Policy, scope: Scope) -> Report {
+  claim if succeeds { tells_faults(config, inventory, policy, scope, result) }
   claim if succeeds {
     every kind: Kind {
       every line: Place {
-        if result.flags(kind, line) { may_have_fault(config, inventory, policy, kind, line) }
+        if result.flags(kind, line) { may_have_fault(config, inventory, policy, scope, kind, line) }
       }
     }
   }
 
   var report = Report()
-  for host, _ in inventory.groups_by_host { faults.add_findings(config, policy, host, edit report) }
+  for host, _ in inventory.groups_by_host {
+    faults.add_findings(config, policy, host, scope.has(host), edit report)
+  }
+
   report
+}
+
+// Every known host has a say in whether a line is shadowed, or deleting it could change one that's
+// out of scope.
+fn check_shadowing(config: Config, resolutions: [Resolution], scope: Scope, edit report: Report) {
+  claim if succeeds {
+    every kind: Kind {
+      every line: Place {
+        report.flags(kind, line)
+          == ((old report).flags(kind, line)
+            or (kind == :shadowed
+              and shadowing.is_shadowed(resolutions, line)
+              and concerns(config, scope, line)))
+      }
+    }
+  }
+
+  shadowed = shadowing.find_shadowed(resolutions)
+  shadowing.add_findings(resolutions, shadowed, is_shown: scope is :every_host, edit report)
+  if scope is :only(hosts) {
+    for host in hosts { show_shadowed_on_routes(config, host, shadowed, edit report) }
+  }
+}
+
+fn show_shadowed_on_routes(config: Config, host: Str, shadowed: Set<Place>, edit report: Report) {
+  claim if succeeds {
+    every kind: Kind {
+      every line: Place {
+        report.flags(kind, line)
+          == ((old report).flags(kind, line)
+            or (kind == :shadowed
+              and shadowed.has(line)
+              and may_match_on_route(config, host, line)))
+      }
+    }
+  }
+
+  for case in routes.possible(config, host) {
+    shadowing.add_findings(case.outcome.hops, shadowed, is_shown: true, edit report)
+  }
 }

@@ -64,9 +64,15 @@ pub spec fn is_told(
     }
 }
 
-pub fn add_findings(config: Config, policy: Policy, host: Str, edit report: Report) {
+pub fn add_findings(
+  config: Config,
+  policy: Policy,
+  host: Str,
+  is_shown: Bool,
+  edit report: Report,
+) {
   claim report.keeps(old report)
-  claim if succeeds {
+  claim if succeeds and is_shown {
     every real: Answers {
       any answers: Answers {
         agree(answers, real) and is_told(config, policy, host, answers, report)
@@ -78,26 +84,26 @@ pub fn add_findings(config: Config, policy: Policy, host: Str, edit report: Repo
     every kind: Kind {
       every line: Place {
         if report.flags(kind, line) and not (old report).flags(kind, line) {
-          any answers: Answers { has_fault(config, policy, host, answers, kind, line) }
+          is_shown and any answers: Answers { has_fault(config, policy, host, answers, kind, line) }
         }
       }
     }
   }
 
   possible = cases.explore(host, answers => find(config, policy, host, answers))
-  add_cases(possible, edit report)
+  add_cases(possible, is_shown, edit report)
 }
 
 spec fn lists(findings: [(Finding, Text)], kind: Kind, line: Place) -> Bool {
   any (finding, _) in findings { finding.kind == kind and finding.place == line }
 }
 
-fn add_cases(possible: [Case<List<(Finding, Text)>>], edit report: Report) {
+fn add_cases(possible: [Case<List<(Finding, Text)>>], is_shown: Bool, edit report: Report) {
   claim every kind: Kind {
     every line: Place {
       report.flags(kind, line)
         == ((old report).flags(kind, line)
-          or any case in possible { lists(case.outcome, kind, line) })
+          or (is_shown and any case in possible { lists(case.outcome, kind, line) }))
     }
   }
 
@@ -106,14 +112,15 @@ fn add_cases(possible: [Case<List<(Finding, Text)>>], edit report: Report) {
     invariant every kind: Kind {
       every line: Place {
         report.flags(kind, line)
-          == ((old report).flags(kind, line) or any done in merged[..at] {
-            done.outcome.0.kind == kind and done.outcome.0.place == line
-          })
+          == ((old report).flags(kind, line)
+            or (is_shown and any done in merged[..at] {
+              done.outcome.0.kind == kind and done.outcome.0.place == line
+            }))
       }
     }
 
     (finding, name) = case.outcome
-    report.add(finding, case.answers.qualify(name))
+    report.add(finding, case.answers.qualify(name), is_shown)
   }
 }
 

@@ -16,16 +16,17 @@ spec fn arrives_by_gateways(
   }
 }
 
-// Rules 4 and 5: a check doesn't pass while a host's route loops or avoids its gateway.
+// Rules 4 and 5: a check doesn't pass while a chosen host's route loops or avoids its gateway.
 pub proof fn no_unsafe_route_passes(
   config: Config,
   inventory: Inventory,
   policy: Policy,
+  scope: Scope,
   host: Text,
   real: Answers,
 ) {
-  require inventory.groups_by_host.has(host)
-  claim if check(config, inventory, policy) returns report and report.problem_count() == 0 {
+  require inventory.groups_by_host.has(host) and scope.has(host)
+  claim if check(config, inventory, policy, scope) returns report and report.problem_count() == 0 {
     any answers: Answers {
       agree(answers, real)
         and routes.follow(config, host, answers) returns route
@@ -33,7 +34,7 @@ pub proof fn no_unsafe_route_passes(
     }
   }
 
-  if check(config, inventory, policy) returns report and report.problem_count() == 0 {
+  if check(config, inventory, policy, scope) returns report and report.problem_count() == 0 {
     prove every answers: Answers {
       if faults.is_told(config, policy, host, answers, report)
           and routes.follow(config, host, answers) returns route {
@@ -88,11 +89,13 @@ spec fn may_take(config: Config, host: Str, route: Case<Route>) -> Bool {
   routes.possible(config, host) returns possible and any case in possible { identical(case, route) }
 }
 
-// Rule 2: she isn't told to delete a line that any hop of any of her routes gets a value from.
+// Rule 2: she isn't told to delete a line that any hop of any of her routes gets a value from,
+// whether or not its host is in scope.
 pub proof fn no_used_line_is_shadowed(
   config: Config,
   inventory: Inventory,
   policy: Policy,
+  scope: Scope,
   host: Text,
   route: Case<Route>,
   hop: Request,
@@ -100,7 +103,7 @@ pub proof fn no_used_line_is_shadowed(
 ) {
   require inventory.groups_by_host.has(host) and may_take(config, host, route)
   require any each in route.outcome.hops { each.request == hop }
-  claim if check(config, inventory, policy) returns report
+  claim if check(config, inventory, policy, scope) returns report
       and resolve.possible(config, hop) returns ways {
     every way in ways {
       if way.outcome.choices.winner(slot) is some(used) { not report.flags(:shadowed, used.place) }
@@ -130,6 +133,7 @@ pub proof fn no_clash_is_missed(
   config: Config,
   inventory: Inventory,
   policy: Policy,
+  scope: Scope,
   a: Text,
   x: Case<Route>,
   first: Opening,
@@ -138,14 +142,15 @@ pub proof fn no_clash_is_missed(
   second: Opening,
 ) {
   require inventory.groups_by_host.has(a) and inventory.groups_by_host.has(b)
+  require scope.has(a) or scope.has(b)
   require may_take(config, a, x) and may_take(config, b, y) and agree(x.answers, y.answers)
   require tunnels.opens(x.outcome, first) and tunnels.opens(y.outcome, second)
   require compete(policy, a, first, b, second)
-  claim if check(config, inventory, policy) returns report {
+  claim if check(config, inventory, policy, scope) returns report {
     any line: Place { report.flags(:clash, line) }
   }
 
-  if check(config, inventory, policy) returns _
+  if check(config, inventory, policy, scope) returns _
       and Survey(config, inventory, policy) returns found {
     prove any at in 0..found.opened.size { stands_for(found.opened[at], a, x.answers, first) }
     prove any at in 0..found.opened.size { stands_for(found.opened[at], b, y.answers, second) }
@@ -171,14 +176,16 @@ pub proof fn no_clash_is_made_up(
   config: Config,
   inventory: Inventory,
   policy: Policy,
+  scope: Scope,
   line: Place,
 ) {
-  claim if check(config, inventory, policy) returns report and report.flags(:clash, line) {
+  claim if check(config, inventory, policy, scope) returns report and report.flags(:clash, line) {
     any a: Tunnel {
       any b: Tunnel {
         a.opening.setting.place == line
           and inventory.groups_by_host.has(a.session.host)
           and inventory.groups_by_host.has(b.session.host)
+          and (scope.has(a.session.host) or scope.has(b.session.host))
           and survey.is_opened(config, a)
           and survey.is_opened(config, b)
           and agree(a.session.answers, b.session.answers)

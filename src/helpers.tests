@@ -30,8 +30,8 @@ pub fn report_of(config_text: Str, hosts: Str, policy_text: Str = "") -> Text {
     else => policy.parse("policy", lines_of("policy", policy_text), inventory)
   }
 
-  report = check.check(config_of(config_text), inventory, policy)
-  report.lines(inventory.hosts().size, false).join("\n")
+  report = check.check(config_of(config_text), inventory, policy, :every_host)
+  report.lines(inventory.host_count(), false).join("\n")
 }
 
 pub fn diff_of(saved: Str, present: Str, hosts: Str) -> Text {

@@ -49,6 +49,14 @@ pub spec fn may_win(config: Config, request: Request, line: Place) -> Bool {
     and any case in possible { wins(case.outcome.choices, line) }
 }
 
+// The line matches a hop of a route to `host`, as it's reached there.
+pub spec fn may_match_on_route(config: Config, host: Str, line: Place) -> Bool {
+  opaque
+  routes.possible(config, host) returns possible and any case in possible {
+    any hop in case.outcome.hops { matches(hop.choices, line) }
+  }
+}
+
 pub fn resolve_all(config: Config, requests: Set<Request>) -> List<Resolution> {
   claim if succeeds {
     every request in requests { resolve.possible(config, request) returns _ }

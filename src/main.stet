@@ -32,6 +32,7 @@ type HostName = Text where inventory.is_host_name(it), "has to be the name of on
 
 data CheckOptions {
   policy: cli.File?,  // gateways, required values and sessions that run together
+  only: Text?,        // report on just these hosts, as in '@databases,web*,!web9'
   verbose: Bool,      // name every host, and not just the first few of each finding
 }
 
@@ -47,7 +48,10 @@ Options is cli.Cli {
   command as "COMMAND"
 }
 
-CheckOptions is cli.Cli { policy as "-p --policy FILE", verbose as "-v --verbose" }
+CheckOptions is cli.Cli {
+  policy as "-p --policy FILE", only as "--only LIST", verbose as "-v --verbose"
+}
+
 DiffOptions is cli.Cli { only as "--only LIST", verbose as "-v --verbose" }
 
 const exit_findings: u8 = 1  // There's a problem, or a host has changed.
@@ -101,9 +105,11 @@ fn run_check(config: Config, inventory_path: Path, options: CheckOptions) -> Out
     none => Policy {}
   }
 
-  report = check.check(config, inventory, policy)
+  scope = read_scope(options.only, inventory)
+  var report = check.check(config, inventory, policy, scope)
+  if options.only is not none { report.hide_notes_about_no_host() }
   Outcome {
-    lines: report.lines(inventory.hosts().size, options.verbose),
+    lines: report.lines(count_hosts(options.only, inventory, scope), options.verbose),
     has_findings: report.problem_count() > 0,
   }
 }

@@ -59,37 +59,49 @@ fn tally(choices: Choices, edit matched: Set<Place>, edit winners: Set<Place>) {
   }
 }
 
-// Says what each shadowed setting loses to, for each host that it matches.
-pub fn add_findings(known: [Resolution], edit report: Report) {
+// Says what each shadowed setting loses to, for each of these hosts that it matches.
+pub fn add_findings(
+  known: [Resolution],
+  shadowed: Set<Place>,
+  is_shown: Bool,
+  edit report: Report,
+) {
   claim every kind: Kind {
     every line: Place {
       report.flags(kind, line)
-        == ((old report).flags(kind, line) or (kind == :shadowed and is_shadowed(known, line)))
+        == ((old report).flags(kind, line)
+          or (is_shown
+            and kind == :shadowed
+            and shadowed.has(line)
+            and any host in known { matches(host.choices, line) }))
     }
   }
 
-  shadowed = find_shadowed(known)
   for at, next in known {
     invariant every kind: Kind {
       every line: Place {
         report.flags(kind, line)
           == ((old report).flags(kind, line)
-            or (kind == :shadowed
+            or (is_shown
+              and kind == :shadowed
               and shadowed.has(line)
               and any host in known[..at] { matches(host.choices, line) }))
       }
     }
 
-    add_losses(next, shadowed, edit report)
+    add_losses(next, shadowed, is_shown, edit report)
   }
 }
 
-fn add_losses(host: Resolution, shadowed: Set<Place>, edit report: Report) {
+fn add_losses(host: Resolution, shadowed: Set<Place>, is_shown: Bool, edit report: Report) {
   claim every kind: Kind {
     every line: Place {
       report.flags(kind, line)
         == ((old report).flags(kind, line)
-          or (kind == :shadowed and shadowed.has(line) and matches(host.choices, line)))
+          or (is_shown
+            and kind == :shadowed
+            and shadowed.has(line)
+            and matches(host.choices, line)))
     }
   }
 
@@ -98,7 +110,8 @@ fn add_losses(host: Resolution, shadowed: Set<Place>, edit report: Report) {
       every line: Place {
         report.flags(kind, line)
           == ((old report).flags(kind, line)
-            or (kind == :shadowed
+            or (is_shown
+              and kind == :shadowed
               and shadowed.has(line)
               and any done in 0..at { host.choices.met[done].place == line }))
       }
@@ -113,6 +126,6 @@ fn add_losses(host: Resolution, shadowed: Set<Place>, edit report: Report) {
       detail: "loses to {host.choices.met[winner].citation()}",
     }
 
-    report.add(finding, host.name())
+    report.add(finding, host.name(), is_shown)
   }
 }

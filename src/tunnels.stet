@@ -4,6 +4,7 @@ import ./listeners { Binding, Forward, Listener }
 import ./report { Finding, Kind, Report }
 import ./resolve { Resolution }
 import ./routes { Route }
+import ./scope { Scope }
 import ./setting { Setting }
 import ./syntax { Place }
 
@@ -216,26 +217,34 @@ pub spec fn is_told(tunnels: [Tunnel], at: Int, report: Report) -> Bool {
   }
 }
 
-pub spec fn has_clash_at(tunnels: [Tunnel], line: Place) -> Bool {
+pub spec fn has_clash_at(tunnels: [Tunnel], scope: Scope, line: Place) -> Bool {
   any at in 0..tunnels.size {
-    tunnels[at].opening.setting.place == line
-      and any rival in 0..tunnels.size { are_rivals(tunnels, at, rival) }
+    tunnels[at].opening.setting.place == line and any rival in 0..tunnels.size {
+      are_rivals(tunnels, at, rival)
+        and (scope.has(tunnels[at].session.host) or scope.has(tunnels[rival].session.host))
+    }
   }
 }
 
-pub fn add_findings(tunnels: [Tunnel], edit report: Report) {
+// A clash concerns the hosts of both of its sessions.
+pub fn add_findings(tunnels: [Tunnel], scope: Scope, edit report: Report) {
   claim report.keeps(old report)
-  claim every at in 0..tunnels.size { is_told(tunnels, at, report) }
+  claim every at in 0..tunnels.size {
+    if scope.has(tunnels[at].session.host) { is_told(tunnels, at, report) }
+  }
+
   claim every kind: Kind {
     every line: Place {
       if report.flags(kind, line) and not (old report).flags(kind, line) {
-        kind == :clash and has_clash_at(tunnels, line)
+        kind == :clash and has_clash_at(tunnels, scope, line)
       }
     }
   }
 
   for at in 0..tunnels.size {
-    invariant every done in 0..at { is_told(tunnels, done, report) }
+    invariant every done in 0..at {
+      if scope.has(tunnels[done].session.host) { is_told(tunnels, done, report) }
+    }
 
     rival = find_rival(tunnels, at) else continue
     prove are_rivals(tunnels, at, rival) and are_rivals(tunnels, rival, at)
@@ -246,6 +255,7 @@ pub fn add_findings(tunnels: [Tunnel], edit report: Report) {
     report.add(
       finding(tunnels[later], tunnels[earlier]),
       name_sessions(tunnels[later], tunnels[earlier]),
+      is_shown: scope.has(tunnels[at].session.host) or scope.has(tunnels[rival].session.host),
     )
   }
 }
