@@ -1,7 +1,7 @@
 #!/usr/bin/env python3
 """Checks 5,000 hosts against 1,500 wildcard blocks in 50 files, with one mistake of each kind.
 
-Then mends two of them, and compares the result with a copy.
+Then mends two of them, and compares the result with a copy. Both are also run with --only.
 """
 import os
 import shutil
@@ -60,6 +60,12 @@ assert done.returncode == 1 and headings == [
     ["Checked 5,000 hosts", "5 problems."],
 ], done.stdout + done.stderr
 
+whole = done.stdout
+done = hostcheck("check", "hosts", "--policy", "policy", "--only", "@production,!*.site49")
+assert done.returncode == 1 and done.stdout == whole.replace("Checked", "Checked 4,900 of"), done.stdout
+done = hostcheck("check", "hosts", "--policy", "policy", "--only", "*.site49")
+assert (done.returncode, done.stdout) == (0, "Checked 100 of 5,000 hosts: 0 problems.\n"), done.stdout
+
 shutil.copytree("sites", "old/sites", dirs_exist_ok=True)
 write("old/config", config)
 write("config", config[4:] + ["Compression yes"])
@@ -76,3 +82,6 @@ assert counts == {
     **{f"Compression at gate.site{site}: was unset, now yes (config:8)": 100 - (site == 9)
        for site in range(SITES) if site != 7},
 }, counts
+
+done = hostcheck("diff", "old/config", "hosts", "--only", "@production,!*.site49")
+assert done.stdout.endswith("\nCompared 4,900 of 5,000 hosts: 4,900 changed.\n"), done.stdout + done.stderr

@@ -184,13 +184,31 @@ def read_report(report):
             yield kind, number, about, worlds
 
 
-def compare(config, groups, policy):
+def write_inputs(config, groups, policy):
     write({
         "config": config,
         "hosts": [" ".join([host] + [name for name in groups if host in groups[name]]) for host in HOSTS],
         "policy": [f"{line.keyword} {line.arguments}" for line in policy],
     })
-    findings = list(read_report(hostcheck("check", "hosts", "--policy", "policy", "-v")))
+
+
+def check(*arguments):
+    return list(read_report(hostcheck("check", "hosts", "--policy", "policy", "-v", *arguments)))
+
+
+def compare_one_host(host, route, policy, world):
+    """With --only, the faults have to be those of this host's route."""
+    said = [finding for *finding, worlds in check("--only", host) if world in worlds]
+    looping = {about for kind, _, about in said if kind == "loop"}
+    assert looping == (set() if route else {host}), f"in {world}, {host} is told that {looping} loop"
+    if route:
+        breaches = {(number, about) for kind, number, about in said if kind in ("bypass", "policy")}
+        assert breaches == breaches_by_ssh({host: route}, policy), f"in {world}, {host} is told of {breaches}"
+
+
+def compare(config, groups, policy, only):
+    write_inputs(config, groups, policy)
+    findings = check()
     shadowed = {number for kind, number, _, _ in findings if kind == "shadowed"}
     named = {tunnel for kind, _, pair, _ in findings if kind == "clash" for tunnel in pair}
 
@@ -217,6 +235,8 @@ def compare(config, groups, policy):
         said_pairs = {(a, b) for _, (a, b) in said("clash") if not {a[0], b[0]} & looping}
         assert said_pairs <= clashes, f"in {world}, the clashes are only {clashes}"
 
+        compare_one_host(only, routes[only], policy, world)
+
         if shadowed:
             write({"config": [line for at, line in enumerate(config, 1) if at not in shadowed]})
             after = {host: route_by_ssh(host) for host in HOSTS}
@@ -233,7 +253,7 @@ def main():
         config, groups = random_config(rng), random_groups(rng)
         policy = random_policy(rng, groups)
         try:
-            counts += compare(config, groups, policy)
+            counts += compare(config, groups, policy, only=rng.choice(HOSTS))
         except AssertionError as error:
             sys.exit(f"seed {seed}: {error}\n{config}\n{groups}\n{policy}")
 
@@ -243,4 +263,5 @@ def main():
         assert min(plain, conditional) >= 5, "the configurations are too tame to show much"
 
 
-main()
+if __name__ == "__main__":
+    main()
