@@ -11,7 +11,7 @@ import ./policy { Policy, Rule }
 import ./report { Kind, Report }
 import ./resolve { Request, Resolution }
 import ./routes { Route }
-import ./scope { Scope }
+import ./scope { Scope, choose }
 import ./shadowing
 import ./survey { Survey, is_known }
 import ./syntax { Place }
@@ -135,8 +135,19 @@ fn check_shadowing(config: Config, resolutions: [Resolution], scope: Scope, edit
 
   shadowed = shadowing.find_shadowed(resolutions)
   shadowing.add_findings(resolutions, shadowed, is_shown: scope is :every_host, edit report)
-  if scope is :only(hosts) {
-    for host in hosts { show_shadowed_on_routes(config, host, shadowed, edit report) }
+  :only(hosts) = scope else return
+  for next in hosts {
+    invariant every kind: Kind {
+      every line: Place {
+        report.flags(kind, line)
+          == ((old report).flags(kind, line)
+            or (kind == :shadowed and shadowed.has(line) and any host in hosts {
+              not _rest.has(host) and may_match_on_route(config, host, line)
+            }))
+      }
+    }
+
+    show_shadowed_on_routes(config, next, shadowed, edit report)
   }
 }
 
@@ -153,7 +164,18 @@ fn show_shadowed_on_routes(config: Config, host: Str, shadowed: Set<Place>, edit
     }
   }
 
-  for case in routes.possible(config, host) {
-    shadowing.add_findings(case.outcome.hops, shadowed, is_shown: true, edit report)
+  possible = routes.possible(config, host)
+  for at, next in possible {
+    invariant every kind: Kind {
+      every line: Place {
+        report.flags(kind, line)
+          == ((old report).flags(kind, line)
+            or (kind == :shadowed and shadowed.has(line) and any case in possible[..at] {
+              any hop in case.outcome.hops { shadowing.matches(hop.choices, line) }
+            }))
+      }
+    }
+
+    shadowing.add_findings(next.outcome.hops, shadowed, is_shown: true, edit report)
   }
 }

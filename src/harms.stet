@@ -194,3 +194,17 @@ pub proof fn no_clash_is_made_up(
     }
   }
 }
+
+// Rule 12: choosing every host hides no problem, and adds none.
+pub proof fn choosing_every_host_changes_no_problem(
+  config: Config,
+  inventory: Inventory,
+  policy: Policy,
+  words: List<Text>,
+) {
+  require every host, _ in inventory.groups_by_host { inventory.is_chosen(host, words) }
+  claim if choose(words, inventory) returns scope
+      and check(config, inventory, policy, :every_host) returns whole {
+    check(config, inventory, policy, scope) returns report and identical(report, whole)
+  }
+}
