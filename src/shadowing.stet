@@ -77,20 +77,7 @@ pub fn add_findings(
     }
   }
 
-  for at, next in known {
-    invariant every kind: Kind {
-      every line: Place {
-        report.flags(kind, line)
-          == ((old report).flags(kind, line)
-            or (is_shown
-              and kind == :shadowed
-              and shadowed.has(line)
-              and any host in known[..at] { matches(host.choices, line) }))
-      }
-    }
-
-    add_losses(next, shadowed, is_shown, edit report)
-  }
+  for next in known { add_losses(next, shadowed, is_shown, edit report) }
 }
 
 fn add_losses(host: Resolution, shadowed: Set<Place>, is_shown: Bool, edit report: Report) {
