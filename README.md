@@ -37,7 +37,7 @@ It exits with 0 if there's no problem, 1 if there is, 2 if an input is missing o
 
 An unknown option is refused in any block, by every command, unless an `IgnoreUnknown` line that was read before it matches it, ignoring case. Any such line counts, whichever block it's in. ssh uses only the first that applies to the host, so it may still refuse a file that passes here.
 
-A ProxyCommand is followed if it's `ssh -W %h:%p HOST` or `ssh HOST nc %h %p`. ssh may have any of `-46AaCNqTvx`, and one each of `-i`, `-l` and `-p`. It may have `-o Option=value` too, unless that's for ProxyJump, ProxyCommand, LocalForward, RemoteForward, DynamicForward or an unknown option. The remote program may be `nc`, `ncat` or `netcat`, with or without a path, and may have `-w` or `-q` with a whole number. Either form may end in `2>/dev/null`, and has no other shell syntax, such as `$` or `*`. With `-N`, the nc form isn't followed, since nc never runs. A RemoteCommand for the jump host stops nc too, but that isn't reported.
+A ProxyCommand is followed if it's `ssh -W %h:%p HOST` or `ssh HOST nc %h %p`. ssh may have any of `-46AaCNqTvx`, and one each of `-i`, `-l` and `-p`. It may have `-o Option=value` too, unless that's for ProxyJump, ProxyCommand, LocalForward, RemoteForward, DynamicForward or an unknown option. The remote program may be `nc`, `ncat` or `netcat`, with or without a path, and may have `-w` or `-q` with a whole number. Either form may end in `2>/dev/null`, and has no other shell syntax, such as `$` or `*`. With `-N`, or an `-o SessionType` of none or subsystem, the nc form isn't followed, since nc never runs. A RemoteCommand for the jump host stops nc too, as does such a SessionType in its own settings, but those aren't reported.
 
 ## The inventory and the policy
 Each line of the inventory has a host's name, as you'd give it to ssh, and then any groups that it's in. A name may have letters, digits and any of `-_.:/+%~^`, and a group's may have `=`. Two groups that differ only in case are refused. Other misspellings aren't caught, so a host in `prdo` escapes the rules for `@prod`. In both files, a `#` at the start of a word begins a comment.
@@ -70,8 +70,22 @@ It exits with 0 if no host changed and 1 if any did, whatever `check` would find
 
 Throughout the copy, OLD's folder stands for ~/.ssh in each Include that's relative or begins with `~/.ssh/`. **Any other Include is read where it points, so edits there go unseen.** So do edits to a file that the copy only links to, or shares by being in the same folder, as ~/.ssh/config.bak would. Give the copy a folder of its own, with the files that it includes.
 
+## Checking just some of the hosts
+`check` and `diff` take `--only LIST`. Its words are separated by commas, and choose hosts as a `Hosts` line does. What that line would refuse is refused, and so is an empty word.
+
+    $ hostcheck -F example/config --ssh-dir example check example/hosts --policy example/policy --only '@databases,!db1*'
+    example/conf.d/20-hosts.conf:12: clash: LocalForward *:5432 localhost:5432 competes for its local address
+      0.0.0.0:5432 is also taken by LocalForward 5432 localhost:5432 (example/conf.d/20-hosts.conf:9), for db2.prod with db1.prod
+    example/conf.d/20-hosts.conf:6: shadowed: User dba never takes effect
+      loses to User ops (example/conf.d/10-defaults.conf:6), for db2.prod
+    Checked 1 of 4 hosts: 2 problems.
+
+`diff` compares only the chosen hosts. `check` reports what concerns them, and the jump hosts on their routes, as they're reached there. That includes a clash with another host's session. The rest is left out of the report, its counts and the exit code, and so are the `unmatched` and `ignored` notes.
+
+A line is still called shadowed only if it loses for every known host that it matches, chosen or not. So `check` has to look at them all, and `--only` doesn't make it faster. A shadowed line that's on nobody's route, such as an unused gateway's, is left out unless every host is chosen.
+
 ## What's proved
-The proofs run from the parsed configuration and inventory, and the lines of the policy, to the report's entries, that is, which kind of problem is reported at which line. They cover a check that finishes, and not one that's refused.
+The proofs run from the parsed configuration and inventory, and the lines of the policy, to the report's entries, that is, which kind of problem is reported at which line. They cover a check that finishes, and not one that's refused. The last item says how `--only` narrows the others.
 
 - **First values.** Of the settings that match a host, the first for an option is the one that's used. Which blocks match, going through their lines in order, and which settings compete, is only tested.
 - **Shadowing.** A line is reported as shadowed exactly when it matches some known host and wins for none. The known hosts are exactly the hosts of the inventory, each jump host on their routes, both as it's reached and by its name alone, and the gateways. So no line that one of those hops gets a value from is reported. A host that only an `unfollowed` command reaches isn't known, so list it in the inventory.
@@ -81,10 +95,11 @@ The proofs run from the parsed configuration and inventory, and the lines of the
 - **Required values.** A `Require` line is reported exactly when, on some route, one of its hosts doesn't have the option set, or has another value in effect. Comparing two values is only tested.
 - **Tunnels.** A session's tunnels are exactly those of its hops, less exact repeats and those that ClearAllForwardings drops. If two of them overlap, in one session or in two that share a `Together` line, under conditions that can both hold, then each has a clash reported at its own line or a rival's. No other line has one. Two numeric addresses overlap exactly when some connection could reach both. Names other than `localhost`, and sockets, are compared by their spelling. Working out a tunnel's addresses from its line is only tested, and so is telling which jump hosts run nc, and so keep their tunnels.
 - **Conditions.** However each `Match exec` or DNS lookup turns out, one of the cases that are tried agrees with it, and no two cases can both be true. All of the above holds over those cases, and merging them loses no finding and makes none up. Deciding which conditions are the same one is only tested, and so is that a case's result depends on just the conditions that it asked about.
+- **Chosen hosts.** `--only` chooses the hosts that its words would on a `Hosts` line, and at least one. A loop, a bypass or a broken `Require` is reported exactly when it's on a chosen host's route. A shadowed line is judged by all the known hosts, and is reported exactly when it matches a hop of a chosen host's route, or every host is chosen. Each clashing tunnel of a chosen host has a clash reported at its own line or a rival's, and none is reported that's only between other hosts. Choosing every host gives the same problems as no `--only`. Splitting the list, which words are refused, and which names stay in a finding's list are only tested.
 
 For a `diff` that finishes, the proofs run from the two parsed configurations to the hosts that count as changed.
 
-- **Changed hosts.** A host counts as changed only if, for some way that the conditions could turn out, its route's wording differs, or an option's list of values does, its own or a paired jump host's. For any other host of the inventory, however they turn out, a case that agrees with that has no such difference. A configuration that's compared with itself changes no host.
+- **Changed hosts.** A host counts as changed only if, for some way that the conditions could turn out, its route's wording differs, or an option's list of values does, its own or a paired jump host's. With `--only`, it has to be chosen too. For any other host of the inventory that `--only` doesn't leave out, however they turn out, a case that agrees with that has no such difference. A configuration that's compared with itself changes no host.
 - **Compared values.** Besides HostName, User and Port, a hop's compared values are exactly its settings in effect, less exact repeats and unopened tunnels. In a case with no change, the host has neither lost nor gained a compared value. Working out those three, which hops open tunnels, the order within a list, a route's wording and comparing two values are only tested.
 
 src/check.stet and src/diff.stet have the claims about the whole commands, and src/harms.stet and src/change_harms.stet have what must never happen.
@@ -92,12 +107,12 @@ src/check.stet and src/diff.stet have the claims about the whole commands, and s
 ## What's only tested
 Besides the parts that are named above, these are reading the files, the notes, the exit code, and the report's wording. That includes the hosts and conditions that a finding lists, and the line that a loop is reported at. Refusing an unknown option or a group in a second case is only tested too. That a hop through `nc` is judged as one through `-W` is, apart from its tunnels, is tested on generated configurations.
 
-That deleting the shadowed lines changes no host in a `diff` is only tested. test/diff_against_explain.py tries it on 1,000 random configurations. It also edits each one, and compares `diff`'s lines with a model that works from what `explain` prints.
+That deleting the shadowed lines changes no host in a `diff` is only tested. test/diff_against_explain.py tries it on 1,000 random configurations. It also edits each one, and compares `diff`'s lines with a model that works from what `explain` prints. test/only_against_whole.py tries every choice among four hosts on 200 random configurations, and compares `check` with the whole report, and `diff` with an inventory of just those hosts.
 
 Five scripts compare the built program with `ssh -G`. They're skipped unless OpenSSH 9.2 is installed. The second needs Debian's build, and the last a C compiler.
 - test/against_ssh.py compares routes and settings on random configurations, and deletes the shadowed lines to see that ssh doesn't notice.
 - test/options_against_ssh.py tries each option of that version with pairs of values, to see which compete.
-- test/policy_against_ssh.py compares loops, bypasses, `Require` lines and clashes on random configurations and policies, for each way that their `Match exec` commands could end. It takes the tunnels from ssh, and works out their overlaps with a model of its own.
+- test/policy_against_ssh.py compares loops, bypasses, `Require` lines and clashes on random configurations and policies, for each way that their `Match exec` commands could end. It takes the tunnels from ssh, and works out their overlaps with a model of its own. It also compares one host's faults under `--only`.
 - test/spellings_against_ssh.py tries many spellings of Host, Match, Include, IgnoreUnknown and ProxyJump lines, and each flag of ssh in a ProxyCommand, also against an `-o`.
 - test/lookups_against_ssh.py compares CanonicalizeHostname's lookups, under a fake resolver.
 

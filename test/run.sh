@@ -65,6 +65,9 @@ project=$(dirname "$0")/..
 cp -R "$project/example" .
 expect_exit 1 "$PROGRAM" -F example/config --ssh-dir example check example/hosts --policy example/policy
 while read -r line; do expect_text "$project/README.md" "$line"; done < out
+expect_exit 1 "$PROGRAM" -F example/config --ssh-dir example check example/hosts --policy example/policy \
+  --only '@databases,!db1*'
+while read -r line; do expect_text "$project/README.md" "$line"; done < out
 expect_exit 0 "$PROGRAM" -F example/config --ssh-dir example explain db1.prod
 while read -r line; do expect_text "$project/README.md" "$line"; done < out
 cp -R example new
