@@ -85,22 +85,24 @@ Throughout the copy, OLD's folder stands for ~/.ssh in each Include that's relat
 A line is still called shadowed only if it loses for every known host that it matches, chosen or not. So `check` has to look at them all, and `--only` doesn't make it faster. A shadowed line that's on nobody's route, such as an unused gateway's, is left out unless every host is chosen.
 
 ## What's proved
-The proofs run from the parsed configuration and inventory, and the lines of the policy, to the report's entries, that is, which kind of problem is reported at which line. They cover a check that finishes, and not one that's refused. The last item says how `--only` narrows the others.
+The proofs begin once the files have been read. That they're read as ssh would read them is only tested, so the proofs can't see what reading drops, such as the quotes in most values. They cover a command that finishes, and not one that's refused.
 
-- **First values.** Of the settings that match a host, the first for an option is the one that's used. Which blocks match, going through their lines in order, and which settings compete, is only tested.
+For `check`, they say which kind of problem is reported at which line, but not which hosts are listed under it. The last item says how `--only` narrows the others.
+
+- **First values.** Of the settings that match a host, the first for an option is the one that's used. It's only tested which blocks match, that their lines are taken in order, and which settings compete.
 - **Shadowing.** A line is reported as shadowed exactly when it matches some known host and wins for none. The known hosts are exactly the hosts of the inventory, each jump host on their routes, both as it's reached and by its name alone, and the gateways. So no line that one of those hops gets a value from is reported. A host that only an `unfollowed` command reaches isn't known, so list it in the inventory.
-- **Routes.** Each hop's settings are those that resolving that hop alone gives, with the user, port and earlier jump hosts that it was asked for with. A route is taken for a cycle only if a hop would be asked for twice in the same way. A loop is reported exactly when some host's route is a cycle or one of the two other kinds of loop: a host that's its own jump host, and names that grow. Recognizing those two is only tested, and so is working out the next hop. A loop through an `unfollowed` command isn't seen.
-- **The policy.** Each `Gateway` and `Require` line covers exactly the hosts that the `Hosts` line above it chooses, and each `Together` line those that it chooses. A policy is accepted only if it demands something, and has a rule for the hosts of each `Hosts` line. Matching one pattern against one name is only tested, and so is reading a line's gateways or value.
+- **Routes.** Each hop is resolved under its own settings and the values that it's handed, such as the user or port in a ProxyJump. A route is called a cycle only if it comes back to a hop and hands it the same values. A loop is reported exactly when some host's route is a cycle or one of the two other kinds of loop: a host that's its own jump host, and names that grow. Recognizing those two is only tested, and so is working out the next hop and what it's handed. A loop through an `unfollowed` command isn't seen.
+- **The policy.** Each `Gateway` and `Require` line covers exactly the hosts that the `Hosts` line above it chooses. Each `Together` line covers exactly those that its own words choose. A policy is accepted only if it demands something, and has a rule for the hosts of each `Hosts` line. Matching one pattern against one name is only tested, and so is reading a line's gateways or value.
 - **Gateways.** A `Gateway` line is reported exactly when one of its hosts is on a route that doesn't loop, and neither that host nor a hop before it counts as one of its gateways, by the rule above. So a check never passes while a covered host's route loops or avoids its gateway, and a machine that only shares the gateway's address, under another name and behind other jump hosts, doesn't count. Working out names and ports is only tested.
 - **Required values.** A `Require` line is reported exactly when, on some route, one of its hosts doesn't have the option set, or has another value in effect. Comparing two values is only tested.
-- **Tunnels.** A session's tunnels are exactly those of its hops, less exact repeats and those that ClearAllForwardings drops. If two of them overlap, in one session or in two that share a `Together` line, under conditions that can both hold, then each has a clash reported at its own line or a rival's. No other line has one. Two numeric addresses overlap exactly when some connection could reach both. Names other than `localhost`, and sockets, are compared by their spelling. Working out a tunnel's addresses from its line is only tested, and so is telling which jump hosts run nc, and so keep their tunnels.
-- **Conditions.** However each `Match exec` or DNS lookup turns out, one of the cases that are tried agrees with it, and no two cases can both be true. All of the above holds over those cases, and merging them loses no finding and makes none up. Deciding which conditions are the same one is only tested, and so is that a case's result depends on just the conditions that it asked about.
-- **Chosen hosts.** `--only` chooses the hosts that its words would on a `Hosts` line, and at least one. A loop, a bypass or a broken `Require` is reported exactly when it's on a chosen host's route. A shadowed line is judged by all the known hosts, and is reported exactly when it matches a hop of a chosen host's route, or every host is chosen. Each clashing tunnel of a chosen host has a clash reported at its own line or a rival's, and none is reported that's only between other hosts. Choosing every host gives the same problems as no `--only`. Splitting the list, which words are refused, and which names stay in a finding's list are only tested.
+- **Tunnels.** A session's tunnels are exactly its host's LocalForward and DynamicForward lines, less exact repeats and those that ClearAllForwardings drops. A jump host's are added only if it runs nc or has `ClearAllForwardings no`. If two of them overlap, in one session or in two that share a `Together` line, under conditions that can both hold, then each has a clash reported at its own line or a rival's. No other line has one. Two numeric addresses overlap exactly when some connection could reach both. Names other than `localhost`, and sockets, are compared by their spelling. Working out a tunnel's addresses from its line is only tested, and so is telling which jump hosts run nc.
+- **Conditions.** Every way that the `Match exec` commands and DNS lookups could turn out is covered by exactly one of the cases that are tried. All of the above holds over those cases, and putting them in one report loses no finding and makes none up. Telling when two conditions are the same is only tested, and so is that a case depends on no condition but its own.
+- **Chosen hosts.** `--only` chooses the hosts that its words would on a `Hosts` line, and at least one. A loop, a bypass or a broken `Require` is reported exactly when it's on a chosen host's route. Whether a line is shadowed still depends on all the known hosts. If it is, it's reported exactly when it matches a chosen host or a jump host on its route, or when every host is chosen. Each clashing tunnel of a chosen host has a clash reported at its own line or a rival's, and a line that clashes only between other hosts isn't reported. Choosing every host gives the same problems as no `--only`. Splitting the list, and which words are refused, are only tested.
 
-For a `diff` that finishes, the proofs run from the two parsed configurations to the hosts that count as changed.
+For `diff`, they say which hosts count as changed. The lines that describe the changes are only tested.
 
-- **Changed hosts.** A host counts as changed only if, for some way that the conditions could turn out, its route's wording differs, or an option's list of values does, its own or a paired jump host's. With `--only`, it has to be chosen too. For any other host of the inventory that `--only` doesn't leave out, however they turn out, a case that agrees with that has no such difference. A configuration that's compared with itself changes no host.
-- **Compared values.** Besides HostName, User and Port, a hop's compared values are exactly its settings in effect, less exact repeats and unopened tunnels. In a case with no change, the host has neither lost nor gained a compared value. Working out those three, which hops open tunnels, the order within a list, a route's wording and comparing two values are only tested.
+- **Changed hosts.** A host counts as changed exactly when, in some case, its route is worded differently or an option's values differ. That means its own options, and those of a jump host that's on both routes, unless either loops. As for `check`, the cases cover every way that the conditions could turn out. With `--only`, just the chosen hosts count. A configuration that's compared with itself changes no host, if both sides include the same files.
+- **Compared values.** Besides HostName, User and Port, a hop's compared values are exactly its settings in effect, less exact repeats and unopened tunnels. If a case has no change, the host has neither lost nor gained one of them. These are only tested: working out HostName, User and Port, telling which hops open tunnels, the order of an option's values, a route's wording, and comparing two values.
 
 src/check.stet and src/diff.stet have the claims about the whole commands, and src/harms.stet and src/change_harms.stet have what must never happen.
 
