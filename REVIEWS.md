@@ -49,3 +49,64 @@ I tried each of these. They aren't counted as bugs, since README.md or NOTES.md 
 - **A route through nc passes though it can't work,** if the jump host's own block has `SessionType none` or a `RemoteCommand`.
 - **A line is called shadowed though a jump host uses it,** if only an `unfollowed` command, such as `ssh -J inner -W %h:%p gate`, reaches that host.
 - **A host in a misspelled group escapes the policy.** `db2.prod prdo` passes with a direct route.
+
+## 2027-01-08, at 87152dc
+I looked where the review above didn't: a policy together with conditions, ssh's second pass, lines that ssh refuses, and bytes that aren't UTF-8. Its five bugs still stand, since no code has changed.
+
+With OpenSSH 9.2's `ssh -G` as the judge, I tried 25,000 random configurations of the less usual options. Deleting the shadowed lines never changed ssh's answer. Editing each one, to see whether `diff` missed it, turned up only the causes of bugs 4 and 5, and the StreamLocalBindMask exceptions in NOTES.md. test/against_ssh.py passed with 700 rounds, and test/policy_against_ssh.py with 250. Sets in an Include's pattern, a dangling link, `..` through a linked ~/.ssh, and a Host block for each of 5,000 hosts behaved as they should.
+
+Commands are run as above, and with `--ssh-dir .`. Unless it says otherwise, `hosts` has the one line `db1.prod prod`.
+
+### Bugs, worst first
+**1. A Gateway line with several gateways makes a sound configuration take minutes, or be refused.**
+- Input: policy has `Hosts @prod` and `Gateway gate1 gate2 gate3 gate4 gate5 gate6 gate7`. Run `check hosts --policy policy` with:
+
+      Host *.prod
+        ProxyJump gate1
+      Host *
+        CanonicalizeHostname yes
+        CanonicalDomains a.example b.example c.example
+
+- Right: 0 problems. The route goes through gate1 in each of the four cases that `explain db1.prod` shows, which is far below the limit in NOTES.md. Allowing more gateways can't make it worse.
+- Got: `config:4: db1.prod has more than 4096 combinations of conditions to try`, and exit 2. With six gateways and 500 hosts it passes after 30 s, against 0.01 s with one.
+- One `Match exec` with `%h` does the same. Put `Match exec "nc -z %h %p"` and `ConnectTimeout 5` at the top of the config that test/large.py leaves. Under its own policy that takes 7 s. Under just `Hosts @production` and one Gateway line, it takes 150 s with gate.site0 to gate.site3, wasn't done after 280 s with six, and is refused with twelve.
+
+**2. A tunnel that either of two conditions turns on makes a check take many minutes.**
+- Input: hosts has `db1 prod` to `db500 prod`, policy has `Together @prod`, and the file `tunnels` has `LocalForward /run/%n.sock /run/pg`. config has eight blocks, `Match exec c1` to `Match exec c8`. The first two have `Include tunnels`, and the others `IdentityFile k3` to `IdentityFile k8`. Run `check hosts --policy policy`.
+- Right: 0 problems, in about a second. Each host has one tunnel, and README.md gives a second for 15,000. With `IdentityFile k2` in place of the second Include, it takes 0.7 s.
+- Got: no answer when I stopped it after 450 s. It takes 79 s with no policy, and 55 s with the policy and seven blocks.
+
+**3. Two tunnels on the same name and port don't clash under `AddressFamily inet6`.**
+- Input: hosts has `a` and `b`, and policy has `Together a b`. config has `AddressFamily inet6` and `LocalForward ip6-localhost:8080 localhost:80`. Run `check hosts --policy policy`.
+- Right: a clash, and exit 1. Both sessions listen on ip6-localhost:8080, which is Debian's usual name for ::1. NOTES.md says that a name overlaps itself, and rule 6 that I'm always told.
+- Got: `Checked 2 hosts: 0 problems.`, and exit 0. Without the AddressFamily line, the clash is reported.
+
+**4. `diff` misses a move that changes which variables are sent.**
+- Input: old/config has the lines `Host *`, `SendEnv LANG`, `Match final` and `SendEnv -LANG`. config has the same two blocks, swapped. Run `diff old/config hosts`.
+- Right: 1 changed, and exit 1. `ssh -G` shows no sendenv for the old one, and `sendenv LANG` for the new. README.md says that the order of an option that adds up matters.
+- Got: `Compared 1 host: 0 changed.`, and exit 0.
+
+**5. A CanonicalizeHostname that comes too late is taken to be in effect.**
+- Input: config has `CanonicalDomains a.example`, `Match final` and `CanonicalizeHostname yes`. policy has `Hosts @prod` and `Require CanonicalizeHostname yes`. Run `check hosts --policy policy`.
+- Right: a problem, and exit 1. The line never takes effect, and `ssh -G db1.prod` gives `canonicalizehostname false`. So this breaks rule 1.
+- Got: `Checked 1 host: 0 problems.`, and exit 0. `explain` lists the line as a setting of the host. CanonicalizeMaxDots is misjudged in the same way.
+
+**6. Some Match lines that stop ssh pass the check.**
+- Input: config has `Match all host db*`, or `Match exec "test $(date +%H) -lt 18"`, and then `User u`. Run `check hosts`.
+- Right: exit 2, at config:1. ssh stops with `'all' cannot be combined with other Match attributes`, or with `unknown key %H`, so no login works. NOTES.md says that a malformed line stops the check, and a Match line is one that the checker has to understand.
+- Got: `Checked 1 host: 0 problems.`, with no note, and exit 0. `Host db* ""` is accepted too, though ssh refuses it.
+
+**7. Bytes that aren't UTF-8 can hide a bypass, or a change.**
+- Input: a file named `caf\xe9`, in Latin-1, has `ProxyJump none`. config has an Include of its whole path, in the same bytes, and then `Host *.prod` and `ProxyJump gate`. policy has `Hosts @prod` and `Gateway gate`. Run `check hosts --policy policy`.
+- Right: a bypass, or a refusal of the Include. ssh reads the file and goes directly, so this breaks rule 5.
+- Got: exit 0, with a false note that the Include `matches no file`, and with no note under `--only`. The file is read if a `*` finds it.
+- `diff` also prints 0 changed when `IdentityFile /k/cl\xe9` becomes `IdentityFile /k/cl\xe8`.
+
+### Gaps for the owner to decide
+I tried each of these, and none gets a warning.
+- **A host that's spelled in another case escapes a pattern.** With `Hosts *.prod` in the policy and `Host *.prod` in the configuration, `db2.PROD` matches neither. It passes, while ssh goes directly to db2.prod.
+- **A check can pass while ssh refuses the whole configuration.** It does for `LocalForward 8080 db`, `LocalForward 8080 db:99999`, `Compression maybe` and `User ""`, for `UseKeychain yes` on Linux, and for an included file that others may write to.
+- **A ProxyCommand that can't run still meets a Gateway rule.** Under bash, `exec ssh -W %h:%p gate` fails with `exec: not found`. `ssh -i %d/.ssh/id -W %h:%p gate` fails with `unknown key %d`.
+- **`Require LocalForward …` is met by a tunnel that `ClearAllForwardings yes` drops.** `explain` lists that tunnel too.
+- **One socket in two spellings doesn't clash.** `%d/pg` and the same path written out are one socket to ssh.
+- **`diff` can miss a change of StreamLocalBindMask,** which sets who may use a tunnel's socket. ssh takes the last one, even from a block that doesn't match.
