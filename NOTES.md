@@ -1,7 +1,7 @@
 # Notes
 
 ## Open questions
-- **Who should `--only` tell of a shadowed line that's on nobody's route?** Such a line matches only an unused gateway, or a jump host in a way that no route reaches it. It's about no chosen host, but choosing every host has to give every problem. So it's reported when every host is chosen, and otherwise left out. People who split an inventory between them won't see it.
+None.
 
 ## Rules that must always hold
 1. The first value found for an option is the one that I get, as with ssh.
