@@ -576,3 +576,21 @@ test "choosing every host gives every problem, even one that's on nobody's route
       .ends_with("for web\nChecked 1 of 2 hosts: 0 problems, 1 note.\n")
   })
 }
+
+test "a host can't be given by its ssh:// address, but a jump host or a gateway can"
+    with scenarios {
+  files = [
+    ("config", "Host db* gate; ProxyJump none; Host *; ProxyJump ssh://gate:2"),
+    ("hosts", "web1.prod prod; ssh://db1.prod:2222 prod"),
+    ("web", "web1.prod prod"),
+    ("policy", "Hosts @prod; Gateway ssh://gate:2"),
+  ]
+  with_files(files, () => {
+    expect run_command("-F config {each("check hosts --policy policy", "diff config hosts")}")
+      == refusal(`hosts:2: "ssh://db1.prod:2222" isn't the name of one host`)
+    explained = run_command("-F config explain ssh://db1.prod:2222")
+    expect explained.exit_code == 2 and explained.stdout == ""
+    expect run_command("-F config check web --policy policy")
+      == printing("Checked 1 host: 0 problems.")
+  })
+}
