@@ -81,6 +81,19 @@ def keywords():
                 yield f"{lines} with {part}: only {'the checker' if is_refused else 'ssh'} refuses it"
 
 
+def names():
+    """A name is taken, in the inventory and by explain, just when ssh takes it for the host itself."""
+    starts = ["", "ssh://", "SSH://", "ssh:/", "ssh:", "//", "scp://", "sftp://", "xssh://", "-"]
+    for parts in itertools.product(starts, ["", "bo@"], ["db", "db.", "ssh"], ["", ":2", "/", ":2/"]):
+        name = "".join(parts)
+        write({"config": [], "hosts": [name]})
+        is_itself = f"host {name}" in run("ssh", "-G", "-F", "config", name).stdout.splitlines()
+        for command in [("check", "hosts"), ("explain", name)]:
+            done = run(os.environ["PROGRAM"], "-F", "config", "--local-user", USER, *command)
+            if done.returncode != (0 if is_itself else 2):
+                yield f"{name}: {command[0]} should {'take' if is_itself else 'refuse'} it"
+
+
 def settings_by_ssh(*arguments):
     return set(run("ssh", "-G", "-F", "config", *arguments).stdout.lower().splitlines())
 
@@ -140,4 +153,5 @@ def jumps():
 
 
 skip_unless_installed()
-sys.exit("\n".join([*headings(), *controls(), *includes(), *keywords(), *flags(), *jumps()]) or None)
+comparisons = [headings, controls, includes, keywords, names, flags, jumps]
+sys.exit("\n".join(wrong for compare in comparisons for wrong in compare()) or None)
