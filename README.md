@@ -40,7 +40,7 @@ An unknown option is refused in any block, by every command, unless an `IgnoreUn
 A ProxyCommand is followed if it's `ssh -W %h:%p HOST` or `ssh HOST nc %h %p`. ssh may have any of `-46AaCNqTvx`, and one each of `-i`, `-l` and `-p`. It may have `-o Option=value` too, unless that's for ProxyJump, ProxyCommand, LocalForward, RemoteForward, DynamicForward or an unknown option. The remote program may be `nc`, `ncat` or `netcat`, with or without a path, and may have `-w` or `-q` with a whole number. Either form may end in `2>/dev/null`, and has no other shell syntax, such as `$` or `*`. With `-N`, or an `-o SessionType` of none or subsystem, the nc form isn't followed, since nc never runs. A RemoteCommand for the jump host stops nc too, as does such a SessionType in its own settings, but those aren't reported.
 
 ## The inventory and the policy
-Each line of the inventory has a host's name, as you'd give it to ssh, and then any groups that it's in. A name may have letters, digits and any of `-_.:/+%~^`, and a group's may have `=`. Two groups that differ only in case are refused. Other misspellings aren't caught, so a host in `prdo` escapes the rules for `@prod`. In both files, a `#` at the start of a word begins a comment.
+Each line of the inventory has a host's name, as you'd give it to ssh, and then any groups that it's in. A name may have letters, digits and any of `-_.:/+%~^`, and a group's may have `=`. A host's name can't begin with `ssh://`, here or for `explain`, though ProxyJump and Gateway lines take such addresses. Two groups that differ only in case are refused. Other misspellings aren't caught, so a host in `prdo` escapes the rules for `@prod`. In both files, a `#` at the start of a word begins a comment.
 
     db1.prod      production databases
     build.lab
@@ -115,7 +115,7 @@ Five scripts compare the built program with `ssh -G`. They're skipped unless Ope
 - test/against_ssh.py compares routes and settings on random configurations, and deletes the shadowed lines to see that ssh doesn't notice.
 - test/options_against_ssh.py tries each option of that version with pairs of values, to see which compete.
 - test/policy_against_ssh.py compares loops, bypasses, `Require` lines and clashes on random configurations and policies, for each way that their `Match exec` commands could end. It takes the tunnels from ssh, and works out their overlaps with a model of its own. It also compares one host's faults under `--only`.
-- test/spellings_against_ssh.py tries many spellings of Host, Match, Include, IgnoreUnknown and ProxyJump lines, and each flag of ssh in a ProxyCommand, also against an `-o`.
+- test/spellings_against_ssh.py tries many spellings of a host's name, of Host, Match, Include, IgnoreUnknown and ProxyJump lines, and each flag of ssh in a ProxyCommand, also against an `-o`.
 - test/lookups_against_ssh.py compares CanonicalizeHostname's lookups, under a fake resolver.
 
 What later versions added has only the project's own tests. test/large.py checks 5,000 hosts against 1,500 blocks, and compares them with a copy, which each take a second or two. Each `Match exec` that's tried for every host doubles the work, so 500 hosts and 400 blocks take about a second with four of them, and a minute and 400 MB with ten. Tunnels are compared in pairs, so 15,000 take about a second, and 60,000 about sixteen.

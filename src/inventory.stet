@@ -19,7 +19,10 @@ fn is_in_names(char: Char) -> Bool {
   unicode.is_printable(char) and char != ' ' and not unicode.is_default_ignorable(char)
 }
 
-pub fn is_host_name(text: Str) -> Bool { is_name(text) and not text.starts_with("-") }
+// ssh would take the others for a flag, or for the address of a host with another name.
+pub fn is_host_name(text: Str) -> Bool {
+  is_name(text) and not text.starts_with("-") and not text.starts_with("ssh://")
+}
 
 pub fn parse(file: Str, lines: [Line]) -> Inventory {
   // Every line counts, with all of its groups.
