@@ -196,3 +196,14 @@ test "a gateway's own route isn't tried if a hop has its name" {
   for n in 0..13 { config.add("; Match host edge exec test{n}") }
   expect gateway_report(config).ends_with("0 problems, 13 notes.")
 }
+
+test "two files don't meet a rule that requires one with a blank in its name" {
+  config = "Host db1; UserKnownHostsFile '/home/Ann Lee/known_hosts'; "
+    + "Host db2; UserKnownHostsFile /home/Ann Lee/known_hosts"
+  policy = `Hosts @prod; Require UserKnownHostsFile "/home/Ann Lee/known_hosts"`
+  expect report_of(config, "db1 prod; db2 prod", policy) == """
+    policy:2: policy: UserKnownHostsFile must be "/home/Ann Lee/known_hosts"
+      it's /home/Ann Lee/known_hosts (config:4), for db2
+    Checked 2 hosts: 1 problem.
+    """
+}

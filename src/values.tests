@@ -65,3 +65,12 @@ test "a cleared tunnel doesn't count" {
   expect diff_of(tunnel, "{tunnel}; ClearAllForwardings yes", "db")
     .contains("(old/config:1), now unset")
 }
+
+test "losing a pair of quotes changes a value, if ssh then splits it" {
+  saved = `Host db1; SetEnv OPTS="-x TERM=xterm"; Host db2; User "ops"; SetEnv OPTS="-x -y"`
+  present = `Host db1; SetEnv OPTS=-x TERM=xterm; Host db2; User ops; SetEnv 'OPTS=-x -y'`
+  expect diff_of(saved, present, "db1; db2") == """
+    SetEnv: was "OPTS=-x TERM=xterm" (old/config:2), now OPTS=-x TERM=xterm (config:2), for db1
+    Compared 2 hosts: 1 changed.
+    """
+}
