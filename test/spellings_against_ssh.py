@@ -7,7 +7,7 @@ import shlex
 import string
 import sys
 
-from openssh import USER, run, skip_unless_installed, write
+from openssh import USER, hostcheck, run, skip_unless_installed, write
 
 
 def explain(lines):
@@ -152,6 +152,33 @@ def jumps():
             yield f"ProxyJump {written}{end}: the route should be {expected}, and is {actual}"
 
 
+def quotes():
+    """To diff and to Require, two values are the same just when ssh makes the same of them."""
+    def meaning(line):
+        write({"config": ["Host db", line]})
+        found = logins_by_ssh() if line.startswith("ProxyJump") else settings_by_ssh("db")
+        return found or line  # A line on which ssh fails is like no other.
+
+    spellings = {
+        "SetEnv": ["A=1 B=2", '"A=1" B="2"', 'A="1 B=2"', "'A=1 B=2'", r"A=1\ B=2", '"A=1  B=2"',
+                   "A=1  B=2", r'A=\"1 B=2\"', """'A="1' 'B=2"'"""],
+        "SendEnv": ["A", "A #B", 'A "#B"', "'A #B'", "A B", '"A B"'],
+        "User": ["ops", '"ops"', "o'p's", """'"ops"'"""],
+        "ProxyJump": ["none", '"none"', "a", "'a'", "bo@a", '"bo"@"a"', '"bo@a"', "a:2", '"a:2"',
+                      "bo@a,b", '"bo@a",b'],
+    }
+    for option, values in spellings.items():
+        meanings = {f"{option} {value}": meaning(f"{option} {value}") for value in values}
+        for first, second in itertools.combinations(meanings, 2):
+            write({"saved": ["Host db", first], "config": ["Host db", second], "hosts": ["db"],
+                   "policy": ["Hosts db", f"Require {first}"]})
+            is_same = meanings[first] == meanings[second]
+            if hostcheck("diff", "saved", "hosts").endswith(" 0 changed.\n") != is_same:
+                yield f"{first} and {second}: diff should {'not ' * is_same}tell them apart"
+            if (": policy: " not in hostcheck("check", "hosts", "--policy", "policy")) != is_same:
+                yield f"{first} and {second}: Require should {'not ' * is_same}tell them apart"
+
+
 skip_unless_installed()
-comparisons = [headings, controls, includes, keywords, names, flags, jumps]
+comparisons = [headings, controls, includes, keywords, names, flags, jumps, quotes]
 sys.exit("\n".join(wrong for compare in comparisons for wrong in compare()) or None)
