@@ -207,3 +207,25 @@ test "two files don't meet a rule that requires one with a blank in its name" {
     Checked 2 hosts: 1 problem.
     """
 }
+
+test "a required command keeps its quotes" {
+  config = """
+    Host db1; ProxyCommand sh -c "aws ssm start-session --target %h"
+    Host db2; ProxyCommand sh -c aws ssm start-session --target %h
+    Host *; RemoteCommand tmux new -s "ops #1"
+    """
+  policy = """
+    Hosts @prod
+    Require ProxyCommand sh -c "aws ssm start-session --target %h"   # No open ports.
+    Require RemoteCommand tmux new -s "ops #1"
+    """
+  expect report_of(config, "db1 prod; db2 prod", policy) == """
+    policy:2: policy: ProxyCommand must be sh -c "aws ssm start-session --target %h"
+      it's sh -c aws ssm start-session --target %h (config:4), for db2
+    config:2: unfollowed: a route is only followed up to this command
+      by ProxyCommand sh -c "aws ssm start-session --target %h" (config:2), for db1
+    config:4: unfollowed: a route is only followed up to this command
+      by ProxyCommand sh -c aws ssm start-session --target %h (config:4), for db2
+    Checked 2 hosts: 1 problem, 2 notes.
+    """
+}
