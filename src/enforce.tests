@@ -229,3 +229,44 @@ test "a required command keeps its quotes" {
     Checked 2 hosts: 1 problem, 2 notes.
     """
 }
+
+test "a required command is met by just that text, up to the policy's comment" {
+  option = each("ProxyCommand", "RemoteCommand", "LocalCommand", "KnownHostsCommand")
+  (start, end) = each(
+    ("Require {option} ", ""),
+    ("require=\"{option.lower_ascii()}\" \t ", " \t # it's \"so"),
+    ("Require '{option}'\t", "\t#"),
+  )
+  commands = [
+    "a",
+    "a b",
+    "a  b",
+    "a\tb",
+    `a\ b`,
+    `a "b"`,
+    `a 'b'`,
+    `"a b"`,
+    `a ""`,
+    "a#b",
+    `a\ #b`,
+    `a "b #c"`,
+    `a 'b #c' d`,
+    `a "b\" #c"`,
+    `a "it's #c"`,
+    `é \"b`,
+    "none",
+    `"none"`,
+    "true",
+    "yes",
+  ]
+  for required in commands {
+    for command in commands {
+      report = report_of("{option} {command}", "db", "Hosts db; {start}{required}{end}")
+      if command == required {
+        expect not report.contains(": policy: ")
+      } else {
+        expect report.contains("{option} must be {required}\n  it's {command} (config:1)")
+      }
+    }
+  }
+}
