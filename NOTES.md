@@ -17,6 +17,7 @@ None.
 11. Deleting the lines that `check` calls shadowed changes no host of that inventory.
 12. Choosing every host gives the same problems, changes and exit code as leaving `--only` out.
 13. A loop, a bypass or a broken Require is reported exactly when it's on a chosen host's route.
+14. A change of quotes changes a value, for `diff` and `Require` alike, exactly when ssh then reads other arguments, or another command.
 
 ## Other rules
 Reading the configuration:
@@ -58,7 +59,10 @@ Routes and policies:
 - A looping route isn't also reported as a bypass. A route through an unknown ProxyCommand is one, unless a known hop is the gateway.
 - A gateway's name is compared with its case, as a Host line's is. Its own route is the one for the user and port that the Gateway line gives it. A gateway needn't pass itself. Several Gateway lines all have to be met, in any order.
 - A rule covers its hosts by their inventory names, also when one is a jump host for another. It doesn't cover the same machine under another alias or by its address.
-- `Require` ignores ssh's defaults, and compares values as they're written, except that `yes` is `true` and `no` is `false`, in any case. For an option that adds up, every value has to be the required one.
+- `Require` ignores ssh's defaults, and compares each argument by its spelling, except that a lone `yes` is `true` and `no` is `false`, in any case. That exception isn't for commands. For an option that adds up, every value has to be the required one.
+- A comment after a command in the configuration is part of it, since ssh hands it to the shell. So that line meets no `Require`.
+- ssh takes a ProxyJump apart before a shell removes its quotes. Where that matters, as in `"none"`, `none # why`, `"bo@gate"` and `"gate:2"`, it's compared and shown as it's written. The route of the last two is still followed as if they had no quotes, though ssh can't use them.
+- The double quotes around an argument with a blank are all that's added to it, so a quote or a backslash inside isn't escaped. `explain`'s heading and the address in a clash get none.
 
 Tunnels:
 - LocalForward and DynamicForward take a local port or socket, and RemoteForward doesn't. A jump host's tunnels count only under `ClearAllForwardings no`, but if it runs nc, they count unless it has `ClearAllForwardings yes`.

@@ -53,6 +53,8 @@ The policy is optional. It chooses hosts of the inventory by ssh's patterns or b
 
     Together @databases          # These sessions run at the same time.
 
+Two values differ if ssh splits them into different arguments, so `User "ops"` is `User ops`, but `SetEnv A="1 B=2"` isn't `SetEnv A=1 B=2`. An argument with a blank in it is shown whole in double quotes. A ProxyCommand, RemoteCommand, LocalCommand or KnownHostsCommand is compared and shown as it's written, with all its quotes and inner blanks. A required one ends before the policy's comment, and a `#` inside quotes begins none.
+
 A hop counts as a gateway only if it has that gateway's HostName and port. If it also has the name on the Gateway line, the name is trusted, however the hop is reached. Under any other name it has to be reached as the gateway itself is, under the same conditions: both routes can be followed to their start, and their hops have the same HostNames and ports, in order. So an alias with another way in belongs on the Gateway line.
 
 ## Seeing what an edit changes
@@ -85,7 +87,7 @@ Throughout the copy, OLD's folder stands for ~/.ssh in each Include that's relat
 A line is still called shadowed only if it loses for every known host that it matches, chosen or not. So `check` has to look at them all, and `--only` doesn't make it faster. A shadowed line that's on nobody's route, such as an unused gateway's, is left out unless every host is chosen.
 
 ## What's proved
-The proofs begin once the files have been read. That they're read as ssh would read them is only tested, so the proofs can't see what reading drops, such as the quotes in most values. They cover a command that finishes, and not one that's refused.
+The proofs begin once the files have been read. That they're read as ssh would read them is only tested, and that includes splitting a value into its arguments. They cover a command that finishes, and not one that's refused.
 
 For `check`, they say which kind of problem is reported at which line, but not which hosts are listed under it. The last item says how `--only` narrows the others.
 
@@ -115,7 +117,7 @@ Five scripts compare the built program with `ssh -G`. They're skipped unless Ope
 - test/against_ssh.py compares routes and settings on random configurations, and deletes the shadowed lines to see that ssh doesn't notice.
 - test/options_against_ssh.py tries each option of that version with pairs of values, to see which compete.
 - test/policy_against_ssh.py compares loops, bypasses, `Require` lines and clashes on random configurations and policies, for each way that their `Match exec` commands could end. It takes the tunnels from ssh, and works out their overlaps with a model of its own. It also compares one host's faults under `--only`.
-- test/spellings_against_ssh.py tries many spellings of a host's name, of Host, Match, Include, IgnoreUnknown and ProxyJump lines, and each flag of ssh in a ProxyCommand, also against an `-o`.
+- test/spellings_against_ssh.py tries many spellings of a host's name, of Host, Match, Include, IgnoreUnknown and ProxyJump lines, and each flag of ssh in a ProxyCommand, also against an `-o`. It also compares which changes of quotes `diff` and `Require` notice.
 - test/lookups_against_ssh.py compares CanonicalizeHostname's lookups, under a fake resolver.
 
 What later versions added has only the project's own tests. test/large.py checks 5,000 hosts against 1,500 blocks, and compares them with a copy, which each take a second or two. Each `Match exec` that's tried for every host doubles the work, so 500 hosts and 400 blocks take about a second with four of them, and a minute and 400 MB with ten. Tunnels are compared in pairs, so 15,000 take about a second, and 60,000 about sixteen.

@@ -8,12 +8,12 @@ import ./tokens
 // Returns the line that turns it on, which also makes ssh read the configuration a second time.
 pub fn switch(choices: Choices) -> read Setting? {
   setting = try choices.winner("CanonicalizeHostname")
-  if options.parse_flag(setting.arguments) == false { none } else { setting }
+  if options.parse_flag(setting.arguments.word()) == false { none } else { setting }
 }
 
 pub fn complete(name: Str, choices: Choices, answers: Answers) -> Text {
   mode = switch(choices) else return name
-  applies = is_direct(choices) or mode.arguments.equals_no_case_ascii("always")
+  applies = is_direct(choices) or mode.arguments.word().equals_no_case_ascii("always")
   if not applies or tokens.parse_address(name) is not none { return name }
 
   // With no fallback, ssh gives up unless it finds some candidate, so it's sure to find the last.
@@ -38,7 +38,8 @@ fn candidates(name: Str, choices: Choices) -> List<Text> {
   if name.strip_suffix(".") is some(anchored) { return [anchored] }
 
   max_dots = if choices.winner("CanonicalizeMaxDots")?.meaning is some(:count(n)) { n } else { 1 }
-  listed = choices.winner("CanonicalDomains")?.arguments else "none"
-  if name.count(".") > max_dots or listed.equals_no_case_ascii("none") { return [] }
-  listed.words().map(domain => "{name}.{domain.trim_suffix(".").lower_ascii()}")
+  listed = choices.winner("CanonicalDomains")?.arguments.words else return []
+  is_off = listed is [only] and only.equals_no_case_ascii("none")
+  if name.count(".") > max_dots or is_off { return [] }
+  listed.map(domain => "{name}.{domain.trim_suffix(".").lower_ascii()}")
 }

@@ -3,7 +3,7 @@ part of changes
 
 spec fn is_among(value: Value, others: [Value]) -> Bool {
   any other in others {
-    other.keyword == value.keyword and options.is_same_value(value.text, other.text)
+    other.keyword == value.keyword and arguments.are_same(value.arguments, other.arguments)
   }
 }
 

@@ -2,7 +2,7 @@
 // one.
 part change_harms
 
-import ./options
+import ./arguments
 import ./routes { Route }
 import ./values { Value }
 
@@ -31,7 +31,7 @@ spec fn occurrence(route: Route, at: Int) -> Int {
 
 spec fn lists_differ(was: [Value], now: [Value]) -> Bool {
   was.size != now.size
-    or any at in 0..was.size { not options.is_same_value(was[at].text, now[at].text) }
+    or any at in 0..was.size { not arguments.are_same(was[at].arguments, now[at].arguments) }
 }
 
 spec fn list_of(all: [Value], keyword: Str) -> [Value] {
@@ -134,7 +134,7 @@ fn are_same(was: [Value], now: [Value]) -> Bool {
 
   if was.size != now.size { return false }
   for at, value in was {
-    if not options.is_same_value(value.text, now[at].text) { return false }
+    if not arguments.are_same(value.arguments, now[at].arguments) { return false }
   }
 
   true

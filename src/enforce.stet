@@ -1,9 +1,9 @@
 // Applies the policy's rules to a route.
+import ./arguments
 import ./cases { Answers }
 import ./choices { Choices }
 import ./config { Config }
 import ./jumps { Jump }
-import ./options
 import ./policy { Required, Rule }
 import ./report { Finding, Kind }
 import ./resolve { Request, Resolution }
@@ -61,7 +61,7 @@ pub spec fn has_value(choices: Choices, required: Required) -> Bool {
   (any setting in choices.met { choices.uses(setting) and setting.option == required.option })
     and every setting in choices.met {
       if choices.uses(setting) and setting.option == required.option {
-        options.is_same_value(setting.arguments, required.value)
+        arguments.are_same(setting.arguments, required.value)
       }
     }
 }
@@ -197,9 +197,8 @@ fn value_finding(required: Required, place: Place, hop: Resolution) -> Finding? 
   detail = if settings.is_empty() {
     "it isn't set"
   } else {
-    wrong = try settings.first_where(
-      setting => not options.is_same_value(setting.arguments, required.value)
-    )
+    wrong =
+      try settings.first_where(setting => not arguments.are_same(setting.arguments, required.value))
     "it's {wrong.arguments} ({wrong.place})"
   }
 

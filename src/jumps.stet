@@ -1,6 +1,6 @@
 // Reads the jump hosts that ProxyJump and ProxyCommand name.
 import ./options
-import ./syntax { Invalid, Place }
+import ./syntax { Invalid, Line, Place }
 import ./tokens { Port }
 
 // The host and the user may hold tokens, such as %h.
@@ -36,6 +36,15 @@ pub fn parse_list(text: Str, place: Place) -> List<Jump> {
     some([word]) = syntax.split_words(part) else fail malformed(part, place)
     parse(word, place)
   })
+}
+
+// Returns whether ssh takes a ProxyJump line for something other than its words, as it does
+// `"none"` and `"bo@gate"`. It finds none, ports and the last user before a shell removes quotes.
+pub fn differs_from_words(line: Line) -> Bool {
+  if line.words is [word] and word.equals_no_case_ascii("none") { return word != line.rest }
+  written = line.rest[..(line.rest.find_in(list_end) else line.rest.size)]
+  list = written.split(',').map(part => parse(part, line.place)) catch _ { return true }
+  syntax.split_words(list[list.size - 1].host) is none
 }
 
 // Reads `[user@]host[:port]`, or the same as an ssh:// address.

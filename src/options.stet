@@ -100,10 +100,6 @@ pub fn parse_flag(word: Str) -> Bool? {
   }
 }
 
-pub fn is_same_value(a: Str, b: Str) -> Bool {
-  a == b or (parse_flag(a) is some(flag) and parse_flag(b) == flag)
-}
-
 expect name_of("HOSTNAME") == "HostName"
 expect name_of("PubkeyAcceptedKeyTypes") == "PubkeyAcceptedAlgorithms"
 expect name_of("ProxyJmp") is none

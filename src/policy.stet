@@ -1,4 +1,5 @@
 // The engineer's policies: what her hosts must go through and be set to, and which run together.
+import ./arguments { Arguments }
 import ./inventory { Inventory }
 import ./jumps { Jump }
 import ./options
@@ -15,7 +16,7 @@ pub type Demand =
   | gateway(List<Jump>)  // Any one of them will do.
   | value(Required)
 
-pub data Required { option: Text, value: Text }
+pub data Required { option: Text, value: Arguments }
 
 spec fn is_hosts(line: Line) -> Bool { line.keyword.equals_no_case_ascii("hosts") }
 spec fn is_together(line: Line) -> Bool { line.keyword.equals_no_case_ascii("together") }
@@ -165,5 +166,5 @@ fn parse_gateway(word: Str, place: Place) -> Jump {
 fn parse_required(line: Line) -> Required {
   [keyword, _, ..] = line.words else fail line.place.invalid("Require takes an option and a value")
   option = options.name_of(keyword) else fail line.place.invalid("ssh has no option {keyword}")
-  Required { option, value: line.words[1..].join(" ") }
+  Required { option, value: arguments.read(option, line.inner()) }
 }

@@ -20,7 +20,8 @@ test "each rule is for the Hosts line above it" {
   policy = policy_of("hosts db; gateway a b:2; HOSTS web; require forwardagent no")
   expect policy.rules.map(rule => rule.hosts.keys()) == [["db"], ["web"]]
   expect policy.rules[0].demand == :gateway([Jump { host: "a" }, Jump { host: "b", port: 2 }])
-  expect policy.rules[1].demand == :value(Required { option: "ForwardAgent", value: "no" })
+  expect policy.rules[1].demand
+    == :value(Required { option: "ForwardAgent", value: Arguments { words: ["no"] } })
 }
 
 test "a slip that would switch a rule off is refused" {

@@ -1,4 +1,5 @@
 // Works out the settings that one run of ssh would use.
+import ./arguments { Arguments }
 import ./canonical
 import ./cases { Answers, Case, agree }
 import ./choices { Choices }
@@ -30,12 +31,12 @@ pub fn Request.for_jump(jump: Jump, earlier: List<Jump>, place: Place) -> Reques
 }
 
 // A setting that has no line of its own, and follows from the one at `place`.
-fn implied(place: Place, option: Str, arguments: Str, meaning: Meaning) -> Frozen<Setting> {
+fn implied(place: Place, option: Str, word: Str, meaning: Meaning) -> Frozen<Setting> {
   Frozen.of(Setting {
     place,
     option,
-    slot: options.slot_of(option, [arguments]),
-    arguments,
+    slot: options.slot_of(option, [word]),
+    arguments: Arguments { words: [word] },
     meaning,
   })
 }
@@ -120,7 +121,7 @@ fn Resolution.question(self, keyword: Str, argument: Str) -> Text {
 
   expanded = tokens.expand(argument, letter => match letter {
     'h' => @written_host_name()
-    'k' => @choices.winner("HostKeyAlias")?.arguments else @written_host_name()
+    'k' => @choices.winner("HostKeyAlias")?.arguments.word() else @written_host_name()
     else => @token_value(letter)
   })
 
@@ -135,7 +136,7 @@ fn Resolution.is_named(self, name: Name, patterns: Patterns) -> Bool {
     :original_host => patterns.matches(@name().lower_ascii())
     :user => patterns.matches(@user())
     :local_user => patterns.matches(@local_user)
-    :tag => patterns.matches(@choices.winner("Tag")?.arguments else "")
+    :tag => patterns.matches(@choices.winner("Tag")?.arguments.word() else "")
   }
 }
 
@@ -151,10 +152,10 @@ pub fn Resolution.host_name(self) -> Text {
 // Match sees the name as it's written, since ssh only respells it after the first pass.
 fn Resolution.written_host_name(self) -> Text {
   if @settled_name is some(name) { return name }
-  tokens.expand(@choices.winner("HostName")?.arguments else "%h", _ => @name())
+  tokens.expand(@choices.winner("HostName")?.arguments.word() else "%h", _ => @name())
 }
 
-pub fn Resolution.user(self) -> Str { @choices.winner("User")?.arguments else @local_user }
+pub fn Resolution.user(self) -> Str { @choices.winner("User")?.arguments.word() else @local_user }
 
 pub const default_port: Port = 22
 
@@ -171,7 +172,7 @@ pub fn Resolution.expand(self, text: Str) -> Text {
 fn Resolution.token_value(self, letter: Char) -> Text? {
   match letter {
     'h' => @host_name()
-    'k' => @choices.winner("HostKeyAlias")?.arguments.lower_ascii() else @name()
+    'k' => @choices.winner("HostKeyAlias")?.arguments.word().lower_ascii() else @name()
     'n' => @name()
     'p' => "{@port()}"
     'r' => @user()

@@ -123,13 +123,13 @@ fn read_options(jump: Jump, place: Place) -> List<Frozen<Setting>>? {
 
 fn runs_no_command(given: [Frozen<Setting>]) -> Bool {
   session_type = given.first_where(it => it.option == "SessionType") else return false
-  session_type.arguments.lower_ascii() is "none" | "subsystem"
+  session_type.arguments.word().lower_ascii() is "none" | "subsystem"
 }
 
 // Tokens are made from these options, so they can grow from hop to hop as a name can.
 fn gives_long_name(given: Setting) -> Bool {
   given.option is "HostName" | "User" | "HostKeyAlias" | "CanonicalDomains"
-    and given.arguments.size > max_expanded_bytes
+    and given.arguments.words.join(" ").size > max_expanded_bytes
 }
 
 fn is_too_long(jump: Jump) -> Bool {

@@ -1,4 +1,5 @@
 // A line of the configuration that gives an option a value.
+import ./arguments { Arguments }
 import ./jumps { Jump }
 import ./listeners
 import ./options
@@ -9,7 +10,7 @@ pub data Setting {
   place: Place,
   option: Text,  // The manual's name for it, or the keyword if it has none.
   slot: Text?,   // See `options.slot_of`.
-  arguments: Text,
+  arguments: Arguments,
   meaning: Meaning = :plain,
 }
 
@@ -26,12 +27,11 @@ pub type Meaning =
 
 pub fn parse(line: Line) -> Setting {
   option = options.name_of(line.keyword) else line.keyword
-  words = line.arguments()
   Setting {
     place: line.place,
     option,
-    slot: options.slot_of(option, words),
-    arguments: if options.is_command(option) { line.rest } else { words.join(" ") },
+    slot: options.slot_of(option, line.arguments()),
+    arguments: arguments.read(option, line),
     meaning: parse_meaning(option, line),
   }
 }

@@ -78,14 +78,17 @@ pub fn split_terms(text: Str) -> List<Text>? {
 }
 
 // Splits arguments as ssh does. Returns none if a quote isn't closed.
-pub fn split_words(text: Str) -> List<Text>? {
+pub fn split_words(text: Str) -> List<Text>? { (try read_words(text)).0 }
+
+// Also returns where the comment begins, or else the text's size.
+fn read_words(text: Str) -> (List<Text>, Size)? {
   var words = List<Text>(), at: Size = text.skip(0, blank)
   while at < text.size and text[at] != '#' {
     words.push(try read_word(text, edit at))
     at = text.skip(at, blank)
   }
 
-  words
+  (words, at)
 }
 
 fn read_word(text: [u8], edit at: Size) -> Text? {
@@ -114,6 +117,16 @@ fn read_word(text: [u8], edit at: Size) -> Text? {
 // A backslash before any other character stands for itself.
 fn can_escape(byte: u8, is_quoted: Bool) -> Bool {
   byte is '"' | '\'' | '\\' or (byte == ' ' and not is_quoted)
+}
+
+pub fn has_blank(text: Str) -> Bool { text.find_in(blank) is not none }
+
+// The line that this one's arguments make up, without their comment. The first is its keyword.
+pub fn Line.inner(self) -> Line {
+  var at: Size = @rest.skip(0, blank)
+  keyword = read_word(@rest, edit at) else panic("a line's quotes are closed")
+  (words, end) = read_words(@rest[at..]) else panic("a line's quotes are closed")
+  Line { place: @place, keyword, words, rest: @rest[at..at + end].trim(), head: @rest[..at] }
 }
 
 pub fn Line.only_word(self) -> Str {

@@ -141,7 +141,7 @@ fn openings_of_hop(hop: Resolution, position: Size) -> List<Opening> {
 }
 
 fn listeners_of(forward: Forward, hop: Resolution) -> List<Listener> {
-  family = hop.choices.winner("AddressFamily")?.arguments else "any"
+  family = hop.choices.winner("AddressFamily")?.arguments.word() else "any"
   binding = Binding {
     is_open_to_others: hop.choices.flag("GatewayPorts") else false,
     uses_v4: not family.equals_no_case_ascii("inet6"),

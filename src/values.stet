@@ -1,4 +1,5 @@
 // The values that a comparison looks at, for one hop of a route.
+import ./arguments { Arguments }
 import ./options
 import ./resolve { Resolution }
 import ./routes { Route }
@@ -9,16 +10,16 @@ pub data Value {
   option: Text,
   // The option in lower case, since one that isn't in the manual keeps its spelling.
   keyword: Text,
-  text: Text,
+  arguments: Arguments,
   place: Place?,
 }
 
-fn Value.new(option: Str, text: Str, take place: Place?) -> Value {
-  Value { option, keyword: option.lower_ascii(), text, place }
+fn Value.new(option: Str, take arguments: Arguments, take place: Place?) -> Value {
+  Value { option, keyword: option.lower_ascii(), arguments, place }
 }
 
 pub fn Value.citation(self) -> Text {
-  if @place is some(place) { "{@text} ({place})" } else { @text }
+  if @place is some(place) { "{@arguments} ({place})" } else { "{@arguments}" }
 }
 
 spec fn repeats(later: Setting, earlier: Setting) -> Bool {
@@ -28,7 +29,7 @@ spec fn repeats(later: Setting, earlier: Setting) -> Bool {
     and later.arguments == earlier.arguments
 }
 
-// The setting at `index` is compared as it's written, and `value` stands for it.
+// The setting at `index` is compared by its own arguments, and `value` stands for it.
 spec fn gives(in_effect: [Frozen<Setting>], index: Int, opens_tunnels: Bool, value: Value) -> Bool {
   opaque
   setting = in_effect.get(index) else return false
@@ -70,7 +71,11 @@ pub fn of_hop(route: Route, at: Size) -> List<Value> {
 // These options have a value even if no line sets them.
 fn heading(hop: Resolution) -> List<Value> {
   [("HostName", hop.host_name()), ("User", "{hop.user()}"), ("Port", "{hop.port()}")].map(
-    ((option, text)) => Value(option, text, hop.choices.winner(option)?.place)
+    ((option, text)) => Value(
+      option,
+      Arguments { words: [text] },
+      hop.choices.winner(option)?.place,
+    )
   )
 }
 

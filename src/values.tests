@@ -86,6 +86,7 @@ fn are_same(option: Str, a: Str, b: Str) -> Bool {
 type Quoting = double | single | escaped | piecemeal
 
 fn Quoting.spell(self, argument: Str) -> Text {
+  if argument.is_empty() { return "''" }
   safe = argument.replace(`"`, `\"`)
   match self {
     :double => "\"{safe}\""
