@@ -629,3 +629,32 @@ test "an argument with a blank is shown in double quotes, and a command as it's 
       .contains(`User: was Ann (old/config:2), now "Ann Lee" (config:2), for db`)
   })
 }
+
+test "--ssh-dir stands for ~/.ssh/ in a working copy, and in the files that it includes"
+    with scenarios {
+  files = [
+    ("old/config", "Include ~/.ssh/conf.d/*"),
+    ("old/conf.d/a", "Host db1; User ops; Host web; User www"),
+    ("new/config", "Include ~/.ssh/conf.d/*"),
+    ("new/conf.d/a", "Host db1; User dba; Host web; User www"),
+    ("hosts", "db1; web"),
+    ("new/routes", "Include team.conf; Host *.prod; ProxyJump gate"),
+    ("new/team.conf", "Include ~/.ssh/shortcuts.conf"),
+    ("new/shortcuts.conf", "Host db2.prod; ProxyJump none"),
+    ("prod", "db1.prod prod; db2.prod prod"),
+    ("policy", "Hosts @prod; Gateway gate"),
+  ]
+  with_files(files, () => {
+    changed = """
+      User: was ops (old/conf.d/a:2), now dba (new/conf.d/a:2), for db1
+      Compared 2 hosts: 1 changed.
+      """
+    expect run_command("-F new/config --ssh-dir new diff old/config hosts") == printing(changed, 1)
+    checked = """
+      policy:2: bypass: the route must pass through gate
+        it's direct, by ProxyJump none (new/shortcuts.conf:2), for db2.prod
+      Checked 2 hosts: 1 problem.
+      """
+    expect run_command("-F new/routes --ssh-dir new check prod -p policy") == printing(checked, 1)
+  })
+}
