@@ -658,3 +658,40 @@ test "--ssh-dir stands for ~/.ssh/ in a working copy, and in the files that it i
     expect run_command("-F new/routes --ssh-dir new check prod -p policy") == printing(checked, 1)
   })
 }
+
+test "an Include that begins with ~/.ssh/ reads what the relative one does" with scenarios {
+  below = each("a", "*", "d/*", "d//a", "d/../a", "../a", "d/", "gone")
+  flag = each("", "--ssh-dir new", "--ssh-dir new/", "--ssh-dir gone")
+  paths = ["a", "home/a", "home/.ssh/a", "home/.ssh/d/a", "new/a", "new/d/a", "old/a", "old/d/a"]
+  with_files([("hosts", "db"), ("empty", "")], () => {
+    for path in paths { write_file(path, "SendEnv {path}\nPort 2") }
+    var outcomes = List<List<CommandResult>>()
+    for start in ["", "~/.ssh/"] {
+      write_file("/etc/inner", "Include {start}{below}")
+      for path in ["config", "old/.saved"] { write_file(path, "Include {start}{below} /etc/inner") }
+
+      outcomes.push([
+        run_command("-F config {flag} explain db"),
+        run_command("-F config {flag} check hosts --only db"),
+        run_command("-F config {flag} diff empty hosts"),
+        run_command("-F empty {flag} diff old/.saved hosts"),
+      ])
+    }
+
+    expect outcomes[0].all(outcome => outcome.stderr == "")
+    expect outcomes[1] == outcomes[0]
+  })
+}
+
+test "--ssh-dir leaves any other Include where it points" with scenarios {
+  (pattern, path) = each(
+    ("~/way", "home/way"),
+    ("~/.ssh2/way", "home/.ssh2/way"),
+    ("~/.ss?/way", "home/.ssh/way"),
+    ("/etc/way", "/etc/way"),
+  )
+  include = "Include {pattern}"
+  with_files([("config", include[..]), (path, "Port 2"), ("new/way", "Port 3")], () => {
+    expect run_command("-F config --ssh-dir new explain db").stdout.contains("Port 2 ({path}:1)")
+  })
+}
