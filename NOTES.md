@@ -18,6 +18,7 @@ None.
 12. Choosing every host gives the same problems, changes and exit code as leaving `--only` out.
 13. A loop, a bypass or a broken Require is reported exactly when it's on a chosen host's route.
 14. A change of quotes changes a value, for `diff` and `Require` alike, exactly when ssh then reads other arguments, or another command.
+15. An Include that begins with `~/.ssh/` reads the same files as the relative one, in both configurations.
 
 ## Other rules
 Reading the configuration:

@@ -31,7 +31,7 @@ Build it with `stet release -o out/hostcheck`, and put out/ on your PATH. Then `
       User jump (example/conf.d/20-hosts.conf:3)
       ForwardAgent no (example/config:4)
 
-As in ssh, a relative `Include` starts at ~/.ssh, wherever the configuration is. `--ssh-dir` names another folder. `check -v` names every host of a finding, and `--help` has the rest.
+As in ssh, a relative `Include` starts at ~/.ssh, wherever the configuration is. In every command, `--ssh-dir` names a folder that stands for ~/.ssh in each Include that's relative or begins with `~/.ssh/`, in included files too. Any other Include, such as a whole path, is still read where it points, and the main file is still ~/.ssh/config unless `-F` names another. `check -v` names every host of a finding, and `--help` has the rest.
 
 It exits with 0 if there's no problem, 1 if there is, 2 if an input is missing or malformed, and 3 if output was lost. Three kinds of note don't fail the check: `unmatched`, for a block or an Include that matches nothing, `ignored`, for an obsolete option or an unknown one that `IgnoreUnknown` allows, and `unfollowed`, for a ProxyCommand that isn't followed.
 
@@ -70,7 +70,7 @@ It compares each host's route and options, and the options of each jump host tha
 
 It exits with 0 if no host changed and 1 if any did, whatever `check` would find. 2, 3 and `-v` are as for `check`.
 
-Throughout the copy, OLD's folder stands for ~/.ssh in each Include that's relative or begins with `~/.ssh/`. **Any other Include is read where it points, so edits there go unseen.** So do edits to a file that the copy only links to, or shares by being in the same folder, as ~/.ssh/config.bak would. Give the copy a folder of its own, with the files that it includes.
+Throughout the copy, OLD's folder stands for ~/.ssh in each Include that's relative or begins with `~/.ssh/`, as `--ssh-dir` does in the present configuration. **Any other Include is read where it points, so edits there go unseen.** So do edits to a file that the copy only links to, or shares by being in the same folder, as ~/.ssh/config.bak would. Give the copy a folder of its own, with the files that it includes.
 
 ## Checking just some of the hosts
 `check` and `diff` take `--only LIST`. Its words are separated by commas, and choose hosts as a `Hosts` line does. What that line would refuse is refused, and so is an empty word.

@@ -11,8 +11,7 @@ const max_include_depth = 16  // This is ssh's own limit.
 // What an Include's path starts from, if it begins with ~ or is relative.
 pub data Folders {
   home: Path?,
-  ssh_folder: Path?,
-  is_saved_copy: Bool = false,  // In a copy, `ssh_folder` stands for ~/.ssh/ too.
+  ssh_folder: Path?,  // It stands for ~/.ssh, whether or not the path spells that out.
 }
 
 pub fn read_lines(path: Path) -> List<Line> { read_lines_as(path.display(), path) }
@@ -89,10 +88,8 @@ fn Loader.find_files(self, pattern: Str, place: Place) -> List<Text> {
 // Returns the folder that a pattern starts in, with no slash at its end, and the rest of it.
 fn Loader.split_start(self, pattern: Str, place: Place) -> (Text, Text) {
   if pattern.starts_with("/") { return ("", pattern) }
-  if @folders.is_saved_copy
-      and @folders.ssh_folder is some(saved)
-      and pattern.strip_prefix("~/.ssh/") is some(below) {
-    return (saved.display().trim_suffix("/"), below)
+  if pattern.strip_prefix("~/.ssh/") is some(below) and @folders.ssh_folder is some(folder) {
+    return (folder.display().trim_suffix("/"), below)
   }
 
   if pattern.strip_prefix("~/") is some(below) {

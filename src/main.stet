@@ -18,7 +18,7 @@ import ./syntax
 // Checks an ssh configuration without opening any connection.
 data Options {
   config: cli.File?,   // the configuration, in place of ~/.ssh/config
-  ssh_dir: cli.File?,  // where a relative Include starts, in place of ~/.ssh
+  ssh_dir: cli.File?,  // stands for ~/.ssh in an Include that's relative or begins with ~/.ssh/
   local_user: Text?,   // who runs ssh, in place of $USER
   command: Command,
 }
@@ -132,7 +132,7 @@ fn run_diff(
 
 fn read_saved_config(file: cli.File, local_user: Str) -> Config {
   folder: Path = "{file.setting().parent_folder()}"
-  folders = load.Folders { home: settings.path("HOME"), ssh_folder: folder, is_saved_copy: true }
+  folders = load.Folders { home: settings.path("HOME"), ssh_folder: folder }
   load.read_config(file.path(), folders, local_user)
 }
 

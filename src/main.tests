@@ -385,7 +385,7 @@ test "a copy's other includes are read where they point" with scenarios {
     ("home/.ssh2/way", "Host db; ProxyJump beside"),
     ("/etc/way", "Host db; ProxyJump system"),
     ("home/.ssh/config", "Include ~/.ssh/way"),
-    ("home/.ssh/way", "Host db; ProxyJump present"),
+    ("elsewhere/way", "Host db; ProxyJump present"),
     ("hosts", "db"),
   ]
   with_files(files, () => {
