@@ -270,3 +270,39 @@ test "a required command is met by just that text, up to the policy's comment" {
     }
   }
 }
+
+const lookups = "Host *; CanonicalizeHostname yes; CanonicalDomains a.example b.example c.example"
+const seven_gateways = "Hosts @prod; Gateway gate1 gate2 gate3 gate4 gate5 gate6 gate7"
+
+test "allowing more gateways doesn't get a sound configuration refused" {
+  hosts = List.filled_by(50, n => "db{n + 1}.prod prod").join(";")
+  expect report_of("Host *.prod; ProxyJump gate1; {lookups}", hosts, seven_gateways)
+    == "Checked 50 hosts: 0 problems."
+}
+
+test "a host that bypasses many gateways is reported, and not refused" {
+  config = "Host db1.prod; ProxyJump gate7; Host db2.prod; ProxyJump other; {lookups}"
+  expect report_of(config, "db1.prod prod; db2.prod prod", seven_gateways) == """
+    policy:2: bypass: the route must pass through gate1 or gate2 or gate3 or gate4 or gate5 or gate6 or gate7
+      it goes through other, by ProxyJump other (config:4), for db2.prod
+    Checked 2 hosts: 1 problem.
+    """
+}
+
+test "gateways that only share a hop's address don't get a configuration refused" {
+  var config = "Host db1; ProxyJump edge7,10.0.0.5; Host db2; ProxyJump side,10.0.0.5"
+  for n in 1..=7 {
+    config.add("; Host gate{n}; HostName 10.0.0.5; ProxyJump edge{n}")
+  }
+
+  expect report_of("{config}; {lookups}", "db1 prod; db2 prod", seven_gateways).ends_with(
+    "gate7\n  it goes through side -> 10.0.0.5, by ProxyJump side,10.0.0.5 (config:4), for db2\nChecked 2 hosts: 1 problem."
+  )
+}
+
+test "a gateway whose own route has too many cases is ruled out by the start of that route" {
+  var config = "Host db; ProxyJump {each("other", "alias", "side,alias")}; "
+    + "Host alias gate; HostName 10.0.0.5; Host gate; ProxyJump far,edge"
+  for n in 0..13 { config.add("; Match host far exec test{n}") }
+  expect gateway_report(config).starts_with("policy:2: bypass")
+}
