@@ -1,7 +1,8 @@
 #!/usr/bin/env python3
 """Checks 5,000 hosts against 1,500 wildcard blocks in 50 files, with one mistake of each kind.
 
-Then mends two of them, and compares the result with a copy. Both are also run with --only.
+Then mends two of them, and compares the result with a copy. Both are also run with --only. Last, it
+allows every site's gateway on one line, under a condition that differs from host to host.
 """
 import os
 import shutil
@@ -85,3 +86,12 @@ assert counts == {
 
 done = hostcheck("diff", "old/config", "hosts", "--only", "@production,!*.site49")
 assert done.stdout.endswith("\nCompared 4,900 of 5,000 hosts: 4,900 changed.\n"), done.stdout + done.stderr
+
+# A hundred hosts bypass all fifty gateways.
+write("config", ['Match exec "nc -z %h %p"', "ConnectTimeout 5", "Host *.site9", "ProxyJump none",
+                 "Host *", "Include sites/*.conf"])
+write("policy", ["Hosts @production", "Gateway " + " ".join(f"gate.site{site}" for site in range(SITES))])
+done = hostcheck("check", "hosts", "--policy", "policy")
+assert done.returncode == 1 and done.stdout.startswith("policy:2: bypass"), done.stdout + done.stderr
+assert done.stdout.splitlines()[1].endswith(".site9 and 95 more"), done.stdout
+assert done.stdout.splitlines()[2].startswith("./sites/9.conf:2: shadowed"), done.stdout
