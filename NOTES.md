@@ -1,7 +1,7 @@
 # Notes
 
 ## Open questions
-None.
+- **Should a gateway be ruled out even past the limit of 4,096 cases?** One that no hop could count as must add nothing to a host's cases. To tell, the gateway's own route is followed for as many hops as that limit allows. If a host's hop has the gateway's address, and its way in is longer than that and agrees all along it, the gateway's conditions are still tried for that host, which is then likely to be refused. And a gateway with more than 4,096 cases of its own is refused, as any known host is.
 
 ## Rules that must always hold
 1. The first value found for an option is the one that I get, as with ssh.
@@ -19,6 +19,7 @@ None.
 13. A loop, a bypass or a broken Require is reported exactly when it's on a chosen host's route.
 14. A change of quotes changes a value, for `diff` and `Require` alike, exactly when ssh then reads other arguments, or another command.
 15. An Include that begins with `~/.ssh/` reads the same files as the relative one, in both configurations.
+16. Adding a gateway to a Gateway line never makes a bypass, and adding one that no hop could count as never hides one.
 
 ## Other rules
 Reading the configuration:

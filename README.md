@@ -55,7 +55,7 @@ The policy is optional. It chooses hosts of the inventory by ssh's patterns or b
 
 Two values differ if ssh splits them into different arguments, so `User "ops"` is `User ops`, but `SetEnv A="1 B=2"` isn't `SetEnv A=1 B=2`. An argument with a blank in it is shown whole in double quotes. A ProxyCommand, RemoteCommand, LocalCommand or KnownHostsCommand is compared and shown as it's written, with all its quotes and inner blanks. A required one ends before the policy's comment, and a `#` inside quotes begins none.
 
-A hop counts as a gateway only if it has that gateway's HostName and port. If it also has the name on the Gateway line, the name is trusted, however the hop is reached. Under any other name it has to be reached as the gateway itself is, under the same conditions: both routes can be followed to their start, and their hops have the same HostNames and ports, in order. So an alias with another way in belongs on the Gateway line.
+A hop counts as a gateway only if it has that gateway's HostName and port. If it also has the name on the Gateway line, the name is trusted, however the hop is reached. Under any other name it has to be reached as the gateway itself is, under the same conditions: both routes can be followed to their start, and their hops have the same HostNames and ports, in order. So an alias with another way in belongs on the Gateway line. A gateway that no hop of a route could count as adds nothing to that host's cases, so a line may list many. NOTES.md has the one exception, for a gateway whose own route has more than 4,096 cases.
 
 ## Seeing what an edit changes
 `hostcheck diff OLD INVENTORY` compares your configuration with a saved copy, whose main file is OLD. Here the sample's shadowed line is mended, by moving its defaults to the end:

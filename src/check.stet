@@ -17,6 +17,7 @@ import ./survey { Survey, is_known }
 import ./syntax { Place }
 import ./tunnels { Opening, Tunnel }
 import ./unused
+import ./ways { Ways }
 
 // However the conditions really turn out, the report has every fault of every route in scope.
 spec fn tells_faults(
@@ -110,9 +111,10 @@ fn check_routes(config: Config, inventory: Inventory, policy: Policy, scope: Sco
     }
   }
 
+  ways = Ways(config, policy)
   var report = Report()
   for host, _ in inventory.groups_by_host {
-    faults.add_findings(config, policy, host, scope.has(host), edit report)
+    faults.add_findings(config, ways, policy, host, scope.has(host), edit report)
   }
 
   report

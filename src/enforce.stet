@@ -9,6 +9,7 @@ import ./report { Finding, Kind }
 import ./resolve { Request, Resolution }
 import ./routes { Route }
 import ./syntax { Place }
+import ./ways { Ways }
 
 // The hop at `at` is reached just as the destination of `own` is, all the way from the start.
 spec fn has_same_way(route: Route, at: Int, own: Route) -> Bool {
@@ -85,7 +86,14 @@ pub spec fn kind_of(rule: Rule) -> Kind {
 
 // Returns how the hop at position `at` breaks a rule. A production host has to be reached through
 // its gateway even when it's only a jump host on the way to another.
-pub fn finding(config: Config, rule: Rule, route: Route, at: Size, answers: Answers) -> Finding? {
+pub fn finding(
+  config: Config,
+  ways: Ways,
+  rule: Rule,
+  route: Route,
+  at: Size,
+  answers: Answers,
+) -> Finding? {
   claim if succeeds {
     (result is not none) == breaks(config, rule, route, at, answers)
   }
@@ -98,9 +106,8 @@ pub fn finding(config: Config, rule: Rule, route: Route, at: Size, answers: Answ
   match rule.demand {
     :value(required) => value_finding(required, rule.place, route.hops[at])
     :gateway(gateways) => {
-      resolved = gateways.map(
-        jump => resolve.resolve(config, Request.for_jump(jump, [], rule.place), answers)
-      )
+      candidates = ways.candidates(rule.gateways(), route, at, answers)
+      resolved = candidates.map(gateway => resolve.resolve(config, gateway, answers))
       if not is_bypass(config, route, at, resolved, answers) { return none }
       bypass_finding(gateways, rule.place, describe_way(route, at))
     }

@@ -366,9 +366,10 @@ fn model_passes(config: Config, gateway: Jump) -> List<Case<Bool>> {
 fn bypasses(config: Config, gateways: [Jump]) -> List<Case<Bool?>> {
   place = Place { file: "policy", line: 2 }
   rule = Rule { place, hosts: Set.of(["db"]), demand: :gateway(gateways) }
+  ways = Ways(config, policy.Policy { rules: [copy rule] })
   cases.explore("db", answers => {
     route = routes.follow(config, "db", answers)
-    found = finding(config, rule, route, 0, answers)
+    found = finding(config, ways, rule, route, 0, answers)
     if route.never_arrives() { none } else { some(found is not none) }
   })
 }

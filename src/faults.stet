@@ -7,6 +7,7 @@ import ./policy { Policy, Rule }
 import ./report { Finding, Kind, Report }
 import ./routes { Route }
 import ./syntax { Place }
+import ./ways { Ways }
 
 spec fn is_breach(
   config: Config,
@@ -66,6 +67,7 @@ pub spec fn is_told(
 
 pub fn add_findings(
   config: Config,
+  ways: Ways,
   policy: Policy,
   host: Str,
   is_shown: Bool,
@@ -90,7 +92,7 @@ pub fn add_findings(
     }
   }
 
-  possible = cases.explore(host, answers => find(config, policy, host, answers))
+  possible = cases.explore(host, answers => find(config, ways, policy, host, answers))
   add_cases(possible, is_shown, edit report)
 }
 
@@ -125,7 +127,13 @@ fn add_cases(possible: [Case<List<(Finding, Text)>>], is_shown: Bool, edit repor
 }
 
 // Returns each finding with the name of the host that it's about.
-fn find(config: Config, policy: Policy, host: Str, answers: Answers) -> List<(Finding, Text)> {
+fn find(
+  config: Config,
+  ways: Ways,
+  policy: Policy,
+  host: Str,
+  answers: Answers,
+) -> List<(Finding, Text)> {
   claim if succeeds { routes.follow(config, host, answers) returns _ }
   claim if succeeds {
     routes.follow(config, host, answers) returns route
@@ -153,7 +161,7 @@ fn find(config: Config, policy: Policy, host: Str, answers: Answers) -> List<(Fi
       }
     }
 
-    add_breaches(config, policy.rules, route, next, answers, edit findings)
+    add_breaches(config, ways, policy.rules, route, next, answers, edit findings)
   }
 
   findings
@@ -161,6 +169,7 @@ fn find(config: Config, policy: Policy, host: Str, answers: Answers) -> List<(Fi
 
 fn add_breaches(
   config: Config,
+  ways: Ways,
   rules: [Rule],
   route: Route,
   at: Size,
@@ -178,7 +187,7 @@ fn add_breaches(
   }
 
   for rule in rules {
-    if enforce.finding(config, rule, route, at, answers) is some(finding) {
+    if enforce.finding(config, ways, rule, route, at, answers) is some(finding) {
       findings.push((finding, route.hops[at].name()))
     }
   }

@@ -65,13 +65,19 @@ spec fn goes_elsewhere(config: Config, route: Route, gateway: Request, answers: 
 }
 
 // Rule 9: such a route is a bypass, whatever addresses its hops have.
-pub proof fn no_lookalike_passes(config: Config, rule: Rule, route: Route, answers: Answers) {
+pub proof fn no_lookalike_passes(
+  config: Config,
+  ways: Ways,
+  rule: Rule,
+  route: Route,
+  answers: Answers,
+) {
   require rule.hosts.has(route.hops[0].request.name) and not route.never_arrives()
   require rule.demand is :gateway(gateways) and every jump in gateways {
     goes_elsewhere(config, route, Request.for_jump(jump, [], rule.place), answers)
   }
 
-  claim if enforce.finding(config, rule, route, 0, answers) returns found {
+  claim if enforce.finding(config, ways, rule, route, 0, answers) returns found {
     found is some(finding) and finding.kind == :bypass
   }
 

@@ -3,6 +3,7 @@ import ./arguments { Arguments }
 import ./inventory { Inventory }
 import ./jumps { Jump }
 import ./options
+import ./resolve { Request }
 import ./syntax { Line, Place }
 
 pub data Policy {
@@ -119,6 +120,12 @@ pub fn parse(file: Str, lines: [Line], inventory: Inventory) -> Policy {
 fn ends_block(keyword: Str?) -> Bool {
   word = keyword else return true
   word.equals_no_case_ascii("hosts") or word.equals_no_case_ascii("together")
+}
+
+// The runs of ssh that reach a rule's gateways, if it has any.
+pub fn Rule.gateways(self) -> List<Request> {
+  :gateway(gateways) = @demand else return []
+  gateways.map(jump => Request.for_jump(jump, [], @place))
 }
 
 pub fn Policy.gateways(self) -> List<Jump> {

@@ -163,6 +163,10 @@ pub fn Resolution.port(self) -> Port {
   if @choices.winner("Port")?.meaning is some(:port(port)) { port } else { default_port }
 }
 
+pub data Address { host_name: Text, port: Port }
+
+pub fn Resolution.address(self) -> Address { Address { host_name: @host_name(), port: @port() } }
+
 // Replaces the tokens that differ from host to host, so that two results can be compared.
 pub fn Resolution.expand(self, text: Str) -> Text {
   tokens.expand(text, letter => @token_value(letter))

@@ -89,11 +89,11 @@ pub fn possible(config: Config, destination: Str) -> List<Case<Route>> {
   cases.explore(destination, answers => follow(config, destination, answers))
 }
 
-type Step = stop(End) | through(Request)
+pub type Step = stop(End) | through(Request)
 
 // ssh runs itself again for the last jump host of a list, and hands that run the rest of the
 // list. So of all the hosts in a list, only the first is reached by its own ProxyJump.
-fn next_step(hop: Resolution) -> Step {
+pub fn next_step(hop: Resolution) -> Step {
   proxy = hop.choices.winner("ProxyJump") else return :stop(:direct)
   if proxy.meaning is :no_proxy { return :stop(:direct) }
   :jumps(list) = proxy.meaning else return :stop(:unknown_proxy)
