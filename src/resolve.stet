@@ -1,9 +1,11 @@
 // Works out the settings that one run of ssh would use.
+part agreement
+
 import ./arguments { Arguments }
 import ./canonical
 import ./cases { Answers, Case, agree }
 import ./choices { Choices }
-import ./config { Config, Item }
+import ./config { Block, Config, Item }
 import ./criteria { Criterion, Name }
 import ./jumps { Jump }
 import ./options
@@ -90,17 +92,28 @@ fn Resolution.settle_name(edit self, name: Str, place: Place) {
 
 fn Resolution.read(edit self, items: [Item], answers: Answers) {
   claim identical(@request, old @request)
+  claim if succeeds { reads(old self, items, answers, self) }
 
-  for item in items {
+  for at, item in items {
+    invariant reads(old self, items[..at], answers, self)
+
     match item {
       :setting(setting) => @choices.meet(setting)
-      :block(block) => if block.criteria.all(it => @meets(it, block.place, answers)) {
+      :block(block) => if @matches(block, answers) {
         @matched_blocks.push(block.place)
         @read(block.items, answers)
       }
       :nothing_included(_, _) => {}
     }
   }
+}
+
+fn Resolution.matches(self, block: Block, answers: Answers) -> Bool {
+  for criterion in block.criteria {
+    if not @meets(criterion, block.place, answers) { return false }
+  }
+
+  true
 }
 
 fn Resolution.meets(self, criterion: Criterion, place: Place, answers: Answers) -> Bool {
