@@ -114,6 +114,16 @@ fn check_routes(config: Config, inventory: Inventory, policy: Policy, scope: Sco
   ways = Ways(config, policy)
   var report = Report()
   for host, _ in inventory.groups_by_host {
+    invariant every done, _ in inventory.groups_by_host {
+      if not _rest.has(done) and scope.has(done) {
+        every real: Answers {
+          any answers: Answers {
+            agree(answers, real) and faults.is_told(config, policy, done, answers, report)
+          }
+        }
+      }
+    }
+
     faults.add_findings(config, ways, policy, host, scope.has(host), edit report)
   }
 

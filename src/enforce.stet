@@ -9,10 +9,10 @@ import ./report { Finding, Kind }
 import ./resolve { Request, Resolution }
 import ./routes { Route }
 import ./syntax { Place }
-import ./ways { Ways }
+import ./ways { Ways, misses }
 
 // The hop at `at` is reached just as the destination of `own` is, all the way from the start.
-spec fn has_same_way(route: Route, at: Int, own: Route) -> Bool {
+pub spec fn has_same_way(route: Route, at: Int, own: Route) -> Bool {
   route.end is :direct
     and own.end is :direct
     and at >= 0
@@ -35,7 +35,8 @@ pub spec fn counts_as(
     and route.hops[at].host_name() == gateway.host_name()
     and route.hops[at].port() == gateway.port()
     and (route.hops[at].request.name == gateway.request.name
-      or (routes.follow_request(config, gateway.request, answers) returns own
+      or (routes.follow_request(config, gateway.request, answers) returns _
+        and routes.follow_request(config, gateway.request, answers) returns own
         and has_same_way(route, at, own)))
 }
 
@@ -50,7 +51,8 @@ pub spec fn passes(
 ) -> Bool {
   opaque
   any jump in gateways {
-    resolve.resolve(config, Request.for_jump(jump, [], place), answers) returns gateway
+    resolve.resolve(config, Request.for_jump(jump, [], place), answers) returns _
+      and resolve.resolve(config, Request.for_jump(jump, [], place), answers) returns gateway
       and any earlier in 0..route.hops.size {
         earlier >= at and counts_as(config, route, earlier, gateway, answers)
       }
@@ -94,7 +96,7 @@ pub fn finding(
   at: Size,
   answers: Answers,
 ) -> Finding? {
-  claim if succeeds {
+  claim if succeeds and ways.are_of(config) {
     (result is not none) == breaks(config, rule, route, at, answers)
   }
 
@@ -107,8 +109,17 @@ pub fn finding(
     :value(required) => value_finding(required, rule.place, route.hops[at])
     :gateway(gateways) => {
       candidates = ways.candidates(rule.gateways(), route, at, answers)
+      prove every jump in gateways {
+        if ways.are_of(config) {
+          candidates.has(Request.for_jump(jump, [], rule.place))
+            or misses(config, route, at, Request.for_jump(jump, [], rule.place), answers)
+        }
+      }
+
       resolved = candidates.map(gateway => resolve.resolve(config, gateway, answers))
       if not is_bypass(config, route, at, resolved, answers) { return none }
+      prove every gateway in candidates { misses(config, route, at, gateway, answers) }
+      prove if ways.are_of(config) { not passes(config, gateways, rule.place, route, at, answers) }
       bypass_finding(gateways, rule.place, describe_way(route, at))
     }
   }

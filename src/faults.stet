@@ -74,7 +74,7 @@ pub fn add_findings(
   edit report: Report,
 ) {
   claim report.keeps(old report)
-  claim if succeeds and is_shown {
+  claim if succeeds and ways.are_of(config) and is_shown {
     every real: Answers {
       any answers: Answers {
         agree(answers, real) and is_told(config, policy, host, answers, report)
@@ -82,7 +82,7 @@ pub fn add_findings(
     }
   }
 
-  claim if succeeds {
+  claim if succeeds and ways.are_of(config) {
     every kind: Kind {
       every line: Place {
         if report.flags(kind, line) and not (old report).flags(kind, line) {
@@ -140,7 +140,7 @@ fn find(
       and (not route.never_arrives() or any line: Place { lists(result, :loop, line) })
   }
 
-  claim if succeeds {
+  claim if succeeds and ways.are_of(config) {
     every kind: Kind {
       every line: Place {
         lists(result, kind, line) == has_fault(config, policy, host, answers, kind, line)
@@ -152,7 +152,7 @@ fn find(
   var findings = List<(Finding, Text)>()
   if loops.finding(route) is some(finding) { findings.push((finding, host)) }
   for next in 0..route.hops.size {
-    invariant every kind: Kind {
+    invariant not ways.are_of(config) or every kind: Kind {
       every line: Place {
         lists(findings, kind, line)
           == (is_about(loops.finding(route), kind, line) or any at in 0..next {
@@ -176,7 +176,7 @@ fn add_breaches(
   answers: Answers,
   edit findings: List<(Finding, Text)>,
 ) {
-  claim if succeeds {
+  claim if succeeds and ways.are_of(config) {
     every kind: Kind {
       every line: Place {
         lists(findings, kind, line)

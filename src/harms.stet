@@ -72,6 +72,7 @@ pub proof fn no_lookalike_passes(
   route: Route,
   answers: Answers,
 ) {
+  require ways.are_of(config)
   require rule.hosts.has(route.hops[0].request.name) and not route.never_arrives()
   require rule.demand is :gateway(gateways) and every jump in gateways {
     goes_elsewhere(config, route, Request.for_jump(jump, [], rule.place), answers)

@@ -37,7 +37,12 @@ pub fn follow_request(config: Config, first: Request, answers: Answers) -> Route
     }
   }
 
-  claim if succeeds { result.hops[0].request == first and is_chain(result.hops) }
+  claim if succeeds { is_start(result.hops, config, first, answers) }
+  claim if succeeds {
+    every later, hop in result.hops {
+      every earlier in 0..later { result.hops[earlier].request != hop.request }
+    }
+  }
 
   // It ends where ssh would stop, or else where ssh would repeat one of its runs, and so go round.
   claim if succeeds {
@@ -56,6 +61,10 @@ pub fn follow_request(config: Config, first: Request, answers: Answers) -> Route
       request == first
     }
 
+    invariant every later, hop in hops {
+      hop.request != request and every earlier in 0..later { hops[earlier].request != hop.request }
+    }
+
     hop = resolve.resolve(config, request, answers)
     step = next_step(hop)
     hops.push(hop)
@@ -68,6 +77,56 @@ pub fn follow_request(config: Config, first: Request, answers: Answers) -> Route
     if hops.find_where(earlier => earlier.request == request) is some(at) {
       return Route { hops, end: :loop_to(at) }
     }
+  }
+}
+
+// These are the first hops of the route to `first`.
+pub spec fn is_start(hops: [Resolution], config: Config, first: Request, answers: Answers) -> Bool {
+  not hops.is_empty() and hops[0].request == first and is_chain(hops) and every hop in hops {
+    resolve.resolve(config, hop.request, answers) returns _
+      and resolve.resolve(config, hop.request, answers) returns own
+      and identical(own, hop)
+  }
+}
+
+// Returns a route's first hop, and up to `more` others. It tries no condition of those beyond.
+pub fn follow_start(
+  config: Config,
+  first: Request,
+  more: Size,
+  answers: Answers,
+) -> List<Resolution> {
+  claim if succeeds { is_start(result, config, first, answers) }
+
+  var hops: List<Resolution> = [resolve.resolve(config, first, answers)]
+  for at in 0..more {
+    invariant hops.size == at + 1 and is_start(hops, config, first, answers)
+
+    :through(next) = next_step(hops[at]) else break
+    hops.push(resolve.resolve(config, next, answers))
+  }
+
+  hops
+}
+
+// A route has the same hops in any two cases that agree.
+pub proof fn starts_alike(
+  config: Config,
+  first: Request,
+  a: Answers,
+  hops: [Resolution],
+  b: Answers,
+  others: [Resolution],
+  count: Int,
+) {
+  require agree(a, b) and is_start(hops, config, first, a) and is_start(others, config, first, b)
+  require 0 <= count <= min(hops.size, others.size)
+  claim every at in 0..count { identical(hops[at], others[at]) }
+
+  if count > 0 {
+    starts_alike(config, first, a, hops, b, others, count - 1)
+    prove hops[count - 1].request == others[count - 1].request
+    resolve.resolves_alike(config, hops[count - 1].request, a, b)
   }
 }
 

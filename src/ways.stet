@@ -1,9 +1,10 @@
 // Works out once how each of the policy's gateways could be reached. A host's check can then pass
 // over those that none of its hops could count as, without trying their conditions.
-import ./cases { Answers, Case }
+import ./cases { Answers, Case, agree, includes }
 import ./config { Config }
+import ./enforce { counts_as }
 import ./policy { Policy }
-import ./resolve { Address, Request }
+import ./resolve { Address, Request, Resolution }
 import ./routes { Route }
 
 // A gateway's own route, from the gateway outward, as far as it has been followed.
@@ -15,54 +16,175 @@ type Rest = direct | blocked | untried
 // Each gateway's ways, and the cases that lead to each.
 pub type Ways { by_gateway: Map<Request, Map<Way, List<Case<Way>>>> }
 
+spec fn are_first_of(addresses: [Address], hops: [Resolution]) -> Bool {
+  addresses.size <= hops.size and every step in 0..addresses.size {
+    addresses[step].host_name == hops[step].host_name()
+      and addresses[step].port == hops[step].port()
+  }
+}
+
+spec fn Way.is_of(self, direct: Route) -> Bool {
+  opaque
+  are_first_of(@addresses, direct.hops)
+    and @rest == if @addresses.size == direct.hops.size { Rest.direct } else { Rest.untried }
+}
+
+// Nothing that the way says of the gateway is wrong under these answers.
+spec fn describes(way: Way, config: Config, gateway: Request, answers: Answers) -> Bool {
+  opaque
+  (if resolve.resolve(config, gateway, answers) returns own and not way.addresses.is_empty() {
+    way.addresses[0].host_name == own.host_name() and way.addresses[0].port == own.port()
+  })
+    and if routes.follow_request(config, gateway, answers) returns own and own.end is :direct {
+      way.is_of(own)
+    }
+}
+
+spec fn cover(known: [Case<Way>], config: Config, gateway: Request) -> Bool {
+  every real: Answers {
+    any case in known {
+      agree(case.answers, real) and describes(case.outcome, config, gateway, real)
+    }
+  }
+}
+
+spec fn groups_cover(groups: Map<Way, List<Case<Way>>>, config: Config, gateway: Request) -> Bool {
+  opaque
+  every real: Answers {
+    any way, leading_there in groups {
+      describes(way, config, gateway, real)
+        and any case in leading_there { agree(case.answers, real) }
+    }
+  }
+}
+
+// However the conditions turn out, each gateway is reached in one of its ways.
+pub spec fn Ways.are_of(self, config: Config) -> Bool {
+  opaque
+  every gateway, groups in @by_gateway { groups_cover(groups, config, gateway) }
+}
+
 pub fn Ways.new(config: Config, policy: Policy) -> Ways {
+  claim result.are_of(config)
+
   var by_gateway = Map<Request, Map<Way, List<Case<Way>>>>()
   for rule in policy.rules {
     for gateway in rule.gateways() {
       if by_gateway.has(gateway) { continue }
-      by_gateway[gateway] = possible(config, gateway).group_by(case => case.outcome)
+      by_gateway[gateway] = group(config, gateway)
     }
   }
 
   Ways { by_gateway }
 }
 
+fn group(config: Config, gateway: Request) -> Map<Way, List<Case<Way>>> {
+  claim groups_cover(result, config, gateway)
+
+  possible(config, gateway).group_by(case => case.outcome)
+}
+
 // No host may need the gateway's own route, so one with too many cases isn't refused. It's followed
 // for as many hops as the limit allows.
 fn possible(config: Config, gateway: Request) -> List<Case<Way>> {
+  claim cover(result, config, gateway)
+
   var known: List<Case<Way>> = [
     Case { answers: Answers {}, outcome: Way { addresses: [], rest: :untried } },
   ]
-  var hop_count = 0
+  var more: Size = 0
   while known.any(case => case.outcome.rest is :untried) {
-    hop_count += 1
-    known = follow_each_case(config, gateway, hop_count) catch _ { break }
+    invariant cover(known, config, gateway)
+
+    known = follow_each_case(config, gateway, more) catch _ { break }
+    more += 1
   }
 
   known
 }
 
-fn follow_each_case(config: Config, gateway: Request, hop_count: Int) -> List<Case<Way>> {
+fn follow_each_case(config: Config, gateway: Request, more: Size) -> List<Case<Way>> {
+  claim if succeeds { cover(result, config, gateway) }
+
   cases.merge(cases.explore(gateway.name, answers => {
-    found: List<Way> = [follow(config, gateway, hop_count, answers)]
+    found: List<Way> = [follow(config, gateway, more, answers)]
     found
   }))
 }
 
-fn follow(config: Config, gateway: Request, hop_count: Int, answers: Answers) -> Way {
-  var addresses = List<Address>(), requests = List<Request>(), request = gateway
-  while addresses.size < hop_count {
-    hop = resolve.resolve(config, request, answers)
-    addresses.push(hop.address())
-    requests.push(request)
-    match routes.next_step(hop) {
-      :stop(:direct) => return Way { addresses, rest: :direct }
-      :through(next) if not requests.has(next) => request = next
-      else => return Way { addresses, rest: :blocked }
+fn follow(config: Config, gateway: Request, more: Size, answers: Answers) -> Way {
+  claim if succeeds {
+    every real: Answers {
+      if agree(answers, real) { describes(result, config, gateway, real) }
     }
   }
 
-  Way { addresses, rest: :untried }
+  hops = routes.follow_start(config, gateway, more, answers)
+  way = Way(hops)
+  prove every real: Answers {
+    if agree(answers, real) { describes(way, config, gateway, real) }
+  } by {
+    start_describes(way, hops, config, gateway, answers, real)
+  }
+
+  way
+}
+
+fn Way.new(hops: [Resolution]) -> Way {
+  rest: Rest = match routes.next_step(hops[hops.size - 1]) {
+    :stop(:direct) => :direct
+    :through(next) if hops.all(hop => hop.request != next) => :untried
+    else => :blocked
+  }
+
+  Way { addresses: hops.map(hop => hop.address()), rest }
+}
+
+proof fn start_describes(
+  way: Way,
+  hops: [Resolution],
+  config: Config,
+  gateway: Request,
+  answers: Answers,
+  real: Answers,
+) {
+  require agree(answers, real) and routes.is_start(hops, config, gateway, answers)
+  require Way(hops) returns _ and way == Way(hops)
+  claim describes(way, config, gateway, real)
+
+  resolve.resolves_alike(config, gateway, answers, real)
+  prove way.addresses.size == hops.size and are_first_of(way.addresses, hops)
+  if routes.follow_request(config, gateway, real) returns own and own.end is :direct {
+    routes.starts_alike(
+      config,
+      gateway,
+      answers,
+      hops,
+      real,
+      own.hops,
+      min(hops.size, own.hops.size),
+    )
+    prove routes.next_step(own.hops[own.hops.size - 1]) == :stop(:direct)
+    prove hops.size <= own.hops.size
+    prove are_first_of(way.addresses, own.hops)
+    prove if hops.size == own.hops.size { way.rest == :direct }
+    prove if hops.size < own.hops.size { way.rest == :untried }
+  }
+}
+
+// Under these answers, neither the hop at `at` nor one before it counts as the gateway.
+pub spec fn misses(
+  config: Config,
+  route: Route,
+  at: Int,
+  gateway: Request,
+  answers: Answers,
+) -> Bool {
+  opaque
+  if resolve.resolve(config, gateway, answers) returns _
+      and resolve.resolve(config, gateway, answers) returns own {
+    every earlier in at..route.hops.size { not counts_as(config, route, earlier, own, answers) }
+  }
 }
 
 // Returns the gateways that the hop at `at`, or one before it, could count as, however the
@@ -74,6 +196,17 @@ pub fn Ways.candidates(
   at: Size,
   answers: Answers,
 ) -> List<Request> {
+  claim every gateway in result { gateways.has(gateway) }
+  claim every config: Config {
+    every real: Answers {
+      every gateway in gateways {
+        if @are_of(config) and includes(real, answers) {
+          result.has(gateway) or misses(config, route, at, gateway, real)
+        }
+      }
+    }
+  }
+
   addresses = route.hops.map(hop => hop.address())
   gateways.filter(gateway => @could_count(gateway, route, addresses, at, answers))
 }
@@ -86,16 +219,70 @@ fn Ways.could_count(
   at: Size,
   answers: Answers,
 ) -> Bool {
+  proved require addresses.size == route.hops.size and are_first_of(addresses, route.hops)
+  claim every config: Config {
+    every real: Answers {
+      if @are_of(config) and includes(real, answers) {
+        result or misses(config, route, at, gateway, real)
+      }
+    }
+  }
+
   for way, leading_there in @by_gateway[gateway] {
-    for earlier in at..route.hops.size {
-      has_name = route.hops[earlier].name() == gateway.name
-      is_like = (has_name and way.may_start_at(addresses[earlier]))
-        or (route.end is :direct and way.may_be(addresses[earlier..]))
-      if is_like and leading_there.any(case => case.answers.agrees_with(answers)) { return true }
+    if way.fits(gateway, route, addresses, at)
+        and leading_there.any(case => case.answers.agrees_with(answers)) {
+      return true
     }
   }
 
   false
+}
+
+fn Way.fits(self, gateway: Request, route: Route, addresses: [Address], at: Size) -> Bool {
+  proved require addresses.size == route.hops.size and are_first_of(addresses, route.hops)
+  claim every config: Config {
+    every real: Answers {
+      if describes(self, config, gateway, real) {
+        result or misses(config, route, at, gateway, real)
+      }
+    }
+  }
+
+  for earlier in at..route.hops.size {
+    invariant every config: Config {
+      every real: Answers {
+        if describes(self, config, gateway, real)
+            and resolve.resolve(config, gateway, real) returns _
+            and resolve.resolve(config, gateway, real) returns own {
+          every done in at..earlier { not counts_as(config, route, done, own, real) }
+        }
+      }
+    }
+
+    if @fits_hop(gateway, route, addresses, earlier) { return true }
+  }
+
+  false
+}
+
+fn Way.fits_hop(self, gateway: Request, route: Route, addresses: [Address], at: Size) -> Bool {
+  proved require addresses.size == route.hops.size and are_first_of(addresses, route.hops)
+  claim every config: Config {
+    every real: Answers {
+      if describes(self, config, gateway, real)
+          and resolve.resolve(config, gateway, real) returns _
+          and resolve.resolve(config, gateway, real) returns own {
+        result or not counts_as(config, route, at, own, real)
+      }
+    }
+  }
+
+  prove every own: Route {
+    if enforce.has_same_way(route, at, own) and @is_of(own) { @may_be(addresses[at..]) }
+  }
+
+  (route.hops[at].name() == gateway.name and @may_start_at(addresses[at]))
+    or (route.end is :direct and @may_be(addresses[at..]))
 }
 
 fn Way.may_start_at(self, address: Address) -> Bool {
