@@ -91,14 +91,14 @@ The proofs begin once the files have been read. That they're read as ssh would r
 
 For `check`, they say which kind of problem is reported at which line, but not which hosts are listed under it. The last item says how `--only` narrows the others.
 
-- **First values.** Of the settings that match a host, the first for an option is the one that's used. It's only tested which blocks match, that their lines are taken in order, and which settings compete.
+- **First values.** Of the settings that match a host, the first for an option is the one that's used. The lines of the matching blocks are taken in order. It's only tested which blocks match, and which settings compete.
 - **Shadowing.** A line is reported as shadowed exactly when it matches some known host and wins for none. The known hosts are exactly the hosts of the inventory, each jump host on their routes, both as it's reached and by its name alone, and the gateways. So no line that one of those hops gets a value from is reported. A host that only an `unfollowed` command reaches isn't known, so list it in the inventory.
 - **Routes.** Each hop is resolved under its own settings and the values that it's handed, such as the user or port in a ProxyJump. A route is called a cycle only if it comes back to a hop and hands it the same values. A loop is reported exactly when some host's route is a cycle or one of the two other kinds of loop: a host that's its own jump host, and names that grow. Recognizing those two is only tested, and so is working out the next hop and what it's handed. A loop through an `unfollowed` command isn't seen.
 - **The policy.** Each `Gateway` and `Require` line covers exactly the hosts that the `Hosts` line above it chooses. Each `Together` line covers exactly those that its own words choose. A policy is accepted only if it demands something, and has a rule for the hosts of each `Hosts` line. Matching one pattern against one name is only tested, and so is reading a line's gateways or value.
-- **Gateways.** A `Gateway` line is reported exactly when one of its hosts is on a route that doesn't loop, and neither that host nor a hop before it counts as one of its gateways, by the rule above. So a check never passes while a covered host's route loops or avoids its gateway, and a machine that only shares the gateway's address, under another name and behind other jump hosts, doesn't count. Working out names and ports is only tested.
+- **Gateways.** A `Gateway` line is reported exactly when one of its hosts is on a route that doesn't loop, and neither that host nor a hop before it counts as one of its gateways, by the rule above. So a check never passes while a covered host's route loops or avoids its gateway, and a machine that only shares the gateway's address, under another name and behind other jump hosts, doesn't count. In any one case, adding a gateway to the line never makes a bypass, and hides one only if a hop counts as that gateway. A gateway is passed over only if no hop could count as it, however the other conditions turn out. That every such gateway is passed over, and so adds no cases, is only tested, and so is working out names and ports.
 - **Required values.** A `Require` line is reported exactly when, on some route, one of its hosts doesn't have the option set, or has another value in effect. Comparing two values is only tested.
 - **Tunnels.** A session's tunnels are exactly its host's LocalForward and DynamicForward lines, less exact repeats and those that ClearAllForwardings drops. A jump host's are added only if it runs nc or has `ClearAllForwardings no`. If two of them overlap, in one session or in two that share a `Together` line, under conditions that can both hold, then each has a clash reported at its own line or a rival's. No other line has one. Two numeric addresses overlap exactly when some connection could reach both. Names other than `localhost`, and sockets, are compared by their spelling. Working out a tunnel's addresses from its line is only tested, and so is telling which jump hosts run nc.
-- **Conditions.** Every way that the `Match exec` commands and DNS lookups could turn out is covered by exactly one of the cases that are tried. All of the above holds over those cases, and putting them in one report loses no finding and makes none up. Telling when two conditions are the same is only tested, and so is that a case depends on no condition but its own.
+- **Conditions.** Every way that the `Match exec` commands and DNS lookups could turn out is covered by exactly one of the cases that are tried. All of the above holds over those cases, and putting them in one report loses no finding and makes none up. A host's settings, and the hops of its route, are the same in any two cases that could both hold. Telling when two conditions are the same is only tested.
 - **Chosen hosts.** `--only` chooses the hosts that its words would on a `Hosts` line, and at least one. A loop, a bypass or a broken `Require` is reported exactly when it's on a chosen host's route. Whether a line is shadowed still depends on all the known hosts. If it is, it's reported exactly when it matches a chosen host or a jump host on its route, or when every host is chosen. Each clashing tunnel of a chosen host has a clash reported at its own line or a rival's, and a line that clashes only between other hosts isn't reported. Choosing every host gives the same problems as no `--only`. Splitting the list, and which words are refused, are only tested.
 
 For `diff`, they say which hosts count as changed. The lines that describe the changes are only tested.
@@ -120,6 +120,6 @@ Five scripts compare the built program with `ssh -G`. They're skipped unless Ope
 - test/spellings_against_ssh.py tries many spellings of a host's name, of Host, Match, Include, IgnoreUnknown and ProxyJump lines, and each flag of ssh in a ProxyCommand, also against an `-o`. It also compares which changes of quotes `diff` and `Require` notice.
 - test/lookups_against_ssh.py compares CanonicalizeHostname's lookups, under a fake resolver.
 
-What later versions added has only the project's own tests. test/large.py checks 5,000 hosts against 1,500 blocks, and compares them with a copy, which each take a second or two. Each `Match exec` that's tried for every host doubles the work, so 500 hosts and 400 blocks take about a second with four of them, and a minute and 400 MB with ten. Tunnels are compared in pairs, so 15,000 take about a second, and 60,000 about sixteen.
+What later versions added has only the project's own tests. test/large.py checks 5,000 hosts against 1,500 blocks, and compares them with a copy, which each take a second or two. With one `Match exec` that differs from host to host, the check takes about six, whether a Gateway line has one gateway or fifty. Each `Match exec` that's tried for every host doubles the work, so 500 hosts and 400 blocks take about a second with four of them, and a minute and 400 MB with ten. Tunnels are compared in pairs, so 15,000 take about a second, and 60,000 about sixteen.
 
 That it can't connect, run a program or write a file is enforced by the limits in package.stet. NOTES.md has the finer rules, and the open questions.

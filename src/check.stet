@@ -6,6 +6,7 @@ import ./config { Config }
 import ./enforce
 import ./faults { has_fault }
 import ./inventory { Inventory }
+import ./jumps { Jump }
 import ./known { may_match, may_match_on_route, may_win }
 import ./policy { Policy, Rule }
 import ./report { Kind, Report }

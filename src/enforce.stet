@@ -59,6 +59,26 @@ pub spec fn passes(
   }
 }
 
+pub proof fn passes_by_either(
+  config: Config,
+  first: [Jump],
+  second: [Jump],
+  both: [Jump],
+  place: Place,
+  route: Route,
+  at: Int,
+  answers: Answers,
+) {
+  require every jump: Jump { both.has(jump) == (first.has(jump) or second.has(jump)) }
+  claim passes(config, both, place, route, at, answers)
+    == (passes(config, first, place, route, at, answers)
+      or passes(config, second, place, route, at, answers))
+
+  prove every jump in both { first.has(jump) or second.has(jump) }
+  prove every jump in first { both.has(jump) }
+  prove every jump in second { both.has(jump) }
+}
+
 // The option is set, and every value of it that takes effect is the required one.
 pub spec fn has_value(choices: Choices, required: Required) -> Bool {
   (any setting in choices.met { choices.uses(setting) and setting.option == required.option })

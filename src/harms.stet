@@ -91,6 +91,39 @@ pub proof fn no_lookalike_passes(
   }
 }
 
+// `more` is the same Gateway line as `fewer`, with `added` anywhere among its gateways.
+spec fn adds(fewer: Rule, added: Jump, more: Rule) -> Bool {
+  identical(more, Rule { ..fewer, demand: more.demand })
+    and fewer.demand is :gateway(before)
+    and more.demand is :gateway(after)
+    and every jump: Jump { after.has(jump) == (before.has(jump) or jump == added) }
+}
+
+// Rule 16: another gateway never makes a bypass, and hides one only if a hop counts as it.
+pub proof fn another_gateway_does_no_harm(
+  config: Config,
+  fewer: Rule,
+  few_ways: Ways,
+  added: Jump,
+  more: Rule,
+  more_ways: Ways,
+  route: Route,
+  at: Size,
+  answers: Answers,
+) {
+  require adds(fewer, added, more) and few_ways.are_of(config) and more_ways.are_of(config)
+  require at < route.hops.size
+  claim if enforce.finding(config, few_ways, fewer, route, at, answers) returns was
+      and enforce.finding(config, more_ways, more, route, at, answers) returns now {
+    (now is none)
+      == (was is none or enforce.passes(config, [added], more.place, route, at, answers))
+  }
+
+  if fewer.demand is :gateway(before) and more.demand is :gateway(after) {
+    enforce.passes_by_either(config, before, [added], after, more.place, route, at, answers)
+  }
+}
+
 // It's one of the routes that a login to `host` may take.
 spec fn may_take(config: Config, host: Str, route: Case<Route>) -> Bool {
   routes.possible(config, host) returns possible and any case in possible { identical(case, route) }
