@@ -73,17 +73,8 @@ proof fn reads_alike(items: [Item], a: Answers, b: Answers) {
         if middle.matches(block, a) returns first and middle.matches(block, b) returns second {
           first == second
         }
-      } by {
-        matches_alike(middle, block, a, b)
       }
     }
-  }
-}
-
-proof fn matches_alike(so_far: Resolution, block: Block, a: Answers, b: Answers) {
-  require agree(a, b)
-  claim if so_far.matches(block, a) returns first and so_far.matches(block, b) returns second {
-    first == second
   }
 }
 

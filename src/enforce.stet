@@ -75,8 +75,6 @@ pub proof fn passes_by_either(
       or passes(config, second, place, route, at, answers))
 
   prove every jump in both { first.has(jump) or second.has(jump) }
-  prove every jump in first { both.has(jump) }
-  prove every jump in second { both.has(jump) }
 }
 
 // The option is set, and every value of it that takes effect is the required one.
@@ -129,16 +127,8 @@ pub fn finding(
     :value(required) => value_finding(required, rule.place, route.hops[at])
     :gateway(gateways) => {
       candidates = ways.candidates(rule.gateways(), route, at, answers)
-      prove every jump in gateways {
-        if ways.are_of(config) {
-          candidates.has(Request.for_jump(jump, [], rule.place))
-            or misses(config, route, at, Request.for_jump(jump, [], rule.place), answers)
-        }
-      }
-
       resolved = candidates.map(gateway => resolve.resolve(config, gateway, answers))
       if not is_bypass(config, route, at, resolved, answers) { return none }
-      prove every gateway in candidates { misses(config, route, at, gateway, answers) }
       prove if ways.are_of(config) { not passes(config, gateways, rule.place, route, at, answers) }
       bypass_finding(gateways, rule.place, describe_way(route, at))
     }

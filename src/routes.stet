@@ -125,7 +125,6 @@ pub proof fn starts_alike(
 
   if count > 0 {
     starts_alike(config, first, a, hops, b, others, count - 1)
-    prove hops[count - 1].request == others[count - 1].request
     resolve.resolves_alike(config, hops[count - 1].request, a, b)
   }
 }

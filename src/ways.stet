@@ -94,8 +94,6 @@ fn possible(config: Config, gateway: Request) -> List<Case<Way>> {
   ]
   var more: Size = 0
   while known.any(case => case.outcome.rest is :untried) {
-    invariant cover(known, config, gateway)
-
     known = follow_each_case(config, gateway, more) catch _ { break }
     more += 1
   }
@@ -164,11 +162,9 @@ proof fn start_describes(
       own.hops,
       min(hops.size, own.hops.size),
     )
-    prove routes.next_step(own.hops[own.hops.size - 1]) == :stop(:direct)
     prove hops.size <= own.hops.size
     prove are_first_of(way.addresses, own.hops)
     prove if hops.size == own.hops.size { way.rest == :direct }
-    prove if hops.size < own.hops.size { way.rest == :untried }
   }
 }
 
@@ -249,16 +245,6 @@ fn Way.fits(self, gateway: Request, route: Route, addresses: [Address], at: Size
   }
 
   for earlier in at..route.hops.size {
-    invariant every config: Config {
-      every real: Answers {
-        if describes(self, config, gateway, real)
-            and resolve.resolve(config, gateway, real) returns _
-            and resolve.resolve(config, gateway, real) returns own {
-          every done in at..earlier { not counts_as(config, route, done, own, real) }
-        }
-      }
-    }
-
     if @fits_hop(gateway, route, addresses, earlier) { return true }
   }
 
