@@ -60,6 +60,7 @@ Routes and policies:
 - A route is taken to be endless once tokens make a jump host's name or user longer than 255 bytes, or the HostName, User, HostKeyAlias or CanonicalDomains of an `-o`.
 - A looping route isn't also reported as a bypass. A route through an unknown ProxyCommand is one, unless a known hop is the gateway.
 - A gateway's name is compared with its case, as a Host line's is. Its own route is the one for the user and port that the Gateway line gives it. A gateway needn't pass itself. Several Gateway lines all have to be met, in any order.
+- A finding's conditions may include those of a gateway that a hop could count as in that case, but not those of the line's other gateways.
 - A rule covers its hosts by their inventory names, also when one is a jump host for another. It doesn't cover the same machine under another alias or by its address.
 - `Require` ignores ssh's defaults, and compares each argument by its spelling, except that a lone `yes` is `true` and `no` is `false`, in any case. That exception isn't for commands. For an option that adds up, every value has to be the required one.
 - A comment after a command in the configuration is part of it, since ssh hands it to the shell. So that line meets no `Require`.

@@ -120,6 +120,6 @@ Five scripts compare the built program with `ssh -G`. They're skipped unless Ope
 - test/spellings_against_ssh.py tries many spellings of a host's name, of Host, Match, Include, IgnoreUnknown and ProxyJump lines, and each flag of ssh in a ProxyCommand, also against an `-o`. It also compares which changes of quotes `diff` and `Require` notice.
 - test/lookups_against_ssh.py compares CanonicalizeHostname's lookups, under a fake resolver.
 
-What later versions added has only the project's own tests. test/large.py checks 5,000 hosts against 1,500 blocks, and compares them with a copy, which each take a second or two. With one `Match exec` that differs from host to host, the check takes about six, whether a Gateway line has one gateway or fifty. Each `Match exec` that's tried for every host doubles the work, so 500 hosts and 400 blocks take about a second with four of them, and a minute and 400 MB with ten. Tunnels are compared in pairs, so 15,000 take about a second, and 60,000 about sixteen.
+What later versions added has only the project's own tests. test/large.py checks 5,000 hosts against 1,500 blocks, and compares them with a copy, which each take a second or two. With one `Match exec` that differs from host to host, the check takes about six, whether a Gateway line has one gateway or fifty. Each gateway's own route is worked out once, which can take half a second or more if it has thousands of cases. Each `Match exec` that's tried for every host doubles the work, so 500 hosts and 400 blocks take about a second with four of them, and a minute and 400 MB with ten. Tunnels are compared in pairs, so 15,000 take about a second, and 60,000 about sixteen.
 
 That it can't connect, run a program or write a file is enforced by the limits in package.stet. NOTES.md has the finer rules, and the open questions.
