@@ -91,7 +91,7 @@ The proofs begin once the files have been read. That they're read as ssh would r
 
 For `check`, they say which kind of problem is reported at which line, but not which hosts are listed under it. The last item says how `--only` narrows the others.
 
-- **First values.** Of the settings that match a host, the first for an option is the one that's used. The lines of the matching blocks are taken in order. It's only tested which blocks match, and which settings compete.
+- **First values.** Of the settings that match a host, the first for an option is the one that's used. Each pass takes the lines of the matching blocks in order. It's only tested which passes are made, which blocks match, and which settings compete.
 - **Shadowing.** A line is reported as shadowed exactly when it matches some known host and wins for none. The known hosts are exactly the hosts of the inventory, each jump host on their routes, both as it's reached and by its name alone, and the gateways. So no line that one of those hops gets a value from is reported. A host that only an `unfollowed` command reaches isn't known, so list it in the inventory.
 - **Routes.** Each hop is resolved under its own settings and the values that it's handed, such as the user or port in a ProxyJump. A route is called a cycle only if it comes back to a hop and hands it the same values. A loop is reported exactly when some host's route is a cycle or one of the two other kinds of loop: a host that's its own jump host, and names that grow. Recognizing those two is only tested, and so is working out the next hop and what it's handed. A loop through an `unfollowed` command isn't seen.
 - **The policy.** Each `Gateway` and `Require` line covers exactly the hosts that the `Hosts` line above it chooses. Each `Together` line covers exactly those that its own words choose. A policy is accepted only if it demands something, and has a rule for the hosts of each `Hosts` line. Matching one pattern against one name is only tested, and so is reading a line's gateways or value.
