@@ -64,7 +64,7 @@ spec fn goes_elsewhere(config: Config, route: Route, gateway: Request, answers: 
     }
 }
 
-// Rule 9: such a route is a bypass, whatever addresses its hops have.
+// Rule 5: such a route is a bypass, whatever addresses its hops have.
 pub proof fn no_lookalike_passes(
   config: Config,
   ways: Ways,
@@ -99,7 +99,7 @@ spec fn adds(fewer: Rule, added: Jump, more: Rule) -> Bool {
     and every jump: Jump { after.has(jump) == (before.has(jump) or jump == added) }
 }
 
-// Rule 16: another gateway never makes a bypass, and hides one only if a hop counts as it.
+// Rule 9: another gateway never makes a bypass, and hides one only if a hop counts as it.
 pub proof fn another_gateway_does_no_harm(
   config: Config,
   fewer: Rule,
