@@ -5,6 +5,7 @@ import ./cases { Answers, Case, agree, includes }
 import ./config { Config }
 import ./enforce
 import ./faults { has_fault }
+import ./gateways { counts_as, passes, passes_by_either }
 import ./inventory { Inventory }
 import ./jumps { Jump }
 import ./known { may_match, may_match_on_route, may_win }
@@ -112,7 +113,7 @@ fn check_routes(config: Config, inventory: Inventory, policy: Policy, scope: Sco
     }
   }
 
-  ways = Ways(config, policy)
+  ways = Ways(config, policy.gateways())
   var report = Report()
   for host, _ in inventory.groups_by_host {
     invariant every done, _ in inventory.groups_by_host {

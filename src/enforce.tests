@@ -1,5 +1,6 @@
 import ./cases { Case }
 import ./helpers { config_of, report_of }
+import ./resolve { Request }
 
 const clean = "Checked 1 host: 0 problems."
 
@@ -366,7 +367,7 @@ fn model_passes(config: Config, gateway: Jump) -> List<Case<Bool>> {
 fn bypasses(config: Config, gateways: [Jump]) -> List<Case<Bool?>> {
   place = Place { file: "policy", line: 2 }
   rule = Rule { place, hosts: Set.of(["db"]), demand: :gateway(gateways) }
-  ways = Ways(config, policy.Policy { rules: [copy rule] })
+  ways = Ways(config, rule.gateways())
   cases.explore("db", answers => {
     route = routes.follow(config, "db", answers)
     found = finding(config, ways, rule, route, 0, answers)

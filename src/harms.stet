@@ -11,7 +11,7 @@ spec fn arrives_by_gateways(
 ) -> Bool {
   not route.never_arrives() and every rule in policy.rules {
     if rule.hosts.has(host) and rule.demand is :gateway(gateways) {
-      enforce.passes(config, gateways, rule.place, route, 0, answers)
+      passes(config, gateways, rule.place, route, 0, answers)
     }
   }
 }
@@ -85,7 +85,7 @@ pub proof fn no_lookalike_passes(
   prove every gateway: resolve.Resolution {
     every at in 0..route.hops.size {
       if goes_elsewhere(config, route, gateway.request, answers) {
-        not enforce.counts_as(config, route, at, gateway, answers)
+        not counts_as(config, route, at, gateway, answers)
       }
     }
   }
@@ -115,12 +115,11 @@ pub proof fn another_gateway_does_no_harm(
   require at < route.hops.size
   claim if enforce.finding(config, few_ways, fewer, route, at, answers) returns was
       and enforce.finding(config, more_ways, more, route, at, answers) returns now {
-    (now is none)
-      == (was is none or enforce.passes(config, [added], more.place, route, at, answers))
+    (now is none) == (was is none or passes(config, [added], more.place, route, at, answers))
   }
 
   if fewer.demand is :gateway(before) and more.demand is :gateway(after) {
-    enforce.passes_by_either(config, before, [added], after, more.place, route, at, answers)
+    passes_by_either(config, before, [added], after, more.place, route, at, answers)
   }
 }
 

@@ -128,17 +128,23 @@ pub fn Rule.gateways(self) -> List<Request> {
   gateways.map(jump => Request.for_jump(jump, [], @place))
 }
 
-pub fn Policy.gateways(self) -> List<Jump> {
-  claim every jump: Jump {
-    result.has(jump)
-      == any rule in @rules { rule.demand is :gateway(gateways) and gateways.has(jump) }
+// The same for all of the rules.
+pub fn Policy.gateways(self) -> List<Request> {
+  claim every gateway: Request {
+    result.has(gateway) == any rule in @rules {
+      rule.demand is :gateway(listed)
+        and any jump in listed { gateway == Request.for_jump(jump, [], rule.place) }
+    }
   }
 
-  var found = List<Jump>()
-  for rule in @rules {
-    if rule.demand is :gateway(gateways) { found.extend(gateways) }
+  claim every name: Text {
+    (any gateway in result { gateway.name == name }) == any rule in @rules {
+      rule.demand is :gateway(listed) and any jump in listed { jump.host == name }
+    }
   }
 
+  var found = List<Request>()
+  for rule in @rules { found.append(rule.gateways()) }
   found
 }
 

@@ -104,5 +104,11 @@ fn add_gateways(policy: Policy, edit requests: Set<Request>) {
     requests.has(request) == ((old requests).has(request) or is_gateway(policy, request))
   }
 
-  for gateway in policy.gateways() { requests.add(Request { name: gateway.host }) }
+  gateways = policy.gateways()
+  prove every request: Request {
+    is_gateway(policy, request)
+      == (request.given.is_empty() and any gateway in gateways { gateway.name == request.name })
+  }
+
+  for gateway in gateways { requests.add(Request { name: gateway.name }) }
 }

@@ -2,8 +2,7 @@
 // over those that none of its hops could count as, without trying their conditions.
 import ./cases { Answers, Case, agree, includes }
 import ./config { Config }
-import ./enforce { counts_as }
-import ./policy { Policy }
+import ./gateways { counts_as, has_same_way }
 import ./resolve { Address, Request, Resolution }
 import ./routes { Route }
 
@@ -64,15 +63,12 @@ pub spec fn Ways.are_of(self, config: Config) -> Bool {
   every gateway, groups in @by_gateway { groups_cover(groups, config, gateway) }
 }
 
-pub fn Ways.new(config: Config, policy: Policy) -> Ways {
+pub fn Ways.new(config: Config, gateways: [Request]) -> Ways {
   claim result.are_of(config)
 
   var by_gateway = Map<Request, Map<Way, List<Case<Way>>>>()
-  for rule in policy.rules {
-    for gateway in rule.gateways() {
-      if by_gateway.has(gateway) { continue }
-      by_gateway[gateway] = group(config, gateway)
-    }
+  for gateway in gateways {
+    if not by_gateway.has(gateway) { by_gateway[gateway] = group(config, gateway) }
   }
 
   Ways { by_gateway }
@@ -264,7 +260,7 @@ fn Way.fits_hop(self, gateway: Request, route: Route, addresses: [Address], at: 
   }
 
   prove every own: Route {
-    if enforce.has_same_way(route, at, own) and @is_of(own) { @may_be(addresses[at..]) }
+    if has_same_way(route, at, own) and @is_of(own) { @may_be(addresses[at..]) }
   }
 
   (route.hops[at].name() == gateway.name and @may_start_at(addresses[at]))
