@@ -3,7 +3,7 @@ part harms
 
 import ./cases { Answers, Case, agree, includes }
 import ./config { Config }
-import ./enforce
+import ./enforce { Enforcer }
 import ./faults { has_fault }
 import ./gateways { counts_as, passes, passes_by_either }
 import ./inventory { Inventory }
@@ -19,7 +19,6 @@ import ./survey { Survey, is_known }
 import ./syntax { Place }
 import ./tunnels { Opening, Tunnel }
 import ./unused
-import ./ways { Ways }
 
 // However the conditions really turn out, the report has every fault of every route in scope.
 spec fn tells_faults(
@@ -113,7 +112,7 @@ fn check_routes(config: Config, inventory: Inventory, policy: Policy, scope: Sco
     }
   }
 
-  ways = Ways(config, policy.gateways())
+  enforcer = Enforcer(config, policy)
   var report = Report()
   for host, _ in inventory.groups_by_host {
     invariant every done, _ in inventory.groups_by_host {
@@ -126,7 +125,7 @@ fn check_routes(config: Config, inventory: Inventory, policy: Policy, scope: Sco
       }
     }
 
-    faults.add_findings(config, ways, policy, host, scope.has(host), edit report)
+    faults.add_findings(enforcer, host, scope.has(host), edit report)
   }
 
   report

@@ -5,12 +5,22 @@ import ./choices { Choices }
 import ./config { Config }
 import ./gateways { is_bypass, passes }
 import ./jumps { Jump }
-import ./policy { Required, Rule }
+import ./policy { Policy, Required, Rule }
 import ./report { Finding, Kind }
 import ./resolve { Resolution }
 import ./routes { Route }
 import ./syntax { Place }
 import ./ways { Ways }
+
+// A policy that's ready to be applied to the routes of one configuration.
+pub type Enforcer { pub readonly config: read Config, pub readonly policy: read Policy, ways: Ways }
+  claim @ways.are_of(@config)
+
+pub fn Enforcer.new(config: Config, policy: Policy) -> Enforcer {
+  claim identical(result.config, config) and identical(result.policy, policy)
+
+  Enforcer { config, policy, ways: Ways(config, policy.gateways()) }
+}
 
 // The option is set, and every value of it that takes effect is the required one.
 pub spec fn has_value(choices: Choices, required: Required) -> Bool {
@@ -41,16 +51,9 @@ pub spec fn kind_of(rule: Rule) -> Kind {
 
 // Returns how the hop at position `at` breaks a rule. A production host has to be reached through
 // its gateway even when it's only a jump host on the way to another.
-pub fn finding(
-  config: Config,
-  ways: Ways,
-  rule: Rule,
-  route: Route,
-  at: Size,
-  answers: Answers,
-) -> Finding? {
-  claim if succeeds and ways.are_of(config) {
-    (result is not none) == breaks(config, rule, route, at, answers)
+pub fn Enforcer.finding(self, rule: Rule, route: Route, at: Size, answers: Answers) -> Finding? {
+  claim if succeeds {
+    (result is not none) == breaks(@config, rule, route, at, answers)
   }
 
   claim if succeeds and result is some(found) {
@@ -61,10 +64,10 @@ pub fn finding(
   match rule.demand {
     :value(required) => value_finding(required, rule.place, route.hops[at])
     :gateway(gateways) => {
-      candidates = ways.candidates(rule.gateways(), route, at, answers)
-      resolved = candidates.map(gateway => resolve.resolve(config, gateway, answers))
-      if not is_bypass(config, route, at, resolved, answers) { return none }
-      prove if ways.are_of(config) { not passes(config, gateways, rule.place, route, at, answers) }
+      candidates = @ways.candidates(rule.gateways(), route, at, answers)
+      resolved = candidates.map(gateway => resolve.resolve(@config, gateway, answers))
+      if not is_bypass(@config, route, at, resolved, answers) { return none }
+      prove not passes(@config, gateways, rule.place, route, at, answers)
       bypass_finding(gateways, rule.place, describe_way(route, at))
     }
   }

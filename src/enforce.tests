@@ -367,10 +367,11 @@ fn model_passes(config: Config, gateway: Jump) -> List<Case<Bool>> {
 fn bypasses(config: Config, gateways: [Jump]) -> List<Case<Bool?>> {
   place = Place { file: "policy", line: 2 }
   rule = Rule { place, hosts: Set.of(["db"]), demand: :gateway(gateways) }
-  ways = Ways(config, rule.gateways())
+  policy = Policy { rules: [copy rule] }
+  enforcer = Enforcer(config, policy)
   cases.explore("db", answers => {
     route = routes.follow(config, "db", answers)
-    found = finding(config, ways, rule, route, 0, answers)
+    found = enforcer.finding(rule, route, 0, answers)
     if route.never_arrives() { none } else { some(found is not none) }
   })
 }

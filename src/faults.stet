@@ -1,13 +1,12 @@
 // Reports what's wrong with one host's route: a loop, a bypassed gateway or a broken Require.
 import ./cases { Answers, Case, agree }
 import ./config { Config }
-import ./enforce { breaks, kind_of }
+import ./enforce { Enforcer, breaks, kind_of }
 import ./loops
 import ./policy { Policy, Rule }
 import ./report { Finding, Kind, Report }
 import ./routes { Route }
 import ./syntax { Place }
-import ./ways { Ways }
 
 spec fn is_breach(
   config: Config,
@@ -65,16 +64,11 @@ pub spec fn is_told(
     }
 }
 
-pub fn add_findings(
-  config: Config,
-  ways: Ways,
-  policy: Policy,
-  host: Str,
-  is_shown: Bool,
-  edit report: Report,
-) {
+pub fn add_findings(enforcer: Enforcer, host: Str, is_shown: Bool, edit report: Report) {
+  spec config = enforcer.config
+  spec policy = enforcer.policy
   claim report.keeps(old report)
-  claim if succeeds and ways.are_of(config) and is_shown {
+  claim if succeeds and is_shown {
     every real: Answers {
       any answers: Answers {
         agree(answers, real) and is_told(config, policy, host, answers, report)
@@ -82,7 +76,7 @@ pub fn add_findings(
     }
   }
 
-  claim if succeeds and ways.are_of(config) {
+  claim if succeeds {
     every kind: Kind {
       every line: Place {
         if report.flags(kind, line) and not (old report).flags(kind, line) {
@@ -92,7 +86,7 @@ pub fn add_findings(
     }
   }
 
-  possible = cases.explore(host, answers => find(config, ways, policy, host, answers))
+  possible = cases.explore(host, answers => find(enforcer, host, answers))
   add_cases(possible, is_shown, edit report)
 }
 
@@ -127,20 +121,16 @@ fn add_cases(possible: [Case<List<(Finding, Text)>>], is_shown: Bool, edit repor
 }
 
 // Returns each finding with the name of the host that it's about.
-fn find(
-  config: Config,
-  ways: Ways,
-  policy: Policy,
-  host: Str,
-  answers: Answers,
-) -> List<(Finding, Text)> {
+fn find(enforcer: Enforcer, host: Str, answers: Answers) -> List<(Finding, Text)> {
+  spec config = enforcer.config
+  spec policy = enforcer.policy
   claim if succeeds { routes.follow(config, host, answers) returns _ }
   claim if succeeds {
     routes.follow(config, host, answers) returns route
       and (not route.never_arrives() or any line: Place { lists(result, :loop, line) })
   }
 
-  claim if succeeds and ways.are_of(config) {
+  claim if succeeds {
     every kind: Kind {
       every line: Place {
         lists(result, kind, line) == has_fault(config, policy, host, answers, kind, line)
@@ -148,11 +138,11 @@ fn find(
     }
   }
 
-  route = routes.follow(config, host, answers)
+  route = routes.follow(enforcer.config, host, answers)
   var findings = List<(Finding, Text)>()
   if loops.finding(route) is some(finding) { findings.push((finding, host)) }
   for next in 0..route.hops.size {
-    invariant not ways.are_of(config) or every kind: Kind {
+    invariant every kind: Kind {
       every line: Place {
         lists(findings, kind, line)
           == (is_about(loops.finding(route), kind, line) or any at in 0..next {
@@ -161,33 +151,40 @@ fn find(
       }
     }
 
-    add_breaches(config, ways, policy.rules, route, next, answers, edit findings)
+    add_breaches(enforcer, route, next, answers, edit findings)
   }
 
   findings
 }
 
 fn add_breaches(
-  config: Config,
-  ways: Ways,
-  rules: [Rule],
+  enforcer: Enforcer,
   route: Route,
   at: Size,
   answers: Answers,
   edit findings: List<(Finding, Text)>,
 ) {
-  claim if succeeds and ways.are_of(config) {
+  claim if succeeds {
     every kind: Kind {
       every line: Place {
         lists(findings, kind, line)
           == (lists(old findings, kind, line)
-            or is_breach(config, rules, route, at, answers, kind, line))
+            or is_breach(enforcer.config, enforcer.policy.rules, route, at, answers, kind, line))
       }
     }
   }
 
-  for rule in rules {
-    if enforce.finding(config, ways, rule, route, at, answers) is some(finding) {
+  rules = enforcer.policy.rules
+  for next, rule in rules {
+    invariant every kind: Kind {
+      every line: Place {
+        lists(findings, kind, line)
+          == (lists(old findings, kind, line)
+            or is_breach(enforcer.config, rules[..next], route, at, answers, kind, line))
+      }
+    }
+
+    if enforcer.finding(rule, route, at, answers) is some(finding) {
       findings.push((finding, route.hops[at].name()))
     }
   }

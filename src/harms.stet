@@ -65,20 +65,15 @@ spec fn goes_elsewhere(config: Config, route: Route, gateway: Request, answers: 
 }
 
 // Rule 5: such a route is a bypass, whatever addresses its hops have.
-pub proof fn no_lookalike_passes(
-  config: Config,
-  ways: Ways,
-  rule: Rule,
-  route: Route,
-  answers: Answers,
-) {
-  require ways.are_of(config)
+pub proof fn no_lookalike_passes(enforcer: Enforcer, rule: Rule, route: Route, answers: Answers) {
+  spec config = enforcer.config
+
   require rule.hosts.has(route.hops[0].request.name) and not route.never_arrives()
   require rule.demand is :gateway(gateways) and every jump in gateways {
     goes_elsewhere(config, route, Request.for_jump(jump, [], rule.place), answers)
   }
 
-  claim if enforce.finding(config, ways, rule, route, 0, answers) returns found {
+  claim if enforcer.finding(rule, route, 0, answers) returns found {
     found is some(finding) and finding.kind == :bypass
   }
 
@@ -101,20 +96,22 @@ spec fn adds(fewer: Rule, added: Jump, more: Rule) -> Bool {
 
 // Rule 9: another gateway never makes a bypass, and hides one only if a hop counts as it.
 pub proof fn another_gateway_does_no_harm(
-  config: Config,
   fewer: Rule,
-  few_ways: Ways,
+  of_fewer: Enforcer,
   added: Jump,
   more: Rule,
-  more_ways: Ways,
+  of_more: Enforcer,
   route: Route,
   at: Size,
   answers: Answers,
 ) {
-  require adds(fewer, added, more) and few_ways.are_of(config) and more_ways.are_of(config)
+  spec config = of_fewer.config
+
+  require adds(fewer, added, more) and identical(of_more.config, config)
   require at < route.hops.size
-  claim if enforce.finding(config, few_ways, fewer, route, at, answers) returns was
-      and enforce.finding(config, more_ways, more, route, at, answers) returns now {
+
+  claim if of_fewer.finding(fewer, route, at, answers) returns was
+      and of_more.finding(more, route, at, answers) returns now {
     (now is none) == (was is none or passes(config, [added], more.place, route, at, answers))
   }
 

@@ -179,6 +179,14 @@ pub spec fn misses(
   }
 }
 
+// A host's route, with its hops' addresses worked out once for all of the gateways.
+type Addressed { route: read Route, addresses: List<Address> }
+  claim @addresses.size == @route.hops.size and are_first_of(@addresses, @route.hops)
+
+fn Addressed.new(route: Route) -> Addressed {
+  Addressed { route, addresses: route.hops.map(hop => hop.address()) }
+}
+
 // Returns the gateways that the hop at `at`, or one before it, could count as, however the
 // conditions that aren't in `answers` turn out.
 pub fn Ways.candidates(
@@ -199,29 +207,21 @@ pub fn Ways.candidates(
     }
   }
 
-  addresses = route.hops.map(hop => hop.address())
-  gateways.filter(gateway => @could_count(gateway, route, addresses, at, answers))
+  taken = Addressed(route)
+  gateways.filter(gateway => @could_count(gateway, taken, at, answers))
 }
 
-fn Ways.could_count(
-  self,
-  gateway: Request,
-  route: Route,
-  addresses: [Address],
-  at: Size,
-  answers: Answers,
-) -> Bool {
-  proved require addresses.size == route.hops.size and are_first_of(addresses, route.hops)
+fn Ways.could_count(self, gateway: Request, taken: Addressed, at: Size, answers: Answers) -> Bool {
   claim every config: Config {
     every real: Answers {
       if @are_of(config) and includes(real, answers) {
-        result or misses(config, route, at, gateway, real)
+        result or misses(config, taken.route, at, gateway, real)
       }
     }
   }
 
   for way, leading_there in @by_gateway[gateway] {
-    if way.fits(gateway, route, addresses, at)
+    if way.fits(gateway, taken, at)
         and leading_there.any(case => case.answers.agrees_with(answers)) {
       return true
     }
@@ -230,41 +230,39 @@ fn Ways.could_count(
   false
 }
 
-fn Way.fits(self, gateway: Request, route: Route, addresses: [Address], at: Size) -> Bool {
-  proved require addresses.size == route.hops.size and are_first_of(addresses, route.hops)
+fn Way.fits(self, gateway: Request, taken: Addressed, at: Size) -> Bool {
   claim every config: Config {
     every real: Answers {
       if describes(self, config, gateway, real) {
-        result or misses(config, route, at, gateway, real)
+        result or misses(config, taken.route, at, gateway, real)
       }
     }
   }
 
-  for earlier in at..route.hops.size {
-    if @fits_hop(gateway, route, addresses, earlier) { return true }
+  for earlier in at..taken.route.hops.size {
+    if @fits_hop(gateway, taken, earlier) { return true }
   }
 
   false
 }
 
-fn Way.fits_hop(self, gateway: Request, route: Route, addresses: [Address], at: Size) -> Bool {
-  proved require addresses.size == route.hops.size and are_first_of(addresses, route.hops)
+fn Way.fits_hop(self, gateway: Request, taken: Addressed, at: Size) -> Bool {
   claim every config: Config {
     every real: Answers {
       if describes(self, config, gateway, real)
           and resolve.resolve(config, gateway, real) returns _
           and resolve.resolve(config, gateway, real) returns own {
-        result or not counts_as(config, route, at, own, real)
+        result or not counts_as(config, taken.route, at, own, real)
       }
     }
   }
 
   prove every own: Route {
-    if has_same_way(route, at, own) and @is_of(own) { @may_be(addresses[at..]) }
+    if has_same_way(taken.route, at, own) and @is_of(own) { @may_be(taken.addresses[at..]) }
   }
 
-  (route.hops[at].name() == gateway.name and @may_start_at(addresses[at]))
-    or (route.end is :direct and @may_be(addresses[at..]))
+  (taken.route.hops[at].name() == gateway.name and @may_start_at(taken.addresses[at]))
+    or (taken.route.end is :direct and @may_be(taken.addresses[at..]))
 }
 
 fn Way.may_start_at(self, address: Address) -> Bool {
