@@ -71,10 +71,15 @@ pub spec fn are_exclusive<T>(cases: [Case<T>]) -> Bool {
 }
 
 // Each condition doubles the work, so without a limit a few dozen would never finish.
-const max_cases = 4096
+pub const max_cases = 4096
 
-// Runs `work` with every set of answers that it asks for. Exactly one of the cases is the real one.
-pub fn explore<T: Owned>(host: Str, work: fn(Answers) -> T fails Unanswered) -> List<Case<T>> {
+// Runs `work` with every set of answers that it asks for, besides any that are `given`. If those
+// hold, exactly one of the cases is the real one.
+pub fn explore<T: Owned>(
+  host: Str,
+  work: fn(Answers) -> T fails Unanswered,
+  given: Answers = Answers {},
+) -> List<Case<T>> {
   claim if succeeds {
     every case in result {
       work(case.answers) returns outcome and identical(outcome, case.outcome)
@@ -83,20 +88,25 @@ pub fn explore<T: Owned>(host: Str, work: fn(Answers) -> T fails Unanswered) -> 
 
   claim if succeeds {
     every real: Answers {
-      any case in result { agree(case.answers, real) }
+      if agree(given, real) {
+        any case in result { agree(case.answers, real) }
+      }
     }
   }
 
   claim if succeeds { are_exclusive(result) }
 
-  var cases = List<Case<T>>(), pending: List<Answers> = [Answers {}]
+  var cases = List<Case<T>>(), pending: List<Answers> = [given]
   while pending.pop() is some(answers) {
     invariant every case in cases {
       work(case.answers) returns outcome and identical(outcome, case.outcome)
     }
 
     invariant every real: Answers {
-      (any case in cases { agree(case.answers, real) }) or any next in pending { agree(next, real) }
+      if agree(given, real) {
+        (any case in cases { agree(case.answers, real) })
+          or any next in pending { agree(next, real) }
+      }
     }
 
     invariant are_exclusive(cases)

@@ -401,3 +401,11 @@ test "a gateway that no hop could count as adds no case, and each case is judged
     }
   }
 }
+
+test "a gateway's own route is followed only as far as 4,096 cases allow" {
+  var config = "Host db; ProxyJump side,edge,alias; Host alias gate; HostName 10.0.0.5; "
+    + "Host gate; ProxyJump far,edge; Match originalhost gate exec away"
+  for n in 0..11 { config.add("; Match host far exec test{n}") }
+  expect gateway_report(config).starts_with("policy:2: bypass")
+  expect gateway_report("{config}; Match host far exec last") fails syntax.Invalid { .. }
+}

@@ -89,26 +89,6 @@ pub spec fn is_start(hops: [Resolution], config: Config, first: Request, answers
   }
 }
 
-// Returns a route's first hop, and up to `more` others. It tries no condition of those beyond.
-pub fn follow_start(
-  config: Config,
-  first: Request,
-  more: Size,
-  answers: Answers,
-) -> List<Resolution> {
-  claim if succeeds { is_start(result, config, first, answers) }
-
-  var hops: List<Resolution> = [resolve.resolve(config, first, answers)]
-  for at in 0..more {
-    invariant hops.size == at + 1 and is_start(hops, config, first, answers)
-
-    :through(next) = next_step(hops[at]) else break
-    hops.push(resolve.resolve(config, next, answers))
-  }
-
-  hops
-}
-
 // A route has the same hops in any two cases that agree.
 pub proof fn starts_alike(
   config: Config,

@@ -80,88 +80,120 @@ fn group(config: Config, gateway: Request) -> Map<Way, List<Case<Way>>> {
   possible(config, gateway).group_by(case => case.outcome)
 }
 
+// A way that's being followed, with the request of each hop and then of any that's still untried.
+data Walk { way: Way, requests: List<Frozen<Request>> }
+
+spec fn Walk.is_along(self, direct: Route) -> Bool {
+  @requests.size == min(@way.addresses.size + 1, direct.hops.size)
+    and every step in 0..@requests.size { @requests[step].value == direct.hops[step].request }
+}
+
+spec fn Walk.describes(self, config: Config, gateway: Request, answers: Answers) -> Bool {
+  opaque
+  describes(@way, config, gateway, answers)
+    and (if @way.addresses.is_empty() { @requests.size == 1 and @requests[0].value == gateway })
+    and if routes.follow_request(config, gateway, answers) returns own and own.end is :direct {
+      @is_along(own)
+    }
+}
+
+spec fn walks_cover(walks: [Case<Walk>], config: Config, gateway: Request, real: Answers) -> Bool {
+  any case in walks {
+    agree(case.answers, real) and case.outcome.describes(config, gateway, real)
+  }
+}
+
 // No host may need the gateway's own route, so one with too many cases isn't refused. It's followed
 // for as many hops as the limit allows.
 fn possible(config: Config, gateway: Request) -> List<Case<Way>> {
   claim cover(result, config, gateway)
 
-  var known: List<Case<Way>> = [
-    Case { answers: Answers {}, outcome: Way { addresses: [], rest: :untried } },
-  ]
-  var more: Size = 0
-  while known.any(case => case.outcome.rest is :untried) {
-    known = follow_each_case(config, gateway, more) catch _ { break }
-    more += 1
+  start = Walk { way: Way { addresses: [], rest: :untried }, requests: [Frozen.of(gateway)] }
+  var walks: List<Case<Walk>> = [Case { answers: Answers {}, outcome: start }]
+  while walks.any(case => case.outcome.way.rest is :untried) {
+    invariant every real: Answers { walks_cover(walks, config, gateway, real) }
+
+    walks = advance_all(config, walks) else break
   }
 
-  known
-}
-
-fn follow_each_case(config: Config, gateway: Request, more: Size) -> List<Case<Way>> {
-  claim if succeeds { cover(result, config, gateway) }
-
-  cases.merge(cases.explore(gateway.name, answers => {
-    found: List<Way> = [follow(config, gateway, more, answers)]
-    found
+  cases.merge(walks.map(case => {
+    found: List<Way> = [case.outcome.way]
+    Case { answers: case.answers, outcome: found }
   }))
 }
 
-fn follow(config: Config, gateway: Request, more: Size, answers: Answers) -> Way {
-  claim if succeeds {
+// Follows each walk for one more hop. Returns none if that makes too many cases.
+fn advance_all(config: Config, walks: [Case<Walk>]) -> List<Case<Walk>>? {
+  claim every gateway: Request {
     every real: Answers {
-      if agree(answers, real) { describes(result, config, gateway, real) }
+      if result is some(further) and walks_cover(walks, config, gateway, real) {
+        walks_cover(further, config, gateway, real)
+      }
     }
   }
 
-  hops = routes.follow_start(config, gateway, more, answers)
-  way = Way(hops)
-  prove every real: Answers {
-    if agree(answers, real) { describes(way, config, gateway, real) }
+  var advanced = List<Case<Walk>>()
+  for at, case in walks {
+    invariant every gateway: Request {
+      every real: Answers {
+        if walks_cover(walks[..at], config, gateway, real) {
+          walks_cover(advanced, config, gateway, real)
+        }
+      }
+    }
+
+    Case { answers: given, outcome: walk } = case
+    name = walk.requests[0].name
+    found = cases.explore(name, answers => walk.advanced(config, answers), given) catch _ {
+      return none
+    }
+
+    advanced.append(found)
+    if advanced.size > cases.max_cases { return none }
+  }
+
+  advanced
+}
+
+fn Walk.advanced(self, config: Config, answers: Answers) -> Walk {
+  claim if succeeds {
+    every gateway: Request {
+      every real: Answers {
+        if agree(answers, real) and @describes(config, gateway, real) {
+          result.describes(config, gateway, real)
+        }
+      }
+    }
+  }
+
+  if @way.rest is not :untried { return self }
+  request = @requests[@requests.size - 1]
+  hop = resolve.resolve(config, request, answers)
+  further = @through(hop)
+  prove every gateway: Request {
+    every real: Answers {
+      if agree(answers, real) and @describes(config, gateway, real) {
+        further.describes(config, gateway, real)
+      }
+    }
   } by {
-    start_describes(way, hops, config, gateway, answers, real)
+    resolve.resolves_alike(config, request, answers, real)
   }
 
-  way
+  further
 }
 
-fn Way.new(hops: [Resolution]) -> Way {
-  rest: Rest = match routes.next_step(hops[hops.size - 1]) {
-    :stop(:direct) => :direct
-    :through(next) if hops.all(hop => hop.request != next) => :untried
-    else => :blocked
+fn Walk.through(self, hop: Resolution) -> Walk {
+  var further = copy self
+  further.way.addresses.push(hop.address())
+  match routes.next_step(hop) {
+    :stop(:direct) => further.way.rest = :direct
+    :through(next) if @requests.all(earlier => earlier.value != next) =>
+      further.requests.push(Frozen.of(next))
+    else => further.way.rest = :blocked
   }
 
-  Way { addresses: hops.map(hop => hop.address()), rest }
-}
-
-proof fn start_describes(
-  way: Way,
-  hops: [Resolution],
-  config: Config,
-  gateway: Request,
-  answers: Answers,
-  real: Answers,
-) {
-  require agree(answers, real) and routes.is_start(hops, config, gateway, answers)
-  require Way(hops) returns _ and way == Way(hops)
-  claim describes(way, config, gateway, real)
-
-  resolve.resolves_alike(config, gateway, answers, real)
-  prove way.addresses.size == hops.size and are_first_of(way.addresses, hops)
-  if routes.follow_request(config, gateway, real) returns own and own.end is :direct {
-    routes.starts_alike(
-      config,
-      gateway,
-      answers,
-      hops,
-      real,
-      own.hops,
-      min(hops.size, own.hops.size),
-    )
-    prove hops.size <= own.hops.size
-    prove are_first_of(way.addresses, own.hops)
-    prove if hops.size == own.hops.size { way.rest == :direct }
-  }
+  further
 }
 
 // Under these answers, neither the hop at `at` nor one before it counts as the gateway.

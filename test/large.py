@@ -95,3 +95,8 @@ done = hostcheck("check", "hosts", "--policy", "policy")
 assert done.returncode == 1 and done.stdout.startswith("policy:2: bypass"), done.stdout + done.stderr
 assert done.stdout.splitlines()[1].endswith(".site9 and 95 more"), done.stdout
 assert done.stdout.splitlines()[2].startswith("./sites/9.conf:2: shadowed"), done.stdout
+
+# Each gateway's own route now has some eighty hops before its names are too long.
+write("config", ["Host *gate.site*", "ProxyJump gw.%h"])
+done = hostcheck("check", "hosts", "--policy", "policy")
+assert done.stdout.endswith(" and 4995 more\nChecked 5,000 hosts: 1 problem.\n"), done.stdout + done.stderr
