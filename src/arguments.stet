@@ -1,5 +1,4 @@
 // The value that a setting has, or that a policy requires, as ssh reads it.
-import ./jumps
 import ./options
 import ./syntax { Line }
 
@@ -8,14 +7,9 @@ pub data Arguments {
   is_as_written: Bool = false,  // Its one word is all the rest of the line, with any quotes.
 } where not words.is_empty()
 
-pub fn read(option: Str, line: Line) -> Arguments {
-  words = line.arguments()
-  if options.is_command(option) or (option == "ProxyJump" and jumps.differs_from_words(line)) {
-    return Arguments { words: [line.rest], is_as_written: true }
-  }
+pub fn split(line: Line) -> Arguments { Arguments { words: line.words } }
 
-  Arguments { words }
-}
+pub fn as_written(line: Line) -> Arguments { Arguments { words: [line.rest], is_as_written: true } }
 
 // For an option that takes one argument.
 pub fn Arguments.word(self) -> Str { @words[0] }

@@ -1,6 +1,6 @@
 // Reads the jump hosts that ProxyJump and ProxyCommand name.
 import ./options
-import ./syntax { Invalid, Line, Place }
+import ./syntax { Invalid, Place }
 import ./tokens { Port }
 
 // The host and the user may hold tokens, such as %h.
@@ -21,32 +21,6 @@ pub Jump is Shown {
   }
 }
 
-const list_end = ascii_set(" \t#")
-
-// Reads the rest of a ProxyJump line as a list, in the order that a connection travels. ssh
-// splits it at commas before a shell removes any quotes, and ignores what follows the list.
-pub fn parse_list(text: Str, place: Place) -> List<Jump> {
-  end = text.find_in(list_end) else text.size
-  if text[end..].has(',') {
-    fail place.invalid("ssh misreads a ProxyJump that has a comma after a space or in a comment")
-  }
-
-  tokens.check(text[..end], "hnpr", place)
-  text[..end].split(',').map(part => {
-    some([word]) = syntax.split_words(part) else fail malformed(part, place)
-    parse(word, place)
-  })
-}
-
-// Returns whether ssh takes a ProxyJump line for something other than its words, as it does
-// `"none"` and `"bo@gate"`. It finds none, ports and the last user before a shell removes quotes.
-pub fn differs_from_words(line: Line) -> Bool {
-  if line.words is [word] and word.equals_no_case_ascii("none") { return word != line.rest }
-  written = line.rest[..(line.rest.find_in(list_end) else line.rest.size)]
-  list = written.split(',').map(part => parse(part, line.place)) catch _ { return true }
-  syntax.split_words(list[list.size - 1].host) is none
-}
-
 // Reads `[user@]host[:port]`, or the same as an ssh:// address.
 pub fn parse(text: Str, place: Place) -> Jump {
   uri = text.strip_prefix("ssh://")
@@ -57,7 +31,7 @@ pub fn parse(text: Str, place: Place) -> Jump {
   Jump { host, user, port: fields.get(1).map(port => tokens.parse_port(port, place)) }
 }
 
-fn malformed(text: Str, place: Place) -> Invalid {
+pub fn malformed(text: Str, place: Place) -> Invalid {
   place.invalid("\"{text}\" isn't of the form [user@]host[:port]")
 }
 

@@ -1,21 +1,8 @@
 fn here() -> Place { Place { file: "config", line: 1 } }
 
-test "a list of jump hosts, in each of its forms" {
-  expect parse_list("a,ann@b:2222,ssh://bo@c:22/,a@b@[::1]:3", here()) == [
-    Jump { host: "a" },
-    Jump { host: "b", user: "ann", port: 2222 },
-    Jump { host: "c", user: "bo", port: 22 },
-    Jump { host: "::1", user: "a@b", port: 3 },
-  ]
-}
-
 test "a jump host is shown as it would be written" {
   text = each("a", "ann@b:2222", "[::1]:3")
   expect "{parse(text, here())}" == text
-}
-
-test "a malformed jump host is refused" {
-  expect parse_list(each("", "a,", "@a", "a@", "a:0", "a:1:2", "[a", "[a]b", "%x"), here()) fails _
 }
 
 test "ssh -W as a ProxyCommand names a jump host" {

@@ -4,6 +4,7 @@ import ./inventory { Inventory }
 import ./jumps { Jump }
 import ./options
 import ./resolve { Request }
+import ./setting
 import ./syntax { Line, Place }
 
 pub data Policy {
@@ -179,5 +180,5 @@ fn parse_gateway(word: Str, place: Place) -> Jump {
 fn parse_required(line: Line) -> Required {
   [keyword, _, ..] = line.words else fail line.place.invalid("Require takes an option and a value")
   option = options.name_of(keyword) else fail line.place.invalid("ssh has no option {keyword}")
-  Required { option, value: arguments.read(option, line.inner()) }
+  Required { option, value: setting.read_value(option, line.inner()) }
 }

@@ -117,10 +117,6 @@ test "a ProxyCommand's flags come before the hop's own settings, and its key add
     == ["IdentityFile given", "ForwardAgent yes", "IdentityFile own"]
 }
 
-test "a ProxyJump that ssh would take apart at the wrong comma is refused" {
-  expect config_of("ProxyJump {each("gate # old, retired", "outer ,gate", `"outer,gate"`)}") fails _
-}
-
 test "a list that begins with none reaches the next host directly" {
   expect route_to_db("Host db; ProxyJump none,b; Host none b; ProxyJump gate").summary()
     == "b -> db"

@@ -3,6 +3,7 @@ import ./arguments { Arguments }
 import ./jumps { Jump }
 import ./listeners
 import ./options
+import ./proxy_jump { ProxyJump }
 import ./syntax { Line, Place }
 import ./tokens
 
@@ -27,19 +28,29 @@ pub type Meaning =
 
 pub fn parse(line: Line) -> Setting {
   option = options.name_of(line.keyword) else line.keyword
+  slot = options.slot_of(option, line.arguments())
   Setting {
     place: line.place,
     option,
-    slot: options.slot_of(option, line.arguments()),
-    arguments: arguments.read(option, line),
+    slot,
+    arguments: read_value(option, line),
     meaning: parse_meaning(option, line),
   }
+}
+
+// A policy's required value is read by this too, so that the two can be compared.
+pub fn read_value(option: Str, line: Line) -> Arguments {
+  require not line.words.is_empty()
+
+  if option == "ProxyJump" { return ProxyJump(line).value() }
+  if options.is_command(option) { arguments.as_written(line) } else { arguments.split(line) }
 }
 
 fn parse_meaning(option: Str, line: Line) -> Meaning {
   match option {
     "Port" => return :port(tokens.parse_port(line.only_word(), line.place))
-    "ProxyJump" | "ProxyCommand" => return parse_proxy(option, line)
+    "ProxyJump" => return parse_proxy_jump(line)
+    "ProxyCommand" => return parse_proxy_command(line)
     "LocalForward" => return :forward(listeners.parse_forward(line, has_target: true))
     "DynamicForward" => return :forward(listeners.parse_forward(line, has_target: false))
     "ClearAllForwardings" | "GatewayPorts" | "CanonicalizeFallbackLocal" =>
@@ -70,9 +81,12 @@ fn check_choice(line: Line, choices: [Str]) {
   }
 }
 
-fn parse_proxy(option: Str, line: Line) -> Meaning {
+fn parse_proxy_jump(line: Line) -> Meaning {
+  if ProxyJump(line).hosts() is some(list) { :jumps(list) } else { :no_proxy }
+}
+
+fn parse_proxy_command(line: Line) -> Meaning {
   if line.rest.equals_no_case_ascii("none") { return :no_proxy }
-  if option == "ProxyJump" { return :jumps(jumps.parse_list(line.rest, line.place)) }
   if jumps.from_command(line.rest) is some(jump) { :jumps([jump]) } else { :unknown_proxy }
 }
 
