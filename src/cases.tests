@@ -1,6 +1,5 @@
+import ./helpers { here }
 import ./syntax { Invalid }
-
-fn here() -> Place { Place { file: "config", line: 1 } }
 
 test "only the questions that are reached are tried, and a repeated one has one answer" {
   found = explore("db", answers => {

@@ -7,7 +7,9 @@ import ./inventory
 import ./patterns { Patterns }
 import ./policy { Policy }
 import ./resolve { Request, Resolution }
-import ./syntax { Line }
+import ./syntax { Line, Place }
+
+pub fn here() -> Place { Place { file: "config", line: 1 } }
 
 pub fn lines_of(file: Str, text: Str) -> List<Line> {
   syntax.read_lines(file, text.replace(";", "\n"))

@@ -75,7 +75,7 @@ pub fn is_tunnel(option: Str) -> Bool {
 pub fn slot_of(option: Str, words: [Text]) -> Text? {
   competes = match option {
     "IdentityFile" | "CertificateFile" | "SendEnv" => false
-    "LocalForward" | "RemoteForward" | "DynamicForward" => false
+    _ if is_tunnel(option) => false
 
     // ssh makes these exceptions to its own rule. It takes a timeout of none for "not set", keeps
     // a time limit or an agent's path apart from the option's main value, and takes the last mask.

@@ -1,16 +1,14 @@
 // Works out the settings that one run of ssh would use.
 part agreement
 
-import ./arguments { Arguments }
 import ./canonical
 import ./cases { Answers, Case, agree }
 import ./choices { Choices }
 import ./config { Block, Config, Item }
 import ./criteria { Criterion, Name }
 import ./jumps { Jump }
-import ./options
 import ./patterns { Patterns }
-import ./setting { Meaning, Setting }
+import ./setting { Meaning, Setting, implied }
 import ./syntax { Place }
 import ./tokens { Port }
 
@@ -20,9 +18,8 @@ pub data Request { name: Text, given: List<Frozen<Setting>> = [] }
 // The run that reaches `jump` through the `earlier` jump hosts, as the line at `place` asks.
 pub fn Request.for_jump(jump: Jump, earlier: List<Jump>, place: Place) -> Request {
   var given = List<Frozen<Setting>>()
-  if jump.user is some(user) { given.push(implied(place, "User", user, :plain)) }
+  if jump.user is some(user) { given.push(implied(place, "User", user)) }
   if jump.port is some(port) { given.push(implied(place, "Port", "{port}", :port(port))) }
-  for (option, value) in jump.settings { given.push(implied(place, option, value, :plain)) }
   if not earlier.is_empty() {
     list = earlier.map(it => "{it}").join(",")
     meaning: Meaning = if list.equals_no_case_ascii("none") { :no_proxy } else { :jumps(earlier) }
@@ -30,17 +27,6 @@ pub fn Request.for_jump(jump: Jump, earlier: List<Jump>, place: Place) -> Reques
   }
 
   Request { name: jump.host, given }
-}
-
-// A setting that has no line of its own, and follows from the one at `place`.
-fn implied(place: Place, option: Str, word: Str, meaning: Meaning) -> Frozen<Setting> {
-  Frozen.of(Setting {
-    place,
-    option,
-    slot: options.slot_of(option, [word]),
-    arguments: Arguments { words: [word] },
-    meaning,
-  })
 }
 
 pub data Resolution {
@@ -86,7 +72,7 @@ pub fn possible(config: Config, request: Request) -> List<Case<Resolution>> {
 
 // A HostName that's first met in the second pass comes too late.
 fn Resolution.settle_name(edit self, name: Str, place: Place) {
-  if @choices.winner("HostName") is none { @choices.meet(implied(place, "HostName", name, :plain)) }
+  if @choices.winner("HostName") is none { @choices.meet(implied(place, "HostName", name)) }
   @settled_name = name
 }
 

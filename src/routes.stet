@@ -2,8 +2,10 @@
 import ./cases { Answers, Case, agree, are_exclusive }
 import ./config { Config }
 import ./jumps { Jump }
+import ./proxy_command
 import ./resolve { Request, Resolution }
 import ./setting { Setting }
+import ./ssh_command { SshCommand }
 import ./syntax { Place }
 
 // `hops` begins with the destination, and each one is reached through the next.
@@ -129,39 +131,41 @@ pub fn possible(config: Config, destination: Str) -> List<Case<Route>> {
 
 pub type Step = stop(End) | through(Request)
 
-// ssh runs itself again for the last jump host of a list, and hands that run the rest of the
-// list. So of all the hosts in a list, only the first is reached by its own ProxyJump.
 pub fn next_step(hop: Resolution) -> Step {
   proxy = hop.choices.winner("ProxyJump") else return :stop(:direct)
-  if proxy.meaning is :no_proxy { return :stop(:direct) }
-  :jumps(list) = proxy.meaning else return :stop(:unknown_proxy)
+  match proxy.meaning {
+    :no_proxy => :stop(:direct)
+    :jumps(list) => step_by_list(list, hop, proxy.place)
+    :ssh(command) => step_by_command(command, hop, proxy.place)
+    else => :stop(:unknown_proxy)
+  }
+}
 
+// ssh runs itself again for the last jump host of a list, and hands that run the rest of the
+// list. So of all the hosts in a list, only the first is reached by its own ProxyJump.
+fn step_by_list(list: [Jump], hop: Resolution, place: Place) -> Step {
   written = list.last() else panic("a list of jump hosts isn't empty")
-  if proxy.option == "ProxyJump" and is_spelled_like(written, hop) { return :stop(:own_jump_host) }
+  if is_spelled_like(written, hop) { return :stop(:own_jump_host) }
 
   expanded = list.map(jump => expand(jump, hop))
+  if expanded.any(is_too_long) and expanded != list { return :stop(:endless) }
+
   last = expanded.size - 1
-  given = read_options(expanded[last], proxy.place) else return :stop(:unknown_proxy)
-  if written.runs_netcat and runs_no_command(given) { return :stop(:unknown_proxy) }
-  if expanded != list and (expanded.any(is_too_long) or given.any(it => gives_long_name(it))) {
-    return :stop(:endless)
+  :through(Request.for_jump(expanded[last], expanded[..last], place))
+}
+
+fn step_by_command(command: SshCommand, hop: Resolution, place: Place) -> Step {
+  given = proxy_command.follow(command, hop, place) else return :stop(:unknown_proxy)
+  jump = expand(command.jump, hop)
+  if is_too_long(jump) or given.any(it => gives_long_name(it)) {
+    has_tokens =
+      jump != command.jump or command.option_lines.any(line => hop.expand(line.text) != line.text)
+    if has_tokens { return :stop(:endless) }
   }
 
-  var request = Request.for_jump(expanded[last], expanded[..last], proxy.place)
-  request.given.append(given)  // A flag such as -A wins over an -o on either side of it.
+  var request = Request.for_jump(jump, [], place)
+  request.given.append(given)
   :through(request)
-}
-
-// An -o can only be read once its tokens are replaced. Returns none if one is malformed.
-fn read_options(jump: Jump, place: Place) -> List<Frozen<Setting>>? {
-  jump.option_lines.map(text => Frozen.of(setting.parse(syntax.read_line(place, text)))) catch _ {
-    return none
-  }
-}
-
-fn runs_no_command(given: [Frozen<Setting>]) -> Bool {
-  session_type = given.first_where(it => it.option == "SessionType") else return false
-  session_type.arguments.word().lower_ascii() is "none" | "subsystem"
 }
 
 // Tokens are made from these options, so they can grow from hop to hop as a name can.
@@ -181,12 +185,7 @@ fn is_spelled_like(jump: Jump, hop: Resolution) -> Bool {
 }
 
 fn expand(jump: Jump, hop: Resolution) -> Jump {
-  Jump {
-    ..jump,
-    host: hop.expand(jump.host),
-    user: jump.user.map(user => hop.expand(user)),
-    option_lines: jump.option_lines.map(text => hop.expand(text)),
-  }
+  Jump { ..jump, host: hop.expand(jump.host), user: jump.user.map(user => hop.expand(user)) }
 }
 
 pub fn Route.never_arrives(self) -> Bool { @end is :loop_to(_) | :own_jump_host | :endless }
@@ -198,8 +197,8 @@ pub fn Route.proxy(self, at: Size) -> read Setting {
 
 // Returns whether the hop at `at` is a jump host that's asked to run nc.
 pub fn Route.runs_netcat(self, at: Size) -> Bool {
-  @hops.get(at - 1)?.choices.winner("ProxyJump")?.meaning is some(:jumps([jump]))
-    and jump.runs_netcat
+  @hops.get(at - 1)?.choices.winner("ProxyJump")?.meaning is some(:ssh(command))
+    and command.relay is :netcat
 }
 
 // ssh -W drops a jump host's tunnels, unless that host's settings say not to.

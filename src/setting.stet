@@ -4,6 +4,7 @@ import ./jumps { Jump }
 import ./listeners
 import ./options
 import ./proxy_jump { ProxyJump }
+import ./ssh_command { SshCommand }
 import ./syntax { Line, Place }
 import ./tokens
 
@@ -24,7 +25,8 @@ pub type Meaning =
   | forward(listeners.Forward)
   | no_proxy
   | jumps(List<Jump>)
-  | unknown_proxy  // A ProxyCommand whose route can't be told.
+  | ssh(SshCommand)  // A ProxyCommand that runs ssh.
+  | unknown_proxy    // Any other ProxyCommand.
 
 pub fn parse(line: Line) -> Setting {
   option = options.name_of(line.keyword) else line.keyword
@@ -36,6 +38,17 @@ pub fn parse(line: Line) -> Setting {
     arguments: read_value(option, line),
     meaning: parse_meaning(option, line),
   }
+}
+
+// A setting that has no line of its own, and follows from the one at `place`.
+pub fn implied(place: Place, option: Str, word: Str, meaning: Meaning = :plain) -> Frozen<Setting> {
+  Frozen.of(Setting {
+    place,
+    option,
+    slot: options.slot_of(option, [word]),
+    arguments: Arguments { words: [word] },
+    meaning,
+  })
 }
 
 // A policy's required value is read by this too, so that the two can be compared.
@@ -87,7 +100,7 @@ fn parse_proxy_jump(line: Line) -> Meaning {
 
 fn parse_proxy_command(line: Line) -> Meaning {
   if line.rest.equals_no_case_ascii("none") { return :no_proxy }
-  if jumps.from_command(line.rest) is some(jump) { :jumps([jump]) } else { :unknown_proxy }
+  if ssh_command.parse(line.rest) is some(command) { :ssh(command) } else { :unknown_proxy }
 }
 
 pub fn Setting.summary(self) -> Text { "{@option} {@arguments}" }
