@@ -4,7 +4,7 @@ import ./config { Config }
 import ./enforce { Enforcer, breaks, kind_of }
 import ./loops
 import ./policy { Policy, Rule }
-import ./report { Finding, Kind, Report }
+import ./report { Entry, Finding, Kind, Report }
 import ./routes { Route }
 import ./syntax { Place }
 
@@ -64,60 +64,55 @@ pub spec fn is_told(
     }
 }
 
-pub fn add_findings(enforcer: Enforcer, host: Str, is_shown: Bool, edit report: Report) {
+// However the conditions really turn out, the report has each of the host's faults.
+pub spec fn are_told(config: Config, policy: Policy, host: Str, report: Report) -> Bool {
+  every real: Answers {
+    any answers: Answers {
+      agree(answers, real) and is_told(config, policy, host, answers, report)
+    }
+  }
+}
+
+spec fn is_fault_of(config: Config, policy: Policy, host: Str, entry: Entry) -> Bool {
+  entry.hosts is [only] and only == host and any answers: Answers {
+    has_fault(config, policy, host, answers, entry.finding.kind, entry.finding.place)
+  }
+}
+
+pub fn of_host(enforcer: Enforcer, host: Str) -> List<Entry> {
   spec config = enforcer.config
   spec policy = enforcer.policy
-  claim report.keeps(old report)
-  claim if succeeds and is_shown {
-    every real: Answers {
-      any answers: Answers {
-        agree(answers, real) and is_told(config, policy, host, answers, report)
-      }
+  claim if succeeds {
+    every report: Report {
+      if report.tells(result, host) { are_told(config, policy, host, report) }
     }
   }
 
   claim if succeeds {
+    every entry in result { is_fault_of(config, policy, host, entry) }
+  }
+
+  possible = cases.explore(host, answers => find(enforcer, host, answers))
+  entries = cases.merge(possible).map(case => {
+    (finding, name) = case.outcome
+    Entry { finding, subject: case.answers.qualify(name), hosts: [host] }
+  })
+
+  prove every case in possible {
     every kind: Kind {
       every line: Place {
-        if report.flags(kind, line) and not (old report).flags(kind, line) {
-          is_shown and any answers: Answers { has_fault(config, policy, host, answers, kind, line) }
+        if lists(case.outcome, kind, line) {
+          any entry in entries { entry.is_about(kind, line) and entry.hosts.has(host) }
         }
       }
     }
   }
 
-  possible = cases.explore(host, answers => find(enforcer, host, answers))
-  add_cases(possible, is_shown, edit report)
+  entries
 }
 
 spec fn lists(findings: [(Finding, Text)], kind: Kind, line: Place) -> Bool {
   any (finding, _) in findings { finding.kind == kind and finding.place == line }
-}
-
-fn add_cases(possible: [Case<List<(Finding, Text)>>], is_shown: Bool, edit report: Report) {
-  claim every kind: Kind {
-    every line: Place {
-      report.flags(kind, line)
-        == ((old report).flags(kind, line)
-          or (is_shown and any case in possible { lists(case.outcome, kind, line) }))
-    }
-  }
-
-  merged = cases.merge(possible)
-  for at, case in merged {
-    invariant every kind: Kind {
-      every line: Place {
-        report.flags(kind, line)
-          == ((old report).flags(kind, line)
-            or (is_shown and any done in merged[..at] {
-              done.outcome.0.kind == kind and done.outcome.0.place == line
-            }))
-      }
-    }
-
-    (finding, name) = case.outcome
-    report.add(finding, case.answers.qualify(name), is_shown)
-  }
 }
 
 // Returns each finding with the name of the host that it's about.

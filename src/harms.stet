@@ -240,7 +240,12 @@ pub proof fn choosing_every_host_changes_no_problem(
 ) {
   require every host, _ in inventory.groups_by_host { inventory.is_chosen(host, words) }
   claim if choose(words, inventory) returns scope
-      and check(config, inventory, policy, :every_host) returns whole {
-    check(config, inventory, policy, scope) returns report and identical(report, whole)
+      and check(config, inventory, policy, :whole) returns whole {
+    check(config, inventory, policy, scope) returns report
+      and identical(report, whole.without_notes_about_no_host())
+      and report.agrees_on_hosts(whole)
   }
+
+  unfold check
+  unfold finish
 }

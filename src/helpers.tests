@@ -32,13 +32,12 @@ pub fn report_of(config_text: Str, hosts: Str, policy_text: Str = "") -> Text {
     else => policy.parse("policy", lines_of("policy", policy_text), inventory)
   }
 
-  report = check.check(config_of(config_text), inventory, policy, :every_host)
+  report = check.check(config_of(config_text), inventory, policy, :whole)
   report.lines(inventory.host_count(), false).join("\n")
 }
 
 pub fn diff_of(saved: Str, present: Str, hosts: Str) -> Text {
   inventory = inventory.parse("hosts", lines_of("hosts", hosts))
-  comparison =
-    diff.compare(config_of(saved, "old/config"), config_of(present), inventory, :every_host)
+  comparison = diff.compare(config_of(saved, "old/config"), config_of(present), inventory, :whole)
   comparison.lines(inventory.host_count(), false).join("\n")
 }

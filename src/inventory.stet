@@ -97,7 +97,7 @@ pub data Selection {
 }
 
 // Each word is a pattern or a @group, and one that begins with ! takes hosts away.
-pub fn Inventory.selection(self, words: [Text]) -> Selection {
+pub fn Inventory.match_words(self, words: [Text]) -> Selection {
   claim every host: Text { result.hosts.has(host) == @is_chosen(host, words) }
 
   var chosen = Set<Text>(), excluded = Set<Text>(), misspelled = List<Text>()
@@ -118,12 +118,12 @@ pub fn Inventory.selection(self, words: [Text]) -> Selection {
 
 // Returns the hosts that a policy's line chooses. A misspelled word is refused, since it would
 // leave hosts out.
-pub fn Inventory.select(self, line: Line) -> Set<Text> {
+pub fn Inventory.hosts_of_policy_line(self, line: Line) -> Set<Text> {
   claim if succeeds {
     every host: Text { result.has(host) == @is_chosen(host, line.words) }
   }
 
-  Selection { hosts, misspelled } = @selection(line.arguments())
+  Selection { hosts, misspelled } = @match_words(line.arguments())
   if misspelled.first() is some(word) {
     fail line.place.invalid("{word.trim_prefix("!")} matches no host in the inventory")
   }

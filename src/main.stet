@@ -88,14 +88,8 @@ fn read_inventory(path: Path) -> Inventory {
 }
 
 fn read_scope(only: Str?, inventory: Inventory) -> Scope {
-  list = only else return :every_host
+  list = only else return :whole
   choose(list.split(',').map(word => "{word}"), inventory)
-}
-
-// With --only, a last line gives both numbers, even if they're equal.
-fn count_hosts(only: Str?, inventory: Inventory, scope: Scope) -> Text {
-  if only is none { return inventory.host_count() }
-  "{inventory.hosts().count(host => scope.has(host)).with_commas()} of {inventory.host_count()}"
 }
 
 fn run_check(config: Config, inventory_path: Path, options: CheckOptions) -> Outcome {
@@ -106,10 +100,9 @@ fn run_check(config: Config, inventory_path: Path, options: CheckOptions) -> Out
   }
 
   scope = read_scope(options.only, inventory)
-  var report = check.check(config, inventory, policy, scope)
-  if options.only is not none { report.hide_notes_about_no_host() }
+  report = check.check(config, inventory, policy, scope)
   Outcome {
-    lines: report.lines(count_hosts(options.only, inventory, scope), options.verbose),
+    lines: report.lines(scope.host_count(inventory), options.verbose),
     has_findings: report.problem_count() > 0,
   }
 }
@@ -125,7 +118,7 @@ fn run_diff(
   scope = read_scope(options.only, inventory)
   comparison = diff.compare(saved, present, inventory, scope)
   Outcome {
-    lines: comparison.lines(count_hosts(options.only, inventory, scope), options.verbose),
+    lines: comparison.lines(scope.host_count(inventory), options.verbose),
     has_findings: comparison.changed_count() > 0,
   }
 }

@@ -100,12 +100,12 @@ pub fn parse(file: Str, lines: [Line], inventory: Inventory) -> Policy {
     }
 
     if line.keyword.equals_no_case_ascii("hosts") {
-      selected = inventory.select(line)
+      selected = inventory.hosts_of_policy_line(line)
       if ends_block(lines.get(next + 1)?.keyword) {
         fail line.place.invalid("{line.keyword} needs a Gateway or a Require line under it")
       }
     } else if line.keyword.equals_no_case_ascii("together") {
-      policy.together.push(inventory.select(line))
+      policy.together.push(inventory.hosts_of_policy_line(line))
       selected = none
     } else {
       demand = parse_demand(line)

@@ -1,16 +1,17 @@
 // Collects findings, and words them so that one mistake is told once, however many hosts it has.
+import ./scope { Scope }
 import ./syntax { Place }
 
 // A report lists the kinds in this order. Only a problem fails the check.
-pub table Kind | is_problem: Bool {
-  loop         | true
-  bypass       | true
-  policy       | true
-  clash        | true
-  shadowed     | true
-  unmatched    | false
-  ignored      | false
-  unfollowed   | false
+pub table Kind | is_problem: Bool | is_about_hosts: Bool {
+  loop         | true             | true
+  bypass       | true             | true
+  policy       | true             | true
+  clash        | true             | true
+  shadowed     | true             | true
+  unmatched    | false            | false
+  ignored      | false            | false
+  unfollowed   | false            | true
 }
 
 pub data Finding {
@@ -20,13 +21,18 @@ pub data Finding {
   detail: Text,  // The part that may differ from host to host.
 }
 
+// A finding about the login to a host of the inventory, or about the logins to two.
+pub data Entry {
+  finding: Finding,
+  subject: Text,      // How the report names them, or their jump host, with any conditions.
+  hosts: List<Text>,  // It's reported if one of these is in scope.
+}
+
 data Heading { kind: Kind, place: Place, text: Text }
 
-// What isn't shown still holds its place, so that --only never changes the order of the rest.
 pub type Report {
-  // For each heading, the hosts that each of its details is true of, and whether each is shown.
-  entries: Map<Heading, Map<Text, Map<Text, Bool>>> = Map(),
-  shown: Set<Heading> = Set(),
+  // For each heading, the subjects that each of its details is true of.
+  sections: Map<Heading, Map<Text, Set<Text>>> = Map(),
 }
 
 const hosts_in_short_list = 5
@@ -34,7 +40,7 @@ const hosts_in_short_list = 5
 // The report has something of this kind to say about a line.
 pub spec fn Report.flags(self, kind: Kind, line: Place) -> Bool {
   opaque
-  any heading in @shown { heading.kind == kind and heading.place == line }
+  any heading, _ in @sections { heading.kind == kind and heading.place == line }
 }
 
 // The report is `before` with one more thing in it.
@@ -54,11 +60,29 @@ pub spec fn Report.keeps(self, before: Report) -> Bool {
   }
 }
 
-pub spec fn Report.has_same_problems(self, before: Report) -> Bool {
+// They have the same problems, and the same notes about hosts.
+pub spec fn Report.agrees_on_hosts(self, other: Report) -> Bool {
   every kind: Kind {
     every line: Place {
-      if kind.is_problem { @flags(kind, line) == before.flags(kind, line) }
+      if kind is not :unmatched | :ignored { @flags(kind, line) == other.flags(kind, line) }
     }
+  }
+}
+
+pub spec fn Entry.is_about(self, kind: Kind, line: Place) -> Bool {
+  @finding.kind == kind and @finding.place == line
+}
+
+// The report has each of these entries that concerns the host.
+pub spec fn Report.tells(self, entries: [Entry], host: Str) -> Bool {
+  every entry in entries {
+    if entry.hosts.has(host) { @flags(entry.finding.kind, entry.finding.place) }
+  }
+}
+
+spec fn has_entry(entries: [Entry], scope: Scope, kind: Kind, line: Place) -> Bool {
+  any entry in entries {
+    entry.is_about(kind, line) and any host in entry.hosts { scope.has(host) }
   }
 }
 
@@ -70,33 +94,59 @@ pub fn Report.new() -> Report {
   Report {}
 }
 
-// An entry that's added several times is shown if any of them says so.
-pub fn Report.add(edit self, finding: Finding, host: Str, is_shown: Bool) {
-  claim if is_shown {
-    @extends(old self, finding.kind, finding.place)
-  } else {
-    @keeps(old self) and (old self).keeps(self)
+pub fn Report.add_in_scope(edit self, entries: [Entry], scope: Scope) {
+  claim every kind: Kind {
+    every line: Place {
+      @flags(kind, line) == ((old self).flags(kind, line) or has_entry(entries, scope, kind, line))
+    }
   }
 
+  for at, entry in entries {
+    invariant every kind: Kind {
+      every line: Place {
+        @flags(kind, line)
+          == ((old self).flags(kind, line) or has_entry(entries[..at], scope, kind, line))
+      }
+    }
+
+    if entry.hosts.any(host => scope.has(host)) { @add(entry.finding, entry.subject) }
+  }
+}
+
+pub fn Report.add(edit self, finding: Finding, subject: Str) {
+  claim @extends(old self, finding.kind, finding.place)
+
   heading = Heading { kind: finding.kind, place: finding.place, text: finding.headline }
-  edit hosts = @entries.get_or_insert(heading, Map()).get_or_insert(finding.detail, Map())
-  if is_shown or not hosts.has(host) { hosts[host] = is_shown }
-  if is_shown { @shown.add(heading) }
+  @sections.get_or_insert(heading, Map()).get_or_insert(finding.detail, Set()).add(subject)
 }
 
 // Adds something that's true of a line, whatever the host.
 pub fn Report.note(edit self, kind: Kind, place: Place, text: Str) {
   claim @extends(old self, kind, place)
 
-  heading = Heading { kind, place, text }
-  @entries[heading] = Map()
-  @shown.add(heading)
+  @sections[Heading { kind, place, text }] = Map()
 }
 
-pub fn Report.hide_notes_about_no_host(edit self) {
-  claim @has_same_problems(old self)
+// Returns what this report says, in the order that it has in a report that says all that and more.
+pub fn Report.in_order_of(self, take whole: Report) -> Report {
+  require @sections.all((heading, _) => whole.sections.has(heading))
+  claim result.keeps(self) and @keeps(result)
 
-  @shown.retain(heading => heading.kind is not :unmatched | :ignored)
+  whole.sections.retain((heading, _) => @sections.has(heading))
+  for heading, details in @sections {
+    edit kept = whole.sections[heading]
+    kept.retain((detail, _) => details.has(detail))
+    for detail, subjects in details { kept[detail].retain_all(subjects) }
+  }
+
+  whole
+}
+
+pub fn Report.without_notes_about_no_host(take self) -> Report {
+  claim result.agrees_on_hosts(old self)
+
+  @sections.retain((heading, _) => heading.kind.is_about_hosts)
+  self
 }
 
 pub fn Report.problem_count(self) -> Int {
@@ -104,25 +154,21 @@ pub fn Report.problem_count(self) -> Int {
     kind.is_problem and any line: Place { @flags(kind, line) }
   }
 
-  @shown.count(heading => heading.kind.is_problem)
+  @sections.count((heading, _) => heading.kind.is_problem)
 }
 
 pub fn Report.lines(self, host_count: Str, names_every_host: Bool) -> List<Text> {
   var lines = List<Text>()
-  headings = @entries.keys().sorted_by(it => (Int(it.kind), it.place.file[..], it.place.line))
+  headings = @sections.keys().sorted_by(it => (Int(it.kind), it.place.file[..], it.place.line))
   for heading in headings {
-    if not @shown.has(heading) { continue }
     lines.push("{heading.place}: {heading.kind.name}: {heading.text}")
-    for detail, hosts in @entries[heading] {
-      names = hosts.keys().filter(host => hosts[host])
-      if not names.is_empty() {
-        lines.push("  {detail}, for {list_hosts(names, names_every_host)}")
-      }
+    for detail, subjects in @sections[heading] {
+      lines.push("  {detail}, for {list_hosts(subjects.keys(), names_every_host)}")
     }
   }
 
   problems = @problem_count().with_noun("problem", "problems")
-  note_count = @shown.size - @problem_count()
+  note_count = @sections.size - @problem_count()
   notes = if note_count == 0 { "" } else { ", {note_count.with_noun("note", "notes")}" }
   lines.push("Checked {host_count}: {problems}{notes}.")
   lines

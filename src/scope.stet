@@ -1,7 +1,10 @@
 // The hosts that a command reports on, which --only can narrow.
 import ./inventory { Inventory }
 
-pub type Scope = every_host | only(Set<Text>)
+pub type Scope =
+  | whole       // There's no --only.
+  | every_host  // It chose them all.
+  | only(Set<Text>)
 
 pub data InvalidList { reason: Text }
 
@@ -13,7 +16,7 @@ pub fn choose(words: [Text], inventory: Inventory) -> Scope {
     }
   }
 
-  // Rule 12: choosing every host gives the scope that a command has without --only.
+  // Rule 12 relies on this, since `check` leaves no problem out for that scope.
   claim if succeeds {
     (result is :every_host)
       == every host, _ in inventory.groups_by_host { inventory.is_chosen(host, words) }
@@ -24,7 +27,7 @@ pub fn choose(words: [Text], inventory: Inventory) -> Scope {
     any host, _ in inventory.groups_by_host { result.has(host) }
   }
 
-  selection = inventory.selection(words)
+  selection = inventory.match_words(words)
   if not selection.misspelled.is_empty() {
     fail InvalidList { reason: selection.misspelled.map(word => describe_mistake(word)).join("; ") }
   }
@@ -43,7 +46,19 @@ fn describe_mistake(word: Str) -> Text {
 
 pub fn Scope.has(self, host: Str) -> Bool {
   match self {
-    :every_host => true
+    :whole | :every_host => true
     :only(hosts) => hosts.has(host)
   }
+}
+
+// The hosts that --only chose, unless it left none out.
+pub fn Scope.singled_out(self) -> Scope {
+  if self is :only(_) { self } else { :only(Set()) }
+}
+
+// For a command's last line. With --only it gives both numbers, even if they're equal.
+pub fn Scope.host_count(self, inventory: Inventory) -> Text {
+  if self is :whole { return inventory.host_count() }
+  chosen = inventory.groups_by_host.count((host, _) => @has(host))
+  "{chosen.with_commas()} of {inventory.host_count()}"
 }

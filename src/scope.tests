@@ -21,7 +21,7 @@ test "words choose the hosts that a Hosts line would, and are refused if it woul
   hosts = inventory.parse("hosts", lines_of("hosts", "db1 prod; db2; web prod"))
   words: List<Text> = [each(Word.all).text, each(Word.all).text]
   line = lines_of("policy", "Hosts {words.join(" ")}")[0]
-  expected = hosts.select(line) catch _ {
+  expected = hosts.hosts_of_policy_line(line) catch _ {
     expect choose(words, hosts) fails InvalidList { .. }
     return
   }

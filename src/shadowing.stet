@@ -60,35 +60,26 @@ fn tally(choices: Choices, edit matched: Set<Place>, edit winners: Set<Place>) {
 }
 
 // Says what each shadowed setting loses to, for each of these hosts that it matches.
-pub fn add_findings(
-  known: [Resolution],
-  shadowed: Set<Place>,
-  is_shown: Bool,
-  edit report: Report,
-) {
+pub fn add_findings(known: [Resolution], shadowed: Set<Place>, edit report: Report) {
   claim every kind: Kind {
     every line: Place {
       report.flags(kind, line)
         == ((old report).flags(kind, line)
-          or (is_shown
-            and kind == :shadowed
+          or (kind == :shadowed
             and shadowed.has(line)
             and any host in known { matches(host.choices, line) }))
     }
   }
 
-  for next in known { add_losses(next, shadowed, is_shown, edit report) }
+  for next in known { add_losses(next, shadowed, edit report) }
 }
 
-fn add_losses(host: Resolution, shadowed: Set<Place>, is_shown: Bool, edit report: Report) {
+fn add_losses(host: Resolution, shadowed: Set<Place>, edit report: Report) {
   claim every kind: Kind {
     every line: Place {
       report.flags(kind, line)
         == ((old report).flags(kind, line)
-          or (is_shown
-            and kind == :shadowed
-            and shadowed.has(line)
-            and matches(host.choices, line)))
+          or (kind == :shadowed and shadowed.has(line) and matches(host.choices, line)))
     }
   }
 
@@ -97,8 +88,7 @@ fn add_losses(host: Resolution, shadowed: Set<Place>, is_shown: Bool, edit repor
       every line: Place {
         report.flags(kind, line)
           == ((old report).flags(kind, line)
-            or (is_shown
-              and kind == :shadowed
+            or (kind == :shadowed
               and shadowed.has(line)
               and any done in 0..at { host.choices.met[done].place == line }))
       }
@@ -113,6 +103,6 @@ fn add_losses(host: Resolution, shadowed: Set<Place>, is_shown: Bool, edit repor
       detail: "loses to {host.choices.met[winner].citation()}",
     }
 
-    report.add(finding, host.name(), is_shown)
+    report.add(finding, host.name())
   }
 }

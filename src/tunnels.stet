@@ -1,7 +1,7 @@
 // Finds the tunnels that compete for one local port.
 import ./cases { Answers, Case, agree, are_exclusive, includes }
 import ./listeners { Binding, Forward, Listener }
-import ./report { Finding, Kind, Report }
+import ./report { Entry, Finding, Report }
 import ./resolve { Resolution }
 import ./routes { Route }
 import ./scope { Scope }
@@ -226,24 +226,32 @@ pub spec fn has_clash_at(tunnels: [Tunnel], scope: Scope, line: Place) -> Bool {
   }
 }
 
-// A clash concerns the hosts of both of its sessions.
-pub fn add_findings(tunnels: [Tunnel], scope: Scope, edit report: Report) {
-  claim report.keeps(old report)
-  claim every at in 0..tunnels.size {
-    if scope.has(tunnels[at].session.host) { is_told(tunnels, at, report) }
-  }
-
-  claim every kind: Kind {
-    every line: Place {
-      if report.flags(kind, line) and not (old report).flags(kind, line) {
-        kind == :clash and has_clash_at(tunnels, scope, line)
+// The entry is a clash at the line of a tunnel that has a rival, and concerns just their two hosts.
+spec fn is_clash_among(tunnels: [Tunnel], entry: Entry) -> Bool {
+  any at in 0..tunnels.size {
+    entry.is_about(:clash, tunnels[at].opening.setting.place) and any rival in 0..tunnels.size {
+      are_rivals(tunnels, at, rival) and every host in entry.hosts {
+        host == tunnels[at].session.host or host == tunnels[rival].session.host
       }
     }
   }
+}
 
+pub fn find_clashes(tunnels: [Tunnel]) -> List<Entry> {
+  claim every report: Report {
+    every at in 0..tunnels.size {
+      if report.tells(result, tunnels[at].session.host) { is_told(tunnels, at, report) }
+    }
+  }
+
+  claim every entry in result { is_clash_among(tunnels, entry) }
+
+  var entries = List<Entry>()
   for at in 0..tunnels.size {
-    invariant every done in 0..at {
-      if scope.has(tunnels[done].session.host) { is_told(tunnels, done, report) }
+    invariant every report: Report {
+      every done in 0..at {
+        if report.tells(entries, tunnels[done].session.host) { is_told(tunnels, done, report) }
+      }
     }
 
     rival = find_rival(tunnels, at) else continue
@@ -252,12 +260,14 @@ pub fn add_findings(tunnels: [Tunnel], scope: Scope, edit report: Report) {
     // Both tunnels of a pair give the same finding, which is at the later of their lines.
     is_later = line_order(tunnels, at) > line_order(tunnels, rival)
     (later, earlier) = if is_later { (at, rival) } else { (rival, at) }
-    report.add(
-      finding(tunnels[later], tunnels[earlier]),
-      name_sessions(tunnels[later], tunnels[earlier]),
-      is_shown: scope.has(tunnels[at].session.host) or scope.has(tunnels[rival].session.host),
-    )
+    entries.push(Entry {
+      finding: finding(tunnels[later], tunnels[earlier]),
+      subject: name_sessions(tunnels[later], tunnels[earlier]),
+      hosts: [tunnels[at].session.host, tunnels[rival].session.host],
+    })
   }
+
+  entries
 }
 
 fn line_order(tunnels: [Tunnel], at: Size) -> (Str, Int, Int) {

@@ -7,7 +7,7 @@ import ./setting { Setting }
 import ./syntax { Place }
 
 pub fn add_notes(items: [Item], known: [Resolution], edit report: Report) {
-  claim report.keeps(old report) and report.has_same_problems(old report)
+  claim report.keeps(old report) and report.agrees_on_hosts(old report)
 
   var matched = Set<Place>()
   for host in known { matched.extend(host.matched_blocks) }
@@ -16,7 +16,7 @@ pub fn add_notes(items: [Item], known: [Resolution], edit report: Report) {
 
 // What's inside an unmatched block gets no notes of its own.
 fn note_items(items: [Item], matched: Set<Place>, edit report: Report) {
-  claim report.keeps(old report) and report.has_same_problems(old report)
+  claim report.keeps(old report) and report.agrees_on_hosts(old report)
 
   for item in items {
     match item {
