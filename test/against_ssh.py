@@ -1,13 +1,12 @@
 #!/usr/bin/env python3
 """Compares routes, settings and shadowed lines with OpenSSH itself, on random configurations."""
 import os
-import random
 import re
-import sys
+from collections import Counter
 
-from openssh import USER, hostcheck, route_by_ssh, skip_unless_installed, write
+from harness import USER, hostcheck, try_seeds, write
+from openssh import route_by_ssh, skip_unless_installed
 
-ROUNDS = int(os.environ.get("ROUNDS", 60))
 HOSTS = ["db1", "db2", "Web", "gate", "relay"]
 
 HEADINGS = [
@@ -48,7 +47,7 @@ def summarize(values):
 
 
 def route_by_hostcheck(host):
-    first, *lines = hostcheck("explain", host).splitlines()
+    first, *lines = hostcheck("explain", host).stdout.splitlines()
     if first.startswith("Route: a loop"):
         return None
     hops = []
@@ -70,7 +69,7 @@ def compare(files):
         actual = route_by_hostcheck(host)
         assert actual == expected, f"{host}: ssh says {expected}, and hostcheck says {actual}"
 
-    shadowed = re.findall(r"^(.*):(\d+): shadowed:", hostcheck("check", "hosts"), re.MULTILINE)
+    shadowed = re.findall(r"^(.*):(\d+): shadowed:", hostcheck("check", "hosts").stdout, re.MULTILINE)
     shorter = {path: list(lines) for path, lines in files.items()}
     for path, line in shadowed:
         shorter[os.path.abspath(path)][int(line) - 1] = ""
@@ -79,21 +78,15 @@ def compare(files):
         assert route_by_ssh(host) == route, f"deleting {shadowed} changed what ssh does for {host}"
 
     loops = sum(route is None for route in routes.values())
-    return loops, sum(len(route or []) > 1 for route in routes.values()), len(shadowed)
+    jumps = sum(len(route or []) > 1 for route in routes.values())
+    return Counter(loops=loops, jumps=jumps, shadowed=len(shadowed))
 
 
 def main():
     skip_unless_installed()
     write({"hosts": HOSTS})
-    counts = []
-    for seed in range(ROUNDS):
-        files = random_files(random.Random(seed))
-        try:
-            counts.append(compare(files))
-        except AssertionError as error:
-            sys.exit(f"seed {seed}: {error}\n{files}")
-
-    totals = [sum(column) for column in zip(*counts)]
+    counts = try_seeds(60, lambda rng: (random_files(rng),), compare)
+    totals = [counts[kind] for kind in ("loops", "jumps", "shadowed")]
     print("Compared {} loops, {} routes with jumps and {} shadowed lines.".format(*totals))
     assert min(totals) >= 10, "the configurations are too tame to show much"
 

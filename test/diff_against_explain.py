@@ -4,15 +4,11 @@
 Also deletes the lines that check calls shadowed, which has to change no host.
 """
 import itertools
-import os
-import random
 import re
-import sys
 from collections import Counter, namedtuple
 
-from openssh import run, write
+from harness import USER, hostcheck, try_seeds, write
 
-ROUNDS = int(os.environ.get("ROUNDS", 1000))
 HOSTS = ["web", "db2", "db1", "gate"]
 TUNNELS = {"LocalForward", "RemoteForward", "DynamicForward"}
 
@@ -28,7 +24,7 @@ ROUTING = [
     f"ProxyJump {'x' * 90}%n",
 ]
 SETTINGS = [
-    "User ops", "User ann", "Port 2", "Port 22", "HostName %h", "HostName %h.example",
+    "User ops", f"User {USER}", "Port 2", "Port 22", "HostName %h", "HostName %h.example",
     "ForwardAgent yes", "ForwardAgent True", "ForwardAgent no", "ForwardAgent /agent",
     "IdentityFile /a", "IdentityFile /b", "CertificateFile /a", "SendEnv A", "SendEnv B",
     "LocalForward 80 x:1", "RemoteForward 80 x:1", "DynamicForward 80", "ClearAllForwardings yes",
@@ -39,12 +35,6 @@ SETTINGS = [
 Hop = namedtuple("Hop", "name heading lines")
 
 
-def hostcheck(config, *arguments):
-    done = run(os.environ["PROGRAM"], "-F", config, "--local-user", "ann", *arguments)
-    assert done.returncode in (0, 1), done.stderr
-    return done.returncode, done.stdout
-
-
 def read_conditions(text):
     parts = [part.rsplit(" ", 1) for part in text.split(" and ")] if text else []
     return {question: answer == "succeeds" for question, answer in parts}
@@ -52,7 +42,7 @@ def read_conditions(text):
 
 def explain(config, host):
     """Yields the conditions, the route's wording and the hops of each case."""
-    for case in hostcheck(config, "explain", host)[1].split("\n\n"):
+    for case in hostcheck("explain", host, config=config).stdout.split("\n\n"):
         first, *lines = case.splitlines()
         conditions, way = re.fullmatch(r"Route(?: \(if (.*)\))?: (.*)", first).groups()
         hops = []
@@ -118,8 +108,8 @@ def read_diff(lines):
 
 
 def compare_with_model():
-    exit_code, printed = hostcheck("config", "diff", "saved", "hosts", "-v")
-    *lines, last = printed.splitlines()
+    done = hostcheck("diff", "saved", "hosts", "-v")
+    *lines, last = done.stdout.splitlines()
     said, changed = list(read_diff(lines)), set()
     for host in HOSTS:
         sides = [list(explain(config, host)) for config in ("saved", "config")]
@@ -135,17 +125,18 @@ def compare_with_model():
             if expected:
                 changed.add(host)
 
-    assert (exit_code, last) == (bool(changed), f"Compared 4 hosts: {len(changed)} changed."), printed
+    assert (done.returncode, last) == (bool(changed), f"Compared 4 hosts: {len(changed)} changed."), done.stdout
     kinds = ["route:", " at gate:", "a loop", "endless", "(if ", "Forward at"]
     counts = Counter(kind for kind in kinds for line in lines if kind in line)
     return counts + Counter(unchanged=len(HOSTS) - len(changed))
 
 
 def delete_shadowed(saved):
-    shadowed = re.findall(r"(?m)^saved:(\d+): shadowed:", hostcheck("saved", "check", "hosts")[1])
+    shadowed = re.findall(r"(?m)^saved:(\d+): shadowed:", hostcheck("check", "hosts", config="saved").stdout)
     write({"config": [line for number, line in enumerate(saved, 1) if str(number) not in shadowed]})
-    compared = hostcheck("config", "diff", "saved", "hosts")
-    assert compared == (0, "Compared 4 hosts: 0 changed.\n"), f"without lines {shadowed}: {compared}"
+    compared = hostcheck("diff", "saved", "hosts")
+    is_unchanged = (compared.returncode, compared.stdout) == (0, "Compared 4 hosts: 0 changed.\n")
+    assert is_unchanged, f"without lines {shadowed}: {compared}"
     return Counter(shadowed=len(shadowed))
 
 
@@ -166,16 +157,13 @@ def random_edit(rng):
     return sum(blocks, top), sum(edited, top)
 
 
-def main():
-    counts = Counter()
-    for seed in range(ROUNDS):
-        saved, present = random_edit(random.Random(seed))
-        write({"saved": saved, "config": present, "hosts": HOSTS})
-        try:
-            counts += compare_with_model() + delete_shadowed(saved)
-        except AssertionError as error:
-            sys.exit(f"seed {seed}: {error}\n{saved}\n{present}")
+def compare(saved, present):
+    write({"saved": saved, "config": present, "hosts": HOSTS})
+    return compare_with_model() + delete_shadowed(saved)
 
+
+def main():
+    counts = try_seeds(1000, random_edit, compare)
     print(f"Compared {dict(counts)}")
     assert len(counts) == 8 and min(counts.values()) >= 5, "the edits are too tame to show much"
 

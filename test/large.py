@@ -2,26 +2,21 @@
 """Checks 5,000 hosts against 1,500 wildcard blocks in 50 files, with one mistake of each kind.
 
 Then mends two of them, and compares the result with a copy. Both are also run with --only. Last, it
-allows every site's gateway on one line, under a condition that differs from host to host.
+allows every site's gateway on one line, under a condition that differs from host to host, and then
+with gateways whose own routes never end.
 """
 import os
 import shutil
-import subprocess
 import time
+
+from harness import hostcheck, write
 
 SITES, SERVICES, COPIES = 50, 25, 4
 
 
-def write(path, lines):
-    with open(path, "w") as file:
-        file.write("\n".join(lines) + "\n")
-
-
-def hostcheck(command, *arguments):
+def timed(command, *arguments):
     started = time.monotonic()
-    done = subprocess.run(
-        [os.environ["PROGRAM"], "-F", "config", "--ssh-dir", ".", "--local-user", "ann", command, *arguments],
-        capture_output=True, text=True, timeout=60)
+    done = hostcheck("--ssh-dir", ".", command, *arguments, timeout=60)
     print(f"{command} took {time.monotonic() - started:.1f} s")
     return done
 
@@ -37,20 +32,19 @@ for site in range(SITES):
         if service < 4:
             lines += [f"Host svc{service}-0*.site{site}", f"DynamicForward {2000 + site * 4 + service}"]
     lines += [f"Host *.site{site}", f"ProxyJump gate.site{site}"]
-    write(f"sites/{site}.conf", lines)
+    write({f"sites/{site}.conf": lines})
     policy += [f"Hosts *.site{site}", f"Gateway gate.site{site}"]
 
-write("hosts", hosts)
-write("policy", policy)
+write({"hosts": hosts, "policy": policy})
 config = [
     "Host gate.site7", "ProxyJump svc0-0.site7",  # This is a loop, and shadows its ProxyJump none.
     "Host svc3-1.site9", "ProxyJump none",
     "Host svc5-2.site1", "ForwardAgent yes", "DynamicForward *:2000",
     "Host *", "Include sites/*.conf", "ForwardAgent no", "LocalForward /run/%n /run/service",
 ]
-write("config", config)
+write({"config": config})
 
-done = hostcheck("check", "hosts", "--policy", "policy")
+done = timed("check", "hosts", "--policy", "policy")
 headings = [line.split(": ")[:2] for line in done.stdout.splitlines() if not line.startswith(" ")]
 assert done.returncode == 1 and headings == [
     ["./sites/7.conf:62", "loop"],
@@ -62,15 +56,15 @@ assert done.returncode == 1 and headings == [
 ], done.stdout + done.stderr
 
 whole = done.stdout
-done = hostcheck("check", "hosts", "--policy", "policy", "--only", "@production,!*.site49")
+done = timed("check", "hosts", "--policy", "policy", "--only", "@production,!*.site49")
 assert done.returncode == 1 and done.stdout == whole.replace("Checked", "Checked 4,900 of"), done.stdout
-done = hostcheck("check", "hosts", "--policy", "policy", "--only", "*.site49")
+done = timed("check", "hosts", "--policy", "policy", "--only", "*.site49")
 assert (done.returncode, done.stdout) == (0, "Checked 100 of 5,000 hosts: 0 problems.\n"), done.stdout
 
 shutil.copytree("sites", "old/sites", dirs_exist_ok=True)
-write("old/config", config)
-write("config", config[4:] + ["Compression yes"])
-done = hostcheck("diff", "old/config", "hosts", "-v")
+write({"old/config": config})
+write({"config": config[4:] + ["Compression yes"]})
+done = timed("diff", "old/config", "hosts", "-v")
 *lines, last = done.stdout.splitlines()
 counts = {change: len(names.split(", ")) for change, names in (line.split(", for ") for line in lines)}
 assert done.returncode == 1 and last == "Compared 5,000 hosts: 5,000 changed.", last + done.stderr
@@ -84,19 +78,19 @@ assert counts == {
        for site in range(SITES) if site != 7},
 }, counts
 
-done = hostcheck("diff", "old/config", "hosts", "--only", "@production,!*.site49")
+done = timed("diff", "old/config", "hosts", "--only", "@production,!*.site49")
 assert done.stdout.endswith("\nCompared 4,900 of 5,000 hosts: 4,900 changed.\n"), done.stdout + done.stderr
 
 # A hundred hosts bypass all fifty gateways.
-write("config", ['Match exec "nc -z %h %p"', "ConnectTimeout 5", "Host *.site9", "ProxyJump none",
-                 "Host *", "Include sites/*.conf"])
-write("policy", ["Hosts @production", "Gateway " + " ".join(f"gate.site{site}" for site in range(SITES))])
-done = hostcheck("check", "hosts", "--policy", "policy")
+write({"config": ['Match exec "nc -z %h %p"', "ConnectTimeout 5", "Host *.site9", "ProxyJump none",
+                  "Host *", "Include sites/*.conf"]})
+write({"policy": ["Hosts @production", "Gateway " + " ".join(f"gate.site{site}" for site in range(SITES))]})
+done = timed("check", "hosts", "--policy", "policy")
 assert done.returncode == 1 and done.stdout.startswith("policy:2: bypass"), done.stdout + done.stderr
 assert done.stdout.splitlines()[1].endswith(".site9 and 95 more"), done.stdout
 assert done.stdout.splitlines()[2].startswith("./sites/9.conf:2: shadowed"), done.stdout
 
 # Each gateway's own route now has some eighty hops before its names are too long.
-write("config", ["Host *gate.site*", "ProxyJump gw.%h"])
-done = hostcheck("check", "hosts", "--policy", "policy")
-assert done.stdout.endswith(" and 4995 more\nChecked 5,000 hosts: 1 problem.\n"), done.stdout + done.stderr
+write({"config": ["Host *gate.site*", "ProxyJump gw.%h", "Host *", "Include sites/*.conf"], "hosts": hosts[:1]})
+done = timed("check", "hosts", "--policy", "policy")
+assert done.returncode == 1 and done.stdout.startswith("config:2: loop: each jump host needs"), done.stdout

@@ -9,7 +9,8 @@ import re
 import shutil
 import sys
 
-from openssh import hostcheck, run, skip, skip_unless_installed, write
+from harness import hostcheck, run, skip, write
+from openssh import skip_unless_installed
 
 # It finds the names in $FOUND, each of which has a space on both sides.
 RESOLVER = r"""
@@ -61,7 +62,7 @@ def machines_by_hostcheck(explained, world):
 def differences():
     for lines in itertools.product(*CHOICES):
         write({"config": ["Host db", *lines, *REST]})
-        explained = hostcheck("explain", "db")
+        explained = hostcheck("explain", "db").stdout
         for world in WORLDS:
             expected, actual = machine_by_ssh(world), machines_by_hostcheck(explained, world)
             if expected and actual != [expected]:

@@ -1,22 +1,17 @@
 #!/usr/bin/env python3
 """Compares each choice of hosts with the output for all of them, on random configurations."""
 import itertools
-import os
-import random
 import re
-import sys
 from collections import Counter
 
-from openssh import USER, hostcheck, run, write
-from policy_against_ssh import HOSTS, random_config, random_groups, random_policy, write_inputs
+from harness import hostcheck, try_seeds, write
+from random_inputs import HOSTS, random_inputs, write_inputs
 
-ROUNDS = int(os.environ.get("ROUNDS", 200))
 CHOICES = [chosen for size in range(1, 5) for chosen in itertools.combinations(HOSTS, size)]
 
 
 def only(chosen, *arguments):
-    done = run(os.environ["PROGRAM"], "-F", "config", "--local-user", USER, *arguments, "-v",
-               "--only", ",".join(reversed(chosen)))
+    done = hostcheck(*arguments, "-v", "--only", ",".join(reversed(chosen)))
     return done.returncode, done.stdout.splitlines()
 
 
@@ -41,8 +36,8 @@ def with_noun(count, noun):
 
 def compare_checks():
     command = ["check", "hosts", "--policy", "policy"]
-    whole = list(read_entries(hostcheck(*command, "-v").splitlines()))
-    hops = {host: set(re.findall(r"(?m)^(\S+) is ", hostcheck("explain", host))) for host in HOSTS}
+    whole = list(read_entries(hostcheck(*command, "-v").stdout.splitlines()))
+    hops = {host: set(re.findall(r"(?m)^(\S+) is ", hostcheck("explain", host).stdout)) for host in HOSTS}
     own = {host: set(read_entries(only([host], *command)[1])) for host in HOSTS}
     for host, entry in itertools.product(HOSTS, whole):
         kind, names = entry[0], names_in(entry[3])
@@ -68,26 +63,22 @@ def compare_diffs():
     """The choice has to be compared as an inventory of just those hosts is."""
     for chosen in CHOICES:
         write({"few": chosen})
-        *lines, last = hostcheck("diff", "saved", "few", "-v").splitlines()
+        *lines, last = hostcheck("diff", "saved", "few", "-v").stdout.splitlines()
         last = f"Compared {len(chosen)} of 4 hosts: {last.split(': ')[1]}"
         compared = only(chosen, "diff", "saved", "hosts")
         assert compared == (bool(lines), lines + [last]), f"for {chosen}, got {compared}"
 
 
-def main():
-    counts = Counter()
-    for seed in range(ROUNDS):
-        rng = random.Random(seed)
-        config, groups = random_config(rng), random_groups(rng)
-        policy = random_policy(rng, groups)
-        write_inputs(config, groups, policy)
-        write({"saved": config[:-3]})
-        try:
-            counts += compare_checks()
-            compare_diffs()
-        except AssertionError as error:
-            sys.exit(f"seed {seed}: {error}\n{config}\n{groups}\n{policy}")
+def compare(config, groups, policy):
+    write_inputs(config, groups, policy)
+    write({"saved": config[:-3]})
+    counts = compare_checks()
+    compare_diffs()
+    return counts
 
+
+def main():
+    counts = try_seeds(200, random_inputs, compare)
     print(f"Entries by their kind, and whether they're shown: {dict(counts)}")
     assert len(counts) == 12 and min(counts.values()) >= 5, "the configurations are too tame to show much"
 

@@ -4,43 +4,17 @@
 would run for a jump host, and running that with -G gives the next hop. So does running a ProxyCommand
 that begins with ssh.
 """
-import os
-import pwd
 import re
 import shlex
 import shutil
-import subprocess
-import sys
 
-USER = pwd.getpwuid(os.getuid()).pw_name
-
-
-def skip(reason):
-    with open(os.environ["SKIP_FILE"], "w") as file:
-        file.write(reason)
-    sys.exit()
+from harness import run, skip
 
 
 def skip_unless_installed(build=""):
     # Other versions differ in a few corners, such as which Match lines ask for a second pass.
     if not shutil.which("ssh") or not re.search(rf"OpenSSH_9\.2.*{build}", run("ssh", "-V").stderr):
         skip(f"OpenSSH 9.2 {build}".strip() + " isn't installed")
-
-
-def write(files):
-    for path, lines in files.items():
-        with open(path, "w") as file:
-            file.write("\n".join(lines) + "\n")
-
-
-def run(*command):
-    return subprocess.run(command, capture_output=True, text=True, stdin=subprocess.DEVNULL)
-
-
-def hostcheck(*arguments):
-    done = run(os.environ["PROGRAM"], "-F", "config", "--local-user", USER, *arguments)
-    assert done.returncode in (0, 1), done.stderr
-    return done.stdout
 
 
 def route_by_ssh(host):

@@ -7,7 +7,8 @@ import itertools
 import re
 import sys
 
-from openssh import hostcheck, run, skip_unless_installed, write
+from harness import hostcheck, run, write
+from openssh import skip_unless_installed
 
 HOST = "127.0.0.1"  # Some options would make ssh look a name up.
 
@@ -97,7 +98,7 @@ def settings_by_ssh(lines):
 
 def shadowed_lines(lines):
     write({"config": lines})
-    report = hostcheck("check", "hosts")
+    report = hostcheck("check", "hosts").stdout
     assert "ignored:" not in report, report
     return [int(line) for line in re.findall(r"^config:(\d+): shadowed:", report, re.MULTILINE)]
 

@@ -7,14 +7,14 @@ import shlex
 import string
 import sys
 
-from openssh import USER, hostcheck, run, skip_unless_installed, write
+from harness import hostcheck, run, write
+from openssh import skip_unless_installed
 
 
 def explain(lines):
     """Returns what the checker prints for db, or None if it refuses the lines."""
     write({"config": lines})
-    done = run(os.environ["PROGRAM"], "-F", "config", "--local-user", USER, "explain", "db")
-    assert done.returncode in (0, 2), done.stderr
+    done = hostcheck("explain", "db", exit_codes=(0, 2))
     return done.stdout if done.returncode == 0 else None
 
 
@@ -89,8 +89,7 @@ def names():
         write({"config": [], "hosts": [name]})
         is_itself = f"host {name}" in run("ssh", "-G", "-F", "config", name).stdout.splitlines()
         for command in [("check", "hosts"), ("explain", name)]:
-            done = run(os.environ["PROGRAM"], "-F", "config", "--local-user", USER, *command)
-            if done.returncode != (0 if is_itself else 2):
+            if hostcheck(*command, exit_codes=(0, 2)).returncode != (0 if is_itself else 2):
                 yield f"{name}: {command[0]} should {'take' if is_itself else 'refuse'} it"
 
 
@@ -173,9 +172,9 @@ def quotes():
             write({"saved": ["Host db", first], "config": ["Host db", second], "hosts": ["db"],
                    "policy": ["Hosts db", f"Require {first}"]})
             is_same = meanings[first] == meanings[second]
-            if hostcheck("diff", "saved", "hosts").endswith(" 0 changed.\n") != is_same:
+            if hostcheck("diff", "saved", "hosts").stdout.endswith(" 0 changed.\n") != is_same:
                 yield f"{first} and {second}: diff should {'not ' * is_same}tell them apart"
-            if (": policy: " not in hostcheck("check", "hosts", "--policy", "policy")) != is_same:
+            if (": policy: " not in hostcheck("check", "hosts", "--policy", "policy").stdout) != is_same:
                 yield f"{first} and {second}: Require should {'not ' * is_same}tell them apart"
 
 
