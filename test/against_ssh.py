@@ -1,11 +1,11 @@
 #!/usr/bin/env python3
 """Compares routes, settings and shadowed lines with OpenSSH itself, on random configurations."""
 import os
-import re
 from collections import Counter
 
 from harness import USER, hostcheck, try_seeds, write
-from openssh import route_by_ssh, skip_unless_installed
+from openssh import login, route_by_ssh, skip_unless_installed
+from outputs import read_cases, shadowed_in
 
 HOSTS = ["db1", "db2", "Web", "gate", "relay"]
 
@@ -43,21 +43,17 @@ def summarize(values):
     """The parts of ssh's answer that the random settings can change."""
     lines = {f"{option} {value}" for option in ("identityfile", "connecttimeout", "hostkeyalias")
              for value in values.get(option, []) if value != "none" and value[0] != "~"}
-    return f"{values['user'][0]}@{values['hostname'][0]}, port {values['port'][0]}", lines
+    return login(values), lines
 
 
 def route_by_hostcheck(host):
-    first, *lines = hostcheck("explain", host).stdout.splitlines()
-    if first.startswith("Route: a loop"):
+    [case] = read_cases(hostcheck("explain", host).stdout)
+    if case.route.startswith("a loop"):
         return None
-    hops = []
-    for line in lines:
-        option, value = line.split()[:2]
-        if not line.startswith(" "):
-            hops.append((line.split(" is ")[1], set()))
-        elif option in ("IdentityFile", "ConnectTimeout", "HostKeyAlias"):
-            hops[-1][1].add(f"{option.lower()} {value}")
-    return hops
+    return [(f"{hop.user}@{hop.host_name}, port {hop.port}",
+             {f"{option.lower()} {value}" for option, value, _ in hop.settings
+              if option in ("IdentityFile", "ConnectTimeout", "HostKeyAlias")})
+            for hop in case.hops]
 
 
 def compare(files):
@@ -69,10 +65,10 @@ def compare(files):
         actual = route_by_hostcheck(host)
         assert actual == expected, f"{host}: ssh says {expected}, and hostcheck says {actual}"
 
-    shadowed = re.findall(r"^(.*):(\d+): shadowed:", hostcheck("check", "hosts").stdout, re.MULTILINE)
+    shadowed = shadowed_in(hostcheck("check", "hosts").stdout)
     shorter = {path: list(lines) for path, lines in files.items()}
-    for path, line in shadowed:
-        shorter[os.path.abspath(path)][int(line) - 1] = ""
+    for heading in shadowed:
+        shorter[os.path.abspath(heading.file)][heading.line - 1] = ""
     write(shorter)
     for host, route in routes.items():
         assert route_by_ssh(host) == route, f"deleting {shadowed} changed what ssh does for {host}"

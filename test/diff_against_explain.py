@@ -4,10 +4,10 @@
 Also deletes the lines that check calls shadowed, which has to change no host.
 """
 import itertools
-import re
-from collections import Counter, namedtuple
+from collections import Counter
 
 from harness import USER, hostcheck, try_seeds, write
+from outputs import read_cases, read_subject, shadowed_in
 
 HOSTS = ["web", "db2", "db1", "gate"]
 TUNNELS = {"LocalForward", "RemoteForward", "DynamicForward"}
@@ -31,41 +31,25 @@ SETTINGS = [
     "ClearAllForwardings no", "CanonicalizeHostname always", "CanonicalDomains lab",
 ]
 
-# `lines` has an option, a value and a citation for each setting in effect.
-Hop = namedtuple("Hop", "name heading lines")
-
-
-def read_conditions(text):
-    parts = [part.rsplit(" ", 1) for part in text.split(" and ")] if text else []
-    return {question: answer == "succeeds" for question, answer in parts}
-
 
 def explain(config, host):
     """Yields the conditions, the route's wording and the hops of each case."""
-    for case in hostcheck("explain", host, config=config).stdout.split("\n\n"):
-        first, *lines = case.splitlines()
-        conditions, way = re.fullmatch(r"Route(?: \(if (.*)\))?: (.*)", first).groups()
-        hops = []
-        for line in lines:
-            if login := re.fullmatch(r"(\S+) is (\S+)@(\S+), port (\d+)", line):
-                hops.append(Hop(login[1], dict(zip(["User", "HostName", "Port"], login.groups()[1:])), []))
-            else:
-                hops[-1].lines.append(re.fullmatch(r"  (\S+) (.*)( \(\S+\))", line).groups())
-        yield read_conditions(conditions), way.removesuffix(f" -> {host}"), hops
+    for conditions, route, hops in read_cases(hostcheck("explain", host, config=config).stdout):
+        yield conditions, route.removesuffix(f" -> {host}"), hops
 
 
 def values(hops, at):
     """Returns each option's list of values, with their citations."""
     hop, found = hops[at], {}
-    runs_netcat = at > 0 and any(value.endswith(" nc %h %p") for _, value, _ in hops[at - 1].lines)
-    clears = [value for option, value, _ in hop.lines if option == "ClearAllForwardings"]
+    runs_netcat = at > 0 and any(value.endswith(" nc %h %p") for _, value, _ in hops[at - 1].settings)
+    clears = [value for option, value, _ in hop.settings if option == "ClearAllForwardings"]
     opens = clears == ["no"] if clears else at == 0 or runs_netcat
-    for option, value, citation in hop.lines:
+    for option, value, citation in hop.settings:
         listed = found.setdefault(option, [])
         is_repeat = option in TUNNELS | {"IdentityFile", "CertificateFile"} and value in dict(listed)
         if not is_repeat and (opens or option not in TUNNELS):
             listed.append((value, citation))
-    for option, value in hop.heading.items():
+    for option, value in [("User", hop.user), ("HostName", hop.host_name), ("Port", hop.port)]:
         found[option] = [(value, found[option][0][1] if option in found else "")]
     return found
 
@@ -101,10 +85,10 @@ def read_diff(lines):
     assert len({line.split(", for ")[0] for line in lines}) == len(lines), lines
     for line in lines:
         change, subjects = line.split(", for ")
-        listed = [re.fullmatch(r"(\S+)(?: \(if (.*)\))?", each).groups() for each in subjects.split(", ")]
+        listed = [read_subject(each) for each in subjects.split(", ")]
         assert listed == sorted(listed, key=lambda subject: HOSTS.index(subject[0])), line
         for host, conditions in listed:
-            yield change, host, read_conditions(conditions)
+            yield change, host, conditions
 
 
 def compare_with_model():
@@ -132,8 +116,8 @@ def compare_with_model():
 
 
 def delete_shadowed(saved):
-    shadowed = re.findall(r"(?m)^saved:(\d+): shadowed:", hostcheck("check", "hosts", config="saved").stdout)
-    write({"config": [line for number, line in enumerate(saved, 1) if str(number) not in shadowed]})
+    shadowed = [heading.line for heading in shadowed_in(hostcheck("check", "hosts", config="saved").stdout)]
+    write({"config": [line for number, line in enumerate(saved, 1) if number not in shadowed]})
     compared = hostcheck("diff", "saved", "hosts")
     is_unchanged = (compared.returncode, compared.stdout) == (0, "Compared 4 hosts: 0 changed.\n")
     assert is_unchanged, f"without lines {shadowed}: {compared}"

@@ -10,6 +10,7 @@ import shutil
 import time
 
 from harness import hostcheck, write
+from outputs import headings_in
 
 SITES, SERVICES, COPIES = 50, 25, 4
 
@@ -45,15 +46,14 @@ config = [
 write({"config": config})
 
 done = timed("check", "hosts", "--policy", "policy")
-headings = [line.split(": ")[:2] for line in done.stdout.splitlines() if not line.startswith(" ")]
-assert done.returncode == 1 and headings == [
-    ["./sites/7.conf:62", "loop"],
-    ["policy:23", "bypass"],
-    ["policy:2", "policy"],
-    ["config:7", "clash"],
-    ["./sites/7.conf:2", "shadowed"],
-    ["Checked 5,000 hosts", "5 problems."],
-], done.stdout + done.stderr
+assert done.returncode == 1 and [(each.file, each.line, each.kind) for each in headings_in(done.stdout)] == [
+    ("./sites/7.conf", 62, "loop"),
+    ("policy", 23, "bypass"),
+    ("policy", 2, "policy"),
+    ("config", 7, "clash"),
+    ("./sites/7.conf", 2, "shadowed"),
+], done.stdout
+assert done.stdout.endswith("\nChecked 5,000 hosts: 5 problems.\n"), done.stdout
 
 whole = done.stdout
 done = timed("check", "hosts", "--policy", "policy", "--only", "@production,!*.site49")

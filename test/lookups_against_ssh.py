@@ -5,12 +5,12 @@ ssh is given a fake resolver, so nothing is really looked up.
 """
 import itertools
 import os
-import re
 import shutil
 import sys
 
 from harness import hostcheck, run, skip, write
-from openssh import skip_unless_installed
+from openssh import ask_ssh, read_settings, skip_unless_installed
+from outputs import read_cases
 
 # It finds the names in $FOUND, each of which has a space on both sides.
 RESOLVER = r"""
@@ -43,28 +43,27 @@ WORLDS = [[], ["db.one", "db.x.one"], ["db.two", "db.x.two"], ["db.one", "db.x.o
 def machine_by_ssh(world):
     """Returns None if ssh gives up."""
     found = "".join(f" {name}. " for name in world)
-    done = run("env", f"LD_PRELOAD={os.getcwd()}/resolver.so", f"FOUND={found}",
-               "ssh", "-G", "-F", "config", "db")
+    done = ask_ssh("db", env={**os.environ, "LD_PRELOAD": f"{os.getcwd()}/resolver.so", "FOUND": found})
     if "Could not resolve host" in done.stderr:
         return None
     assert done.returncode == 0, done.stderr
-    values = dict(line.split(" ", 1) for line in done.stdout.splitlines())
-    return f"{values['hostname']}, port {values['port']}"
+    settings = read_settings(done)
+    return settings["hostname"][0], settings["port"][0]
 
 
-def machines_by_hostcheck(explained, world):
+def machines_by_hostcheck(cases, world):
     """Returns the machine of each case that agrees with the world."""
-    return [re.search(r"db is \S+?@(.*)", case)[1] for case in explained.split("\n\n")
-            if all((name in world) == (answer == "succeeds")
-                   for name, answer in re.findall(r"looking up (\S+) (\w+)", case))]
+    return [(case.hops[0].host_name, case.hops[0].port) for case in cases
+            if all((question.removeprefix("looking up ") in world) == succeeds
+                   for question, succeeds in case.conditions.items())]
 
 
 def differences():
     for lines in itertools.product(*CHOICES):
         write({"config": ["Host db", *lines, *REST]})
-        explained = hostcheck("explain", "db").stdout
+        cases = read_cases(hostcheck("explain", "db").stdout)
         for world in WORLDS:
-            expected, actual = machine_by_ssh(world), machines_by_hostcheck(explained, world)
+            expected, actual = machine_by_ssh(world), machines_by_hostcheck(cases, world)
             if expected and actual != [expected]:
                 yield f"{lines}, with {world} in DNS: ssh says {expected}, and hostcheck says {actual}"
 

@@ -7,8 +7,9 @@ import itertools
 import re
 import sys
 
-from harness import hostcheck, run, write
-from openssh import skip_unless_installed
+from harness import hostcheck, write
+from openssh import ask_ssh, read_settings, skip_unless_installed
+from outputs import shadowed_in
 
 HOST = "127.0.0.1"  # Some options would make ssh look a name up.
 
@@ -91,16 +92,16 @@ EXEMPT = re.compile(r"""
 def settings_by_ssh(lines):
     write({"config": lines})
     command = ["true"] if "ForkAfterAuthentication yes" in lines else []  # It insists on one.
-    done = run("ssh", "-G", "-F", "config", HOST, *command)
+    done = ask_ssh(HOST, *command)
     assert done.returncode == 0, f"{lines}: {done.stderr}"
-    return done.stdout
+    return read_settings(done)
 
 
 def shadowed_lines(lines):
     write({"config": lines})
     report = hostcheck("check", "hosts").stdout
     assert "ignored:" not in report, report
-    return [int(line) for line in re.findall(r"^config:(\d+): shadowed:", report, re.MULTILINE)]
+    return [heading.line for heading in shadowed_in(report)]
 
 
 def pairs_of_lines():
@@ -128,7 +129,7 @@ def main():
     if actual := shadowed_lines(one_of_each):
         wrong.append(f"these lose to another option: {[one_of_each[line - 1] for line in actual]}")
 
-    printed = {line.split()[0].lower() for line in settings_by_ssh([]).splitlines()}
+    printed = set(settings_by_ssh([]))
     if missed := printed - {option.lower() for option in VALUES} - {"host"}:
         wrong.append(f"these options have no sample values: {missed}")
 

@@ -10,8 +10,9 @@ import re
 import socket
 from collections import Counter
 
-from harness import hostcheck, run, try_seeds, write
-from openssh import route_by_ssh, skip_unless_installed
+from harness import hostcheck, try_seeds, write
+from openssh import ask_ssh, read_settings, route_by_ssh, skip_unless_installed
+from outputs import hosts_in, read_report, read_subject
 from random_inputs import HOSTS, random_inputs, write_inputs
 
 WORLDS = [set(), {"vpn"}, {"home"}, {"vpn", "home"}]
@@ -25,13 +26,16 @@ def enter(world):
             os.remove(name)
 
 
+def answers_in(world):
+    return {f'exec "test -e {name}"': name in world for name in set.union(*WORLDS)}
+
+
 def machine(hop):
     return hop["hostname"][0], hop["port"][0]
 
 
 def gateway_machine(gateway):
-    printed = run("ssh", "-G", "-F", "config", "-o", "ProxyJump=none", f"ssh://{gateway}").stdout
-    return machine({option: [value] for option, value in re.findall(r"^(\S+) (.*)", printed, re.M)})
+    return machine(read_settings(ask_ssh("-o", "ProxyJump=none", f"ssh://{gateway}")))
 
 
 def is_gateway(way, name, address, own_way):
@@ -94,27 +98,18 @@ def clashes_by_ssh(routes, policy):
             if a_takes & b_takes and (a[0] == b[0] or any({a[0], b[0]} <= hosts for hosts in together))}
 
 
-def read_report(report):
-    """Yields each finding's kind and line, what it's about, and the worlds that it's said to be in."""
-    for line in report.splitlines()[:-1]:
-        if heading := re.match(r"\w+:(\d+): (\w+): (.*)", line):
-            number, kind, headline = int(heading[1]), heading[2], heading[3]
-            continue
-        detail, subjects = line.rsplit(", for ", 1)
-        for subject in subjects.split(", "):
-            answers = re.findall(r'exec "test -e (\w+)" (\w+)', subject)
-            worlds = [world for world in WORLDS
-                      if all((name in world) == (answer == "succeeds") for name, answer in answers)]
-            about = subject.split(" (if ")[0]
-            if kind == "clash":
-                tunnel = tunnel_name(headline.split(" competes")[0])
-                rival = tunnel if "this same line" in detail else tunnel_name(detail.split(" (config")[0])
-                about = (about.split()[0], tunnel), (about.removesuffix(" alone").split()[-1], rival)
-            yield kind, number, about, worlds
-
-
 def check(*arguments):
-    return list(read_report(hostcheck("check", "hosts", "--policy", "policy", "-v", *arguments).stdout))
+    """Yields each finding's kind and line, what it's about, and the worlds that it's said to be in."""
+    report = hostcheck("check", "hosts", "--policy", "policy", "-v", *arguments).stdout
+    for heading, detail, subject in read_report(report):
+        about, conditions = read_subject(subject)
+        worlds = [world for world in WORLDS if conditions.items() <= answers_in(world).items()]
+        if heading.kind == "clash":
+            tunnel = tunnel_name(heading.text.split(" competes")[0])
+            rival = tunnel if "this same line" in detail else tunnel_name(detail.split(" (config")[0])
+            hosts = hosts_in(subject)
+            about = (hosts[0], tunnel), (hosts[-1], rival)
+        yield heading.kind, heading.line, about, worlds
 
 
 def compare_one_host(host, route, policy, world):
@@ -129,7 +124,7 @@ def compare_one_host(host, route, policy, world):
 
 def compare(config, groups, policy, only):
     write_inputs(config, groups, policy)
-    findings = check()
+    findings = list(check())
     shadowed = {number for kind, number, _, _ in findings if kind == "shadowed"}
     named = {tunnel for kind, _, pair, _ in findings if kind == "clash" for tunnel in pair}
 

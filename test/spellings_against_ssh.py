@@ -8,7 +8,7 @@ import string
 import sys
 
 from harness import hostcheck, run, write
-from openssh import skip_unless_installed
+from openssh import ask_ssh, jump_arguments, login, read_settings, skip_unless_installed
 
 
 def explain(lines):
@@ -21,9 +21,9 @@ def explain(lines):
 def compare_users(lines):
     """If ssh takes the lines, the checker must too, and find the same user."""
     explained = explain(lines)
-    done = run("ssh", "-G", "-F", "config", "db")
+    done = ask_ssh("db")
     if done.returncode == 0:
-        user = next(line[5:] for line in done.stdout.splitlines() if line.startswith("user "))
+        user = read_settings(done)["user"][0]
         if f"db is {user}@" not in (explained or ""):
             yield f"{lines}: ssh logs in as {user}, and the checker says {explained!r}"
 
@@ -59,7 +59,7 @@ def includes():
     for pattern in parts + ["/".join(pair) for pair in itertools.product(parts[:-3], parts)]:
         explained = explain([f"Include {os.getcwd()}/files/top/{pattern}"])
         keys = re.findall(r"(?m)^  IdentityFile (\S+)", explained or "")
-        wanted = re.findall(r"(?m)^identityfile (/\S+)", run("ssh", "-G", "-F", "config", "db").stdout)
+        wanted = [key for key in read_settings(ask_ssh("db")).get("identityfile", []) if key.startswith("/")]
         if keys != wanted or not explained:
             yield f"Include {pattern}: ssh reads {wanted}, and the checker reads {keys}"
 
@@ -77,7 +77,7 @@ def keywords():
                             ([include, option], [ignore]), ([option, include], [ignore])]:
             write({"part": part})
             is_refused = explain(lines) is None
-            if is_refused != (run("ssh", "-G", "-F", "config", "db").returncode != 0):
+            if is_refused != (ask_ssh("db").returncode != 0):
                 yield f"{lines} with {part}: only {'the checker' if is_refused else 'ssh'} refuses it"
 
 
@@ -87,14 +87,15 @@ def names():
     for parts in itertools.product(starts, ["", "bo@"], ["db", "db.", "ssh"], ["", ":2", "/", ":2/"]):
         name = "".join(parts)
         write({"config": [], "hosts": [name]})
-        is_itself = f"host {name}" in run("ssh", "-G", "-F", "config", name).stdout.splitlines()
+        is_itself = read_settings(ask_ssh(name)).get("host") == [name]
         for command in [("check", "hosts"), ("explain", name)]:
             if hostcheck(*command, exit_codes=(0, 2)).returncode != (0 if is_itself else 2):
                 yield f"{name}: {command[0]} should {'take' if is_itself else 'refuse'} it"
 
 
 def settings_by_ssh(*arguments):
-    return set(run("ssh", "-G", "-F", "config", *arguments).stdout.lower().splitlines())
+    settings = read_settings(ask_ssh(*arguments))
+    return {(option, value.lower()) for option in settings for value in settings[option]}
 
 
 def flags():
@@ -131,9 +132,8 @@ def logins_by_ssh():
         done = run("sh", "-c", f"exec ssh -G {command.replace('[%h]:%p', 'x:22')}")
         if done.returncode != 0:
             return None
-        values = dict(line.split(" ", 1) for line in done.stdout.splitlines())
-        logins.append(f"{values['user']}@{values['hostname']}, port {values['port']}")
-        command = "".join(re.findall(r"implicit ProxyCommand from ProxyJump: \S+ (.*)", done.stderr))
+        logins.append(login(read_settings(done)))
+        command = jump_arguments(done)
     return logins
 
 
