@@ -25,6 +25,8 @@ pub fn resolved(config: Config, name: Str) -> Resolution {
   resolve.resolve(config, Request { name }, Answers {})
 }
 
+pub const clean = "Checked 1 host: 0 problems."
+
 pub fn report_of(config_text: Str, hosts: Str, policy_text: Str = "") -> Text {
   inventory = inventory.parse("hosts", lines_of("hosts", hosts))
   policy = match policy_text {
