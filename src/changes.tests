@@ -1,6 +1,4 @@
-import ./helpers { diff_of }
-
-const unchanged = "Compared 1 host: 0 changed."
+import ./helpers { diff_of, unchanged }
 
 test "moving a block changes the user, and the order of the keys" {
   prod = "Host *.prod; User ops; IdentityFile /keys/prod"

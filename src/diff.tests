@@ -1,4 +1,4 @@
-import ./helpers { diff_of }
+import ./helpers { diff_of, unchanged }
 import ./syntax { Invalid }
 
 test "a route is worded as explain words it, without the host" {
@@ -12,7 +12,7 @@ test "a route is worded as explain words it, without the host" {
   )
   expect diff_of("", config, "db").starts_with("route: was direct, now {way}, for db\n")
   expect diff_of(config, "", "db").starts_with("route: was {way}, now direct, for db\n")
-  expect diff_of(config, "# moved down; {config}", "db") == "Compared 1 host: 0 changed."
+  expect diff_of(config, "# moved down; {config}", "db") == unchanged
 }
 
 test "hosts share a line in the inventory's order, and whole lines are sorted" {
@@ -26,7 +26,7 @@ test "hosts share a line in the inventory's order, and whole lines are sorted" {
 test "a condition has the same answer in both configurations" {
   saved = "Match exec vpn; ProxyJump none; Host db; ProxyJump gate"
   present = "Match !exec vpn host db; ProxyJump gate; Host db; ProxyJump none"
-  expect diff_of(saved, present, "db") == "Compared 1 host: 0 changed."
+  expect diff_of(saved, present, "db") == unchanged
 }
 
 test "a host that changes in several cases counts once, with the conditions that matter" {
@@ -44,6 +44,6 @@ fn conditions(first: Int, count: Size) -> Text {
 }
 
 test "the limit on a host's cases covers both configurations, and a shared condition once" {
-  expect diff_of(conditions(0, 7), conditions(5, 7), "db") == "Compared 1 host: 0 changed."
+  expect diff_of(conditions(0, 7), conditions(5, 7), "db") == unchanged
   expect diff_of(conditions(0, 7), conditions(6, 7), "db") fails Invalid { .. }
 }

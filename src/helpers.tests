@@ -38,6 +38,8 @@ pub fn report_of(config_text: Str, hosts: Str, policy_text: Str = "") -> Text {
   report.lines(inventory.host_count(), false).join("\n")
 }
 
+pub const unchanged = "Compared 1 host: 0 changed."
+
 pub fn diff_of(saved: Str, present: Str, hosts: Str) -> Text {
   inventory = inventory.parse("hosts", lines_of("hosts", hosts))
   comparison = diff.compare(config_of(saved, "old/config"), config_of(present), inventory, :whole)

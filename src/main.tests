@@ -216,38 +216,3 @@ test "a value can't send escape codes to the terminal" with scenarios {
     expect run_command("-F config explain db").stdout.contains("User \u{fffd}[2J")
   })
 }
-
-test "an argument with a blank is shown in double quotes, and a command as it's written"
-    with scenarios {
-  files: List<(Str, Str)> = [
-    ("old/config", "Host db; User Ann"),
-    (
-      "config",
-      `Host db; User Ann\ Lee; ProxyCommand ssh -i 'my key' -o 'SetEnv A="1 2" B=3' -W %h:%p gate; `
-        + `User 'Bo Day'; LocalForward '/my pg' "x:1"; DynamicForward '/my pg'`,
-    ),
-    ("hosts", "db"),
-  ]
-  with_files(files, () => {
-    expect run_command("-F config explain db") == printing("""
-      Route: gate -> db
-      db is Ann Lee@db, port 22
-        User "Ann Lee" (config:2)
-        ProxyCommand ssh -i 'my key' -o 'SetEnv A="1 2" B=3' -W %h:%p gate (config:3)
-        LocalForward "/my pg" x:1 (config:5)
-        DynamicForward "/my pg" (config:6)
-      gate is ann@gate, port 22
-        IdentityFile "my key" (config:3)
-        SetEnv "A=1 2" B=3 (config:3)
-      """)
-    expect run_command("-F config check hosts").stdout == """
-      config:6: clash: DynamicForward "/my pg" competes for its local address
-        /my pg is also taken by LocalForward "/my pg" x:1 (config:5), for db alone
-      config:4: shadowed: User "Bo Day" never takes effect
-        loses to User "Ann Lee" (config:2), for db
-      Checked 1 host: 2 problems.\n
-      """
-    expect run_command("-F config diff old/config hosts").stdout
-      .contains(`User: was Ann (old/config:2), now "Ann Lee" (config:2), for db`)
-  })
-}

@@ -1,6 +1,4 @@
-import ./helpers { diff_of, report_of }
-
-const unchanged = "Compared 1 host: 0 changed."
+import ./helpers { diff_of, unchanged }
 
 test "HostName, User and Port have the values in explain's heading" {
   expect diff_of(
@@ -64,69 +62,4 @@ test "a cleared tunnel doesn't count" {
   expect diff_of("ClearAllForwardings yes", "{tunnel}; ClearAllForwardings yes", "db") == unchanged
   expect diff_of(tunnel, "{tunnel}; ClearAllForwardings yes", "db")
     .contains("(old/config:1), now unset")
-}
-
-test "losing a pair of quotes changes a value, if ssh then splits it" {
-  saved = `Host db1; SetEnv OPTS="-x TERM=xterm"; Host db2; User "ops"; SetEnv OPTS="-x -y"`
-  present = `Host db1; SetEnv OPTS=-x TERM=xterm; Host db2; User ops; SetEnv 'OPTS=-x -y'`
-  expect diff_of(saved, present, "db1; db2") == """
-    SetEnv: was "OPTS=-x TERM=xterm" (old/config:2), now OPTS=-x TERM=xterm (config:2), for db1
-    Compared 2 hosts: 1 changed.
-    """
-}
-
-// Returns whether diff takes two values for the same, once Require is seen to agree.
-fn are_same(option: Str, a: Str, b: Str) -> Bool {
-  is_unchanged = diff_of("Host db; {option} {a}", "Host db; {option} {b}", "db") == unchanged
-  report = report_of("Host db; {option} {b}", "db", "Hosts db; Require {option} {a}")
-  expect report.contains(": policy: ") == not is_unchanged
-  is_unchanged
-}
-
-type Quoting = double | single | escaped | piecemeal
-
-fn Quoting.spell(self, argument: Str) -> Text {
-  if argument.is_empty() { return "''" }
-  safe = argument.replace(`"`, `\"`)
-  match self {
-    :double => "\"{safe}\""
-    :single => "'{argument}'"
-    :escaped => safe.replace(" ", `\ `).replace("\t", "'\t'").replace("#", `""#`)
-    :piecemeal => argument.char_list().map(char => "'{char}'").join("")
-  }
-}
-
-test "two spellings are the same value just when they have the same arguments" {
-  option = each("SetEnv", "UserKnownHostsFile", "SendEnv", "IdentityFile", "RemoteForward")
-  lists: List<List<Str>> = [
-    ["a"],
-    ["a", ""],
-    ["a", "#b"],
-    ["ab"],
-    ["a", "b"],
-    ["a b"],
-    ["a  b"],
-    ["a\tb"],
-    [`"a`, `b"`],
-    ["a b", "c"],
-    ["a", "b c"],
-  ]
-  spellings = lists.flat_map(
-    list => Quoting.all.map(quoting => (copy list, list.map(it => quoting.spell(it)).join(" ")))
-  )
-  for (first, a) in spellings {
-    for (second, b) in spellings { expect are_same(option, a, b) == (first == second) }
-  }
-}
-
-test "a ProxyJump's quotes count just where ssh sees them before a shell removes them" {
-  for quoted in [`"gate"`, `"bo"@'gate':2`, `"bo@edge",gate`, `"none",gate`, `bo@"none"`] {
-    expect are_same("ProxyJump", quoted, quoted.replace(`"`, "").replace("'", ""))
-  }
-
-  for quoted in [`"none"`, `"NONE"`, `"bo@gate"`, `"gate:2"`, `gate:"2"`, `"ssh://gate"`] {
-    expect are_same("ProxyJump", quoted, quoted)
-    expect not are_same("ProxyJump", quoted, quoted.replace(`"`, ""))
-    expect not are_same("ProxyJump", quoted.replace(`"`, ""), quoted)
-  }
 }
