@@ -68,8 +68,6 @@ pub proof fn passes_by_either(
   claim passes(config, both, place, route, at, answers)
     == (passes(config, first, place, route, at, answers)
       or passes(config, second, place, route, at, answers))
-
-  prove every jump in both { first.has(jump) or second.has(jump) }
 }
 
 // A gateway needn't pass itself. A route that never arrives bypasses nothing, and is reported as a

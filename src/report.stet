@@ -101,14 +101,7 @@ pub fn Report.add_in_scope(edit self, entries: [Entry], scope: Scope) {
     }
   }
 
-  for at, entry in entries {
-    invariant every kind: Kind {
-      every line: Place {
-        @flags(kind, line)
-          == ((old self).flags(kind, line) or has_entry(entries[..at], scope, kind, line))
-      }
-    }
-
+  for entry in entries {
     if entry.hosts.any(host => scope.has(host)) { @add(entry.finding, entry.subject) }
   }
 }

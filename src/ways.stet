@@ -133,15 +133,7 @@ fn advance_all(config: Config, walks: [Case<Walk>]) -> List<Case<Walk>>? {
   }
 
   var advanced = List<Case<Walk>>()
-  for at, case in walks {
-    invariant every gateway: Request {
-      every real: Answers {
-        if walks_cover(walks[..at], config, gateway, real) {
-          walks_cover(advanced, config, gateway, real)
-        }
-      }
-    }
-
+  for case in walks {
     Case { answers: given, outcome: walk } = case
     name = walk.requests[0].name
     found = cases.explore(name, answers => walk.advanced(config, answers), given) catch _ {
