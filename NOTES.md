@@ -1,4 +1,5 @@
 # Notes
+There are no open questions. README.md lists the known limits, where the program falls short of these rules.
 
 ## Rules that must always hold
 Comments in src/ cite these by number.
@@ -33,9 +34,9 @@ Reading the configuration:
 
 Conditions that can't be known:
 - `Match exec`, `localnetwork`, `version`, `sessiontype` and `command` are tried both ways, and so is each DNS lookup of CanonicalizeHostname. CNAMEs aren't looked up, so a block that a host would match only by one is never tried for it. Under `CanonicalizeHostname yes`, `ProxyJump none` stops the lookups, as in ssh.
-- A problem in any of the cases is reported, with its conditions. A setting is shadowed only if it wins in none.
+- A setting is shadowed only if it wins in none of the cases.
 - A command has one answer wherever it's run with the same text, and different commands are independent. Its tokens are replaced first, so one with `%C` may differ from host to host, and one with `%d` may not. `sessiontype` and `command` may always differ from host to host.
-- A host with more than 4,096 cases (twelve independent conditions) is refused. So a route whose names grow, as by `ProxyJump gate-%h`, is refused and not called a loop if each hop has a condition of its own.
+- The limit of 4,096 cases allows a host twelve independent conditions. So a route whose names grow, as by `ProxyJump gate-%h`, is refused and not called a loop if each hop has a condition of its own.
 - A gateway's own route is followed only as far as 4,096 cases allow. If a host's hop has the gateway's address, and its way in is longer than that and agrees all along it, the gateway's conditions are tried for that host, which is then likely to be refused. A gateway whose own settings have more than 4,096 cases is refused, as any known host is.
 
 Shadowing:
